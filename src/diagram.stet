@@ -1,0 +1,44 @@
+// The process diagram: which steps there are, what each waits for, and when each is needed.
+
+// The node that takes amendments and reassignments. No desk may have its name.
+pub const office: Str = "office"
+
+// A step's position in the diagram.
+pub type StepId = Size
+
+// Each of the shipment's fields, with its value.
+pub type Values = Map<Text, Text>
+
+// If `passes_skip`, the step that this branch leads to is skipped whenever the branch is.
+pub data Branch { from: StepId, passes_skip: Bool }
+
+pub data Condition { field: Text, values: List<Text>, is_negated: Bool }
+
+pub data Step {
+  id: StepId,
+  name: Text,
+  desk: Text,  // The desk that has it at first.
+  ticks: Int = 1,
+  branches: List<Branch> = [],
+  next: List<StepId> = [],  // The steps that have a branch from this one.
+  conditions: List<Condition> = [],
+  inputs: List<Text> = [],  // The fields that go on its paper.
+}
+
+pub data Diagram {
+  desks: Set<Text>,
+  fields: Map<Text, List<Text>>,  // Each field's possible values, or none of them if any will do.
+  steps: List<Step>,
+} where steps.size > 0 and is_in_order(steps)
+
+// Branches only lead down the list, so there are no cycles.
+pub fn is_in_order(steps: [Step]) -> Bool {
+  every id, step in steps {
+    step.id == id and step.branches.all(branch => branch.from < id)
+  }
+}
+
+// The step that releases the shipment. Every other step leads to it.
+pub fn Diagram.final_step(self) -> StepId { @steps.size - 1 }
+
+pub fn Diagram.name(self, step: StepId) -> Str { @steps[step].name }

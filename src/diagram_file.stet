@@ -1,0 +1,132 @@
+// Reads a diagram from its file. README.md describes the format.
+import ./diagram { Branch, Condition, Diagram, Step, StepId, office }
+import ./lines { Line, Mistake }
+
+type Draft {
+  desks: Set<Text> = Set(),
+  fields: Map<Text, List<Text>> = Map(),
+  steps: List<Step> = [],
+  ids: Map<Text, StepId> = Map(),
+  has_duration: Bool = false,  // Whether the latest step has had a `takes` line.
+}
+
+pub fn parse(text: Str) -> Diagram {
+  var draft = Draft {}
+  for line in lines.split(text) { draft.add_line(line) }
+
+  check_ending(draft.steps)
+  Diagram { desks: draft.desks, fields: draft.fields, steps: draft.steps }
+}
+
+// Fails unless the field is declared, and may have this value. A misspelled cargo would otherwise
+// skip its papers without a word.
+pub fn check_value(fields: Map<Text, List<Text>>, line: Line, field: Str, value: Str) {
+  choices = fields.get(field) else fail line.mistake("there's no field {field}")
+  if not choices.is_empty() and not choices.has(value) {
+    fail line.mistake("{field} can't be {value}, only {choices.join(", ")}")
+  }
+}
+
+fn Draft.add_line(edit self, line: Line) {
+  words = line.words
+  match words {
+    ["desks", _, ..] => for name in words[1..] { @add_desk(line, name) }
+    ["field", name, ..] => @add_field(line, name, words[2..])
+    ["step", name, "at", desk] => @add_step(line, name, desk)
+    ["takes", ticks] => @set_duration(line, ticks)
+    ["after", _, ..] => for name in words[1..] { @add_branch(line, name, passes_skip: false) }
+    ["needs", _, ..] => for name in words[1..] { @add_branch(line, name, passes_skip: true) }
+    ["uses", _, ..] => for field in words[1..] { @add_input(line, field) }
+    ["when", field, "is", "not", _, ..] => @add_condition(line, field, words[4..], is_negated: true)
+    ["when", field, "is", first, ..] if first != "not" =>
+      @add_condition(line, field, words[3..], is_negated: false)
+    else => fail line.mistake(expected_form(words[0]))
+  }
+}
+
+table expected_form(keyword: Str) -> Str {
+  "desks" => "expected: desks NAME..."
+  "field" => "expected: field NAME [VALUE...]"
+  "step"  => "expected: step NAME at DESK"
+  "takes" => "expected: takes TICKS"
+  "after" => "expected: after STEP..."
+  "needs" => "expected: needs STEP..."
+  "uses"  => "expected: uses FIELD..."
+  "when"  => "expected: when FIELD is [not] VALUE..."
+  else    => "expected desks, field, step, takes, after, needs, uses or when"
+}
+
+fn Draft.add_desk(edit self, line: Line, name: Str) {
+  if name == office { fail line.mistake("no desk may be named {office}") }
+  if @desks.has(name) { fail line.mistake("there's already a desk {name}") }
+  @desks.add(name)
+}
+
+fn Draft.add_field(edit self, line: Line, name: Str, choices: [Text]) {
+  if name.has('=') { fail line.mistake("a field's name can't have = in it") }
+  if @fields.has(name) { fail line.mistake("there's already a field {name}") }
+  @fields[name] = copy choices
+}
+
+fn Draft.add_step(edit self, line: Line, name: Str, desk: Str) {
+  if @ids.has(name) { fail line.mistake("there's already a step {name}") }
+  if not @desks.has(desk) { fail line.mistake("there's no desk {desk}") }
+  @ids[name] = @steps.size
+  @steps.push(Step { id: @steps.size, name, desk })
+  @has_duration = false
+}
+
+// Returns the step that this line describes.
+fn Draft.current(self, line: Line) -> StepId {
+  if @steps.is_empty() {
+    fail line.mistake("{line.words[0]} has to come below a step")
+  }
+
+  @steps.size - 1
+}
+
+fn Draft.set_duration(edit self, line: Line, ticks: Str) {
+  id = @current(line)
+  if @has_duration {
+    fail line.mistake("this step already says how long it takes")
+  }
+
+  @steps[id].ticks = line.number_from(ticks, 0)
+  @has_duration = true
+}
+
+fn Draft.add_branch(edit self, line: Line, name: Str, passes_skip: Bool) {
+  id = @current(line)
+  from = @ids.get(name) else fail line.mistake("there's no step {name} above this one")
+  if from == id { fail line.mistake("a step can't wait for itself") }
+  if @steps[from].next.last() == id { fail line.mistake("this step already waits for {name}") }
+  @steps[id].branches.push(Branch { from, passes_skip })
+  @steps[from].next.push(id)
+}
+
+fn Draft.add_input(edit self, line: Line, field: Str) {
+  id = @current(line)
+  if not @fields.has(field) { fail line.mistake("there's no field {field}") }
+  @steps[id].inputs.push_unique(field)
+}
+
+fn Draft.add_condition(edit self, line: Line, field: Str, values: [Text], is_negated: Bool) {
+  id = @current(line)
+  for value in values { check_value(@fields, line, field, value) }
+  @steps[id].conditions.push(Condition { field, values: copy values, is_negated })
+}
+
+// A release has to mean that all of the papers are done, so every step has to lead to the last.
+fn check_ending(steps: [Step]) {
+  last = steps.last() else fail Mistake { line: none, message: "there are no steps" }
+  if steps[..last.id].first_where(step => step.next.is_empty()) is some(stray) {
+    fail Mistake { line: none, message: "{stray.name} doesn't lead to the last step, {last.name}" }
+  }
+
+  if not last.conditions.is_empty() or last.branches.any(branch => branch.passes_skip) {
+    fail Mistake {
+      line: none,
+      message: "the last step, {last.name}, is never skipped, so it can't have when or needs",
+    }
+  }
+}

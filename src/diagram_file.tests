@@ -1,0 +1,61 @@
+const heading = "desks d\nfield cargo dry wet\nstep a at d\n"
+
+test "every kind of line is read" {
+  parsed = parse(
+    heading
+      + "step b at d\n takes 3\n needs a\n uses cargo\n when cargo is not dry\n when cargo is wet\n"
+      + "step c at d\n after a b"
+  )
+
+  expect parsed.steps[1] == Step {
+    id: 1,
+    name: "b",
+    desk: "d",
+    ticks: 3,
+    branches: [Branch { from: 0, passes_skip: true }],
+    next: [2],
+    conditions: [
+      Condition { field: "cargo", values: ["dry"], is_negated: true },
+      Condition { field: "cargo", values: ["wet"], is_negated: false },
+    ],
+    inputs: ["cargo"],
+  }
+
+  expect parsed.steps[0].next == [1, 2] and parsed.final_step() == 2
+}
+
+fn complaint(text: Str) -> Text {
+  _ = parse(text) catch mistake { return mistake.message }
+  "accepted"
+}
+
+test "a mistake in a line is named" {
+  expect parse(heading + "\nafter z") fails Mistake { line: 5, .. }
+  expect complaint("takes 1") == "takes has to come below a step"
+  expect complaint("desks office") == "no desk may be named office"
+  expect complaint("field a=b") == "a field's name can't have = in it"
+  expect complaint(heading + "desks d") == "there's already a desk d"
+  expect complaint(heading + "field cargo") == "there's already a field cargo"
+  expect complaint(heading + "step a at d") == "there's already a step a"
+  expect complaint(heading + "step b at e") == "there's no desk e"
+  expect complaint(heading + "step b") == "expected: step NAME at DESK"
+  expect complaint(heading + "uses route") == "there's no field route"
+  expect complaint(heading + "when cargo is damp") == "cargo can't be damp, only dry, wet"
+  expect complaint(heading + "when cargo is not") == "expected: when FIELD is [not] VALUE..."
+  expect complaint(heading + "takes 1\ntakes 2") == "this step already says how long it takes"
+  expect complaint(heading + "takes -1")
+    == "expected a number from 0 to 1,000,000,000, but found -1"
+}
+
+test "cycles and repeated branches can't be written" {
+  expect complaint(heading + "after a") == "a step can't wait for itself"
+  expect complaint(heading + "after b\nstep b at d\nafter a") == "there's no step b above this one"
+  expect complaint(heading + "step b at d\nafter a\nneeds a") == "this step already waits for a"
+}
+
+test "every step leads to the last, which is never skipped" {
+  expect complaint("") == "there are no steps"
+  expect complaint(heading + "step b at d") == "a doesn't lead to the last step, b"
+  expect complaint(heading + "step b at d\nafter a\nwhen cargo is dry").contains("never skipped")
+  expect complaint(heading + "step b at d\nneeds a").contains("never skipped")
+}

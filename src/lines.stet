@@ -1,0 +1,45 @@
+// What the diagram's and the script's files have in common: lines of words, with # for comments.
+
+// Times, durations and counts in the files. The limit keeps their sums far from overflow.
+const max_number = 1_000_000_000
+
+pub data Line { number: Int, words: List<Text> } where words.size > 0
+
+// `line` is none for a mistake in the file as a whole.
+pub data Mistake { line: Int?, message: Text }
+
+// Returns the lines that have any words.
+pub fn split(text: Str) -> List<Line> {
+  var lines = List<Line>()
+  for index, line in text.trim_prefix("\u{feff}").lines() {
+    var words = List<Text>()
+    for word in line.words() {
+      if word.starts_with("#") { break }
+
+      // Words end up in the report, so they mustn't be able to control a terminal.
+      if word.char_list().any(char => char.is_unsafe_to_print()) {
+        fail Mistake { line: index + 1, message: "a word has a control character in it" }
+      }
+
+      words.push(word)
+    }
+
+    if not words.is_empty() { lines.push(Line { number: index + 1, words }) }
+  }
+
+  lines
+}
+
+pub fn Line.mistake(self, message: Str) -> Mistake { Mistake { line: @number, message } }
+
+pub fn Line.number_from(self, word: Str, least: Int) -> Int {
+  if word.parse_digits(10) is some(number) and least <= number <= max_number { return Int(number) }
+  fail @mistake("expected a number from {least} to {max_number.with_commas()}, but found {word}")
+}
+
+test "comments, blank lines and a byte-order mark are left out" {
+  expect split("\u{feff}a  b # c\r\n\n  # d\n\te#f")
+    == [Line { number: 1, words: ["a", "b"] }, Line { number: 4, words: ["e#f"] }]
+}
+
+expect split("a\nb\u{1b}[0m") fails Mistake { line: 2, .. }
