@@ -1,0 +1,48 @@
+import ./samples { export_diagram, shipment }
+
+fn change(field: Str, value: Str) -> Values { Map.of_pairs([(field, value)]) }
+
+// The names of the steps that one change reopens.
+fn reopened(cargo: Str, field: Str, value: Str) -> Text {
+  export = export_diagram()
+  amendment = Revision.first(export, shipment(cargo)).amend(export, change(field, value))
+    else return "no revision"
+  export.steps.filter(step => amendment.revision.due[step.id] == 2).map(step => step.name).join(" ")
+}
+
+test "a skip passes along needs, and stops at after" {
+  expect outcomes(export_diagram(), shipment("general")) == [
+    :finished,
+    :finished,
+    :not_needed("cargo", "general"),
+    :skipped_with(2),
+    :not_needed("cargo", "general"),
+    :finished,
+    :finished,
+    :finished,
+  ]
+}
+
+test "an amendment reopens the steps that used the field, and those after them" {
+  expect reopened("hazardous", "mode", "air") == "dg_approval release"
+  expect reopened("hazardous", "weight", "1") == "dg_declaration dg_approval export_permit release"
+  expect reopened("general", "destination", "US") == "invoice origin_cert export_permit release"
+}
+
+test "a skipped step used only the fields that decided the skip" {
+  expect reopened("general", "weight", "1") == "export_permit release"
+  expect reopened("general", "mode", "air") == ""
+  expect reopened("general", "cargo", "chilled")
+    == "dg_declaration dg_approval health_cert export_permit release"
+}
+
+expect reopened("general", "cargo", "general") == "no revision"
+
+test "a step that stands keeps the revision that last opened it" {
+  export = export_diagram()
+  first = Revision.first(export, shipment("hazardous"))
+  second = first.amend(export, change("weight", "1")) else panic("the weight changed")
+  third = second.revision.amend(export, change("mode", "air")) else panic("the mode changed")
+  expect third.revision.due == [1, 1, 2, 3, 1, 1, 2, 3]
+  expect third.causes[3] == :used("mode") and third.causes[7] == :depends_on(3)
+}
