@@ -1,0 +1,28 @@
+// What happens in a run. The report is made from these.
+import ./diagram { StepId, Values }
+import ./folder { Notice, Standing }
+import ./message { Envelope, Link }
+
+pub data Wait { step: StepId, revision: Int, branches: List<(StepId, Standing)> }
+
+pub data Firing {
+  step: StepId,
+  notice: Notice,
+  inputs: List<(StepId, Notice)>,
+  paper: Values,  // The fields that went on its paper, if it has one.
+}
+
+pub type Event =
+  | waiting(Wait)
+  | started(step: StepId, revision: Int, until: Int)
+  | fired(Firing)
+  | filed(Link, Notice)
+
+pub data Entry { at: Int, node: Text, event: Event }
+
+// All that the nodes do in one tick. A node's rules reach the world only through this.
+pub data Output { now: Int, sent: List<Envelope> = [], entries: List<Entry> = [] }
+
+pub fn Output.record(edit self, node: Str, take event: Event) {
+  @entries.push(Entry { at: @now, node, event })
+}

@@ -1,0 +1,43 @@
+import ./samples { export_diagram, shipment }
+
+fn run(cargo: Str) -> List<Entry> {
+  var simulation = Simulation.new(export_diagram(), shipment(cargo)), entries = List<Entry>()
+  while not simulation.is_over { entries.append(simulation.advance()) }
+  entries
+}
+
+// Each firing, as the step's name and the tick, with a skip in parentheses.
+fn firings(entries: [Entry]) -> Text {
+  export = export_diagram()
+  entries
+    .filter_map(entry => {
+      :fired(firing) = entry.event else return none
+      text = "{export.name(firing.step)}@{entry.at}"
+      if firing.notice.outcome is :finished { text } else { "({text})" }
+    })
+    .join(" ")
+}
+
+test "papers that aren't needed are skipped at once, and the rest are written in parallel" {
+  expect firings(run("general"))
+    == "booking@1 (dg_declaration@2) (health_cert@2) (dg_approval@3) "
+      + "invoice@4 origin_cert@8 export_permit@11 release@13"
+}
+
+test "a join waits for its slowest branch" {
+  expect firings(run("chilled"))
+    .ends_with("health_cert@7 origin_cert@8 export_permit@14 release@16")
+}
+
+test "a wait is reported each time that it changes" {
+  waits = run("general").filter_map(entry => {
+    :waiting(wait) = entry.event else return none
+    if wait.step == 7 {
+      wait.branches.map(((_, standing)) => standing.name).join(" ")
+    } else {
+      none
+    }
+  })
+
+  expect waits == ["coming coming coming", "skipped coming coming", "skipped finished coming"]
+}
