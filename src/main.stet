@@ -4,11 +4,20 @@ import io
 import system
 import ./diagram_file
 import ./lines { Mistake }
+import ./report { Report }
+import ./script
+import ./simulation { Simulation }
 
-// Checks a process diagram.
-data Options { diagram: cli.File }
+// Runs a shipment's paperwork through simulated desks, and explains every release and wait.
+data Options {
+  diagram: cli.File,  // the desks, the fields and the steps
+  script: cli.File,   // the shipment, and what happens to it
+  is_verbose: Bool,   // also show each message that's taken in
+}
 
-Options is cli.Cli { diagram as "DIAGRAM" }
+Options is cli.Cli {
+  diagram as "DIAGRAM", script as "SCRIPT", is_verbose as "-v --verbose"
+}
 
 type BadInput { message: Text }
 
@@ -20,12 +29,26 @@ fn load<T: Owned>(file: cli.File, parse: fn(Str) -> T fails Mistake) -> T {
   }
 }
 
+fn prepare(options: Options) -> Simulation {
+  diagram = load(options.diagram, text => diagram_file.parse(text))
+  Simulation.new(diagram, load(options.script, text => script.parse(text, diagram)))
+}
+
+fn run(edit simulation: Simulation, is_verbose: Bool) {
+  report = Report.new(simulation.diagram, is_verbose)
+  while not simulation.is_over {
+    for entry in simulation.advance() {
+      if report.line(entry) is some(line) { Console.print(line) }
+    }
+  }
+}
+
 fn main() -> u8 {
   options = cli.read<Options>("papers") catch e { return cli.report(e) }
-  diagram = load(options.diagram, text => diagram_file.parse(text)) catch e {
+  var simulation = prepare(options) catch e {
     return io.report(2, "papers: {system.unquoted_line(e.message)}")
   }
 
-  Console.print(diagram.steps.size.with_noun("step", "steps"))
+  run(edit simulation, options.is_verbose)
   0
 }

@@ -1,22 +1,58 @@
 // These tests run the real main on a simulated machine.
 import server/scenarios { CommandResult, run_command, write_file }
 
+const small_diagram = """
+  desks sales hazmat final night
+  field cargo general hazardous
+  field weight
+  step invoice at sales
+    uses weight
+    takes 3
+  step dg at hazmat
+    when cargo is hazardous
+  step release at final
+    after invoice dg
+  """
+
+const small_booking = "shipment cargo=general weight=9\n"
+
 fn with_tool(scene: fn()) {
-  scenarios.run(main, autostart: false, files: [("one", "desks d\nstep a at d")], scene)
+  files = [("diagram", small_diagram), ("script", small_booking)]
+  scenarios.run(main, autostart: false, files: files.map(x => (x.0, x.1.bytes)), scene)
 }
 
-test "a diagram is read" with scenarios {
+test "the report explains each wait, and the release" with scenarios {
+  expected = """
+       0  sales   invoice r1 is under way, until tick 3
+       0  hazmat  dg r1 is skipped, since cargo is general
+       0  final   release r1 waits [still coming: invoice, dg]
+       1  final   release r1 waits [still coming: invoice; not needed: dg]
+       3  sales   invoice r1 is finished [used: weight=9]
+       4  final   release r1 is under way, until tick 5
+       5  final   release r1 RELEASES the shipment [in hand: invoice r1; not needed: dg r1 (cargo is general)]
+
+    """
+
   with_tool(() => {
-    expect run_command("one") == CommandResult { stdout: "1 step\n" }
+    expect run_command("diagram script") == CommandResult { stdout: expected }
+  })
+}
+
+test "--verbose shows each notice that's filed" with scenarios {
+  with_tool(() => {
+    expect run_command("-v diagram script").stdout.contains("release files the notice of dg r1\n")
   })
 }
 
 test "bad input exits with 2, and says where it is" with scenarios {
   with_tool(() => {
     write_file("bad", "desks d\nstep a at e")
-    expect run_command("bad")
+    write_file("empty", "")
+    expect run_command("bad script")
       == CommandResult { exit_code: 2, stderr: "papers: bad:2: there's no desk e\n" }
-    expect run_command("x")
+    expect run_command("diagram empty")
+      == CommandResult { exit_code: 2, stderr: "papers: empty: there's no shipment\n" }
+    expect run_command("diagram x")
       == CommandResult { exit_code: 2, stderr: "papers: x: no such file or folder\n" }
   })
 }

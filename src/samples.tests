@@ -17,3 +17,8 @@ pub fn shipment(cargo: Str) -> Values {
     ("consignee", "Tan"),
   ])
 }
+
+// The same shipment, as the first line of a script.
+pub fn booking(cargo: Str) -> Text {
+  "shipment cargo={cargo} mode=sea destination=AU weight=900 consignee=Tan\n"
+}

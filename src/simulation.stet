@@ -1,9 +1,10 @@
 // Runs the desks on a simulated network, a tick at a time. A message takes one tick.
 import ./desk { Desk }
-import ./diagram { Diagram, Values }
+import ./diagram { Diagram }
 import ./event { Entry, Output }
 import ./message { Envelope }
 import ./revision { Revision }
+import ./script { Script }
 
 pub type Simulation {
   pub readonly diagram: Diagram,
@@ -13,8 +14,8 @@ pub type Simulation {
   in_flight: List<Envelope> = [],
 }
 
-pub fn Simulation.new(take diagram: Diagram, shipment: Values) -> Simulation {
-  revision = Revision.first(diagram, shipment)
+pub fn Simulation.new(take diagram: Diagram, script: Script) -> Simulation {
+  revision = Revision.first(diagram, script.shipment)
   desks = Map.of(diagram.desks.keys(), name => (name, Desk.new(name, diagram, revision)))
   Simulation { diagram, desks }
 }

@@ -1,7 +1,9 @@
-import ./samples { export_diagram, shipment }
+import ./samples { booking, export_diagram }
 
 fn run(cargo: Str) -> List<Entry> {
-  var simulation = Simulation.new(export_diagram(), shipment(cargo)), entries = List<Entry>()
+  export = export_diagram()
+  var simulation = Simulation.new(export, script.parse(booking(cargo), export))
+  var entries = List<Entry>()
   while not simulation.is_over { entries.append(simulation.advance()) }
   entries
 }

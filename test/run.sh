@@ -3,4 +3,15 @@
 set -eu
 examples=$(dirname "$0")/../examples
 
-test "$("$PROGRAM" "$examples/export.diagram")" = "8 steps"
+# Takes a script's name, the exit code that it should give, and a line that its report should have.
+check() {
+  code=0
+  "$PROGRAM" "$examples/export.diagram" "$examples/$1.script" > out || code=$?
+  if [ "$code" != "$2" ] || ! grep -qF -- "$3" out; then
+    echo "$1: expected exit code $2 and '$3', but got $code and:"
+    cat out
+    exit 1
+  fi
+}
+
+check plain 0 'release r1 RELEASES the shipment'

@@ -1,0 +1,94 @@
+// Puts each event into words, for the report's timeline.
+import ./diagram { Diagram, StepId, Values }
+import ./event { Entry, Event, Firing, Wait }
+import ./folder { Notice, Standing }
+import ./revision { Outcome }
+
+pub data Report { diagram: Diagram, is_verbose: Bool, node_width: Int }
+
+pub fn Report.new(take diagram: Diagram, is_verbose: Bool) -> Report {
+  node_width = diagram.desks.map(desk => desk.char_count()).max() else panic("a step has a desk")
+  Report { diagram, is_verbose, node_width }
+}
+
+// Returns the entry's line, or none if it's left out.
+pub fn Report.line(self, entry: Entry) -> Text? {
+  if is_routine(entry.event) and not @is_verbose { return none }
+  "{"{entry.at}".pad_start(4)}  {entry.node.pad_end(@node_width)}  {describe(@diagram, entry.event)}"
+}
+
+fn is_routine(event: Event) -> Bool { event is :filed(_, _) }
+
+fn describe(diagram: Diagram, event: Event) -> Text {
+  match event {
+    :waiting(wait) => describe_wait(diagram, wait)
+    :started(step, revision, until) =>
+      "{diagram.name(step)} r{revision} is under way, until tick {until}"
+    :fired(firing) => describe_firing(diagram, firing)
+    :filed(link, notice) =>
+      "{diagram.name(link.to)} files the notice of {diagram.name(link.from)} r{notice.revision}"
+  }
+}
+
+// The groups that a wait's branches are listed in, in order.
+const standings: List<(Standing, Text)> = [
+  (:coming, "still coming"),
+  (:outdated, "being redone"),
+  (:ahead, "for a revision not heard of yet"),
+  (:finished, "in hand"),
+  (:skipped, "not needed"),
+]
+
+fn describe_wait(diagram: Diagram, wait: Wait) -> Text {
+  var groups = List<Text>()
+  for (wanted, label) in standings {
+    members = wait.branches.filter(((_, standing)) => standing == wanted)
+    add_group(edit groups, label, members.map(((from, _)) => copy diagram.name(from)))
+  }
+
+  "{diagram.name(wait.step)} r{wait.revision} waits{listed(groups)}"
+}
+
+fn describe_firing(diagram: Diagram, firing: Firing) -> Text {
+  var in_hand = List<Text>(), not_needed = List<Text>()
+  for (from, notice) in firing.inputs {
+    if skip_reason(diagram, notice.outcome) is some(reason) {
+      not_needed.push("{diagram.name(from)} r{notice.revision} ({reason})")
+    } else {
+      in_hand.push("{diagram.name(from)} r{notice.revision}")
+    }
+  }
+
+  var groups = List<Text>()
+  if firing.notice.outcome is :finished {
+    add_group(edit groups, "in hand", in_hand)
+    add_group(edit groups, "not needed", not_needed)
+    add_group(edit groups, "used", assignments(firing.paper))
+  }
+
+  verdict = describe_outcome(diagram, firing.step, firing.notice.outcome)
+  "{diagram.name(firing.step)} r{firing.notice.revision} {verdict}{listed(groups)}"
+}
+
+fn describe_outcome(diagram: Diagram, step: StepId, outcome: Outcome) -> Text {
+  if skip_reason(diagram, outcome) is some(reason) { return "is skipped, since {reason}" }
+  if step == diagram.final_step() { "RELEASES the shipment" } else { "is finished" }
+}
+
+fn skip_reason(diagram: Diagram, outcome: Outcome) -> Text? {
+  match outcome {
+    :finished => none
+    :not_needed(field, value) => "{field} is {value}"
+    :skipped_with(step) => "{diagram.name(step)} was skipped"
+  }
+}
+
+fn assignments(values: Values) -> List<Text> { values.map((field, value) => "{field}={value}") }
+
+fn add_group(edit groups: List<Text>, label: Str, items: [Text]) {
+  if not items.is_empty() { groups.push("{label}: {items.join(", ")}") }
+}
+
+fn listed(groups: [Text]) -> Text {
+  if groups.is_empty() { "" } else { " [{groups.join("; ")}]" }
+}
