@@ -2,7 +2,8 @@
 import ./diagram { Diagram, Step, StepId }
 import ./event { Firing, Output, Wait }
 import ./folder { Folder, Notice }
-import ./message { Envelope, Link, Message }
+import ./message { Envelope, Link, Subject }
+import ./resender { Resender }
 import ./revision { Revision }
 
 // What a desk is doing about a step that's open.
@@ -13,6 +14,7 @@ pub type Desk {
   revision: Revision,
   folders: Map<StepId, Folder>,
   activities: Map<StepId, Activity> = Map(),
+  resender: Resender = Resender.new(),
 }
 
 pub fn Desk.new(name: Str, diagram: Diagram, revision: Revision) -> Desk {
@@ -22,18 +24,48 @@ pub fn Desk.new(name: Str, diagram: Diagram, revision: Revision) -> Desk {
 
 pub fn Desk.receive(edit self, envelope: Envelope, edit out: Output) {
   match envelope.message {
-    :notice(link, notice) => @receive_notice(link, notice, edit out)
+    :notice(link, notice) => if @file(link, notice, edit out) { out.sent.push(envelope.ack()) }
+    :ack(subject) => if @settle(subject) {
+      out.record(@name, :acknowledged(subject, envelope.from))
+    }
   }
 }
 
-fn Desk.receive_notice(edit self, link: Link, notice: Notice, edit out: Output) {
-  edit folder = @folders.get(link.to) else return
+// Returns whether the notice may be acknowledged, which is only once it's in the step's folder.
+fn Desk.file(edit self, link: Link, notice: Notice, edit out: Output) -> Bool {
+  edit folder = @folders.get(link.to) else return false
   if folder.file(link.from, notice) { out.record(@name, :filed(link, notice)) }
+  true
+}
+
+// Stops owing a message that has been acknowledged, and returns false if it wasn't owed.
+fn Desk.settle(edit self, subject: Subject) -> Bool {
+  match subject {
+    :notice(link, revision) => {
+      edit folder = @folders.get(link.from) else return false
+      folder.acknowledge(link.to, revision)
+    }
+  }
 }
 
 // Does one tick's work, once that tick's messages have been received.
 pub fn Desk.tick(edit self, diagram: Diagram, edit out: Output) {
-  for id in @folders.keys() { @attend(diagram, diagram.steps[id], edit out) }
+  for id in @folders.keys() { @attend(diagram.steps[id], edit out) }
+  @resender.send(@owed(diagram), edit out)
+}
+
+// The messages that haven't been acknowledged.
+fn Desk.owed(self, diagram: Diagram) -> List<Envelope> {
+  var owed = List<Envelope>()
+  for from, folder in @folders {
+    notice = folder.issued else continue
+    for to in folder.unacknowledged {
+      desk = diagram.steps[to].desk
+      owed.push(Envelope { from: @name, to: desk, message: :notice(Link { from, to }, notice) })
+    }
+  }
+
+  owed
 }
 
 // When the first of the papers that it's writing will be finished.
@@ -43,14 +75,14 @@ pub fn Desk.next_finish(self) -> Int? {
     .min()
 }
 
-fn Desk.attend(edit self, diagram: Diagram, step: Step, edit out: Output) {
+fn Desk.attend(edit self, step: Step, edit out: Output) {
   folder = @folders[step.id]
   if not folder.is_open(step, @revision) { return }
 
   outcome = folder.ready_outcome(step, @revision) else return @wait(step, edit out)
   if outcome is :finished and @work(step, edit out) > out.now { return }
 
-  @fire(diagram, step, edit out)
+  @fire(step, edit out)
 }
 
 // Reports what the step is waiting for, whenever that changes.
@@ -80,7 +112,7 @@ fn Desk.work(edit self, step: Step, edit out: Output) -> Int {
   finish
 }
 
-fn Desk.fire(edit self, diagram: Diagram, step: Step, edit out: Output) {
+fn Desk.fire(edit self, step: Step, edit out: Output) {
   edit folder = @folders[step.id]
   notice = folder.fire(step, @revision) else panic("attend found the step ready")
   inputs = step.branches.map(branch => (branch.from, folder.inputs[branch.from]))
@@ -88,9 +120,4 @@ fn Desk.fire(edit self, diagram: Diagram, step: Step, edit out: Output) {
   paper = Map.of(fields, field => (field, @revision.values[field]))
   out.record(@name, :fired(Firing { step: step.id, notice, inputs, paper }))
   _ = @activities.swap_remove(step.id)
-
-  for to in step.next {
-    message = Message.notice(Link { from: step.id, to }, notice)
-    out.sent.push(Envelope { from: @name, to: diagram.steps[to].desk, message })
-  }
 }

@@ -1,7 +1,7 @@
 // What happens in a run. The report is made from these.
 import ./diagram { StepId, Values }
 import ./folder { Notice, Standing }
-import ./message { Envelope, Link }
+import ./message { Envelope, Link, Subject }
 
 pub data Wait { step: StepId, revision: Int, branches: List<(StepId, Standing)> }
 
@@ -17,6 +17,10 @@ pub type Event =
   | started(step: StepId, revision: Int, until: Int)
   | fired(Firing)
   | filed(Link, Notice)
+  | acknowledged(Subject, by: Text)
+  | lost(Envelope)
+  | delayed(Envelope, arrival: Int)
+  | arrived_late(Envelope)
 
 pub data Entry { at: Int, node: Text, event: Event }
 

@@ -56,3 +56,18 @@ test "bad input exits with 2, and says where it is" with scenarios {
       == CommandResult { exit_code: 2, stderr: "papers: x: no such file or folder\n" }
   })
 }
+
+// The report of the small shipment, with these cues.
+fn report_of(cues: Str) -> Text {
+  write_file("script", small_booking + cues)
+  run_command("diagram script").stdout
+}
+
+test "lost and delayed messages are reported" with scenarios {
+  with_tool(() => {
+    text = report_of("at 0 lose 1 notice from hazmat\nat 0 delay 1 ack by 9")
+    expect text.contains("0  hazmat  LOST on the way to final: the notice of dg r1 for release\n")
+    expect text.contains("4  final   DELAYED until tick 14 on the way to sales: the acknowledgment")
+    expect text.contains("14  sales   arrives late from final: the acknowledgment of the notice")
+  })
+}

@@ -2,6 +2,7 @@
 import ./diagram { Diagram, StepId, Values }
 import ./event { Entry, Event, Firing, Wait }
 import ./folder { Notice, Standing }
+import ./message { Message, Subject }
 import ./revision { Outcome }
 
 pub data Report { diagram: Diagram, is_verbose: Bool, node_width: Int }
@@ -17,7 +18,7 @@ pub fn Report.line(self, entry: Entry) -> Text? {
   "{"{entry.at}".pad_start(4)}  {entry.node.pad_end(@node_width)}  {describe(@diagram, entry.event)}"
 }
 
-fn is_routine(event: Event) -> Bool { event is :filed(_, _) }
+fn is_routine(event: Event) -> Bool { event is :filed(_, _) | :acknowledged(_, _) }
 
 fn describe(diagram: Diagram, event: Event) -> Text {
   match event {
@@ -27,6 +28,25 @@ fn describe(diagram: Diagram, event: Event) -> Text {
     :fired(firing) => describe_firing(diagram, firing)
     :filed(link, notice) =>
       "{diagram.name(link.to)} files the notice of {diagram.name(link.from)} r{notice.revision}"
+    :acknowledged(subject, by) => "{by} has acknowledged {describe_subject(diagram, subject)}"
+    :lost(envelope) =>
+      "LOST on the way to {envelope.to}: {describe_message(diagram, envelope.message)}"
+    :delayed(envelope, arrival) => "DELAYED until tick {arrival} on the way to {envelope.to}: "
+      + describe_message(diagram, envelope.message)
+    :arrived_late(envelope) =>
+      "arrives late from {envelope.from}: {describe_message(diagram, envelope.message)}"
+  }
+}
+
+fn describe_message(diagram: Diagram, message: Message) -> Text {
+  subject = describe_subject(diagram, message.subject())
+  if message is :ack(_) { "the acknowledgment of {subject}" } else { subject }
+}
+
+fn describe_subject(diagram: Diagram, subject: Subject) -> Text {
+  match subject {
+    :notice(link, revision) =>
+      "the notice of {diagram.name(link.from)} r{revision} for {diagram.name(link.to)}"
   }
 }
 

@@ -2,22 +2,71 @@
 import ./diagram { Diagram, Values }
 import ./diagram_file { check_value }
 import ./lines { Line, Mistake }
+import ./network { Fault, Harm, Kind }
 
-pub data Script { shipment: Values }
+pub type Action = fault(Fault)
+
+pub data Cue { at: Int, action: Action }
+
+// The cues are in order of time. Those in one tick keep the file's order.
+pub data Script { shipment: Values, cues: List<Cue> }
 
 pub fn parse(text: Str, diagram: Diagram) -> Script {
-  var shipment: Values? = none
+  var booked: Values? = none, cues = List<Cue>()
   for line in lines.split(text) {
     match line.words {
       ["shipment", ..] => {
-        if shipment is not none { fail line.mistake("there's already a shipment") }
-        shipment = parse_shipment(line, diagram)
+        if booked is not none { fail line.mistake("there's already a shipment") }
+        booked = parse_shipment(line, diagram)
       }
-      else => fail line.mistake("expected shipment")
+      ["at", tick, _, ..] =>
+        cues.push(Cue { at: line.number_from(tick, 0), action: parse_action(line, diagram) })
+      else => fail line.mistake("expected: shipment FIELD=VALUE..., or: at TICK ACTION")
     }
   }
 
-  Script { shipment: shipment else fail Mistake { line: none, message: "there's no shipment" } }
+  shipment = booked else fail Mistake { line: none, message: "there's no shipment" }
+  Script { shipment, cues: cues.sorted_by(cue => cue.at) }
+}
+
+fn parse_action(line: Line, diagram: Diagram) -> Action {
+  words = line.words[2..]
+  match words {
+    ["lose", _, _, ..] => :fault(parse_fault(line, words[1..], :lose, diagram))
+    ["delay", _, _, ..] if words.last_items(2) is ["by", ticks] and words.size >= 5 => {
+      harm = Harm.delay(line.number_from(ticks, 1))
+      :fault(parse_fault(line, words[1..words.size - 2], harm, diagram))
+    }
+    else => fail line.mistake(expected_form(words[0]))
+  }
+}
+
+table expected_form(action: Str) -> Str {
+  "lose"  => "expected: lose COUNT KIND [from NODE] [to NODE]"
+  "delay" => "expected: delay COUNT KIND [from NODE] [to NODE] by TICKS"
+  else    => "expected lose or delay"
+}
+
+// Reads COUNT KIND [from NODE] [to NODE].
+fn parse_fault(line: Line, words: [Text], harm: Harm, diagram: Diagram) -> Fault {
+  kind = Kind.from_name(words[1].trim_suffix("s"))
+    else fail line.mistake("expected one of {Kind.all.map(each => "{each.name}s").join(", ")}")
+
+  var fault = Fault { harm, count: line.number_from(words[0], 1), kind }
+  for pair in words[2..].chunks(2) {
+    match pair {
+      ["from", node] if fault.from is none => fault.from = parse_node(line, node, diagram)
+      ["to", node] if fault.to is none => fault.to = parse_node(line, node, diagram)
+      else => fail line.mistake(expected_form(line.words[2]))
+    }
+  }
+
+  fault
+}
+
+fn parse_node(line: Line, name: Str, diagram: Diagram) -> Text {
+  if not diagram.desks.has(name) { fail line.mistake("there's no desk {name}") }
+  name
 }
 
 fn parse_shipment(line: Line, diagram: Diagram) -> Values {

@@ -16,3 +16,30 @@ test "a shipment gives each field once, with a value that it may have" {
   expect complaint("shipment color=red") == "there's no field color"
   expect complaint("shipment weight=") == "expected FIELD=VALUE, but found weight="
 }
+
+fn cues(text: Str) -> List<Cue> { parse(booking("general") + text, export_diagram()).cues }
+
+test "faults are read, and put in order of time" {
+  expect cues("at 9 lose 2 acks to final\nat 3 delay 1 message from sales to night by 7") == [
+    Cue {
+      at: 3,
+      action: :fault(Fault {
+        harm: :delay(7),
+        count: 1,
+        kind: :message,
+        from: "sales",
+        to: "night",
+      }),
+    },
+    Cue { at: 9, action: :fault(Fault { harm: :lose, count: 2, kind: :ack, to: "final" }) },
+  ]
+}
+
+test "a mistake in a fault is named" {
+  expect complaint("at 1 lose 0 acks") == "expected a number from 1 to 1,000,000,000, but found 0"
+  expect complaint("at 1000000001 lose 1 ack").starts_with("expected a number from 0 to")
+  expect complaint("at 1 lose 1 letter").starts_with("expected one of messages, notices")
+  expect complaint("at 1 lose 1 ack to nobody") == "there's no desk nobody"
+  expect complaint("at 1 lose 1 ack to final to sales").starts_with("expected: lose")
+  expect complaint("at 1 delay {each("1 ack", "by 3", "1 by 3")}").starts_with("expected: delay")
+}

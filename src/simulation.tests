@@ -1,8 +1,8 @@
 import ./samples { booking, export_diagram }
 
-fn run(cargo: Str) -> List<Entry> {
+fn run(cargo: Str, cues: Str = "") -> List<Entry> {
   export = export_diagram()
-  var simulation = Simulation.new(export, script.parse(booking(cargo), export))
+  var simulation = Simulation.new(export, script.parse(booking(cargo) + cues, export))
   var entries = List<Entry>()
   while not simulation.is_over { entries.append(simulation.advance()) }
   entries
@@ -42,4 +42,19 @@ test "a wait is reported each time that it changes" {
   })
 
   expect waits == ["coming coming coming", "skipped coming coming", "skipped finished coming"]
+}
+
+test "a lost skip notice is waited for, until it's sent again" {
+  expect firings(run("general", "at 0 lose 3 notices from carrier to final"))
+    .ends_with("export_permit@11 release@17")
+}
+
+test "lost acknowledgments cause repeats, but nothing fires twice" {
+  expect firings(run("hazardous", "at 0 lose 50 acks")) == firings(run("hazardous"))
+}
+
+test "a delayed notice is overtaken by its repeat, and changes nothing when it arrives" {
+  entries = run("general", "at 11 delay 1 notice to final by 30")
+  expect firings(entries).ends_with("export_permit@11 release@17")
+  expect entries.last() is some(Entry { at: 42, event: :arrived_late(_), .. })
 }

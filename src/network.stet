@@ -1,0 +1,73 @@
+// The simulated network. A message takes one tick, unless the script loses or delays it.
+import ./event { Output }
+import ./message { Envelope, Message }
+
+pub type Kind = message | notice | ack
+
+pub type Harm = lose | delay(ticks: Int)
+
+// Harms the next `count` messages that match. A `from` or `to` of none matches any node.
+pub data Fault { harm: Harm, count: Int, kind: Kind, from: Text? = none, to: Text? = none }
+
+type Delayed { arrival: Int, envelope: Envelope }
+
+pub type Network {
+  faults: List<Fault> = [],
+  in_flight: List<Envelope> = [],
+  delayed: List<Delayed> = [],
+}
+
+pub fn Network.new() -> Network { Network {} }
+
+pub fn Network.add_fault(edit self, take fault: Fault) { @faults.push(fault) }
+
+// Takes what was sent in this tick. If several faults match a message, the earliest applies.
+pub fn Network.carry(edit self, edit out: Output) {
+  for envelope in replace(edit out.sent, []) {
+    match @use_fault(envelope) {
+      none => @in_flight.push(envelope)
+      some(:lose) => out.record(envelope.from, :lost(envelope))
+      some(:delay(ticks)) => {
+        arrival = out.now + 1 + ticks
+        out.record(envelope.from, :delayed(envelope, arrival))
+        @delayed.push(Delayed { arrival, envelope })
+      }
+    }
+  }
+}
+
+// Returns the messages that arrive in this tick.
+pub fn Network.deliver(edit self, edit out: Output) -> List<Envelope> {
+  var arriving = replace(edit @in_flight, [])
+  for late in @delayed {
+    if late.arrival != out.now { continue }
+    out.record(late.envelope.to, :arrived_late(late.envelope))
+    arriving.push(late.envelope)
+  }
+
+  @delayed.retain(late => late.arrival > out.now)
+  arriving
+}
+
+pub fn Network.next_late_arrival(self) -> Int? { @delayed.map(late => late.arrival).min() }
+
+fn Network.use_fault(edit self, envelope: Envelope) -> Harm? {
+  at = try @faults.find_where(fault => fault.matches(envelope))
+  harm = @faults[at].harm
+  @faults[at].count -= 1
+  if @faults[at].count == 0 { _ = @faults.remove(at) }
+  harm
+}
+
+fn Fault.matches(self, envelope: Envelope) -> Bool {
+  (@kind is :message or @kind == kind_of(envelope.message))
+    and (@from is none or @from == envelope.from)
+    and (@to is none or @to == envelope.to)
+}
+
+fn kind_of(message: Message) -> Kind {
+  match message {
+    :notice(_, _) => :notice
+    :ack(_) => :ack
+  }
+}

@@ -1,0 +1,23 @@
+// Repeats each message until its sender no longer owes it.
+import ./event { Output }
+import ./message { Envelope, Subject }
+
+// This is longer than a round trip, so nothing is repeated on a healthy network.
+pub const resend_ticks = 4
+
+pub type Resender { first_sent: Map<(Text, Subject), Int> = Map() }
+
+pub fn Resender.new() -> Resender { Resender {} }
+
+// Takes all that a node owes in this tick, and sends what's new or is due again.
+pub fn Resender.send(edit self, take owed: List<Envelope>, edit out: Output) {
+  earlier = replace(edit @first_sent, Map())
+  for envelope in take owed {
+    key = (envelope.to, envelope.message.subject())
+    first = earlier.get(key) else out.now
+    @first_sent[key] = first
+    if (out.now - first) % resend_ticks == 0 {
+      out.sent.push(Envelope { ..envelope, is_repeat: first < out.now })
+    }
+  }
+}
