@@ -13,6 +13,8 @@ pub type Desk {
   name: Text,
   revision: Revision,
   folders: Map<StepId, Folder>,
+
+  // The fields above are saved before anything is sent. These are lost in a crash.
   activities: Map<StepId, Activity> = Map(),
   resender: Resender = Resender.new(),
 }
@@ -20,6 +22,11 @@ pub type Desk {
 pub fn Desk.new(name: Str, diagram: Diagram, revision: Revision) -> Desk {
   own = diagram.steps.filter(step => step.desk == name)
   Desk { name, revision, folders: Map.of(own, step => (step.id, Folder.new())) }
+}
+
+pub fn Desk.crash(edit self) {
+  @activities = Map()
+  @resender = Resender.new()
 }
 
 pub fn Desk.receive(edit self, envelope: Envelope, edit out: Output) {

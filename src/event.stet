@@ -21,6 +21,9 @@ pub type Event =
   | lost(Envelope)
   | delayed(Envelope, arrival: Int)
   | arrived_late(Envelope)
+  | missed(Envelope)  // It came while its node was down.
+  | crashed
+  | restarted
 
 pub data Entry { at: Int, node: Text, event: Event }
 

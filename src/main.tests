@@ -71,3 +71,12 @@ test "lost and delayed messages are reported" with scenarios {
     expect text.contains("14  sales   arrives late from final: the acknowledgment of the notice")
   })
 }
+
+test "a crash is reported, with what it misses" with scenarios {
+  with_tool(() => {
+    text = report_of("at 1 crash final\nat 20 restart final")
+    expect text.contains("1  final   CRASHES\n")
+    expect text.count("final   is down, and misses the notice of dg r1 for release\n") == 1
+    expect text.contains("20  final   restarts from what it had saved\n")
+  })
+}

@@ -35,6 +35,9 @@ fn describe(diagram: Diagram, event: Event) -> Text {
       + describe_message(diagram, envelope.message)
     :arrived_late(envelope) =>
       "arrives late from {envelope.from}: {describe_message(diagram, envelope.message)}"
+    :missed(envelope) => "is down, and misses {describe_message(diagram, envelope.message)}"
+    :crashed => "CRASHES"
+    :restarted => "restarts from what it had saved"
   }
 }
 

@@ -4,7 +4,7 @@ import ./diagram_file { check_value }
 import ./lines { Line, Mistake }
 import ./network { Fault, Harm, Kind }
 
-pub type Action = fault(Fault)
+pub type Action = fault(Fault) | crash(node: Text) | restart(node: Text)
 
 pub data Cue { at: Int, action: Action }
 
@@ -12,26 +12,45 @@ pub data Cue { at: Int, action: Action }
 pub data Script { shipment: Values, cues: List<Cue> }
 
 pub fn parse(text: Str, diagram: Diagram) -> Script {
-  var booked: Values? = none, cues = List<Cue>()
+  var booked: Values? = none, cues = List<(Line, Cue)>()
   for line in lines.split(text) {
     match line.words {
       ["shipment", ..] => {
         if booked is not none { fail line.mistake("there's already a shipment") }
         booked = parse_shipment(line, diagram)
       }
-      ["at", tick, _, ..] =>
-        cues.push(Cue { at: line.number_from(tick, 0), action: parse_action(line, diagram) })
+      ["at", tick, _, ..] => cues.push(
+        (line, Cue { at: line.number_from(tick, 0), action: parse_action(line, diagram) })
+      )
       else => fail line.mistake("expected: shipment FIELD=VALUE..., or: at TICK ACTION")
     }
   }
 
   shipment = booked else fail Mistake { line: none, message: "there's no shipment" }
-  Script { shipment, cues: cues.sorted_by(cue => cue.at) }
+  cues.sort_by(((_, cue)) => cue.at)
+  check_crashes(cues)
+  Script { shipment, cues: cues.map(((_, cue)) => cue) }
+}
+
+// Each node has to crash and restart by turns.
+fn check_crashes(cues: [(Line, Cue)]) {
+  var down = Set<Text>()
+  for (line, cue) in cues {
+    if cue.action is :crash(node) {
+      if down.has(node) { fail line.mistake("{node} is already down at tick {cue.at}") }
+      down.add(node)
+    } else if cue.action is :restart(node) {
+      if not down.has(node) { fail line.mistake("{node} isn't down at tick {cue.at}") }
+      _ = down.swap_remove(node)
+    }
+  }
 }
 
 fn parse_action(line: Line, diagram: Diagram) -> Action {
   words = line.words[2..]
   match words {
+    ["crash", node] => :crash(parse_node(line, node, diagram))
+    ["restart", node] => :restart(parse_node(line, node, diagram))
     ["lose", _, _, ..] => :fault(parse_fault(line, words[1..], :lose, diagram))
     ["delay", _, _, ..] if words.last_items(2) is ["by", ticks] and words.size >= 5 => {
       harm = Harm.delay(line.number_from(ticks, 1))
@@ -42,9 +61,11 @@ fn parse_action(line: Line, diagram: Diagram) -> Action {
 }
 
 table expected_form(action: Str) -> Str {
-  "lose"  => "expected: lose COUNT KIND [from NODE] [to NODE]"
-  "delay" => "expected: delay COUNT KIND [from NODE] [to NODE] by TICKS"
-  else    => "expected lose or delay"
+  "crash"   => "expected: crash NODE"
+  "restart" => "expected: restart NODE"
+  "lose"    => "expected: lose COUNT KIND [from NODE] [to NODE]"
+  "delay"   => "expected: delay COUNT KIND [from NODE] [to NODE] by TICKS"
+  else      => "expected crash, restart, lose or delay"
 }
 
 // Reads COUNT KIND [from NODE] [to NODE].

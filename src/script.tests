@@ -43,3 +43,12 @@ test "a mistake in a fault is named" {
   expect complaint("at 1 lose 1 ack to final to sales").starts_with("expected: lose")
   expect complaint("at 1 delay {each("1 ack", "by 3", "1 by 3")}").starts_with("expected: delay")
 }
+
+test "a node crashes and restarts by turns" {
+  start = booking("general")
+  expect cues("at 5 restart final\nat 2 crash final").map(cue => cue.action)
+    == [:crash("final"), :restart("final")]
+  expect complaint(start + "at 2 restart final") == "final isn't down at tick 2"
+  expect complaint(start + "at 2 crash final\nat 3 crash final")
+    == "final is already down at tick 3"
+}

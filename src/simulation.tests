@@ -58,3 +58,26 @@ test "a delayed notice is overtaken by its repeat, and changes nothing when it a
   expect firings(entries).ends_with("export_permit@11 release@17")
   expect entries.last() is some(Entry { at: 42, event: :arrived_late(_), .. })
 }
+
+test "a crash loses the paper that's under way, but not the notices that were filed" {
+  entries = run("general", "at 6 crash customs\nat 20 restart customs")
+  expect firings(entries).ends_with("invoice@4 origin_cert@23 export_permit@26 release@28")
+  expect entries.count(entry => entry.event is :filed(link, _) and link.to == 6) == 2
+}
+
+test "a crash just after firing doesn't fire it again, and its lost notice is still sent" {
+  cues = "at 11 lose 1 notice\nat 12 crash customs\nat 30 restart customs"
+  expect firings(run("general", cues)).ends_with("origin_cert@8 export_permit@11 release@32")
+}
+
+test "a desk that never restarts is never taken to have skipped" {
+  expect firings(run("general", "at 0 crash hazmat"))
+    == "booking@1 (health_cert@2) invoice@4 origin_cert@8 export_permit@11"
+}
+
+test "a very long outage takes no time to simulate" {
+  entries = run("general", "at 0 crash final\nat 1000000000 restart final")
+
+  // The last notice to be repeated is origin_cert's, in the tick of the restart.
+  expect firings(entries).ends_with("release@1000000002")
+}
