@@ -2,16 +2,15 @@
 import ./diagram { Diagram, Step, StepId }
 import ./event { Firing, Output, Wait }
 import ./folder { Folder, Notice }
-import ./message { Envelope, Link, Subject }
+import ./message { Bulletin, Envelope, Link, Subject }
 import ./resender { Resender }
-import ./revision { Revision }
 
 // What a desk is doing about a step that's open.
 type Activity = waiting(Wait) | working(revision: Int, until: Int)
 
 pub type Desk {
   name: Text,
-  revision: Revision,
+  bulletin: Frozen<Bulletin>,
   folders: Map<StepId, Folder>,
 
   // The fields above are saved before anything is sent. These are lost in a crash.
@@ -19,9 +18,9 @@ pub type Desk {
   resender: Resender = Resender.new(),
 }
 
-pub fn Desk.new(name: Str, diagram: Diagram, revision: Revision) -> Desk {
+pub fn Desk.new(name: Str, diagram: Diagram, bulletin: Frozen<Bulletin>) -> Desk {
   own = diagram.steps.filter(step => step.desk == name)
-  Desk { name, revision, folders: Map.of(own, step => (step.id, Folder.new())) }
+  Desk { name, bulletin, folders: Map.of(own, step => (step.id, Folder.new())) }
 }
 
 pub fn Desk.crash(edit self) {
@@ -32,6 +31,10 @@ pub fn Desk.crash(edit self) {
 pub fn Desk.receive(edit self, envelope: Envelope, edit out: Output) {
   match envelope.message {
     :notice(link, notice) => if @file(link, notice, edit out) { out.sent.push(envelope.ack()) }
+    :bulletin(bulletin) => {
+      @hear(bulletin, edit out)
+      out.sent.push(envelope.ack())
+    }
     :ack(subject) => if @settle(subject) {
       out.record(@name, :acknowledged(subject, envelope.from))
     }
@@ -45,6 +48,13 @@ fn Desk.file(edit self, link: Link, notice: Notice, edit out: Output) -> Bool {
   true
 }
 
+fn Desk.hear(edit self, bulletin: Frozen<Bulletin>, edit out: Output) {
+  if bulletin.number <= @bulletin.number { return }
+  reopened = @folders.keys().filter(id => bulletin.revision.due[id] > @bulletin.revision.due[id])
+  out.record(@name, :heard(bulletin.number, bulletin.revision.number, reopened))
+  @bulletin = bulletin
+}
+
 // Stops owing a message that has been acknowledged, and returns false if it wasn't owed.
 fn Desk.settle(edit self, subject: Subject) -> Bool {
   match subject {
@@ -52,6 +62,7 @@ fn Desk.settle(edit self, subject: Subject) -> Bool {
       edit folder = @folders.get(link.from) else return false
       folder.acknowledge(link.to, revision)
     }
+    :bulletin(_) => panic("only the office sends bulletins")
   }
 }
 
@@ -65,7 +76,10 @@ pub fn Desk.tick(edit self, diagram: Diagram, edit out: Output) {
 fn Desk.owed(self, diagram: Diagram) -> List<Envelope> {
   var owed = List<Envelope>()
   for from, folder in @folders {
-    notice = folder.issued else continue
+    // Once a step is reopened, its old notice is of no use to anyone.
+    if folder.is_open(diagram.steps[from], @bulletin.revision) { continue }
+
+    notice = folder.issued else panic("a step that isn't open has fired")
     for to in folder.unacknowledged {
       desk = diagram.steps[to].desk
       owed.push(Envelope { from: @name, to: desk, message: :notice(Link { from, to }, notice) })
@@ -84,9 +98,9 @@ pub fn Desk.next_finish(self) -> Int? {
 
 fn Desk.attend(edit self, step: Step, edit out: Output) {
   folder = @folders[step.id]
-  if not folder.is_open(step, @revision) { return }
+  if not folder.is_open(step, @bulletin.revision) { return }
 
-  outcome = folder.ready_outcome(step, @revision) else return @wait(step, edit out)
+  outcome = folder.ready_outcome(step, @bulletin.revision) else return @wait(step, edit out)
   if outcome is :finished and @work(step, edit out) > out.now { return }
 
   @fire(step, edit out)
@@ -97,8 +111,10 @@ fn Desk.wait(edit self, step: Step, edit out: Output) {
   folder = @folders[step.id]
   wait = Wait {
     step: step.id,
-    revision: @revision.due[step.id],
-    branches: step.branches.map(branch => (branch.from, folder.standing(branch.from, @revision))),
+    revision: @bulletin.revision.due[step.id],
+    branches: step.branches.map(
+      branch => (branch.from, folder.standing(branch.from, @bulletin.revision))
+    ),
   }
 
   if @activities.get(step.id) is some(:waiting(reported)) and reported == wait { return }
@@ -108,7 +124,7 @@ fn Desk.wait(edit self, step: Step, edit out: Output) {
 
 // Starts the step's paper unless that's under way, and returns when it will be finished.
 fn Desk.work(edit self, step: Step, edit out: Output) -> Int {
-  due = @revision.due[step.id]
+  due = @bulletin.revision.due[step.id]
   if @activities.get(step.id) is some(:working(revision, until)) and revision == due {
     return until
   }
@@ -121,10 +137,10 @@ fn Desk.work(edit self, step: Step, edit out: Output) -> Int {
 
 fn Desk.fire(edit self, step: Step, edit out: Output) {
   edit folder = @folders[step.id]
-  notice = folder.fire(step, @revision) else panic("attend found the step ready")
+  notice = folder.fire(step, @bulletin.revision) else panic("attend found the step ready")
   inputs = step.branches.map(branch => (branch.from, folder.inputs[branch.from]))
   fields = if notice.outcome is :finished { step.inputs[..] } else { [] }
-  paper = Map.of(fields, field => (field, @revision.values[field]))
+  paper = Map.of(fields, field => (field, @bulletin.revision.values[field]))
   out.record(@name, :fired(Firing { step: step.id, notice, inputs, paper }))
   _ = @activities.swap_remove(step.id)
 }

@@ -1,5 +1,5 @@
 // Reads a diagram from its file. README.md describes the format.
-import ./diagram { Branch, Condition, Diagram, Step, StepId, office }
+import ./diagram { Branch, Condition, Diagram, Step, StepId, office_name }
 import ./lines { Line, Mistake }
 
 type Draft {
@@ -57,7 +57,7 @@ table expected_form(keyword: Str) -> Str {
 }
 
 fn Draft.add_desk(edit self, line: Line, name: Str) {
-  if name == office { fail line.mistake("no desk may be named {office}") }
+  if name == office_name { fail line.mistake("no desk may be named {office_name}") }
   if @desks.has(name) { fail line.mistake("there's already a desk {name}") }
   @desks.add(name)
 }

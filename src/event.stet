@@ -2,6 +2,7 @@
 import ./diagram { StepId, Values }
 import ./folder { Notice, Standing }
 import ./message { Envelope, Link, Subject }
+import ./revision { Amendment }
 
 pub data Wait { step: StepId, revision: Int, branches: List<(StepId, Standing)> }
 
@@ -13,9 +14,14 @@ pub data Firing {
 }
 
 pub type Event =
+  | amended(Amendment)
+  | nothing_amended(Values)
+  | order_held  // The office is down.
+  | heard(bulletin: Int, revision: Int, reopened: List<StepId>)
   | waiting(Wait)
   | started(step: StepId, revision: Int, until: Int)
   | fired(Firing)
+  | overtaken(released: Int, due: Int)  // The final desk fired before word of an amendment came.
   | filed(Link, Notice)
   | acknowledged(Subject, by: Text)
   | lost(Envelope)

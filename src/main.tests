@@ -80,3 +80,20 @@ test "a crash is reported, with what it misses" with scenarios {
     expect text.contains("20  final   restarts from what it had saved\n")
   })
 }
+
+test "an amendment is reported, with why each step is reopened" with scenarios {
+  with_tool(() => {
+    text = report_of(
+      "at 4 amend weight=7 cargo=general\nat 4 lose 1 bulletin to final\nat 30 amend weight=7"
+    )
+    expect text.contains(
+      "to r2: weight=7 [reopens: invoice (used weight), release (after invoice)]"
+    )
+    expect text.contains("5  sales   hears of r2, in bulletin 2 [reopens: invoice]\n")
+    expect text.contains("5  final   that release of r1 is OUT OF DATE")
+    expect text.contains(
+      "release r2 RELEASES the shipment [in hand: invoice r2; not needed: dg r1 ("
+    )
+    expect text.contains("30  office  makes no revision, as it already has weight=7\n")
+  })
+}

@@ -2,7 +2,7 @@
 import ./event { Output }
 import ./message { Envelope, Message }
 
-pub type Kind = message | notice | ack
+pub type Kind = message | notice | bulletin | ack
 
 pub type Harm = lose | delay(ticks: Int)
 
@@ -68,6 +68,7 @@ fn Fault.matches(self, envelope: Envelope) -> Bool {
 fn kind_of(message: Message) -> Kind {
   match message {
     :notice(_, _) => :notice
+    :bulletin(_) => :bulletin
     :ack(_) => :ack
   }
 }

@@ -1,14 +1,15 @@
 // Puts each event into words, for the report's timeline.
-import ./diagram { Diagram, StepId, Values }
+import ./diagram { Diagram, StepId, Values, office_name }
 import ./event { Entry, Event, Firing, Wait }
 import ./folder { Notice, Standing }
 import ./message { Message, Subject }
-import ./revision { Outcome }
+import ./revision { Amendment, Outcome }
 
 pub data Report { diagram: Diagram, is_verbose: Bool, node_width: Int }
 
 pub fn Report.new(take diagram: Diagram, is_verbose: Bool) -> Report {
-  node_width = diagram.desks.map(desk => desk.char_count()).max() else panic("a step has a desk")
+  var node_width = office_name.size
+  for desk in diagram.desks { node_width = max(node_width, desk.char_count()) }
   Report { diagram, is_verbose, node_width }
 }
 
@@ -18,14 +19,28 @@ pub fn Report.line(self, entry: Entry) -> Text? {
   "{"{entry.at}".pad_start(4)}  {entry.node.pad_end(@node_width)}  {describe(@diagram, entry.event)}"
 }
 
-fn is_routine(event: Event) -> Bool { event is :filed(_, _) | :acknowledged(_, _) }
+fn is_routine(event: Event) -> Bool {
+  if event is :heard(_, _, reopened) { return reopened.is_empty() }
+  event is :filed(_, _) | :acknowledged(_, _)
+}
 
 fn describe(diagram: Diagram, event: Event) -> Text {
   match event {
+    :amended(amendment) => describe_amendment(diagram, amendment)
+    :nothing_amended(values) =>
+      "makes no revision, as it already has {assignments(values).join(", ")}"
+    :order_held => "is down, so an order waits for it"
+    :heard(bulletin, revision, reopened) => {
+      var groups = List<Text>()
+      add_group(edit groups, "reopens", reopened.map(step => copy diagram.name(step)))
+      "hears of r{revision}, in bulletin {bulletin}{listed(groups)}"
+    }
     :waiting(wait) => describe_wait(diagram, wait)
     :started(step, revision, until) =>
       "{diagram.name(step)} r{revision} is under way, until tick {until}"
     :fired(firing) => describe_firing(diagram, firing)
+    :overtaken(released, due) =>
+      "that release of r{released} is OUT OF DATE, as word of r{due} hadn't reached this desk"
     :filed(link, notice) =>
       "{diagram.name(link.to)} files the notice of {diagram.name(link.from)} r{notice.revision}"
     :acknowledged(subject, by) => "{by} has acknowledged {describe_subject(diagram, subject)}"
@@ -50,7 +65,24 @@ fn describe_subject(diagram: Diagram, subject: Subject) -> Text {
   match subject {
     :notice(link, revision) =>
       "the notice of {diagram.name(link.from)} r{revision} for {diagram.name(link.to)}"
+    :bulletin(number) => "bulletin {number}"
   }
+}
+
+fn describe_amendment(diagram: Diagram, amendment: Amendment) -> Text {
+  var reopened = List<Text>()
+  for step, cause in amendment.causes {
+    match cause {
+      none => {}
+      some(:used(field)) => reopened.push("{diagram.name(step)} (used {field})")
+      some(:depends_on(from)) => reopened.push("{diagram.name(step)} (after {diagram.name(from)})")
+    }
+  }
+
+  revision = amendment.revision
+  changes = amendment.changed.map(field => "{field}={revision.values[field]}").join(", ")
+  effect = if reopened.is_empty() { "no step used that" } else { "reopens: {reopened.join(", ")}" }
+  "AMENDS the shipment to r{revision.number}: {changes} [{effect}]"
 }
 
 // The groups that a wait's branches are listed in, in order.

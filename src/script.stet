@@ -1,10 +1,11 @@
 // Reads a script: a shipment, and what happens to it. README.md describes the format.
-import ./diagram { Diagram, Values }
+import ./diagram { Diagram, Values, office_name }
 import ./diagram_file { check_value }
 import ./lines { Line, Mistake }
 import ./network { Fault, Harm, Kind }
+import ./office { Order }
 
-pub type Action = fault(Fault) | crash(node: Text) | restart(node: Text)
+pub type Action = order(Order) | fault(Fault) | crash(node: Text) | restart(node: Text)
 
 pub data Cue { at: Int, action: Action }
 
@@ -49,6 +50,7 @@ fn check_crashes(cues: [(Line, Cue)]) {
 fn parse_action(line: Line, diagram: Diagram) -> Action {
   words = line.words[2..]
   match words {
+    ["amend", _, ..] => :order(:amend(parse_values(line, words[1..], diagram)))
     ["crash", node] => :crash(parse_node(line, node, diagram))
     ["restart", node] => :restart(parse_node(line, node, diagram))
     ["lose", _, _, ..] => :fault(parse_fault(line, words[1..], :lose, diagram))
@@ -61,11 +63,12 @@ fn parse_action(line: Line, diagram: Diagram) -> Action {
 }
 
 table expected_form(action: Str) -> Str {
+  "amend"   => "expected: amend FIELD=VALUE..."
   "crash"   => "expected: crash NODE"
   "restart" => "expected: restart NODE"
   "lose"    => "expected: lose COUNT KIND [from NODE] [to NODE]"
   "delay"   => "expected: delay COUNT KIND [from NODE] [to NODE] by TICKS"
-  else      => "expected crash, restart, lose or delay"
+  else      => "expected amend, crash, restart, lose or delay"
 }
 
 // Reads COUNT KIND [from NODE] [to NODE].
@@ -86,7 +89,10 @@ fn parse_fault(line: Line, words: [Text], harm: Harm, diagram: Diagram) -> Fault
 }
 
 fn parse_node(line: Line, name: Str, diagram: Diagram) -> Text {
-  if not diagram.desks.has(name) { fail line.mistake("there's no desk {name}") }
+  if name != office_name and not diagram.desks.has(name) {
+    fail line.mistake("there's no desk {name}")
+  }
+
   name
 }
 

@@ -52,3 +52,9 @@ test "a node crashes and restarts by turns" {
   expect complaint(start + "at 2 crash final\nat 3 crash final")
     == "final is already down at tick 3"
 }
+
+test "an amendment is checked as a shipment is" {
+  expect cues("at 1 amend mode=air")[0].action == :order(:amend(Map.of_pairs([("mode", "air")])))
+  expect complaint("at 1 amend mode=rail") == "mode can't be rail, only sea, air"
+  expect complaint("at 1 amend") == "expected: amend FIELD=VALUE..."
+}

@@ -1,11 +1,11 @@
 // Runs the nodes on the simulated network, a tick at a time, and plays the script's cues.
 import ./desk { Desk }
-import ./diagram { Diagram }
+import ./diagram { Diagram, office_name }
 import ./event { Entry, Output }
-import ./message { Envelope }
+import ./message { Bulletin, Envelope }
 import ./network { Network }
+import ./office { Office, Order }
 import ./resender { resend_ticks }
-import ./revision { Revision }
 import ./script { Action, Cue, Script }
 
 // In this long, every message that's owed is sent again, and could be acknowledged. If there has
@@ -14,8 +14,10 @@ const settling_ticks = resend_ticks + 2
 
 pub type Simulation {
   pub readonly diagram: Diagram,
+  pub readonly office: Office,
   pub readonly desks: Map<Text, Desk>,
   pub readonly down: Set<Text> = Set(),
+  pub readonly held_orders: List<Order> = [],  // These came while the office was down.
   pub readonly is_over: Bool = false,
   network: Network = Network.new(),
   cues: List<Cue>,  // The next one is last.
@@ -24,9 +26,9 @@ pub type Simulation {
 }
 
 pub fn Simulation.new(take diagram: Diagram, script: Script) -> Simulation {
-  revision = Revision.first(diagram, script.shipment)
-  desks = Map.of(diagram.desks.keys(), name => (name, Desk.new(name, diagram, revision)))
-  Simulation { diagram, desks, cues: script.cues.reversed() }
+  bulletin = Frozen.of(Bulletin.first(diagram, script.shipment))
+  desks = Map.of(diagram.desks.keys(), name => (name, Desk.new(name, diagram, bulletin)))
+  Simulation { diagram, office: Office.new(diagram, bulletin), desks, cues: script.cues.reversed() }
 }
 
 // Runs one tick, and returns what happened in it.
@@ -40,10 +42,12 @@ fn Simulation.tick(edit self) -> List<Entry> {
   var out = Output { now: @now }
   while @cues.last()?.at == @now and @cues.pop() is some(cue) { @play(cue.action, edit out) }
   for envelope in @network.deliver(edit out) { @deliver(envelope, edit out) }
+  if not @down.has(office_name) { @office.tick(edit out) }
   for name, edit desk in @desks {
     if not @down.has(name) { desk.tick(@diagram, edit out) }
   }
 
+  @flag_overtaken_release(edit out)
   @network.carry(edit out)
 
   if not out.entries.is_empty() { @last_event = @now }
@@ -54,27 +58,48 @@ fn Simulation.tick(edit self) -> List<Entry> {
 
 fn Simulation.play(edit self, action: Action, edit out: Output) {
   match action {
+    :order(order) if @down.has(office_name) => {
+      @held_orders.push(order)
+      out.record(office_name, :order_held)
+    }
+    :order(order) => @office.enter(@diagram, order, edit out)
     :fault(fault) => {
       @network.add_fault(fault)
       @last_event = @now  // A repeat may be about to meet it.
     }
     :crash(node) => {
       @down.add(node)
-      @desks[node].crash()
+      if node == office_name { @office.crash() } else { @desks[node].crash() }
       out.record(node, :crashed)
     }
     :restart(node) => {
       _ = @down.swap_remove(node)
       out.record(node, :restarted)
+      if node == office_name {
+        for order in replace(edit @held_orders, []) { @office.enter(@diagram, order, edit out) }
+      }
     }
   }
 }
 
 fn Simulation.deliver(edit self, envelope: Envelope, edit out: Output) {
-  if not @down.has(envelope.to) {
+  if @down.has(envelope.to) {
+    if not envelope.is_repeat { out.record(envelope.to, :missed(envelope)) }
+  } else if envelope.to == office_name {
+    @office.receive(envelope, edit out)
+  } else {
     @desks[envelope.to].receive(envelope, edit out)
-  } else if not envelope.is_repeat {
-    out.record(envelope.to, :missed(envelope))
+  }
+}
+
+// No desk can know of an amendment that's still on its way, but the report's reader should.
+fn Simulation.flag_overtaken_release(self, edit out: Output) {
+  final = @diagram.final_step()
+  due = @office.bulletin.revision.due[final]
+  for entry in copy out.entries {
+    if entry.event is :fired(firing) and firing.step == final and firing.notice.revision < due {
+      out.record(entry.node, :overtaken(firing.notice.revision, due))
+    }
   }
 }
 

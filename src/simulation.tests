@@ -81,3 +81,40 @@ test "a very long outage takes no time to simulate" {
   // The last notice to be repeated is origin_cert's, in the tick of the restart.
   expect firings(entries).ends_with("release@1000000002")
 }
+
+// The same, for the firings from this tick on.
+fn firings_from(tick: Int, entries: [Entry]) -> Text {
+  firings(entries.filter(each => each.at >= tick))
+}
+
+test "an amendment after the release redoes only what it reopens" {
+  expect firings_from(20, run("hazardous", "at 20 amend mode=air")) == "dg_approval@23 release@25"
+  expect firings_from(20, run("general", "at 20 amend mode=air")) == ""
+}
+
+test "an amendment can turn a skip into a paper" {
+  expect firings_from(20, run("general", "at 20 amend cargo=hazardous"))
+    == "(health_cert@21) dg_declaration@25 export_permit@28 dg_approval@28 release@30"
+}
+
+test "a paper that's under way starts again only if it's reopened" {
+  expect firings(run("general", "at 6 amend weight=1"))
+    .ends_with("origin_cert@8 export_permit@13 release@15")
+}
+
+test "a desk that misses a bulletin catches up from the next" {
+  cues = "at 19 crash hazmat\nat 20 amend weight=1\nat 21 amend mode=air\nat 22 restart hazmat"
+  expect firings_from(20, run("hazardous", cues))
+    == "dg_declaration@26 export_permit@27 dg_approval@29 release@31"
+}
+
+test "a release that crosses an amendment is flagged, and then made again" {
+  entries = run("general", "at 12 lose 1 bulletin to final\nat 12 amend weight=1")
+  expect firings_from(12, entries) == "release@13 export_permit@19 release@21"
+  expect entries.count(entry => entry.event is :overtaken(1, 2)) == 1
+}
+
+test "an amendment waits for the office to restart" {
+  cues = "at 15 crash office\nat 20 amend weight=1\nat 30 restart office"
+  expect firings_from(15, run("general", cues)) == "export_permit@37 release@39"
+}

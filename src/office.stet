@@ -1,0 +1,53 @@
+// The rules that the office follows. It numbers the amendments, and tells every desk of them.
+import ./diagram { Diagram, Values, office_name }
+import ./event { Output }
+import ./message { Bulletin, Envelope }
+import ./resender { Resender }
+
+pub type Order = amend(Values)
+
+pub type Office {
+  pub readonly bulletin: Frozen<Bulletin>,
+  acknowledged: Map<Text, Int>,  // The latest bulletin that each desk is known to have.
+
+  // The fields above are saved before anything is sent. This is lost in a crash.
+  resender: Resender = Resender.new(),
+}
+
+// Every desk starts with the first bulletin.
+pub fn Office.new(diagram: Diagram, bulletin: Frozen<Bulletin>) -> Office {
+  Office { bulletin, acknowledged: Map.of(diagram.desks.keys(), desk => (desk, bulletin.number)) }
+}
+
+pub fn Office.crash(edit self) { @resender = Resender.new() }
+
+pub fn Office.enter(edit self, diagram: Diagram, order: Order, edit out: Output) {
+  match order {
+    :amend(changes) => @amend(diagram, changes, edit out)
+  }
+}
+
+fn Office.amend(edit self, diagram: Diagram, changes: Values, edit out: Output) {
+  amendment = @bulletin.revision.amend(diagram, changes)
+    else return out.record(office_name, :nothing_amended(changes))
+  @bulletin = Frozen.of(Bulletin { number: @bulletin.number + 1, revision: amendment.revision })
+  out.record(office_name, :amended(amendment))
+}
+
+pub fn Office.receive(edit self, envelope: Envelope, edit out: Output) {
+  :ack(:bulletin(number)) = envelope.message else panic("desks only send it acknowledgments")
+  if number <= @acknowledged[envelope.from] { return }
+  @acknowledged[envelope.from] = number
+  out.record(office_name, :acknowledged(:bulletin(number), envelope.from))
+}
+
+pub fn Office.tick(edit self, edit out: Output) {
+  var owed = List<Envelope>()
+  for desk, number in @acknowledged {
+    if number < @bulletin.number {
+      owed.push(Envelope { from: office_name, to: desk, message: :bulletin(@bulletin) })
+    }
+  }
+
+  @resender.send(owed, edit out)
+}
