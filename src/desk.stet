@@ -4,6 +4,7 @@ import ./event { Firing, Output, Wait }
 import ./folder { Folder, Notice }
 import ./message { Bulletin, Envelope, Link, Subject }
 import ./resender { Resender }
+import ./slot { Handover, Slot }
 
 // What a desk is doing about a step that's open.
 type Activity = waiting(Wait) | working(revision: Int, until: Int)
@@ -11,7 +12,7 @@ type Activity = waiting(Wait) | working(revision: Int, until: Int)
 pub type Desk {
   name: Text,
   bulletin: Frozen<Bulletin>,
-  folders: Map<StepId, Folder>,
+  slots: Map<StepId, Slot>,
 
   // The fields above are saved before anything is sent. These are lost in a crash.
   activities: Map<StepId, Activity> = Map(),
@@ -20,69 +21,115 @@ pub type Desk {
 
 pub fn Desk.new(name: Str, diagram: Diagram, bulletin: Frozen<Bulletin>) -> Desk {
   own = diagram.steps.filter(step => step.desk == name)
-  Desk { name, bulletin, folders: Map.of(own, step => (step.id, Folder.new())) }
+  Desk { name, bulletin, slots: Map.of(own, step => (step.id, Slot.first())) }
 }
+
+// Returns the step's folder, if this desk holds it.
+pub fn Desk.folder(self, step: StepId) -> edit Folder? { (try @slots.get(step)).held() }
 
 pub fn Desk.crash(edit self) {
   @activities = Map()
   @resender = Resender.new()
 }
 
+// A repeat is acknowledged too, since the first acknowledgment may have been lost.
 pub fn Desk.receive(edit self, envelope: Envelope, edit out: Output) {
   match envelope.message {
-    :notice(link, notice) => if @file(link, notice, edit out) { out.sent.push(envelope.ack()) }
-    :bulletin(bulletin) => {
-      @hear(bulletin, edit out)
-      out.sent.push(envelope.ack())
+    :notice(link, notice) => {
+      // Only the folder's holder may acknowledge a notice. Its sender keeps trying until one does.
+      edit folder = @folder(link.to) else {
+        if not envelope.is_repeat { out.record(@name, :turned_away(link, notice)) }
+        return
+      }
+
+      if folder.file(link.from, notice) { out.record(@name, :filed(link, notice)) }
     }
-    :ack(subject) => if @settle(subject) {
-      out.record(@name, :acknowledged(subject, envelope.from))
+    :bulletin(bulletin) => @hear(bulletin, edit out)
+    :handover(step, handover, bulletin) => {
+      @hear(bulletin, edit out)
+      @take_over(step, handover, envelope.from, edit out)
+    }
+    :ack(subject) => {
+      if @settle(subject) { out.record(@name, :acknowledged(subject, envelope.from)) }
+      return
     }
   }
-}
 
-// Returns whether the notice may be acknowledged, which is only once it's in the step's folder.
-fn Desk.file(edit self, link: Link, notice: Notice, edit out: Output) -> Bool {
-  edit folder = @folders.get(link.to) else return false
-  if folder.file(link.from, notice) { out.record(@name, :filed(link, notice)) }
-  true
+  out.sent.push(envelope.ack())
 }
 
 fn Desk.hear(edit self, bulletin: Frozen<Bulletin>, edit out: Output) {
   if bulletin.number <= @bulletin.number { return }
-  reopened = @folders.keys().filter(id => bulletin.revision.due[id] > @bulletin.revision.due[id])
+  reopened = @held_steps().filter(id => bulletin.revision.due[id] > @bulletin.revision.due[id])
   out.record(@name, :heard(bulletin.number, bulletin.revision.number, reopened))
   @bulletin = bulletin
+}
+
+fn Desk.take_over(edit self, step: StepId, handover: Handover, from: Str, edit out: Output) {
+  if @slots.get_or_insert(step, Slot.empty()).accept(handover) {
+    out.record(@name, :took_over(step, handover.folder, from))
+  }
 }
 
 // Stops owing a message that has been acknowledged, and returns false if it wasn't owed.
 fn Desk.settle(edit self, subject: Subject) -> Bool {
   match subject {
     :notice(link, revision) => {
-      edit folder = @folders.get(link.from) else return false
+      edit folder = @folder(link.from) else return false
       folder.acknowledge(link.to, revision)
     }
+    :handover(step, move) => @slots[step].acknowledge(move)
     :bulletin(_) => panic("only the office sends bulletins")
   }
 }
 
 // Does one tick's work, once that tick's messages have been received.
 pub fn Desk.tick(edit self, diagram: Diagram, edit out: Output) {
-  for id in @folders.keys() { @attend(diagram.steps[id], edit out) }
+  for id in @held_steps() {
+    if @bulletin.desks[id] == @name {
+      @attend(diagram.steps[id], edit out)
+    } else {
+      @hand_over(id, edit out)
+    }
+  }
+
   @resender.send(@owed(diagram), edit out)
+}
+
+fn Desk.held_steps(self) -> List<StepId> {
+  @slots.filter_map((id, slot) => if slot.held() is none { none } else { id })
+}
+
+// The folder of one of `held_steps`.
+fn Desk.held(self, step: StepId) -> edit Folder { @folder(step) else panic("the desk holds it") }
+
+fn Desk.hand_over(edit self, step: StepId, edit out: Output) {
+  to = @bulletin.desks[step]
+  out.record(@name, :handed_over(step, @held(step), to))
+  @slots[step].hand_over(to)
+  _ = @activities.swap_remove(step)
 }
 
 // The messages that haven't been acknowledged.
 fn Desk.owed(self, diagram: Diagram) -> List<Envelope> {
   var owed = List<Envelope>()
-  for from, folder in @folders {
+  for id, slot in @slots {
+    if slot.outgoing is some(handover) {
+      owed.push(Envelope {
+        from: @name,
+        to: handover.to,
+        message: :handover(id, handover, @bulletin),
+      })
+    }
+
     // Once a step is reopened, its old notice is of no use to anyone.
-    if folder.is_open(diagram.steps[from], @bulletin.revision) { continue }
+    folder = slot.held() else continue
+    if folder.is_open(diagram.steps[id], @bulletin.revision) { continue }
 
     notice = folder.issued else panic("a step that isn't open has fired")
-    for to in folder.unacknowledged {
-      desk = diagram.steps[to].desk
-      owed.push(Envelope { from: @name, to: desk, message: :notice(Link { from, to }, notice) })
+    for next in folder.unacknowledged {
+      link = Link { from: id, to: next }
+      owed.push(Envelope { from: @name, to: @bulletin.desks[next], message: :notice(link, notice) })
     }
   }
 
@@ -97,7 +144,7 @@ pub fn Desk.next_finish(self) -> Int? {
 }
 
 fn Desk.attend(edit self, step: Step, edit out: Output) {
-  folder = @folders[step.id]
+  folder = @held(step.id)
   if not folder.is_open(step, @bulletin.revision) { return }
 
   outcome = folder.ready_outcome(step, @bulletin.revision) else return @wait(step, edit out)
@@ -108,7 +155,7 @@ fn Desk.attend(edit self, step: Step, edit out: Output) {
 
 // Reports what the step is waiting for, whenever that changes.
 fn Desk.wait(edit self, step: Step, edit out: Output) {
-  folder = @folders[step.id]
+  folder = @held(step.id)
   wait = Wait {
     step: step.id,
     revision: @bulletin.revision.due[step.id],
@@ -136,7 +183,7 @@ fn Desk.work(edit self, step: Step, edit out: Output) -> Int {
 }
 
 fn Desk.fire(edit self, step: Step, edit out: Output) {
-  edit folder = @folders[step.id]
+  edit folder = @held(step.id)
   notice = folder.fire(step, @bulletin.revision) else panic("attend found the step ready")
   inputs = step.branches.map(branch => (branch.from, folder.inputs[branch.from]))
   fields = if notice.outcome is :finished { step.inputs[..] } else { [] }

@@ -1,6 +1,6 @@
 // What happens in a run. The report is made from these.
 import ./diagram { StepId, Values }
-import ./folder { Notice, Standing }
+import ./folder { Folder, Notice, Standing }
 import ./message { Envelope, Link, Subject }
 import ./revision { Amendment }
 
@@ -16,6 +16,7 @@ pub data Firing {
 pub type Event =
   | amended(Amendment)
   | nothing_amended(Values)
+  | reassigned(steps: List<StepId>, to: Text, leaver: Text?)
   | order_held  // The office is down.
   | heard(bulletin: Int, revision: Int, reopened: List<StepId>)
   | waiting(Wait)
@@ -23,6 +24,9 @@ pub type Event =
   | fired(Firing)
   | overtaken(released: Int, due: Int)  // The final desk fired before word of an amendment came.
   | filed(Link, Notice)
+  | turned_away(Link, Notice)  // The desk doesn't hold the folder that it's for.
+  | handed_over(StepId, Folder, to: Text)
+  | took_over(StepId, Folder, from: Text)
   | acknowledged(Subject, by: Text)
   | lost(Envelope)
   | delayed(Envelope, arrival: Int)

@@ -97,3 +97,13 @@ test "an amendment is reported, with why each step is reopened" with scenarios {
     expect text.contains("30  office  makes no revision, as it already has weight=7\n")
   })
 }
+
+test "a handover is reported, with the notices that it keeps" with scenarios {
+  with_tool(() => {
+    text = report_of("at 1 replace final with night")
+    expect text.contains("1  office  REASSIGNS release to night, as final is leaving\n")
+    expect text.contains("2  final   hands release over to night [notices kept: dg r1]\n")
+    expect text.contains("3  night   takes release over from final [notices kept: dg r1]\n")
+    expect text.contains("5  night   release r1 RELEASES the shipment")
+  })
+}

@@ -2,21 +2,33 @@
 import ./diagram { Diagram, StepId, Values }
 import ./folder { Notice }
 import ./revision { Revision }
+import ./slot { Handover }
 
 // A branch of the diagram, along which notices travel.
 pub data Link { from: StepId, to: StepId }
 
 // All that the office has decided so far. A desk needs only the latest, and may miss the others.
-pub data Bulletin { number: Int, revision: Revision }
-
-pub fn Bulletin.first(diagram: Diagram, shipment: Values) -> Bulletin {
-  Bulletin { number: 1, revision: Revision.first(diagram, shipment) }
+pub data Bulletin {
+  number: Int,
+  revision: Revision,
+  desks: List<Text>,  // The desk that each step is assigned to.
 }
 
-pub type Message = notice(Link, Notice) | bulletin(Frozen<Bulletin>) | ack(Subject)
+pub fn Bulletin.first(diagram: Diagram, shipment: Values) -> Bulletin {
+  desks = diagram.steps.map(step => step.desk)
+  Bulletin { number: 1, revision: Revision.first(diagram, shipment), desks }
+}
+
+// A handover brings its sender's bulletin, so that the new holder never knows less than the old
+// one did. Otherwise it might send the folder straight back.
+pub type Message =
+  | notice(Link, Notice)
+  | bulletin(Frozen<Bulletin>)
+  | handover(StepId, Handover, Frozen<Bulletin>)
+  | ack(Subject)
 
 // Names a message, so that it can be acknowledged.
-pub type Subject = notice(Link, revision: Int) | bulletin(number: Int)
+pub type Subject = notice(Link, revision: Int) | bulletin(number: Int) | handover(StepId, move: Int)
 
 pub data Envelope { from: Text, to: Text, message: Message, is_repeat: Bool = false }
 
@@ -24,6 +36,7 @@ pub fn Message.subject(self) -> Subject {
   match self {
     :notice(link, notice) => :notice(link, notice.revision)
     :bulletin(bulletin) => :bulletin(bulletin.number)
+    :handover(step, handover, _) => :handover(step, handover.move)
     :ack(subject) => subject
   }
 }

@@ -2,7 +2,7 @@
 import ./event { Output }
 import ./message { Envelope, Message }
 
-pub type Kind = message | notice | bulletin | ack
+pub type Kind = message | notice | bulletin | handover | ack
 
 pub type Harm = lose | delay(ticks: Int)
 
@@ -69,6 +69,7 @@ fn kind_of(message: Message) -> Kind {
   match message {
     :notice(_, _) => :notice
     :bulletin(_) => :bulletin
+    :handover(_, _, _) => :handover
     :ack(_) => :ack
   }
 }

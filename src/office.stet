@@ -1,10 +1,12 @@
-// The rules that the office follows. It numbers the amendments, and tells every desk of them.
-import ./diagram { Diagram, Values, office_name }
+// The rules that the office follows. It enters amendments and reassignments in one order, and
+// tells every desk of them.
+import ./diagram { Diagram, StepId, Values, office_name }
 import ./event { Output }
 import ./message { Bulletin, Envelope }
 import ./resender { Resender }
+import ./revision { Revision }
 
-pub type Order = amend(Values)
+pub type Order = amend(Values) | reassign(StepId, to: Text) | leave(desk: Text, successor: Text)
 
 pub type Office {
   pub readonly bulletin: Frozen<Bulletin>,
@@ -24,14 +26,33 @@ pub fn Office.crash(edit self) { @resender = Resender.new() }
 pub fn Office.enter(edit self, diagram: Diagram, order: Order, edit out: Output) {
   match order {
     :amend(changes) => @amend(diagram, changes, edit out)
+    :reassign(step, to) => @reassign([step], to, none, edit out)
+    :leave(desk, successor) => {
+      steps = diagram.steps.map(step => step.id).filter(id => @bulletin.desks[id] == desk)
+      @reassign(steps, successor, desk, edit out)
+    }
   }
 }
 
 fn Office.amend(edit self, diagram: Diagram, changes: Values, edit out: Output) {
   amendment = @bulletin.revision.amend(diagram, changes)
     else return out.record(office_name, :nothing_amended(changes))
-  @bulletin = Frozen.of(Bulletin { number: @bulletin.number + 1, revision: amendment.revision })
+  @publish(amendment.revision, @bulletin.desks)
   out.record(office_name, :amended(amendment))
+}
+
+fn Office.reassign(edit self, steps: [StepId], to: Str, leaver: Text?, edit out: Output) {
+  moved = steps.filter(step => @bulletin.desks[step] != to)
+  out.record(office_name, :reassigned(moved, to, leaver))
+  if moved.is_empty() { return }
+
+  var desks = @bulletin.desks
+  for step in moved { desks[step] = to }
+  @publish(@bulletin.revision, desks)
+}
+
+fn Office.publish(edit self, take revision: Revision, take desks: List<Text>) {
+  @bulletin = Frozen.of(Bulletin { number: @bulletin.number + 1, revision, desks })
 }
 
 pub fn Office.receive(edit self, envelope: Envelope, edit out: Output) {

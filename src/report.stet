@@ -1,7 +1,7 @@
 // Puts each event into words, for the report's timeline.
 import ./diagram { Diagram, StepId, Values, office_name }
 import ./event { Entry, Event, Firing, Wait }
-import ./folder { Notice, Standing }
+import ./folder { Folder, Standing }
 import ./message { Message, Subject }
 import ./revision { Amendment, Outcome }
 
@@ -29,10 +29,14 @@ fn describe(diagram: Diagram, event: Event) -> Text {
     :amended(amendment) => describe_amendment(diagram, amendment)
     :nothing_amended(values) =>
       "makes no revision, as it already has {assignments(values).join(", ")}"
+    :reassigned(steps, to, leaver) => {
+      names = if steps.is_empty() { "nothing new" } else { names_of(diagram, steps).join(", ") }
+      "REASSIGNS {names} to {to}{if leaver is some(desk) { ", as {desk} is leaving" } else { "" }}"
+    }
     :order_held => "is down, so an order waits for it"
     :heard(bulletin, revision, reopened) => {
       var groups = List<Text>()
-      add_group(edit groups, "reopens", reopened.map(step => copy diagram.name(step)))
+      add_group(edit groups, "reopens", names_of(diagram, reopened))
       "hears of r{revision}, in bulletin {bulletin}{listed(groups)}"
     }
     :waiting(wait) => describe_wait(diagram, wait)
@@ -43,6 +47,13 @@ fn describe(diagram: Diagram, event: Event) -> Text {
       "that release of r{released} is OUT OF DATE, as word of r{due} hadn't reached this desk"
     :filed(link, notice) =>
       "{diagram.name(link.to)} files the notice of {diagram.name(link.from)} r{notice.revision}"
+    :turned_away(link, notice) =>
+      "doesn't hold {diagram.name(link.to)}, so it leaves the notice of "
+        + "{diagram.name(link.from)} r{notice.revision} to be sent again"
+    :handed_over(step, folder, to) =>
+      "hands {diagram.name(step)} over to {to}{describe_folder(diagram, folder)}"
+    :took_over(step, folder, from) =>
+      "takes {diagram.name(step)} over from {from}{describe_folder(diagram, folder)}"
     :acknowledged(subject, by) => "{by} has acknowledged {describe_subject(diagram, subject)}"
     :lost(envelope) =>
       "LOST on the way to {envelope.to}: {describe_message(diagram, envelope.message)}"
@@ -66,7 +77,16 @@ fn describe_subject(diagram: Diagram, subject: Subject) -> Text {
     :notice(link, revision) =>
       "the notice of {diagram.name(link.from)} r{revision} for {diagram.name(link.to)}"
     :bulletin(number) => "bulletin {number}"
+    :handover(step, _) => "the handover of {diagram.name(step)}"
   }
+}
+
+fn describe_folder(diagram: Diagram, folder: Folder) -> Text {
+  var groups = List<Text>()
+  inputs = folder.inputs.map((from, notice) => "{diagram.name(from)} r{notice.revision}")
+  add_group(edit groups, "notices kept", inputs)
+  if folder.issued is some(notice) { groups.push("already fired for r{notice.revision}") }
+  listed(groups)
 }
 
 fn describe_amendment(diagram: Diagram, amendment: Amendment) -> Text {
@@ -136,6 +156,10 @@ fn skip_reason(diagram: Diagram, outcome: Outcome) -> Text? {
     :not_needed(field, value) => "{field} is {value}"
     :skipped_with(step) => "{diagram.name(step)} was skipped"
   }
+}
+
+fn names_of(diagram: Diagram, steps: [StepId]) -> List<Text> {
+  steps.map(step => copy diagram.name(step))
 }
 
 fn assignments(values: Values) -> List<Text> { values.map((field, value) => "{field}={value}") }

@@ -51,6 +51,15 @@ fn parse_action(line: Line, diagram: Diagram) -> Action {
   words = line.words[2..]
   match words {
     ["amend", _, ..] => :order(:amend(parse_values(line, words[1..], diagram)))
+    ["reassign", name, "to", desk] => {
+      step = diagram.steps.first_where(each => each.name == name)
+        else fail line.mistake("there's no step {name}")
+      :order(:reassign(step.id, parse_desk(line, desk, diagram)))
+    }
+    ["replace", desk, "with", successor] => {
+      if desk == successor { fail line.mistake("a desk can't replace itself") }
+      :order(:leave(parse_desk(line, desk, diagram), parse_desk(line, successor, diagram)))
+    }
     ["crash", node] => :crash(parse_node(line, node, diagram))
     ["restart", node] => :restart(parse_node(line, node, diagram))
     ["lose", _, _, ..] => :fault(parse_fault(line, words[1..], :lose, diagram))
@@ -63,12 +72,14 @@ fn parse_action(line: Line, diagram: Diagram) -> Action {
 }
 
 table expected_form(action: Str) -> Str {
-  "amend"   => "expected: amend FIELD=VALUE..."
-  "crash"   => "expected: crash NODE"
-  "restart" => "expected: restart NODE"
-  "lose"    => "expected: lose COUNT KIND [from NODE] [to NODE]"
-  "delay"   => "expected: delay COUNT KIND [from NODE] [to NODE] by TICKS"
-  else      => "expected amend, crash, restart, lose or delay"
+  "amend"    => "expected: amend FIELD=VALUE..."
+  "reassign" => "expected: reassign STEP to DESK"
+  "replace"  => "expected: replace DESK with DESK"
+  "crash"    => "expected: crash NODE"
+  "restart"  => "expected: restart NODE"
+  "lose"     => "expected: lose COUNT KIND [from NODE] [to NODE]"
+  "delay"    => "expected: delay COUNT KIND [from NODE] [to NODE] by TICKS"
+  else       => "expected amend, reassign, replace, crash, restart, lose or delay"
 }
 
 // Reads COUNT KIND [from NODE] [to NODE].
@@ -89,10 +100,11 @@ fn parse_fault(line: Line, words: [Text], harm: Harm, diagram: Diagram) -> Fault
 }
 
 fn parse_node(line: Line, name: Str, diagram: Diagram) -> Text {
-  if name != office_name and not diagram.desks.has(name) {
-    fail line.mistake("there's no desk {name}")
-  }
+  if name == office_name { name } else { parse_desk(line, name, diagram) }
+}
 
+fn parse_desk(line: Line, name: Str, diagram: Diagram) -> Text {
+  if not diagram.desks.has(name) { fail line.mistake("there's no desk {name}") }
   name
 }
 

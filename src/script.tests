@@ -58,3 +58,12 @@ test "an amendment is checked as a shipment is" {
   expect complaint("at 1 amend mode=rail") == "mode can't be rail, only sea, air"
   expect complaint("at 1 amend") == "expected: amend FIELD=VALUE..."
 }
+
+test "a step can only be given to a desk" {
+  expect cues("at 1 reassign release to night\nat 2 replace sales with night")
+      .map(cue => cue.action)
+    == [:order(:reassign(7, "night")), :order(:leave("sales", "night"))]
+  expect complaint("at 1 reassign release to office") == "there's no desk office"
+  expect complaint("at 1 reassign lunch to night") == "there's no step lunch"
+  expect complaint("at 1 replace sales with sales") == "a desk can't replace itself"
+}

@@ -118,3 +118,36 @@ test "an amendment waits for the office to restart" {
   cues = "at 15 crash office\nat 20 amend weight=1\nat 30 restart office"
   expect firings_from(15, run("general", cues)) == "export_permit@37 release@39"
 }
+
+test "a half-collected set is handed over, though its senders and its old desk are gone" {
+  cues = "at 6 crash carrier\nat 6 replace final with night\nat 10 crash final"
+  entries = run("general", cues)
+  expect entries.any(entry => entry.event is :took_over(7, folder, _) and folder.inputs.size == 1)
+  expect firings(entries).ends_with("export_permit@11 release@13")
+}
+
+test "a notice that's sent while the folder is on its way isn't lost" {
+  cues = "at 6 reassign release to night\nat 6 lose 2 handovers"
+  entries = run("general", cues)
+  expect entries.any(entry => entry.node == "night" and entry.event is :turned_away(_, _))
+  expect firings(entries).ends_with("export_permit@11 release@21")
+}
+
+test "a step that has fired doesn't fire again at its new desk, until it's reopened" {
+  cues = "at 20 reassign release to night\nat 30 amend weight=1"
+  expect firings_from(14, run("general", cues)) == "export_permit@37 release@39"
+}
+
+test "a crashed desk hands over only when it restarts" {
+  cues = "at 6 crash final\nat 7 replace final with night"
+  expect firings(run("general", cues)).ends_with("export_permit@11")
+  expect firings(run("general", cues + "\nat 20 restart final")).ends_with("release@26")
+}
+
+test "a handover that turns up after the folder has come and gone is ignored" {
+  cues =
+    "at 1 delay 1 handover by 40\nat 1 reassign release to night\nat 8 reassign release to final"
+  entries = run("general", cues)
+  expect entries.count(entry => entry.event is :took_over(_, _, _)) == 2
+  expect firings(entries).count("release") == 1
+}

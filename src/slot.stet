@@ -1,0 +1,57 @@
+// A desk's place for one step's folder, and the rules by which the folder moves between desks.
+//
+// A desk gives a folder up before it sends it, and can't take it back, so two desks never hold it
+// at once. Moves are numbered, so a repeated or late handover can't bring back an old copy.
+import ./folder { Folder }
+
+pub data Handover { to: Text, move: Int, folder: Folder }
+
+pub type Slot {
+  folder: Folder? = none,
+  pub readonly outgoing: Handover? = none,  // This is kept until it's acknowledged.
+  pub readonly last_move: Int = 0,          // The latest move that this desk had a part in.
+}
+
+pub fn Slot.empty() -> Slot { Slot {} }
+
+// The slot of the desk that the diagram gives the step to.
+pub fn Slot.first() -> Slot { Slot { folder: Folder.new() } }
+
+// Returns the folder, if this desk holds it.
+pub fn Slot.held(self) -> edit Folder? { @folder }
+
+// Gives up the folder, if this desk holds it.
+pub fn Slot.hand_over(edit self, to: Str) {
+  folder = @folder.take() else return
+  @last_move += 1
+  @outgoing = Handover { to, move: @last_move, folder }
+}
+
+// Takes in a folder, and returns false if the handover is a repeat or has been overtaken.
+pub fn Slot.accept(edit self, handover: Handover) -> Bool {
+  if handover.move <= @last_move { return false }
+  @last_move = handover.move
+  @folder = handover.folder
+  @outgoing = none  // The folder has come back, so the handover that took it away did arrive.
+  true
+}
+
+// Records that a handover has arrived, and returns false if that's nothing new.
+pub fn Slot.acknowledge(edit self, move: Int) -> Bool {
+  if @outgoing?.move != move { return false }
+  @outgoing = none
+  true
+}
+
+test "a late handover doesn't bring back an old copy of the folder" {
+  var day = Slot.first(), night = Slot.empty()
+  day.hand_over("night")
+  there = day.outgoing else panic("day held it")
+  expect day.held() is none and night.accept(there) and not night.accept(there)
+
+  night.hand_over("day")
+  back = night.outgoing else panic("night held it")
+  expect day.accept(back) and day.outgoing is none and day.held() is not none
+  expect not night.accept(there) and night.held() is none
+  expect not night.acknowledge(there.move) and night.acknowledge(back.move)
+}
