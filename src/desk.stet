@@ -11,8 +11,8 @@ type Activity = waiting(Wait) | working(revision: Int, until: Int)
 
 pub type Desk {
   name: Text,
-  bulletin: Frozen<Bulletin>,
-  slots: Map<StepId, Slot>,
+  pub readonly bulletin: Frozen<Bulletin>,
+  pub readonly slots: Map<StepId, Slot>,
 
   // The fields above are saved before anything is sent. These are lost in a crash.
   activities: Map<StepId, Activity> = Map(),

@@ -7,6 +7,7 @@ import ./lines { Mistake }
 import ./report { Report }
 import ./script
 import ./simulation { Simulation }
+import ./summary { Summary }
 
 // Runs a shipment's paperwork through simulated desks, and explains every release and wait.
 data Options {
@@ -50,5 +51,7 @@ fn main() -> u8 {
   }
 
   run(edit simulation, options.is_verbose)
-  0
+  summary = Summary.new(simulation)
+  Console.print("\n{summary.text()}")
+  if summary.is_released() { 0 } else { 1 }
 }

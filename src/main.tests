@@ -31,6 +31,13 @@ test "the report explains each wait, and the release" with scenarios {
        4  final   release r1 is under way, until tick 5
        5  final   release r1 RELEASES the shipment [in hand: invoice r1; not needed: dg r1 (cargo is general)]
 
+    Where each step stands:
+      invoice r1  sales   is finished
+      dg r1       hazmat  is skipped, since cargo is general
+      release r1  final   RELEASES the shipment
+
+    RELEASED: r1.
+
     """
 
   with_tool(() => {
@@ -41,6 +48,13 @@ test "the report explains each wait, and the release" with scenarios {
 test "--verbose shows each notice that's filed" with scenarios {
   with_tool(() => {
     expect run_command("-v diagram script").stdout.contains("release files the notice of dg r1\n")
+  })
+}
+
+test "a shipment that isn't released exits with 1" with scenarios {
+  with_tool(() => {
+    write_file("script", small_booking + "at 0 crash hazmat")
+    expect run_command("diagram script").exit_code == 1
   })
 }
 

@@ -145,7 +145,7 @@ fn describe_firing(diagram: Diagram, firing: Firing) -> Text {
   "{diagram.name(firing.step)} r{firing.notice.revision} {verdict}{listed(groups)}"
 }
 
-fn describe_outcome(diagram: Diagram, step: StepId, outcome: Outcome) -> Text {
+pub fn describe_outcome(diagram: Diagram, step: StepId, outcome: Outcome) -> Text {
   if skip_reason(diagram, outcome) is some(reason) { return "is skipped, since {reason}" }
   if step == diagram.final_step() { "RELEASES the shipment" } else { "is finished" }
 }

@@ -14,4 +14,6 @@ check() {
   fi
 }
 
-check plain 0 'release r1 RELEASES the shipment'
+check plain 0 'RELEASED: r1.'
+check eventful 0 'RELEASED: r3.'
+check stuck 1 "the notice of dg_approval can't get here, as carrier is down"

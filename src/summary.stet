@@ -1,0 +1,141 @@
+// The end of the report: where each step stands once nothing more can happen, and why.
+//
+// This looks at every node at once, as no desk can, so it can trace a wait to a node that's down.
+import unicode
+import ./diagram { Step, StepId, office_name }
+import ./folder { Folder }
+import ./report { describe_outcome }
+import ./simulation { Simulation }
+
+// Where a step's folder is: at `desk`, or on its way from there if `bound_for` is set.
+type Whereabouts { desk: Text, bound_for: Text?, folder: Folder }
+
+pub type Summary { simulation: read Simulation, places: List<Whereabouts> }
+
+pub fn Summary.new(simulation: Simulation) -> Summary {
+  require simulation.is_over
+
+  Summary { simulation, places: simulation.diagram.steps.map(step => locate(simulation, step.id)) }
+}
+
+fn locate(simulation: Simulation, step: StepId) -> Whereabouts {
+  // Older handovers may still be unacknowledged, but they did arrive.
+  var latest: Whereabouts? = none, latest_move = 0
+  for name, desk in simulation.desks {
+    slot = desk.slots.get(step) else continue
+    if slot.held() is some(folder) { return Whereabouts { desk: name, bound_for: none, folder } }
+    if slot.outgoing is some(handover) and handover.move > latest_move {
+      latest = Whereabouts { desk: name, bound_for: handover.to, folder: handover.folder }
+      latest_move = handover.move
+    }
+  }
+
+  latest else panic("a folder is either held or being handed over")
+}
+
+// Whether the shipment is released with all of its amendments.
+pub fn Summary.is_released(self) -> Bool {
+  not @is_open(@simulation.diagram.final_step()) and not @has_held_amendment()
+}
+
+pub fn Summary.text(self) -> Text {
+  rows = @simulation.diagram.steps.map(step => @row(step))
+  "Where each step stands:\n{unicode.format_table(rows, [])}\n{@verdict()}"
+}
+
+fn Summary.verdict(self) -> Text {
+  final = @simulation.diagram.final_step()
+  latest = @simulation.office.bulletin.revision.number
+  if @is_open(final) {
+    return "NOT RELEASED: r{latest} is held up. At the end, {@down_nodes()}."
+  }
+
+  if @has_held_amendment() {
+    return "NOT RELEASED as amended: r{latest} is released, but an amendment is waiting for the "
+      + "office, which is down."
+  }
+
+  if @due(final) == latest { return "RELEASED: r{latest}." }
+  "RELEASED: r{@due(final)}, which stands for r{latest}, as no step used what has changed since."
+}
+
+fn Summary.down_nodes(self) -> Text { are_down(@simulation.down.keys()) }
+
+fn Summary.row(self, step: Step) -> List<Text> {
+  place = @places[step.id]
+  var status = if @is_open(step.id) {
+    "waits, since {@reason_for_wait(step)}"
+  } else {
+    notice = place.folder.issued else panic("a step that isn't open has fired")
+    describe_outcome(@simulation.diagram, step.id, notice.outcome)
+  }
+
+  assigned = @simulation.office.bulletin.desks[step.id]
+  if place.bound_for is not none or place.desk != assigned {
+    status += if @is_open(step.id) {
+      " (it's assigned to {assigned})"
+    } else {
+      " (it can't reach {assigned}, since {@known_obstacle(step.id)})"
+    }
+  }
+
+  ["  {step.name} r{@due(step.id)}", place.desk, status]
+}
+
+fn Summary.reason_for_wait(self, step: Step) -> Text {
+  place = @places[step.id]
+  is_out_of_action = place.bound_for is not none or @simulation.down.has(place.desk)
+  heard_of = @simulation.desks[place.desk].bulletin.revision.due[step.id]
+  if is_out_of_action or heard_of < @due(step.id) { return @known_obstacle(step.id) }
+
+  missing =
+    step.branches.filter(branch => not place.folder.has_input(branch.from, @due(branch.from)))
+  if missing.is_empty() {
+    panic("a running desk fires a step that has all of its notices")
+  }
+
+  missing.map(branch => @reason_for_gap(branch.from, step.id)).join("; ")
+}
+
+// Why a running desk doesn't have this branch's notice.
+fn Summary.reason_for_gap(self, from: StepId, to: StepId) -> Text {
+  name = @simulation.diagram.name(from)
+  if @is_open(from) { return "{name} is still coming" }
+  "the notice of {name} can't get here, as {@obstacle(from) else @known_obstacle(to)}"
+}
+
+// What stops a step's folder from being at a running desk that has the latest bulletin.
+fn Summary.obstacle(self, step: StepId) -> Text? {
+  place = @places[step]
+  if place.bound_for is some(to) {
+    down = [place.desk, to].filter(desk => @simulation.down.has(desk))
+    return "its handover from {place.desk} to {to} is stuck while {are_down(down)}"
+  }
+
+  if @simulation.down.has(place.desk) { return "{place.desk} is down" }
+
+  latest = @simulation.office.bulletin.number
+  if @simulation.desks[place.desk].bulletin.number == latest { return none }
+  if not @simulation.down.has(office_name) { panic("a running office reaches every running desk") }
+  "{place.desk} hasn't had bulletin {latest}, and the office is down"
+}
+
+fn Summary.known_obstacle(self, step: StepId) -> Text {
+  @obstacle(step) else panic("only an obstacle can hold up a folder once the run is over")
+}
+
+fn are_down(nodes: [Text]) -> Text {
+  if nodes.is_empty() {
+    panic("only a node that's down can hold things up once the run is over")
+  }
+
+  "{nodes.join(" and ")} {if nodes.size == 1 { "is" } else { "are" }} down"
+}
+
+fn Summary.due(self, step: StepId) -> Int { @simulation.office.bulletin.revision.due[step] }
+
+fn Summary.is_open(self, step: StepId) -> Bool { @places[step].folder.fired_for() < @due(step) }
+
+fn Summary.has_held_amendment(self) -> Bool {
+  @simulation.held_orders.any(order => order is :amend(_))
+}
