@@ -1,3 +1,5 @@
+import ./diagram_file
+import ./random_cases { random_case }
 import ./samples { booking, export_diagram }
 
 fn run(cargo: Str, cues: Str = "") -> List<Entry> {
@@ -150,4 +152,15 @@ test "a handover that turns up after the folder has come and gone is ignored" {
   entries = run("general", cues)
   expect entries.count(entry => entry.event is :took_over(_, _, _)) == 2
   expect firings(entries).count("release") == 1
+}
+
+test "skipping quiet time changes nothing, and a run that's over stays over" {
+  set_time_limit(120s)
+  case = random_case(each(0..500))
+  parsed = diagram_file.parse(case.diagram)
+  var fast = Simulation.new(parsed, script.parse(case.script, parsed))
+  var slow = copy fast, skipping = List<Entry>(), ticking = List<Entry>()
+  while not fast.is_over { skipping.append(fast.advance()) }
+  while slow.now < fast.now + 20 { ticking.append(slow.tick()) }
+  expect skipping == ticking
 }
