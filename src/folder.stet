@@ -1,6 +1,7 @@
 // A step's folder: the notices that it has collected, and the one that it has issued. The rules
 // for when a step may fire are all here.
 import ./diagram { Step, StepId }
+import ./paper_rules { holds }
 import ./revision { Outcome, Revision, decide }
 
 // What a step tells the steps after it: that it's finished, or that it's skipped.
@@ -82,6 +83,17 @@ pub fn Folder.fire(edit self, step: Step, revision: Revision) -> Notice? {
     revision.due.get(step.id) == notice.revision and @issued == notice
   } else {
     identical(self, old self)
+  }
+
+  // It's skipped exactly if a condition fails, or a branch that it needs was skipped.
+  claim if result is some(notice) {
+    (notice.outcome is :finished)
+      == (every condition in step.conditions { holds(condition, revision.values) }
+        and every branch in step.branches {
+          if branch.passes_skip {
+            @inputs.get(branch.from) is some(input) and input.outcome is :finished
+          }
+        })
   }
 
   claim identical(@inputs, old @inputs)

@@ -1,5 +1,8 @@
 // Which papers a shipment needs, and which of them an amendment reopens.
 import ./diagram { Diagram, Step, StepId, Values }
+import ./paper_rules {
+  is_explained, is_reopened, is_right, is_unaffected, standing_is_unaffected, uses_field,
+}
 
 pub type Outcome =
   | finished
@@ -38,8 +41,14 @@ pub fn decide(step: Step, values: Values, is_skipped: fn(StepId) -> Bool) -> Out
 
 // The outcome that each step reaches for these values.
 fn outcomes(diagram: Diagram, values: Values) -> List<Outcome> {
+  claim result.size == diagram.steps.size
+  claim every id, outcome in result { is_right(outcome, diagram.steps, values, id) }
+
   var decided = List<Outcome>()
-  for step in diagram.steps {
+  for at, step in diagram.steps {
+    invariant decided.size == at
+    invariant every id, outcome in decided { is_right(outcome, diagram.steps, values, id) }
+
     outcome = decide(step, values, from => decided[from] is not :finished)
     decided.push(outcome)
   }
@@ -58,9 +67,16 @@ fn is_used(field: Str, step: Step, outcome: Outcome) -> Bool {
 }
 
 // For each step, why a change to these fields reopens it, or none if it stands.
-fn causes(diagram: Diagram, before: [Outcome], changed: [Text]) -> List<Cause?> {
+fn causes(diagram: Diagram, values: Values, changed: [Text]) -> List<Cause?> {
+  claim result.size == diagram.steps.size
+  claim every id in 0..result.size { is_explained(result, diagram.steps, values, changed, id) }
+
+  before = outcomes(diagram, values)
   var found = List<Cause?>()
   for id, step in diagram.steps {
+    invariant found.size == id
+    invariant every done in 0..id { is_explained(found, diagram.steps, values, changed, done) }
+
     if changed.first_where(field => is_used(field, step, before[id])) is some(field) {
       found.push(:used(field))
     } else if step.branches.first_where(branch => found[branch.from] is not none) is some(branch) {
@@ -73,18 +89,64 @@ fn causes(diagram: Diagram, before: [Outcome], changed: [Text]) -> List<Cause?> 
   found
 }
 
+fn overwritten(before: Values, changes: Values) -> Values {
+  claim every field: Text {
+    result.get(field) == if changes.has(field) { changes.get(field) } else { before.get(field) }
+  }
+
+  var values = before
+  for field, value in changes { values[field] = value }
+  values
+}
+
 pub data Amendment { revision: Revision, changed: List<Text>, causes: List<Cause?> }
 
 // Returns the next revision, or none if the fields already have these values.
 pub fn Revision.amend(self, diagram: Diagram, changes: Values) -> Amendment? {
+  claim (result is none) == every field, value in changes { @values.get(field) == value }
+  claim if result is some(amendment) {
+    next = amendment.revision
+    next.number == @number + 1 and every field: Text {
+      next.values.get(field)
+        == if changes.has(field) { changes.get(field) } else { @values.get(field) }
+    }
+  }
+
+  // A step is reopened exactly if it used a field that changed, or has a branch that's reopened.
+  claim if result is some(amendment) {
+    next = amendment.revision
+    every id, step in diagram.steps {
+      next.due.get(id)
+          == if is_reopened(amendment.causes, id) { some(next.number) } else { @due.get(id) }
+        and is_reopened(amendment.causes, id)
+          == (changes.keys().any(
+            field => changes.get(field) != @values.get(field)
+              and uses_field(diagram.steps, @values, id, field)
+          ) or step.branches.any(branch => is_reopened(amendment.causes, branch.from)))
+    }
+  }
+
+  // No paper that's left standing is out of date, and no skip that's left standing hides a paper.
+  claim if result is some(amendment) {
+    every id in 0..diagram.steps.size {
+      if not is_reopened(amendment.causes, id) {
+        is_unaffected(diagram.steps, @values, amendment.revision.values, id)
+      }
+    }
+  }
+
   changed = changes.keys().filter(field => changes.get(field) != @values.get(field))
   if changed.is_empty() { return none }
 
-  var values = @values
-  for field in changed { values[field] = changes[field] }
-
+  values = overwritten(@values, changes)
   number = @number + 1
-  why = causes(diagram, outcomes(diagram, @values), changed)
-  due = List.filled_by(@due.size, id => if why[id] is none { @due[id] } else { number })
+  why = causes(diagram, @values, changed)
+  prove every id in 0..why.size {
+    if not is_reopened(why, id) { is_unaffected(diagram.steps, @values, values, id) }
+  } by {
+    standing_is_unaffected(why, diagram.steps, @values, values, changed, id)
+  }
+
+  due = List.filled_by(why.size, id => if why[id] is none { @due[id] } else { number })
   Amendment { revision: Revision { number, values, due }, changed, causes: why }
 }

@@ -1,0 +1,85 @@
+// The terms that the claims about amendments use. They're written from the rules, apart from the
+// code.
+import ./diagram { Condition, Step, Values, is_in_order }
+import ./revision { Cause, Outcome }
+
+pub spec fn holds(condition: Condition, values: Values) -> Bool {
+  values.get(condition.field) is some(value) and condition.values.has(value) != condition.is_negated
+}
+
+// A paper is needed if all that it `needs` are, and its own conditions hold.
+pub spec fn is_needed(steps: [Step], values: Values, id: Int) -> Bool {
+  decreases id
+
+  0 <= id < steps.size
+    and every branch in steps[id].branches {
+      if branch.passes_skip { branch.from < id and is_needed(steps, values, branch.from) }
+    }
+    and every condition in steps[id].conditions { holds(condition, values) }
+}
+
+// A step reads its conditions' fields unless it's skipped along with a branch, and the fields for
+// its paper if that's needed.
+pub spec fn uses_field(steps: [Step], values: Values, id: Int, field: Text) -> Bool {
+  0 <= id < steps.size
+    and every branch in steps[id].branches {
+      if branch.passes_skip { is_needed(steps, values, branch.from) }
+    }
+    and (steps[id].conditions.any(condition => condition.field == field)
+      or (is_needed(steps, values, id) and steps[id].inputs.has(field)))
+}
+
+pub spec fn is_right(outcome: Outcome, steps: [Step], values: Values, id: Int) -> Bool {
+  0 <= id < steps.size
+    and (outcome is :finished) == is_needed(steps, values, id)
+    and (outcome is not :skipped_with(_)) == every branch in steps[id].branches {
+      if branch.passes_skip { is_needed(steps, values, branch.from) }
+    }
+}
+
+pub spec fn is_reopened(causes: [Cause?], id: Int) -> Bool {
+  0 <= id < causes.size and causes[id] is not none
+}
+
+pub spec fn is_explained(
+  causes: [Cause?],
+  steps: [Step],
+  values: Values,
+  changed: [Text],
+  id: Int,
+) -> Bool {
+  0 <= id < steps.size
+    and is_reopened(causes, id)
+      == (changed.any(field => uses_field(steps, values, id, field))
+        or steps[id].branches.any(branch => is_reopened(causes, branch.from)))
+}
+
+// The step would be skipped either way, or would write the same paper.
+pub spec fn is_unaffected(steps: [Step], before: Values, after: Values, id: Int) -> Bool {
+  0 <= id < steps.size
+    and is_needed(steps, before, id) == is_needed(steps, after, id)
+    and if is_needed(steps, before, id) {
+      every field in steps[id].inputs { before.get(field) == after.get(field) }
+    }
+}
+
+pub proof fn standing_is_unaffected(
+  causes: [Cause?],
+  steps: [Step],
+  before: Values,
+  after: Values,
+  changed: [Text],
+  id: Int,
+) {
+  require is_in_order(steps), 0 <= id < steps.size
+  require every step in 0..steps.size { is_explained(causes, steps, before, changed, step) }
+  require every field: Text { changed.has(field) or before.get(field) == after.get(field) }
+  decreases id
+  claim if not is_reopened(causes, id) { is_unaffected(steps, before, after, id) }
+
+  prove every branch in steps[id].branches {
+    if not is_reopened(causes, branch.from) { is_unaffected(steps, before, after, branch.from) }
+  } by {
+    standing_is_unaffected(causes, steps, before, after, changed, branch.from)
+  }
+}
