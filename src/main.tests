@@ -1,5 +1,6 @@
 // These tests run the real main on a simulated machine.
 import server/scenarios { CommandResult, run_command, write_file }
+import ./samples { export_text }
 
 const small_diagram = """
   desks sales hazmat final night
@@ -119,5 +120,37 @@ test "a handover is reported, with the notices that it keeps" with scenarios {
     expect text.contains("2  final   hands release over to night [notices kept: dg r1]\n")
     expect text.contains("3  night   takes release over from final [notices kept: dg r1]\n")
     expect text.contains("5  night   release r1 RELEASES the shipment")
+  })
+}
+
+const eventful_script: [u8] = embed "../examples/eventful.script"
+
+// Drops one word of an example, or swaps it for another of its words.
+fn damaged(text: Str, position: Int, replacement: Int?) -> Text {
+  var words = text.replace("\n", " \n ").split(' ').map(word => copy word)
+  word = if replacement is some(other) { copy words[other % words.size] } else { "" }
+  at = position % words.size
+  words[at] = word
+  words.join(" ")
+}
+
+test "a damaged diagram or script is run or refused, and never crashes the program" (
+  is_diagram: Bool,
+  position: u16,
+  replacement: u16?,
+) with scenarios {
+  diagram = export_text()
+  cues = eventful_script.utf8_lossy()
+  with_tool(() => {
+    write_file(
+      "diagram",
+      if is_diagram { damaged(diagram, position, replacement) } else { diagram },
+    )
+    write_file("script", if is_diagram { cues } else { damaged(cues, position, replacement) })
+    result = run_command("diagram script")
+    expect result.exit_code == match result.stdout.lines().last() {
+      none => 2
+      some(verdict) => if verdict.starts_with("RELEASED") { 0 } else { 1 }
+    }
   })
 }

@@ -9,12 +9,16 @@ pub type Harm = lose | delay(ticks: Int)
 // Harms the next `count` messages that match. A `from` or `to` of none matches any node.
 pub data Fault { harm: Harm, count: Int, kind: Kind, from: Text? = none, to: Text? = none }
 
-type Delayed { arrival: Int, envelope: Envelope }
+// Messages that arrive in the same tick keep the order that they were sent in.
+type Delayed { arrival: Int, order: Int, envelope: Envelope }
+
+fn is_sooner(a: Delayed, b: Delayed) -> Bool { (a.arrival, a.order) < (b.arrival, b.order) }
 
 pub type Network {
   faults: List<Fault> = [],
   in_flight: List<Envelope> = [],
-  delayed: List<Delayed> = [],
+  delayed: Heap<Delayed> = Heap(),
+  delay_count: Int = 0,
 }
 
 pub fn Network.new() -> Network { Network {} }
@@ -30,7 +34,8 @@ pub fn Network.carry(edit self, edit out: Output) {
       some(:delay(ticks)) => {
         arrival = out.now + 1 + ticks
         out.record(envelope.from, :delayed(envelope, arrival))
-        @delayed.push(Delayed { arrival, envelope })
+        @delayed.push(Delayed { arrival, order: @delay_count, envelope }, is_sooner)
+        @delay_count += 1
       }
     }
   }
@@ -39,17 +44,15 @@ pub fn Network.carry(edit self, edit out: Output) {
 // Returns the messages that arrive in this tick.
 pub fn Network.deliver(edit self, edit out: Output) -> List<Envelope> {
   var arriving = replace(edit @in_flight, [])
-  for late in @delayed {
-    if late.arrival != out.now { continue }
+  while @next_late_arrival() == out.now and @delayed.pop(is_sooner) is some(late) {
     out.record(late.envelope.to, :arrived_late(late.envelope))
     arriving.push(late.envelope)
   }
 
-  @delayed.retain(late => late.arrival > out.now)
   arriving
 }
 
-pub fn Network.next_late_arrival(self) -> Int? { @delayed.map(late => late.arrival).min() }
+pub fn Network.next_late_arrival(self) -> Int? { @delayed.peek()?.arrival }
 
 fn Network.use_fault(edit self, envelope: Envelope) -> Harm? {
   at = try @faults.find_where(fault => fault.matches(envelope))

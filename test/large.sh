@@ -1,0 +1,40 @@
+#!/bin/sh
+# Runs the built program, $PROGRAM, on diagrams and scripts far larger than real ones.
+set -eu
+
+heading() {
+  echo 'field weight'
+  for i in $(seq 0 49); do echo "desks d$i"; done
+}
+
+# A chain of 2,000 steps.
+{
+  heading
+  echo 'step s0 at d0'
+  echo 'uses weight'
+  for i in $(seq 1 1999); do printf 'step s%d at d%d\nafter s%d\n' "$i" $((i % 50)) $((i - 1)); done
+} > chain
+
+# A join of 2,000 branches.
+{
+  heading
+  for i in $(seq 1 2000); do printf 'step s%d at d%d\nuses weight\n' "$i" $((i % 50)); done
+  echo 'step release at d0'
+  for i in $(seq 1 2000); do echo "after s$i"; done
+} > wide
+
+{
+  echo 'shipment weight=0'
+  for i in $(seq 1 100); do
+    echo "at $((i * 7)) amend weight=$i"
+    echo "at $((i * 7)) lose 5 messages"
+    echo "at $((i * 7)) replace d$((i % 50)) with d$(((i + 7) % 50))"
+  done
+  echo 'at 0 delay 50000 messages by 1000000000'
+  echo 'at 1000000000 amend weight=last'
+} > script
+
+for diagram in chain wide; do
+  "$PROGRAM" "$diagram" script > out
+  test "$(tail -n 1 out)" = 'RELEASED: r102.'
+done
