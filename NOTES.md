@@ -20,5 +20,27 @@
 3. An amendment reopens the steps that used a changed field and those that depend on them, and no
    others. No paper that it leaves standing is out of date.
 4. A reassigned step keeps every input that was acknowledged, and only one desk holds it at a time.
-5. If every desk is running in the end, the latest revision is released.
+5. If the office and every desk are running in the end, the latest revision is released.
 6. The report gives the reason for every release and every wait.
+
+## Other rules
+- A run is of one shipment. Every desk knows its first revision at tick 0.
+- In each tick, the script's lines come first, in the file's order, then messages arrive, and then
+  the nodes work. The lines needn't be in order of time.
+- A message takes one tick, and is repeated every four. Notices between two steps at the same desk
+  go by the network too. If several `lose` or `delay` lines match a message, the earliest applies.
+- A desk works on all of its steps at once. A skip takes no time, but waits for its branches as a
+  paper does, so a release means that every step is finished or skipped.
+- A crash, a handover or a reopening loses a paper that's under way, and it's started again.
+- A step that its own `when` skips has used all of its `when` fields. One that's skipped along with
+  a step that it `needs` has used none.
+- An amendment that changes no value makes no revision. One that reopens nothing leaves the release
+  standing.
+- Amendments and reassignments wait while the office is down. An amendment that's still waiting at
+  the end means that the shipment isn't released.
+- A desk that has left still answers messages and passes on any folder that reaches it, and can be
+  given steps again. A handover can't be called back, even from a desk that's down.
+- A script may crash only a node that's running, and restart only one that's down.
+- Ticks, durations and counts go up to 1,000,000,000. The run ends when nothing more can change.
+- The timeline shows every message that's lost or delayed. Of those that reach a node that's down,
+  or a desk without the folder, it shows only the first attempt.
