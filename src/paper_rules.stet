@@ -29,6 +29,7 @@ pub spec fn uses_field(steps: [Step], values: Values, id: Int, field: Text) -> B
       or (is_needed(steps, values, id) and steps[id].inputs.has(field)))
 }
 
+// The outcome says whether the paper is needed, and whether it was skipped along with a branch.
 pub spec fn is_right(outcome: Outcome, steps: [Step], values: Values, id: Int) -> Bool {
   0 <= id < steps.size
     and (outcome is :finished) == is_needed(steps, values, id)
@@ -41,6 +42,7 @@ pub spec fn is_reopened(causes: [Cause?], id: Int) -> Bool {
   0 <= id < causes.size and causes[id] is not none
 }
 
+// The step is reopened exactly if it used one of these fields, or one of its branches is reopened.
 pub spec fn is_explained(
   causes: [Cause?],
   steps: [Step],

@@ -1,8 +1,6 @@
 // Which papers a shipment needs, and which of them an amendment reopens.
 import ./diagram { Diagram, Step, StepId, Values }
-import ./paper_rules {
-  is_explained, is_reopened, is_right, is_unaffected, standing_is_unaffected, uses_field,
-}
+import ./paper_rules { is_explained, is_reopened, is_right, is_unaffected, standing_is_unaffected }
 
 pub type Outcome =
   | finished
@@ -114,15 +112,17 @@ pub fn Revision.amend(self, diagram: Diagram, changes: Values) -> Amendment? {
 
   // A step is reopened exactly if it used a field that changed, or has a branch that's reopened.
   claim if result is some(amendment) {
-    next = amendment.revision
-    every id, step in diagram.steps {
-      next.due.get(id)
-          == if is_reopened(amendment.causes, id) { some(next.number) } else { @due.get(id) }
-        and is_reopened(amendment.causes, id)
-          == (changes.keys().any(
-            field => changes.get(field) != @values.get(field)
-              and uses_field(diagram.steps, @values, id, field)
-          ) or step.branches.any(branch => is_reopened(amendment.causes, branch.from)))
+    differing = changes.keys().filter(field => changes.get(field) != @values.get(field))
+    every id in 0..diagram.steps.size {
+      is_explained(amendment.causes, diagram.steps, @values, differing, id)
+    }
+  }
+
+  // Only those steps are due again.
+  claim if result is some(amendment) {
+    every id in 0..diagram.steps.size {
+      due = amendment.revision.due.get(id)
+      if is_reopened(amendment.causes, id) { due == @number + 1 } else { due == @due.get(id) }
     }
   }
 
