@@ -20,7 +20,7 @@ fn Model.is_reached(self, revision: Int, step: Int) -> Bool {
 fn Model.is_needed(self, revision: Int, step: Int) -> Bool {
   @is_reached(revision, step)
     and @papers[step].tests.all(
-      each => (@value(revision, each.field) == each.value) != each.is_negated
+      each => each.values.has(@value(revision, each.field)) != each.is_negated
     )
 }
 

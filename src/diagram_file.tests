@@ -24,6 +24,19 @@ test "every kind of line is read" {
   expect parsed.steps[0].next == [1, 2] and parsed.final_step() == 2
 }
 
+test "a when keeps all of its values, and each is checked" {
+  expect parse(
+    heading + "when cargo is wet dry\nwhen cargo is not dry wet\nstep b at d\nafter a"
+  ).steps[0].conditions
+    == [
+      Condition { field: "cargo", values: ["wet", "dry"], is_negated: false },
+      Condition { field: "cargo", values: ["dry", "wet"], is_negated: true },
+    ]
+
+  expect complaint(heading + "when cargo is {each("", "not")} dry damp")
+    == "cargo can't be damp, only dry, wet"
+}
+
 fn complaint(text: Str) -> Text {
   _ = parse(text) catch mistake { return mistake.message }
   "accepted"

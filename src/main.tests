@@ -46,6 +46,28 @@ test "the report explains each wait, and the release" with scenarios {
   })
 }
 
+test "a when with several values holds for each of them, and for no other" with scenarios {
+  (condition, cargo, verdict) = each(
+    ("chilled hazardous", "chilled", "is finished"),
+    ("chilled hazardous", "hazardous", "is finished"),
+    ("chilled hazardous", "general", "is skipped, since cargo is general"),
+    ("not chilled hazardous", "chilled", "is skipped, since cargo is chilled"),
+    ("not chilled hazardous", "hazardous", "is skipped, since cargo is hazardous"),
+    ("not chilled hazardous", "general", "is finished"),
+  )
+
+  with_tool(() => {
+    write_file(
+      "diagram",
+      small_diagram
+        .replace("general hazardous", "general chilled hazardous")
+        .replace("cargo is hazardous", "cargo is {condition}"),
+    )
+    write_file("script", "shipment cargo={cargo} weight=9")
+    expect run_command("diagram script").stdout.contains("  dg r1       hazmat  {verdict}\n")
+  })
+}
+
 test "--verbose shows each notice that's filed" with scenarios {
   with_tool(() => {
     expect run_command("-v diagram script").stdout.contains("release files the notice of dg r1\n")

@@ -2,8 +2,17 @@
 import random
 
 // Fields, desks and steps are numbers here, and f0, d0 and s0 in the files. A field is 0, 1 or 2.
-pub data Test { field: Int, value: Int, is_negated: Bool }
-pub data Paper { after: List<Int>, needs: List<Int>, tests: List<Test>, fields: List<Int> }
+pub data Test { field: Int, values: List<Int>, is_negated: Bool }
+
+pub data Paper {
+  desk: Text,
+  ticks: Int,
+  after: List<Int> = [],
+  needs: List<Int> = [],
+  tests: List<Test> = [],
+  fields: List<Int> = [],
+}
+
 pub data Case { papers: List<Paper>, diagram: Text, script: Text }
 
 pub const field_count = 3
@@ -25,7 +34,7 @@ fn random_papers(edit rng: random.Rng) -> List<Paper> {
   var papers = List<Paper>()
   for id in 0..count {
     is_last = id == count - 1
-    var paper = Paper { after: [], needs: [], tests: [], fields: [] }
+    var paper = Paper { desk: random_desk(edit rng), ticks: rng.below(4) }
     for from in 0..id {
       is_loose = papers.all(other => not other.after.has(from) and not other.needs.has(from))
       if not (is_last and is_loose) and not rng.chance(0.4) { continue }
@@ -34,9 +43,7 @@ fn random_papers(edit rng: random.Rng) -> List<Paper> {
 
     for field in 0..field_count {
       if rng.chance(0.25) { paper.fields.push(field) }
-      if not is_last and rng.chance(0.2) {
-        paper.tests.push(Test { field, value: rng.below(3), is_negated: rng.chance(0.6) })
-      }
+      while not is_last and rng.chance(0.2) { paper.tests.push(random_test(field, edit rng)) }
     }
 
     papers.push(paper)
@@ -45,20 +52,36 @@ fn random_papers(edit rng: random.Rng) -> List<Paper> {
   papers
 }
 
+fn random_test(field: Int, edit rng: random.Rng) -> Test {
+  var values: List<Int> = [0, 1, 2]
+  rng.shuffle(edit values)
+  values.truncate([1, 1, 1, 2, 2, 3][rng.below(6)])
+
+  // Most tests pass for most values, or few steps would have a paper.
+  Test { field, values, is_negated: rng.chance(if values.size == 1 { 0.6 } else { 0.3 }) }
+}
+
 fn diagram_text(papers: [Paper], edit rng: random.Rng) -> Text {
-  var text = ""
-  for desk in 0..desk_count { text += "desks d{desk}\n" }
+  var text = list_lines("desks", List.filled_by(desk_count, desk => "d{desk}"), edit rng)
   for field in 0..field_count { text += "field f{field} 0 1 2\n" }
   for id, paper in papers {
-    text += "step s{id} at {random_desk(edit rng)}\ntakes {rng.below(4)}\n"
-    for from in paper.after { text += "after s{from}\n" }
-    for from in paper.needs { text += "needs s{from}\n" }
-    for field in paper.fields { text += "uses f{field}\n" }
+    text += "step s{id} at {paper.desk}\ntakes {paper.ticks}\n"
+    text += list_lines("after", paper.after.map(from => "s{from}"), edit rng)
+    text += list_lines("needs", paper.needs.map(from => "s{from}"), edit rng)
+    text += list_lines("uses", paper.fields.map(field => "f{field}"), edit rng)
     for each in paper.tests {
-      text += "when f{each.field} is {if each.is_negated { "not" } else { "" }} {each.value}\n"
+      values = each.values.map(value => "{value}").join(" ")
+      text += "when f{each.field} is {if each.is_negated { "not" } else { "" }} {values}\n"
     }
   }
 
+  text
+}
+
+// A list may be on one line, or spread over several.
+fn list_lines(keyword: Str, names: [Text], edit rng: random.Rng) -> Text {
+  var text = ""
+  for line in names.chunks(1 + rng.below(4)) { text += "{keyword} {line.join(" ")}\n" }
   text
 }
 
