@@ -3,7 +3,7 @@ import ./diagram_file
 import ./event { Event, Firing, Wait }
 import ./random_cases { Case, Paper, field_count, random_case }
 import ./report { Report }
-import ./script { Cue }
+import ./script
 import ./simulation { Simulation }
 import ./summary { Summary }
 
@@ -48,9 +48,11 @@ fn Model.is_right(self, revision: Int, firing: Firing) -> Bool {
     and firing.paper == Map.of(fields, field => ("f{field}", "{@value(revision, field)}"))
 }
 
-fn model_of(case: Case, cues: [Cue]) -> Model {
-  var revisions: List<List<Int>> = [List.filled(field_count, 0)]
-  for cue in cues {
+fn model_of(case: Case) -> Model {
+  first =
+    List.filled_by(field_count, field => case.shipment["f{field}"].to_int() else panic("a digit"))
+  var revisions: List<List<Int>> = [first]
+  for cue in case.cues {
     :order(:amend(changes)) = cue.action else continue
     before = revisions[revisions.size - 1]
     after =
@@ -152,7 +154,7 @@ fn audit(seed: Int) {
   parsed = script.parse(case.script, diagram)
   report = Report.new(diagram, is_verbose: true)
   var simulation = Simulation.new(diagram, parsed)
-  var seen = Audit { model: model_of(case, parsed.cues) }
+  var seen = Audit { model: model_of(case) }
   while not simulation.is_over {
     for entry in simulation.advance() {
       seen.check_event(entry.node, entry.event)

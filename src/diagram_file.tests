@@ -1,3 +1,5 @@
+import ./random_cases { random_case }
+
 const heading = "desks d\nfield cargo dry wet\nstep a at d\n"
 
 test "every kind of line is read" {
@@ -71,4 +73,29 @@ test "every step leads to the last, which is never skipped" {
   expect complaint(heading + "step b at d") == "a doesn't lead to the last step, b"
   expect complaint(heading + "step b at d\nafter a\nwhen cargo is dry").contains("never skipped")
   expect complaint(heading + "step b at d\nneeds a").contains("never skipped")
+}
+
+test "a random diagram reads back as it was written" {
+  case = random_case(each(0..300))
+  ids = List.filled_by(case.papers.size, id => StepId(id))
+  expect parse(case.diagram).steps == ids.map(id => {
+    paper = case.papers[id]
+    Step {
+      id,
+      name: "s{id}",
+      desk: paper.desk,
+      ticks: paper.ticks,
+      branches: (paper.after + paper.needs).map(from => Branch {
+        from,
+        passes_skip: paper.needs.has(from),
+      }),
+      next: ids.filter(to => (case.papers[to].after + case.papers[to].needs).has(id)),
+      conditions: paper.tests.map(each => Condition {
+        field: "f{each.field}",
+        values: each.values.map(value => "{value}"),
+        is_negated: each.is_negated,
+      }),
+      inputs: paper.fields.map(field => "f{field}"),
+    }
+  })
 }

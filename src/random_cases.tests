@@ -1,5 +1,8 @@
 // Random diagrams and scripts. They're small and busy, so that faults often land on each other.
 import random
+import ./diagram { Values }
+import ./network { Fault, Harm, Kind }
+import ./script { Action, Cue }
 
 // Fields, desks and steps are numbers here, and f0, d0 and s0 in the files. A field is 0, 1 or 2.
 pub data Test { field: Int, values: List<Int>, is_negated: Bool }
@@ -13,19 +16,31 @@ pub data Paper {
   fields: List<Int> = [],
 }
 
-pub data Case { papers: List<Paper>, diagram: Text, script: Text }
+// The two files are written from the rest, so that a test needn't trust the program to read them.
+pub data Case {
+  papers: List<Paper>,
+  shipment: Values,
+  cues: List<Cue>,  // In order of time.
+  diagram: Text,
+  script: Text,
+}
 
 pub const field_count = 3
 const desk_count = 4
+const nodes: List<Text> = ["office", "d0", "d1", "d2", "d3"]
 const horizon = 40
 
 pub fn random_case(seed: Int) -> Case {
   var rng = random.new(seed)
   papers = random_papers(edit rng)
+  shipment = random_values(field_count, edit rng)
+  cues = random_cues(papers.size, edit rng)
   Case {
     papers,
+    shipment,
+    cues: cues.sorted_by(cue => cue.at),
     diagram: diagram_text(papers, edit rng),
-    script: script_text(papers.size, edit rng),
+    script: script_text(shipment, cues),
   }
 }
 
@@ -85,47 +100,75 @@ fn list_lines(keyword: Str, names: [Text], edit rng: random.Rng) -> Text {
   text
 }
 
-// The shipment starts with every field at 0.
-fn script_text(step_count: Int, edit rng: random.Rng) -> Text {
-  var text = "shipment f0=0 f1=0 f2=0\n"
+// The cues are in the file's order, which isn't that of time.
+fn random_cues(step_count: Int, edit rng: random.Rng) -> List<Cue> {
+  var cues = List<Cue>()
   for _ in 0..rng.below(25) {
-    text += "at {rng.below(horizon)} {random_action(step_count, edit rng)}\n"
+    cues.push(Cue { at: rng.below(horizon), action: random_action(step_count, edit rng) })
   }
 
   may_stay_down = rng.chance(0.4)
-  for node in ["office", "d0", "d1", "d2", "d3"] {
-    var tick = 0
+  for node in nodes {
+    var at = 0
     for _ in 0..rng.below(3) {
-      tick += rng.below(horizon / 2)
-      text += "at {tick} crash {node}\n"
+      at += rng.below(horizon / 2)
+      cues.push(Cue { at, action: :crash(node) })
       if may_stay_down and rng.chance(0.3) { break }
-      tick += rng.below(if rng.chance(0.1) { 100 } else { 10 })
-      text += "at {tick} restart {node}\n"
+      at += rng.below(if rng.chance(0.1) { 100 } else { 10 })
+      cues.push(Cue { at, action: :restart(node) })
     }
   }
 
-  text
+  cues
 }
 
-fn random_action(step_count: Int, edit rng: random.Rng) -> Text {
-  field = rng.below(field_count)
+fn random_action(step_count: Int, edit rng: random.Rng) -> Action {
   desk = rng.below(desk_count)
   match rng.below(10) {
-    0 | 1 => "amend f{field}={rng.below(3)}"
-    2 => "amend f{field}={rng.below(3)} f{(field + 1) % field_count}={rng.below(3)}"
-    3 | 4 => "reassign s{rng.below(step_count)} to d{desk}"
-    5 => "replace d{desk} with d{(desk + 1) % desk_count}"
-    6 | 7 => "lose {random_messages(edit rng)}"
-    else => "delay {random_messages(edit rng)} by {1 + rng.below(horizon)}"
+    0 | 1 => :order(:amend(random_values(1, edit rng)))
+    2 => :order(:amend(random_values(2 + rng.below(2), edit rng)))
+    3 | 4 => :order(:reassign(rng.below(step_count), "d{desk}"))
+    5 => :order(:leave("d{desk}", "d{(desk + 1) % desk_count}"))
+    6 | 7 => :fault(random_fault(:lose, edit rng))
+    else => :fault(random_fault(:delay(1 + rng.below(horizon)), edit rng))
   }
 }
 
-fn random_messages(edit rng: random.Rng) -> Text {
-  kind = ["messages", "notices", "bulletins", "handovers", "acks"][rng.below(5)]
-  var text = "{1 + rng.below(6)} {kind}"
-  if rng.chance(0.3) { text += " from {random_desk(edit rng)}" }
-  if rng.chance(0.3) { text += " to {random_desk(edit rng)}" }
-  text
+fn random_values(count: Int, edit rng: random.Rng) -> Values {
+  var fields = List.filled_by(field_count, field => "f{field}"), values: Values = Map()
+  rng.shuffle(edit fields)
+  for field in fields[..count] { values[field] = "{rng.below(3)}" }
+  values
+}
+
+fn random_fault(harm: Harm, edit rng: random.Rng) -> Fault {
+  var fault = Fault { harm, count: 1 + rng.below(6), kind: Kind.all[rng.below(Kind.all.size)] }
+  if rng.chance(0.3) { fault.from = nodes[rng.below(nodes.size)] }
+  if rng.chance(0.3) { fault.to = nodes[rng.below(nodes.size)] }
+  fault
 }
 
 fn random_desk(edit rng: random.Rng) -> Text { "d{rng.below(desk_count)}" }
+
+fn script_text(shipment: Values, cues: [Cue]) -> Text {
+  "shipment {values_text(shipment)}\n"
+    + cues.map(cue => "at {cue.at} {action_text(cue.action)}\n").join("")
+}
+
+fn action_text(action: Action) -> Text {
+  match action {
+    :order(:amend(changes)) => "amend {values_text(changes)}"
+    :order(:reassign(step, to)) => "reassign s{step} to {to}"
+    :order(:leave(desk, successor)) => "replace {desk} with {successor}"
+    :crash(node) => "crash {node}"
+    :restart(node) => "restart {node}"
+    :fault(fault) => {
+      var messages = "{fault.count} {fault.kind.name}s"
+      if fault.from is some(node) { messages += " from {node}" }
+      if fault.to is some(node) { messages += " to {node}" }
+      if fault.harm is :delay(ticks) { "delay {messages} by {ticks}" } else { "lose {messages}" }
+    }
+  }
+}
+
+fn values_text(values: Values) -> Text { values.map((field, value) => "{field}={value}").join(" ") }

@@ -1,3 +1,5 @@
+import ./diagram_file
+import ./random_cases { random_case }
 import ./samples { booking, export_diagram, shipment }
 
 fn complaint(text: Str) -> Text {
@@ -66,4 +68,10 @@ test "a step can only be given to a desk" {
   expect complaint("at 1 reassign release to office") == "there's no desk office"
   expect complaint("at 1 reassign lunch to night") == "there's no step lunch"
   expect complaint("at 1 replace sales with sales") == "a desk can't replace itself"
+}
+
+test "a random script reads back as it was written" {
+  case = random_case(each(0..300))
+  expect parse(case.script, diagram_file.parse(case.diagram))
+    == Script { shipment: case.shipment, cues: case.cues }
 }
