@@ -96,6 +96,19 @@ pub fn Folder.fire(edit self, step: Step, revision: Revision) -> Notice? {
         })
   }
 
+  // A skip names a value that fails one of its conditions, or a skipped branch that it needs.
+  claim if result?.outcome is some(:not_needed(field, value)) {
+    revision.values.get(field) == value and any condition in step.conditions {
+      condition.field == field and not holds(condition, revision.values)
+    }
+  }
+
+  claim if result?.outcome is some(:skipped_with(from)) {
+    step.branches.any(branch => branch.from == from and branch.passes_skip)
+      and @inputs.get(from) is some(input)
+      and input.outcome is not :finished
+  }
+
   claim identical(@inputs, old @inputs)
 
   outcome = try @ready_outcome(step, revision)

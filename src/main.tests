@@ -176,3 +176,40 @@ test "a damaged diagram or script is run or refused, and never crashes the progr
     }
   })
 }
+
+// In this diagram, no step's first `when`, field or branch is the reason for anything.
+const two_reasons_diagram = """
+  desks d
+  field cargo general hazardous
+  field mode sea air
+  field weight
+  field consignee
+  step invoice at d
+    uses consignee
+  step dg at d
+    when mode is sea
+    when cargo is hazardous
+  step approval at d
+    needs invoice dg
+  step packing at d
+    uses weight
+  step release at d
+    after invoice approval packing
+  """
+
+test "each reason is the one that applied, and not the first that might have" with scenarios {
+  with_tool(() => {
+    write_file("diagram", two_reasons_diagram)
+    write_file(
+      "script",
+      "shipment cargo=general mode=sea weight=9 consignee=Tan\nat 20 amend mode=air weight=1",
+    )
+    text = run_command("diagram script").stdout
+    expect text.contains("dg r1 is skipped, since cargo is general\n")
+    expect text.contains("approval r1 is skipped, since dg was skipped\n")
+    expect text.contains(
+      "mode=air, weight=1 [reopens: dg (used mode), approval (after dg), packing (used weight), "
+        + "release (after approval)]\n"
+    )
+  })
+}

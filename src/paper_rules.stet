@@ -56,6 +56,22 @@ pub spec fn is_explained(
         or steps[id].branches.any(branch => is_reopened(causes, branch.from)))
 }
 
+// The cause names one of these fields that the step used, or one of its branches that's reopened.
+pub spec fn has_true_cause(
+  causes: [Cause?],
+  steps: [Step],
+  values: Values,
+  changed: [Text],
+  id: Int,
+) -> Bool {
+  0 <= id < min(steps.size, causes.size) and match causes[id] {
+    none => true
+    some(:used(field)) => changed.has(field) and uses_field(steps, values, id, field)
+    some(:depends_on(from)) =>
+      steps[id].branches.any(branch => branch.from == from) and is_reopened(causes, from)
+  }
+}
+
 // The step would be skipped either way, or would write the same paper.
 pub spec fn is_unaffected(steps: [Step], before: Values, after: Values, id: Int) -> Bool {
   0 <= id < steps.size

@@ -1,6 +1,8 @@
 // Which papers a shipment needs, and which of them an amendment reopens.
 import ./diagram { Diagram, Step, StepId, Values }
-import ./paper_rules { is_explained, is_reopened, is_right, is_unaffected, standing_is_unaffected }
+import ./paper_rules {
+  has_true_cause, is_explained, is_reopened, is_right, is_unaffected, standing_is_unaffected,
+}
 
 pub type Outcome =
   | finished
@@ -68,12 +70,14 @@ fn is_used(field: Str, step: Step, outcome: Outcome) -> Bool {
 fn causes(diagram: Diagram, values: Values, changed: [Text]) -> List<Cause?> {
   claim result.size == diagram.steps.size
   claim every id in 0..result.size { is_explained(result, diagram.steps, values, changed, id) }
+  claim every id in 0..result.size { has_true_cause(result, diagram.steps, values, changed, id) }
 
   before = outcomes(diagram, values)
   var found = List<Cause?>()
   for id, step in diagram.steps {
     invariant found.size == id
     invariant every done in 0..id { is_explained(found, diagram.steps, values, changed, done) }
+    invariant every done in 0..id { has_true_cause(found, diagram.steps, values, changed, done) }
 
     if changed.first_where(field => is_used(field, step, before[id])) is some(field) {
       found.push(:used(field))
@@ -116,6 +120,14 @@ pub fn Revision.amend(self, diagram: Diagram, changes: Values) -> Amendment? {
     every id in 0..diagram.steps.size {
       is_explained(amendment.causes, diagram.steps, @values, differing, id)
     }
+  }
+
+  // It lists just the fields that changed, and the cause that it gives for each step is true.
+  claim if result is some(amendment) {
+    amendment.changed == changes.keys().filter(field => changes.get(field) != @values.get(field))
+      and every id in 0..diagram.steps.size {
+        has_true_cause(amendment.causes, diagram.steps, @values, amendment.changed, id)
+      }
   }
 
   // Only those steps are due again.
