@@ -1,66 +1,18 @@
 // Checks the rules in NOTES.md over whole runs, against a model that has no desks or messages.
 import ./diagram_file
-import ./event { Event, Firing, Wait }
-import ./random_cases { Case, Paper, field_count, random_case }
+import ./event { Entry, Event, Firing, Wait }
+import ./model { Model }
+import ./random_cases { random_case }
 import ./report { Report }
 import ./script
 import ./simulation { Simulation }
 import ./summary { Summary }
 
-type Model { papers: List<Paper>, revisions: List<List<Int>> }  // Revision 1's fields come first.
-
-fn Model.value(self, revision: Int, field: Int) -> Int { @revisions[revision - 1][field] }
-
-fn Model.branches(self, step: Int) -> List<Int> { @papers[step].after + @papers[step].needs }
-
-fn Model.is_reached(self, revision: Int, step: Int) -> Bool {
-  @papers[step].needs.all(from => @is_needed(revision, from))
-}
-
-fn Model.is_needed(self, revision: Int, step: Int) -> Bool {
-  @is_reached(revision, step)
-    and @papers[step].tests.all(
-      each => each.values.has(@value(revision, each.field)) != each.is_negated
-    )
-}
-
-fn Model.used(self, revision: Int, step: Int) -> List<Int> {
-  if not @is_reached(revision, step) { return [] }
-  tested = @papers[step].tests.map(each => each.field)
-  if @is_needed(revision, step) { tested + @papers[step].fields } else { tested }
-}
-
-fn Model.opens(self, revision: Int, step: Int) -> Bool {
-  revision == 1
-    or @used(revision - 1, step)
-      .any(field => @value(revision, field) != @value(revision - 1, field))
-    or @branches(step).any(from => @opens(revision, from))
-}
-
-fn Model.due(self, revision: Int, step: Int) -> Int {
-  if @opens(revision, step) { revision } else { @due(revision - 1, step) }
-}
-
-fn Model.is_right(self, revision: Int, firing: Firing) -> Bool {
-  is_needed = @is_needed(revision, firing.step)
-  fields = if is_needed { @papers[firing.step].fields[..] } else { [] }
+fn is_right(model: Model, revision: Int, firing: Firing) -> Bool {
+  is_needed = model.is_needed(revision, firing.step)
+  fields = if is_needed { model.papers[firing.step].fields[..] } else { [] }
   (firing.notice.outcome is :finished) == is_needed
-    and firing.paper == Map.of(fields, field => ("f{field}", "{@value(revision, field)}"))
-}
-
-fn model_of(case: Case) -> Model {
-  first =
-    List.filled_by(field_count, field => case.shipment["f{field}"].to_int() else panic("a digit"))
-  var revisions: List<List<Int>> = [first]
-  for cue in case.cues {
-    :order(:amend(changes)) = cue.action else continue
-    before = revisions[revisions.size - 1]
-    after =
-      List.filled_by(field_count, field => changes.get("f{field}")?.to_int() else before[field])
-    if after != before { revisions.push(after) }
-  }
-
-  Model { papers: case.papers, revisions }
+    and firing.paper == Map.of(fields, field => ("f{field}", model.value(revision, field)))
 }
 
 // What has been seen of a run so far.
@@ -108,7 +60,7 @@ fn Audit.check_wait(self, wait: Wait) {
 
 fn Audit.check_firing(edit self, firing: Firing) {
   revision = firing.notice.revision
-  expect @model.opens(revision, firing.step) and @model.is_right(revision, firing)
+  expect @model.opens(revision, firing.step) and is_right(@model, revision, firing)
   expect @firings.all((key, _) => key.0 != firing.step or key.1 < revision)
 
   expect firing.inputs.map(((from, _)) => from) == @model.branches(firing.step)
@@ -134,17 +86,42 @@ fn Audit.check_state(self, simulation: Simulation) {
   }
 }
 
+// The office has entered the script's orders so far, and each release that it overtook is flagged.
+fn Audit.check_office(self, simulation: Simulation, entries: [Entry]) {
+  now = entries.first()?.at else return
+  decided = @model.decided_by(now)
+  bulletin = simulation.office.bulletin
+  expect bulletin.revision.number == decided.revision and bulletin.desks == decided.desks
+  expect bulletin.revision.values == @model.revisions[decided.revision - 1]
+
+  due = @model.due(decided.revision, @model.final_step())
+  overtaken = entries.filter_map(entry => {
+    :fired(firing) = entry.event else return none
+    if firing.step != @model.final_step() or firing.notice.revision == due { return none }
+    Entry { ..entry, event: :overtaken(firing.notice.revision, due) }
+  })
+
+  expect entries.filter(entry => entry.event is :overtaken(_, _)) == overtaken
+}
+
 fn Audit.check_ending(self, simulation: Simulation) {
   latest = @model.revisions.size
+  final = @model.final_step()
+  is_released = @firings.has((final, @model.due(latest, final)))
+    and not @model.waiting.any(order => order is :amend(_))
+  if @model.down.is_empty() { expect is_released }
+
   summary = Summary.new(simulation)
-  expect summary.text().contains("RELEASED")  // It panics on a wait that it can't explain.
-  if simulation.down.is_empty() { expect summary.is_released() }
+  text = summary.text()
+  verdict = text.lines().last() else ""
+  expect summary.is_released() == is_released
+  expect verdict.starts_with(if is_released { "RELEASED: " } else { "NOT RELEASED" })
   if not summary.is_released() { return }
 
   // Every paper that the release rests on is right for the shipment as it was last amended.
   for step in 0..@model.papers.size {
     expect @firings.get((step, @model.due(latest, step))) is some(firing)
-      and @model.is_right(latest, firing)
+      and is_right(@model, latest, firing)
   }
 }
 
@@ -154,14 +131,16 @@ fn audit(seed: Int) {
   parsed = script.parse(case.script, diagram)
   report = Report.new(diagram, is_verbose: true)
   var simulation = Simulation.new(diagram, parsed)
-  var seen = Audit { model: model_of(case) }
+  var seen = Audit { model: Model.of(case) }
   while not simulation.is_over {
-    for entry in simulation.advance() {
+    entries = simulation.advance()
+    for entry in entries {
       seen.check_event(entry.node, entry.event)
       expect report.line(entry) is not none
     }
 
     seen.check_state(simulation)
+    seen.check_office(simulation, entries)
   }
 
   seen.check_ending(simulation)

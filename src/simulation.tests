@@ -116,6 +116,14 @@ test "a release that crosses an amendment is flagged, and then made again" {
   expect entries.count(entry => entry.event is :overtaken(1, 2)) == 1
 }
 
+test "a release is flagged however many revisions behind it is, but not if it stands" {
+  unheard = "at 12 lose 1 bulletin to final\nat 12 amend "
+  entries = run("general", unheard + "weight=1\nat 12 amend weight=2\nat 12 amend mode=air")
+  expect entries.filter(entry => entry.event is :overtaken(_, _))
+    == [Entry { at: 13, node: "final", event: :overtaken(1, 3) }]
+  expect not run("general", unheard + "mode=air").any(entry => entry.event is :overtaken(_, _))
+}
+
 test "an amendment waits for the office to restart" {
   cues = "at 15 crash office\nat 20 amend weight=1\nat 30 restart office"
   expect firings_from(15, run("general", cues)) == "export_permit@37 release@39"

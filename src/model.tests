@@ -1,0 +1,95 @@
+// What should happen in a random case. This is worked out from the rules, with no desks or
+// messages, and calls none of the program's code.
+import ./diagram { Values }
+import ./office { Order }
+import ./random_cases { Case, Paper, Test }
+
+// What the office has decided, as of tick `at`.
+pub data Decision { at: Int, revision: Int, desks: List<Text> }
+
+pub data Model {
+  papers: List<Paper>,
+  revisions: List<Values>,    // Revision 1 comes first.
+  decisions: List<Decision>,  // There's one for each bulletin.
+  down: List<Text> = [],      // The nodes that are down in the end, in the order that they crashed.
+  waiting: List<Order> = [],  // The orders that the office never gets to.
+}
+
+pub fn Model.of(case: Case) -> Model {
+  first = Decision { at: 0, revision: 1, desks: case.papers.map(paper => paper.desk) }
+  var model = Model { papers: case.papers, revisions: [case.shipment], decisions: [first] }
+  for cue in case.cues {
+    match cue.action {
+      :order(order) => model.waiting.push(order)
+      :crash(node) => model.down.push(node)
+      :restart(node) => model.down.retain(other => other != node)
+      :fault(_) => {}
+    }
+
+    if model.down.has("office") { continue }
+    for order in replace(edit model.waiting, []) { model.enter(cue.at, order) }
+  }
+
+  model
+}
+
+fn Model.enter(edit self, at: Int, order: Order) {
+  var values = @revisions[@latest().revision - 1], desks = @latest().desks
+  match order {
+    :amend(changes) => for field, value in changes { values[field] = value }
+    :reassign(step, to) => desks[step] = to
+    :leave(leaver, successor) => for edit desk in desks {
+      if desk == leaver { desk = successor }
+    }
+  }
+
+  is_amended = @revisions.last() != values
+  if is_amended { @revisions.push(values) }
+  if is_amended or desks != @latest().desks {
+    @decisions.push(Decision { at, revision: @revisions.size, desks })
+  }
+}
+
+pub fn Model.decided_by(self, tick: Int) -> Decision {
+  @decisions.last_where(decision => decision.at <= tick) else panic("the first is at tick 0")
+}
+
+pub fn Model.latest(self) -> Decision { @decisions[@decisions.size - 1] }
+
+pub fn Model.final_step(self) -> Int { @papers.size - 1 }
+
+pub fn Model.value(self, revision: Int, field: Int) -> Text { @revisions[revision - 1]["f{field}"] }
+
+pub fn Model.branches(self, step: Int) -> List<Int> { @papers[step].after + @papers[step].needs }
+
+fn Model.is_reached(self, revision: Int, step: Int) -> Bool {
+  @papers[step].needs.all(from => @is_needed(revision, from))
+}
+
+pub fn Model.passes(self, revision: Int, each: Test) -> Bool {
+  each.values.any(value => "{value}" == @value(revision, each.field)) != each.is_negated
+}
+
+pub fn Model.is_needed(self, revision: Int, step: Int) -> Bool {
+  @is_reached(revision, step) and @papers[step].tests.all(each => @passes(revision, each))
+}
+
+pub fn Model.used(self, revision: Int, step: Int) -> List<Int> {
+  if not @is_reached(revision, step) { return [] }
+  tested = @papers[step].tests.map(each => each.field)
+  if @is_needed(revision, step) { tested + @papers[step].fields } else { tested }
+}
+
+pub fn Model.changes(self, revision: Int, field: Int) -> Bool {
+  @value(revision, field) != @value(revision - 1, field)
+}
+
+pub fn Model.opens(self, revision: Int, step: Int) -> Bool {
+  revision == 1
+    or @used(revision - 1, step).any(field => @changes(revision, field))
+    or @branches(step).any(from => @opens(revision, from))
+}
+
+pub fn Model.due(self, revision: Int, step: Int) -> Int {
+  if @opens(revision, step) { revision } else { @due(revision - 1, step) }
+}
