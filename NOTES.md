@@ -34,6 +34,9 @@
 - A crash, a handover or a reopening loses a paper that's under way, and it's started again.
 - A step that its own `when` skips has used all of its `when` fields. One that's skipped along with
   a step that it `needs` has used none.
+- If a skip or a reopening has several reasons, the report gives one. For a skip, that's the first
+  skipped step that it `needs`, or else its first `when` that fails. For a reopening, it's the first
+  changed field that the step used, in the amendment's order, or else its first reopened branch.
 - An amendment that changes no value makes no revision. One that reopens nothing leaves the release
   standing.
 - Amendments and reassignments wait while the office is down. An amendment that's still waiting at

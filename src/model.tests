@@ -9,9 +9,10 @@ pub data Decision { at: Int, revision: Int, desks: List<Text> }
 
 pub data Model {
   papers: List<Paper>,
-  revisions: List<Values>,    // Revision 1 comes first.
+  revisions: List<Values>,  // Revision 1 comes first.
   decisions: List<Decision>,  // There's one for each bulletin.
-  down: List<Text> = [],      // The nodes that are down in the end, in the order that they crashed.
+  amended: List<List<Text>> = [[]],  // For each revision, the fields that its amendment named.
+  down: List<Text> = [],  // The nodes that are down in the end, in the order that they crashed.
   waiting: List<Order> = [],  // The orders that the office never gets to.
 }
 
@@ -44,7 +45,11 @@ fn Model.enter(edit self, at: Int, order: Order) {
   }
 
   is_amended = @revisions.last() != values
-  if is_amended { @revisions.push(values) }
+  if is_amended and order is :amend(changes) {
+    @revisions.push(values)
+    @amended.push(changes.keys())
+  }
+
   if is_amended or desks != @latest().desks {
     @decisions.push(Decision { at, revision: @revisions.size, desks })
   }
@@ -80,16 +85,35 @@ pub fn Model.used(self, revision: Int, step: Int) -> List<Int> {
   if @is_needed(revision, step) { tested + @papers[step].fields } else { tested }
 }
 
-pub fn Model.changes(self, revision: Int, field: Int) -> Bool {
-  @value(revision, field) != @value(revision - 1, field)
+// The fields that this revision changed, in its amendment's order.
+pub fn Model.changed(self, revision: Int) -> List<Text> {
+  @amended[revision - 1].filter(
+    field => @revisions[revision - 1][field] != @revisions[revision - 2][field]
+  )
 }
 
 pub fn Model.opens(self, revision: Int, step: Int) -> Bool {
   revision == 1
-    or @used(revision - 1, step).any(field => @changes(revision, field))
+    or @used(revision - 1, step).any(field => @changed(revision).has("f{field}"))
     or @branches(step).any(from => @opens(revision, from))
 }
 
 pub fn Model.due(self, revision: Int, step: Int) -> Int {
   if @opens(revision, step) { revision } else { @due(revision - 1, step) }
+}
+
+// Why the step is skipped, in the report's words, or none if its paper is needed.
+pub fn Model.skip_reason(self, revision: Int, step: Int) -> Text? {
+  if @papers[step].needs.first_where(from => not @is_needed(revision, from)) is some(from) {
+    return "s{from} was skipped"
+  }
+
+  failed = try @papers[step].tests.first_where(each => not @passes(revision, each))
+  "f{failed.field} is {@value(revision, failed.field)}"
+}
+
+// What the step does for this revision, in the report's words.
+pub fn Model.outcome(self, revision: Int, step: Int) -> Text {
+  if @skip_reason(revision, step) is some(reason) { return "is skipped, since {reason}" }
+  if step == @final_step() { "RELEASES the shipment" } else { "is finished" }
 }
