@@ -9,11 +9,11 @@ pub data Decision { at: Int, revision: Int, desks: List<Text> }
 
 pub data Model {
   papers: List<Paper>,
-  revisions: List<Values>,  // Revision 1 comes first.
-  decisions: List<Decision>,  // There's one for each bulletin.
+  revisions: List<Values>,           // Revision 1 comes first.
+  decisions: List<Decision>,         // There's one for each bulletin.
   amended: List<List<Text>> = [[]],  // For each revision, the fields that its amendment named.
-  down: List<Text> = [],  // The nodes that are down in the end, in the order that they crashed.
-  waiting: List<Order> = [],  // The orders that the office never gets to.
+  down: Set<Text> = Set(),           // The nodes that are down in the end.
+  waiting: List<Order> = [],         // The orders that the office never gets to.
 }
 
 pub fn Model.of(case: Case) -> Model {
@@ -22,8 +22,8 @@ pub fn Model.of(case: Case) -> Model {
   for cue in case.cues {
     match cue.action {
       :order(order) => model.waiting.push(order)
-      :crash(node) => model.down.push(node)
-      :restart(node) => model.down.retain(other => other != node)
+      :crash(node) => model.down.add(node)
+      :restart(node) => _ = model.down.swap_remove(node)
       :fault(_) => {}
     }
 

@@ -1,3 +1,5 @@
+import ./history { History, simulation_of }
+import ./random_cases { random_case }
 import ./samples { booking, export_diagram }
 import ./script
 
@@ -9,7 +11,11 @@ fn summary_of(cues: Str) -> Text {
 
   summary = Summary.new(simulation)
   expect summary.is_released() == summary.text().contains("\nRELEASED")
-  summary.text().lines().map(line => line.words().list().join(" ")).join("\n")
+  single_spaced(summary).join("\n")
+}
+
+fn single_spaced(summary: Summary) -> List<Text> {
+  summary.text().lines().map(line => line.words().list().join(" "))
 }
 
 test "a wait is traced to the desk that's down" {
@@ -23,6 +29,16 @@ test "a skip whose notice never came is told apart from a paper that's still com
   text = summary_of("at 0 lose 1 notice from carrier to final\nat 4 crash carrier")
   expect text.contains("dg_approval r1 carrier is skipped, since dg_declaration was skipped\n")
   expect text.contains("since the notice of dg_approval can't get here, as carrier is down\n")
+}
+
+test "every missing paper is named, each with its own reason" {
+  expect summary_of(
+    "at 0 lose 1 notice from carrier to final\nat 4 crash carrier\nat 9 crash customs"
+  )
+    .contains(
+      "release r1 final waits, since the notice of dg_approval can't get here, as carrier is down; "
+        + "export_permit is still coming\n"
+    )
 }
 
 test "a handover that's stuck is named" {
@@ -40,4 +56,101 @@ test "a release doesn't count if an amendment has reopened it, or has yet to be 
 
 test "a release stands if an amendment reopens nothing" {
   expect summary_of("at 20 amend mode=air").contains("RELEASED: r1, which stands for r2")
+}
+
+fn down_words(nodes: [Text]) -> Text {
+  expect not nodes.is_empty()
+  nodes.join(" and ") + if nodes.size == 1 { " is down" } else { " are down" }
+}
+
+// What keeps the step's folder from a running desk that has heard everything, if anything does.
+fn obstacle_words(history: History, id: Int) -> Text? {
+  step = history.steps[id]
+  if step.bound_for is some(to) {
+    down = [step.desk, to].filter(desk => history.down.has(desk))
+    return "its handover from {step.desk} to {to} is stuck while {down_words(down)}"
+  }
+
+  if history.down.has(step.desk) { return "{step.desk} is down" }
+
+  latest = history.model.decisions.size
+  if history.bulletin_at(step.desk) == latest { return none }
+  expect history.down.has("office")
+  "{step.desk} hasn't had bulletin {latest}, and the office is down"
+}
+
+fn due_in_the_end(history: History, id: Int) -> Int {
+  history.model.due(history.model.latest().revision, id)
+}
+
+fn is_done(history: History, id: Int) -> Bool {
+  history.steps[id].fired_for == due_in_the_end(history, id)
+}
+
+fn wait_reasons(history: History, id: Int) -> List<Text> {
+  step = history.steps[id]
+  can_act = step.bound_for is none
+    and not history.down.has(step.desk)
+    and history.known_to(step.desk).revision >= due_in_the_end(history, id)
+  if not can_act {
+    return [obstacle_words(history, id) else panic("something stops it")]
+  }
+
+  history.model.branches(id).filter_map(from => {
+    if step.filed.get(from) == due_in_the_end(history, from) { return none }
+    if not is_done(history, from) { return "s{from} is still coming" }
+    obstacle = obstacle_words(history, from)
+      else obstacle_words(history, id)
+      else panic("something stops it")
+    "the notice of s{from} can't get here, as {obstacle}"
+  })
+}
+
+fn expected_row(history: History, id: Int) -> Text {
+  due = due_in_the_end(history, id)
+  heading = "s{id} r{due} {history.steps[id].desk}"
+  assigned = history.model.latest().desks[id]
+  if not is_done(history, id) {
+    note = if history.holds(assigned, id) { "" } else { " (it's assigned to {assigned})" }
+    return "{heading} waits, since {wait_reasons(history, id).join("; ")}{note}"
+  }
+
+  row = "{heading} {history.model.outcome(due, id)}"
+  if history.holds(assigned, id) { return row }
+  "{row} (it can't reach {assigned}, since {obstacle_words(history, id) else panic("something stops it")})"
+}
+
+fn expected_verdict(history: History, down: [Text]) -> Text {
+  model = history.model
+  latest = model.latest().revision
+  released = history.steps[model.final_step()].fired_for
+  if not is_done(history, model.final_step()) {
+    "NOT RELEASED: r{latest} is held up. At the end, {down_words(down)}."
+  } else if model.waiting.any(order => order is :amend(_)) {
+    "NOT RELEASED as amended: r{latest} is released, but an amendment is waiting for the office, "
+      + "which is down."
+  } else if released < latest {
+    "RELEASED: r{released}, which stands for r{latest}, as no step used what has changed since."
+  } else {
+    "RELEASED: r{latest}."
+  }
+}
+
+test "the closing table and the verdict say what happened, over random runs" {
+  set_time_limit(120s)
+  case = random_case(each(0..3000))
+  var simulation = simulation_of(case), history = History.new(case)
+  while not simulation.is_over {
+    for entry in simulation.advance() { history.add(entry) }
+  }
+
+  history.check_against(simulation)
+
+  // The verdict may name these in any order.
+  down = simulation.down.keys()
+  expect Set.of(down) == history.model.down
+
+  rows = List.filled_by(case.papers.size, id => expected_row(history, id))
+  expect single_spaced(Summary.new(simulation)).join("\n")
+    == "Where each step stands:\n{rows.join("\n")}\n\n{expected_verdict(history, down)}"
 }
