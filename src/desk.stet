@@ -1,4 +1,5 @@
 // The rules that each desk follows. A desk knows the diagram, and what it has been sent.
+import ./desk_rules { is_quiet_since, is_received, slot_of }
 import ./diagram { Diagram, Step, StepId }
 import ./event { Firing, Output, Wait }
 import ./folder { Folder, Notice }
@@ -10,7 +11,7 @@ import ./slot { Handover, Slot }
 type Activity = waiting(Wait) | working(revision: Int, until: Int)
 
 pub type Desk {
-  name: Text,
+  pub readonly name: Text,
   pub readonly bulletin: Frozen<Bulletin>,
   pub readonly slots: Map<StepId, Slot>,
 
@@ -18,6 +19,11 @@ pub type Desk {
   activities: Map<StepId, Activity> = Map(),
   resender: Resender = Resender.new(),
 }
+  // It never goes back to an older bulletin.
+  claim every method {
+    identical(@bulletin, old @bulletin) or @bulletin.number > old @bulletin.number
+  }
+  claim every method { @name == old @name }
 
 pub fn Desk.new(name: Str, diagram: Diagram, bulletin: Frozen<Bulletin>) -> Desk {
   own = diagram.steps.filter(step => step.desk == name)
@@ -25,19 +31,48 @@ pub fn Desk.new(name: Str, diagram: Diagram, bulletin: Frozen<Bulletin>) -> Desk
 }
 
 // Returns the step's folder, if this desk holds it.
-pub fn Desk.folder(self, step: StepId) -> edit Folder? { (try @slots.get(step)).held() }
+pub fn Desk.folder(self, step: StepId) -> read Folder? { folder_in(@slots, step) }
+
+fn folder_in(slots: Map<StepId, Slot>, step: StepId) -> edit Folder? {
+  (try slots.get(step)).held()
+}
 
 pub fn Desk.crash(edit self) {
+  // It keeps its folders, those that it's handing over, the moves that it has seen and its
+  // bulletin.
+  claim identical(@slots, old @slots) and identical(@bulletin, old @bulletin)
+
   @activities = Map()
   @resender = Resender.new()
 }
 
 // A repeat is acknowledged too, since the first acknowledgment may have been lost.
 pub fn Desk.receive(edit self, envelope: Envelope, edit out: Output) {
+  // It acknowledges every bulletin and handover, a notice just if it holds the folder, and no more.
+  claim match envelope.message {
+    :ack(_) => identical(out.sent, old out.sent)
+    :notice(link, _) if slot_of(old @slots, link.to).held() is none =>
+      identical(out.sent, old out.sent)
+    else => identical(out.sent, old out.sent + [envelope.ack()])
+  }
+
+  claim every step: StepId {
+    is_received(slot_of(old @slots, step), slot_of(@slots, step), step, envelope.message)
+  }
+
+  // It takes a bulletin exactly if that's later than its own.
+  claim match envelope.message {
+    :bulletin(bulletin) | :handover(_, _, bulletin) if bulletin.number > old @bulletin.number =>
+      identical(@bulletin, bulletin)
+    else => identical(@bulletin, old @bulletin)
+  }
+
+  claim is_quiet_since(old out.entries, out.entries)
+
   match envelope.message {
     :notice(link, notice) => {
       // Only the folder's holder may acknowledge a notice. Its sender keeps trying until one does.
-      edit folder = @folder(link.to) else {
+      edit folder = folder_in(edit @slots, link.to) else {
         if not envelope.is_repeat { out.record(@name, :turned_away(link, notice)) }
         return
       }
@@ -75,7 +110,7 @@ fn Desk.take_over(edit self, step: StepId, handover: Handover, from: Str, edit o
 fn Desk.settle(edit self, subject: Subject) -> Bool {
   match subject {
     :notice(link, revision) => {
-      edit folder = @folder(link.from) else return false
+      edit folder = folder_in(edit @slots, link.from) else return false
       folder.acknowledge(link.to, revision)
     }
     :handover(step, move) => @slots[step].acknowledge(move)
@@ -101,7 +136,7 @@ fn Desk.held_steps(self) -> List<StepId> {
 }
 
 // The folder of one of `held_steps`.
-fn Desk.held(self, step: StepId) -> edit Folder { @folder(step) else panic("the desk holds it") }
+fn Desk.held(self, step: StepId) -> read Folder { @folder(step) else panic("the desk holds it") }
 
 fn Desk.hand_over(edit self, step: StepId, edit out: Output) {
   to = @bulletin.desks[step]
@@ -183,7 +218,7 @@ fn Desk.work(edit self, step: Step, edit out: Output) -> Int {
 }
 
 fn Desk.fire(edit self, step: Step, edit out: Output) {
-  edit folder = @held(step.id)
+  edit folder = folder_in(edit @slots, step.id) else panic("the desk holds it")
   notice = folder.fire(step, @bulletin.revision) else panic("attend found the step ready")
   inputs = step.branches.map(branch => (branch.from, folder.inputs[branch.from]))
   fields = if notice.outcome is :finished { step.inputs[..] } else { [] }
