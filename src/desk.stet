@@ -1,5 +1,5 @@
 // The rules that each desk follows. A desk knows the diagram, and what it has been sent.
-import ./desk_rules { is_quiet_since, is_received, slot_of }
+import ./desk_rules { is_fair_work, is_owed, is_received, slot_of }
 import ./diagram { Diagram, Step, StepId }
 import ./event { Firing, Output, Wait }
 import ./folder { Folder, Notice }
@@ -38,8 +38,7 @@ fn folder_in(slots: Map<StepId, Slot>, step: StepId) -> edit Folder? {
 }
 
 pub fn Desk.crash(edit self) {
-  // It keeps its folders, those that it's handing over, the moves that it has seen and its
-  // bulletin.
+  // It keeps its bulletin, and every folder that it holds or is handing over.
   claim identical(@slots, old @slots) and identical(@bulletin, old @bulletin)
 
   @activities = Map()
@@ -56,6 +55,7 @@ pub fn Desk.receive(edit self, envelope: Envelope, edit out: Output) {
     else => identical(out.sent, old out.sent + [envelope.ack()])
   }
 
+  // It files what it acknowledges, and touches nothing else.
   claim every step: StepId {
     is_received(slot_of(old @slots, step), slot_of(@slots, step), step, envelope.message)
   }
@@ -67,7 +67,8 @@ pub fn Desk.receive(edit self, envelope: Envelope, edit out: Output) {
     else => identical(@bulletin, old @bulletin)
   }
 
-  claim is_quiet_since(old out.entries, out.entries)
+  claim out.extends(old out)
+  claim every entry in out.entries_since(old out) { entry.event is not :fired(_) }
 
   match envelope.message {
     :notice(link, notice) => {
@@ -120,7 +121,14 @@ fn Desk.settle(edit self, subject: Subject) -> Bool {
 
 // Does one tick's work, once that tick's messages have been received.
 pub fn Desk.tick(edit self, diagram: Diagram, edit out: Output) {
+  claim out.extends(old out)
+  claim is_fair_work(old self, self, diagram.steps, out.entries_since(old out))
+  claim every envelope in out.sent_since(old out) { is_owed(envelope, @slots) }
+
   for id in @held_steps() {
+    invariant out.extends(old out) and identical(out.sent, old out.sent)
+    invariant is_fair_work(old self, self, diagram.steps, out.entries_since(old out))
+
     if @bulletin.desks[id] == @name {
       @attend(diagram.steps[id], edit out)
     } else {
@@ -147,6 +155,8 @@ fn Desk.hand_over(edit self, step: StepId, edit out: Output) {
 
 // The messages that haven't been acknowledged.
 fn Desk.owed(self, diagram: Diagram) -> List<Envelope> {
+  claim every envelope in result { is_owed(envelope, @slots) }
+
   var owed = List<Envelope>()
   for id, slot in @slots {
     if slot.outgoing is some(handover) {

@@ -1,18 +1,15 @@
 // The terms that the claims about a desk use. They're written from the rules, apart from the code.
-import ./diagram { StepId }
-import ./event { Entry }
-import ./folder { Folder }
-import ./message { Message }
+import ./desk { Desk }
+import ./diagram { Step, StepId }
+import ./event { Entry, Firing }
+import ./folder { Folder, Notice }
+import ./message { Envelope, Message }
+import ./revision { Revision }
 import ./slot { Slot }
 
 pub type Slots = Map<StepId, Slot>
 
 pub spec fn slot_of(slots: Slots, step: StepId) -> Slot { slots.get(step) else Slot.empty() }
-
-pub spec fn is_quiet_since(before: [Entry], after: [Entry]) -> Bool {
-  before.is_prefix_of(after)
-    and every i in before.size..after.size { after[i].event is not :fired(_) }
-}
 
 // All that a message may do to a step's slot.
 pub spec fn is_received(before: Slot, after: Slot, step: StepId, message: Message) -> Bool {
@@ -60,4 +57,91 @@ pub spec fn is_still_held(before: Slot, after: Slot) -> Bool {
   after.held() is not none
     and after.last_move == before.last_move
     and identical(after.outgoing, before.outgoing)
+}
+
+// The folder that a desk holds, or else the one that it's handing over.
+pub spec fn contents(slot: Slot) -> Folder? {
+  if slot.held() is some(folder) { return folder }
+  slot.outgoing?.folder
+}
+
+pub spec fn has_firing(entries: [Entry], step: StepId, notice: Notice) -> Bool {
+  entries.any(
+    entry => entry.event is :fired(firing) and firing.step == step and firing.notice == notice
+  )
+}
+
+// All that a desk's work may do to a step's slot: fire the step and record that, or send its folder
+// to another desk as the next move. Either way, the folder keeps its inputs.
+pub spec fn is_worked(
+  before: Slot,
+  after: Slot,
+  step: StepId,
+  desk: Text,
+  entries: [Entry],
+) -> Bool {
+  folder = before.held() else return identical(after, before)
+  now = contents(after) else return false
+  identical(now.inputs, folder.inputs)
+    and (now.issued == folder.issued
+      or now.issued is some(notice)
+        and notice.revision > folder.fired_for()
+        and has_firing(entries, step, notice))
+    and (is_still_held(before, after)
+      or after.outgoing is some(handover)
+        and handover.to != desk
+        and handover.move == before.last_move + 1
+        and after.last_move == handover.move
+        and after.held() is none)
+}
+
+// The desk held the folder, which hadn't fired for the revision that's due and had every branch's
+// notice. The folder now shows that it has fired.
+pub spec fn is_fair(
+  firing: Firing,
+  before: Slots,
+  after: Slots,
+  steps: [Step],
+  revision: Revision,
+) -> Bool {
+  steps.get(firing.step) is some(step)
+    and slot_of(before, firing.step).held() is some(folder)
+    and revision.due.get(firing.step) == firing.notice.revision
+    and folder.fired_for() < firing.notice.revision
+    and every branch in step.branches {
+      folder.inputs.get(branch.from) is some(input)
+        and revision.due.get(branch.from) == input.revision
+    }
+    and contents(slot_of(after, firing.step))?.issued == firing.notice
+}
+
+pub spec fn fire_same_step(a: Entry, b: Entry) -> Bool {
+  a.event is :fired(first) and b.event is :fired(second) and first.step == second.step
+}
+
+// All that a desk's work may do, where `entries` is what it recorded. Each firing is fair, and no
+// step has two.
+pub spec fn is_fair_work(before: Desk, after: Desk, steps: [Step], entries: [Entry]) -> Bool {
+  after.name == before.name
+    and identical(after.bulletin, before.bulletin)
+    and every step: StepId {
+      is_worked(slot_of(before.slots, step), slot_of(after.slots, step), step, before.name, entries)
+    }
+    and every at, entry in entries {
+      (if entry.event is :fired(firing) {
+        is_fair(firing, before.slots, after.slots, steps, before.bulletin.revision)
+      }) and every earlier in 0..at { not fire_same_step(entries[earlier], entry) }
+    }
+}
+
+// A desk's work sends only the notices that its folders have issued, and the folders that it has
+// given up.
+pub spec fn is_owed(envelope: Envelope, slots: Slots) -> Bool {
+  match envelope.message {
+    :notice(link, notice) => slot_of(slots, link.from).held()?.issued == notice
+    :handover(step, handover, _) => envelope.to == handover.to
+      and slot_of(slots, step).outgoing is some(kept)
+      and identical(kept, handover)
+    :bulletin(_) | :ack(_) => false
+  }
 }

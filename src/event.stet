@@ -43,3 +43,16 @@ pub data Output { now: Int, sent: List<Envelope> = [], entries: List<Entry> = []
 pub fn Output.record(edit self, node: Str, take event: Event) {
   @entries.push(Entry { at: @now, node, event })
 }
+
+// For claims: whether this is an earlier Output with more added, and what those additions are.
+pub spec fn Output.extends(self, earlier: Output) -> Bool {
+  earlier.sent.is_prefix_of(@sent) and earlier.entries.is_prefix_of(@entries)
+}
+
+pub spec fn Output.sent_since(self, earlier: Output) -> [Envelope] {
+  @sent[min(earlier.sent.size, @sent.size)..]
+}
+
+pub spec fn Output.entries_since(self, earlier: Output) -> [Entry] {
+  @entries[min(earlier.entries.size, @entries.size)..]
+}

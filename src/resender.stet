@@ -11,6 +11,14 @@ pub fn Resender.new() -> Resender { Resender {} }
 
 // Takes all that a node owes in this tick, and sends what's new or is due again.
 pub fn Resender.send(edit self, take owed: List<Envelope>, edit out: Output) {
+  // It sends nothing else.
+  claim out.extends(old out) and identical(out.entries, old out.entries)
+  claim every sent in out.sent_since(old out) {
+    any envelope in old owed {
+      sent.to == envelope.to and identical(sent.message, envelope.message)
+    }
+  }
+
   earlier = replace(edit @first_sent, Map())
   for envelope in take owed {
     key = (envelope.to, envelope.message.subject())
