@@ -74,8 +74,8 @@ fn Audit.check_firing(edit self, firing: Firing) {
 
 fn Audit.check_state(self, simulation: Simulation) {
   for step in simulation.diagram.steps {
-    expect simulation.desks.count((_, desk) => desk.folder(step.id) is not none) <= 1
-    for name, desk in simulation.desks {
+    expect simulation.staff.desks.count((_, desk) => desk.folder(step.id) is not none) <= 1
+    for name, desk in simulation.staff.desks {
       folder = desk.folder(step.id) else continue
       expect @filed.all(((to, from, revision)) => to != step.id or folder.has_input(from, revision))
 

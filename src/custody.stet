@@ -1,112 +1,182 @@
-// A proof about one step's folder across all of the desks. The program doesn't run this.
-//
-// Each method is something that a desk does to its Slot or its Folder, by the real code. They may
-// be called in any order, and any handover or acknowledgment that was ever sent may arrive at any
-// time, or never. A crash keeps the slots, so it needs no method.
-import ./diagram { Step, StepId }
-import ./folder { Folder, Notice }
-import ./revision { Revision }
+// The terms that the claims about all of the desks together use, and why those claims keep holding.
+import ./desk { Desk }
+import ./desk_rules { contents, has_firing, is_received, is_worked, slot_of }
+import ./diagram { StepId }
+import ./event { Entry }
+import ./folder { Folder }
+import ./message { Envelope }
 import ./slot { Handover, Slot }
 
-data Receipt { from: StepId, revision: Int }
+// The truth, which no desk sees. A step's keeper is the desk that last took its folder.
+pub spec data Custody { desks: Map<Text, Desk>, keepers: List<Text> }
 
-pub type Custody {
-  slots: Map<Text, Slot>,
-  handovers: List<Handover> = [],  // All that were ever sent.
-  arrivals: List<Int> = [],        // The moves that were ever acknowledged.
-  receipts: List<Receipt> = [],    // The notices that were ever acknowledged.
-  firings: List<Int> = [],         // The revisions that the step fired for, at any desk.
-
-  // The truth, which no desk sees: the folder after `move` moves is at `keeper`, or on its way
-  // there from `sender`.
-  latest: Folder = Folder.new(),
-  move: Int = 0,
-  keeper: Text,
-  sender: Text? = none,
+pub spec fn Custody.slot(self, desk: Text, step: StepId) -> Slot {
+  if @desks.get(desk) is some(found) { slot_of(found.slots, step) } else { Slot.empty() }
 }
-  // Only one desk holds the folder, and no desk ever holds an old copy.
-  claim every desk, slot in @slots {
-    if slot.held() is some(folder) {
-      desk == @keeper and @sender is none and identical(folder, @latest)
-    }
+
+// The keeper's slot.
+pub spec fn Custody.kept(self, step: StepId) -> Slot {
+  if @keepers.get(step) is some(keeper) { @slot(keeper, step) } else { Slot.empty() }
+}
+
+// The step's one true folder.
+pub spec fn Custody.folder(self, step: StepId) -> Folder? { contents(@kept(step)) }
+
+// No desk but its keeper holds the step's folder.
+pub spec fn Custody.has_one_holder(self, step: StepId) -> Bool {
+  every desk: Text {
+    @slot(desk, step).held() is none or @keepers.get(step) == desk
   }
+}
 
-  // It keeps every input that was acknowledged, or a later notice from the same branch.
-  claim every receipt in @receipts { @latest.has_input(receipt.from, receipt.revision) }
-
-  // The step never fires twice for a revision, or for an older one.
-  claim every i in 1..@firings.size { @firings[i - 1] < @firings[i] }
-
-  // The folder is never lost: it's held, or its sender still has it and its keeper will take it.
-  claim if @sender is some(desk) {
-    @slots.get(desk)?.outgoing is some(handover)
-      and handover.move == @move
-      and handover.to == @keeper
-      and identical(handover.folder, @latest)
-      and (@slots.get(@keeper)?.last_move else 0) < @move
+// The keeper holds the folder, or is still sending it to a desk that will take it.
+pub spec fn Custody.is_kept(self, step: StepId) -> Bool {
+  kept = @kept(step)
+  if kept.outgoing is some(handover) {
+    kept.held() is none
+      and handover.move == kept.last_move
+      and @slot(handover.to, step).last_move < handover.move
   } else {
-    @slots.get(@keeper) is some(slot) and slot.held() is not none and slot.last_move == @move
+    kept.held() is not none
   }
+}
 
-  // The rest say why those keep holding.
-  claim @move >= 0 and every _, slot in @slots { slot.last_move <= @move }
-  claim every revision in @firings { revision <= @latest.fired_for() }
-  claim every move in @arrivals { move < @move or (move == @move and @sender is none) }
-  claim every handover in @handovers {
-    if handover.move == @move and @sender is not none {
-      handover.to == @keeper and identical(handover.folder, @latest)
-    } else {
-      @slots.get(handover.to) is some(slot) and handover.move <= slot.last_move
+// Whether the folder has been taken at the end of this move.
+pub spec fn Custody.has_arrived(self, step: StepId, move: Int) -> Bool {
+  kept = @kept(step)
+  move < kept.last_move or (move == kept.last_move and kept.outgoing is none)
+}
+
+// A handover is the keeper's latest, or else will be refused.
+pub spec fn Custody.is_harmless(self, step: StepId, handover: Handover) -> Bool {
+  (handover.move <= @slot(handover.to, step).last_move and @has_arrived(step, handover.move))
+    or @kept(step).outgoing is some(latest) and identical(latest, handover)
+}
+
+// Every other desk knows only of moves that are over, and anything that it still sends is harmless.
+pub spec fn Custody.is_sound(self, step: StepId) -> Bool {
+  @has_one_holder(step) and (step >= @keepers.size or @is_kept(step)) and every desk: Text {
+    slot = @slot(desk, step)
+    (@keepers.get(step) == desk or @has_arrived(step, slot.last_move))
+      and if slot.outgoing is some(handover) { @is_harmless(step, handover) }
+  }
+}
+
+// Every notice in the step's folder comes from a firing.
+pub spec fn Custody.is_backed(self, step: StepId, log: [Entry]) -> Bool {
+  if @folder(step) is some(folder) {
+    (if folder.issued is some(notice) { has_firing(log, step, notice) }) and every from: StepId {
+      if folder.inputs.get(from) is some(notice) { has_firing(log, from, notice) }
     }
   }
-
-pub fn Custody.new(desk: Str) -> Custody {
-  var slots = Map<Text, Slot>()
-  slots[desk] = Slot.first()
-  Custody { slots, keeper: desk }
 }
 
-pub fn Custody.receive_notice(edit self, desk: Text, from: StepId, notice: Notice) {
-  edit slot = @slots.get(desk) else return
-  edit folder = slot.held() else return
-  _ = folder.file(from, notice)
-  @latest = folder
-  @receipts.push(Receipt { from, revision: notice.revision })
+// What a message says is true, however late or often it arrives.
+pub spec fn Custody.is_true(self, envelope: Envelope, log: [Entry]) -> Bool {
+  match envelope.message {
+    :notice(link, notice) => has_firing(log, link.from, notice)
+    :handover(step, handover, _) => envelope.to == handover.to and @is_harmless(step, handover)
+    :ack(:notice(link, revision)) => @folder(link.to) is some(folder)
+      and folder.inputs.get(link.from) is some(kept)
+      and kept.revision >= revision
+    :ack(:handover(step, move)) => @has_arrived(step, move)
+    :bulletin(_) | :ack(:bulletin(_)) => true
+  }
 }
 
-pub fn Custody.fire(edit self, desk: Text, step: Step, revision: Revision) {
-  edit slot = @slots.get(desk) else return
-  edit folder = slot.held() else return
-  notice = folder.fire(step, revision) else return
-  @latest = folder
-  @firings.push(notice.revision)
+pub spec fn Custody.has_fired(self, step: StepId, revision: Int) -> Bool {
+  @folder(step) is some(folder) and revision <= folder.fired_for()
 }
 
-pub fn Custody.receive_notice_ack(edit self, desk: Text, by: StepId, revision: Int) {
-  edit slot = @slots.get(desk) else return
-  edit folder = slot.held() else return
-  _ = folder.acknowledge(by, revision)
-  @latest = folder
+// All that was true of the step still is.
+pub spec fn Custody.follows(self, before: Custody, step: StepId) -> Bool {
+  every desk: Text {
+    before.slot(desk, step).last_move <= @slot(desk, step).last_move
+  }
+    and every move: Int {
+      if before.has_arrived(step, move) { @has_arrived(step, move) }
+    }
+    and (if before.kept(step).outgoing is some(handover) { @is_harmless(step, handover) })
+    and if before.folder(step) is some(earlier) {
+      @folder(step) is some(folder)
+        and earlier.fired_for() <= folder.fired_for()
+        and every from: StepId {
+          if earlier.inputs.get(from) is some(notice) { folder.has_input(from, notice.revision) }
+        }
+    }
 }
 
-pub fn Custody.hand_over(edit self, desk: Text, to: Text) {
-  edit slot = @slots.get(desk) else return
-  if slot.held() is none or to == desk { return }
-  slot.hand_over(to)
-  if slot.outgoing is some(handover) { @handovers.push(handover) }
-  @move += 1
-  @keeper = to
-  @sender = desk
+// A desk becomes a step's keeper by taking its handover.
+pub spec fn Custody.keepers_after(self, envelope: Envelope) -> [Text] {
+  :handover(step, handover, _) = envelope.message else return @keepers
+  is_taken = step < @keepers.size and handover.move > @slot(envelope.to, step).last_move
+  if is_taken { @keepers.with_item_at(step, envelope.to) } else { @keepers }
 }
 
-pub fn Custody.receive_handover(edit self, which: Int) {
-  handover = @handovers.get(which) else return
-  if @slots.get_or_insert(handover.to, Slot.empty()).accept(handover) { @sender = none }
-  @arrivals.push(handover.move)
+// Only this desk's slot for the step differs.
+pub spec fn Custody.differs_at(self, before: Custody, desk: Text, step: StepId) -> Bool {
+  @keepers.size == before.keepers.size and every other: Text {
+    other == desk or identical(@slot(other, step), before.slot(other, step))
+  }
 }
 
-pub fn Custody.receive_handover_ack(edit self, desk: Text, which: Int) {
-  move = @arrivals.get(which) else return
-  edit slot = @slots.get(desk) else return
-  _ = slot.acknowledge(move)
+pub proof fn receiving_keeps_custody(
+  before: Custody,
+  after: Custody,
+  envelope: Envelope,
+  log: [Entry],
+  step: StepId,
+) {
+  require before.is_sound(step), before.is_backed(step, log), before.is_true(envelope, log)
+  require after.differs_at(before, envelope.to, step)
+  require is_received(
+    before.slot(envelope.to, step),
+    after.slot(envelope.to, step),
+    step,
+    envelope.message,
+  )
+  require after.keepers == before.keepers_after(envelope)
+  claim after.is_sound(step)
+  claim after.is_backed(step, log)
+
+  // The acknowledgment that the desk sends is true.
+  claim if envelope.message is :handover(id, _, _) and id == step {
+    after.is_true(envelope.ack(), log)
+  }
+
+  claim if envelope.message is :notice(link, _)
+      and link.to == step
+      and before.slot(envelope.to, step).held() is not none {
+    after.is_true(envelope.ack(), log)
+  }
+
+  claim after.follows(before, step)
+}
+
+pub proof fn working_keeps_custody(
+  before: Custody,
+  after: Custody,
+  desk: Text,
+  log: [Entry],
+  entries: [Entry],
+  step: StepId,
+) {
+  require before.is_sound(step), before.is_backed(step, log)
+  require after.differs_at(before, desk, step), after.keepers == before.keepers
+  require is_worked(before.slot(desk, step), after.slot(desk, step), step, desk, entries)
+  claim after.is_sound(step)
+  claim after.is_backed(step, log + entries)
+  claim after.follows(before, step)
+}
+
+pub proof fn stays_true(
+  before: Custody,
+  after: Custody,
+  envelope: Envelope,
+  log: [Entry],
+  entries: [Entry],
+) {
+  require every step: StepId { after.follows(before, step) }
+  require before.is_true(envelope, log)
+  claim after.is_true(envelope, log + entries)
 }

@@ -1,5 +1,5 @@
 // The rules that each desk follows. A desk knows the diagram, and what it has been sent.
-import ./desk_rules { is_fair_work, is_owed, is_received, slot_of }
+import ./desk_rules { is_fair_work, is_new, is_owed, is_received, slot_of }
 import ./diagram { Diagram, Step, StepId }
 import ./event { Firing, Output, Wait }
 import ./folder { Folder, Notice }
@@ -26,6 +26,8 @@ pub type Desk {
   claim every method { @name == old @name }
 
 pub fn Desk.new(name: Str, diagram: Diagram, bulletin: Frozen<Bulletin>) -> Desk {
+  claim is_new(result, name, diagram.steps)
+
   own = diagram.steps.filter(step => step.desk == name)
   Desk { name, bulletin, slots: Map.of(own, step => (step.id, Slot.first())) }
 }

@@ -11,46 +11,53 @@ pub type Slots = Map<StepId, Slot>
 
 pub spec fn slot_of(slots: Slots, step: StepId) -> Slot { slots.get(step) else Slot.empty() }
 
+// The desk holds an empty folder for each step that the diagram gives it, and for no other.
+pub spec fn is_new(desk: Desk, name: Text, steps: [Step]) -> Bool {
+  desk.name == name and every id: StepId {
+    is_own = id < steps.size and steps[id].desk == name
+    identical(slot_of(desk.slots, id), if is_own { Slot.first() } else { Slot.empty() })
+  }
+}
+
 // All that a message may do to a step's slot.
 pub spec fn is_received(before: Slot, after: Slot, step: StepId, message: Message) -> Bool {
   match message {
-    // A notice goes in the folder, unless that has one as recent from the same branch.
-    :notice(link, notice) if link.to == step and before.held() is some(folder) => is_still_held(
-      before, after,
-    )
-      and after.held() is some(now)
-      and now.issued == folder.issued
-      and every from: StepId {
-        is_new = from == link.from and not folder.has_input(from, notice.revision)
-        if is_new {
-          now.inputs.get(from) == notice
-        } else {
-          now.inputs.get(from) == folder.inputs.get(from)
-        }
-      }
-    :ack(:notice(link, _)) if link.from == step and before.held() is some(folder) => is_still_held(
-      before, after,
-    )
-      and after.held() is some(now)
-      and now.issued == folder.issued
-      and identical(now.inputs, folder.inputs)
+    :notice(link, notice) if link.to == step and before.held() is not none =>
+      is_filed(before, after, link.from, notice)
+    :ack(:notice(link, _)) if link.from == step and before.held() is not none =>
+      keeps_notices(before, after)
 
     // A handover is taken only if it's later than any move that the desk has had a part in.
-    :handover(id, handover, _) if id == step and handover.move > before.last_move => after.held()
-        is some(now)
-      and identical(now, handover.folder)
-      and after.last_move == handover.move
-      and after.outgoing is none
+    :handover(id, handover, _) if id == step and handover.move > before.last_move =>
+      is_at_rest(after, handover.folder, handover.move)
 
     // A desk keeps a folder that it has sent until that very move is acknowledged.
-    :ack(:handover(id, move)) if id == step and before.outgoing?.move == move => identical(
-      after.held(),
-      before.held(),
-    )
-      and after.last_move == before.last_move
-      and after.outgoing is none
+    :ack(:handover(id, move)) if id == step and before.outgoing?.move == move =>
+      is_at_rest(after, before.held(), before.last_move)
     else => identical(after, before)
   }
+}
+
+// The notice goes in the folder, unless that has one as recent from the same branch.
+pub spec fn is_filed(before: Slot, after: Slot, branch: StepId, notice: Notice) -> Bool {
+  folder = before.held() else return false
+  now = after.held() else return false
+  is_still_held(before, after) and now.issued == folder.issued and every from: StepId {
+    is_later = from == branch and not folder.has_input(from, notice.revision)
+    now.inputs.get(from) == if is_later { notice } else { folder.inputs.get(from) }
+  }
+}
+
+pub spec fn keeps_notices(before: Slot, after: Slot) -> Bool {
+  folder = before.held() else return false
+  now = after.held() else return false
+  is_still_held(before, after)
+    and now.issued == folder.issued
+    and identical(now.inputs, folder.inputs)
+}
+
+pub spec fn is_at_rest(slot: Slot, folder: Folder?, last_move: Int) -> Bool {
+  identical(slot.held(), folder) and slot.last_move == last_move and slot.outgoing is none
 }
 
 pub spec fn is_still_held(before: Slot, after: Slot) -> Bool {
@@ -144,4 +151,31 @@ pub spec fn is_owed(envelope: Envelope, slots: Slots) -> Bool {
       and identical(kept, handover)
     :bulletin(_) | :ack(_) => false
   }
+}
+
+// If both entries are firings of one step, the later one is for a later revision.
+pub spec fn fires_later(later: Entry, earlier: Entry) -> Bool {
+  if earlier.event is :fired(first)
+      and later.event is :fired(second)
+      and first.step == second.step {
+    first.notice.revision < second.notice.revision
+  }
+}
+
+// The firing is for the revision that's due, and each branch has fired for the one due from it.
+pub spec fn follows_branches(
+  firing: Firing,
+  steps: [Step],
+  revision: Revision,
+  log: [Entry],
+) -> Bool {
+  steps.get(firing.step) is some(step)
+    and revision.due.get(firing.step) == firing.notice.revision
+    and every branch in step.branches {
+      any entry in log {
+        entry.event is :fired(earlier)
+          and earlier.step == branch.from
+          and revision.due.get(branch.from) == earlier.notice.revision
+      }
+    }
 }

@@ -29,7 +29,7 @@ pub data Diagram {
   desks: Set<Text>,
   fields: Map<Text, List<Text>>,  // Each field's possible values, or none of them if any will do.
   steps: List<Step>,
-} where steps.size > 0 and is_in_order(steps)
+} where steps.size > 0 and is_in_order(steps) and steps.all(step => desks.has(step.desk))
 
 // Branches only lead down the list, so there are no cycles.
 pub fn is_in_order(steps: [Step]) -> Bool {

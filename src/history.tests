@@ -60,7 +60,7 @@ pub fn History.holds(self, desk: Str, step: Int) -> Bool {
 
 pub fn History.check_against(self, simulation: Simulation) {
   expect simulation.down == @down
-  for name, desk in simulation.desks {
+  for name, desk in simulation.staff.desks {
     expect desk.bulletin.number == @bulletin_at(name)
     for id, step in @steps {
       expect (desk.folder(id) is not none) == @holds(name, id)

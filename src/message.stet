@@ -44,3 +44,7 @@ pub fn Message.subject(self) -> Subject {
 pub fn Envelope.ack(self) -> Envelope {
   Envelope { from: @to, to: @from, message: :ack(@message.subject()) }
 }
+
+pub spec fn Envelope.is_among(self, envelopes: [Envelope]) -> Bool {
+  envelopes.any(other => identical(other, self))
+}

@@ -23,10 +23,19 @@ pub type Network {
 
 pub fn Network.new() -> Network { Network {} }
 
+// The messages that are on their way.
+pub spec fn Network.carried(self) -> [Envelope] {
+  @in_flight + @delayed.items().map(late => late.envelope)
+}
+
 pub fn Network.add_fault(edit self, take fault: Fault) { @faults.push(fault) }
 
 // Takes what was sent in this tick. If several faults match a message, the earliest applies.
 pub fn Network.carry(edit self, edit out: Output) {
+  claim every envelope in @carried() {
+    envelope.is_among((old self).carried()) or envelope.is_among(old out.sent)
+  }
+
   for envelope in replace(edit out.sent, []) {
     match @use_fault(envelope) {
       none => @in_flight.push(envelope)
@@ -43,6 +52,10 @@ pub fn Network.carry(edit self, edit out: Output) {
 
 // Returns the messages that arrive in this tick.
 pub fn Network.deliver(edit self, edit out: Output) -> List<Envelope> {
+  claim every envelope in result { envelope.is_among((old self).carried()) }
+  claim every envelope in @carried() { envelope.is_among((old self).carried()) }
+  claim identical(out.sent, old out.sent)
+
   var arriving = replace(edit @in_flight, [])
   while @next_late_arrival() == out.now and @delayed.pop(is_sooner) is some(late) {
     out.record(late.envelope.to, :arrived_late(late.envelope))

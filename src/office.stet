@@ -63,6 +63,11 @@ pub fn Office.receive(edit self, envelope: Envelope, edit out: Output) {
 }
 
 pub fn Office.tick(edit self, edit out: Output) {
+  claim out.extends(old out)
+  claim every envelope in out.sent_since(old out) {
+    envelope.message is :bulletin(bulletin) and identical(bulletin, @bulletin)
+  }
+
   var owed = List<Envelope>()
   for desk, number in @acknowledged {
     if number < @bulletin.number {

@@ -1,5 +1,4 @@
 // Runs the nodes on the simulated network, a tick at a time, and plays the script's cues.
-import ./desk { Desk }
 import ./diagram { Diagram, office_name }
 import ./event { Entry, Output }
 import ./message { Bulletin, Envelope }
@@ -7,6 +6,7 @@ import ./network { Network }
 import ./office { Office, Order }
 import ./resender { resend_ticks }
 import ./script { Action, Cue, Script }
+import ./staff { Staff }
 
 // In this long, every message that's owed is sent again, and could be acknowledged. If there has
 // been no event by then, repeating them further can't change anything.
@@ -15,7 +15,7 @@ const settling_ticks = resend_ticks + 2
 pub type Simulation {
   pub readonly diagram: Diagram,
   pub readonly office: Office,
-  pub readonly desks: Map<Text, Desk>,
+  pub readonly staff: Staff,
   pub readonly down: Set<Text> = Set(),
   pub readonly held_orders: List<Order> = [],  // These came while the office was down.
   pub readonly is_over: Bool = false,
@@ -24,11 +24,14 @@ pub type Simulation {
   now: Int = 0,
   last_event: Int = 0,
 }
+  // Staff's rules cover every step, and hold of every run, since the network makes nothing up.
+  claim @staff.keepers.size == @diagram.steps.size
+  claim every envelope in @network.carried() { @staff.is_genuine(envelope) }
 
 pub fn Simulation.new(take diagram: Diagram, script: Script) -> Simulation {
   bulletin = Frozen.of(Bulletin.first(diagram, script.shipment))
-  desks = Map.of(diagram.desks.keys(), name => (name, Desk.new(name, diagram, bulletin)))
-  Simulation { diagram, office: Office.new(diagram, bulletin), desks, cues: script.cues.reversed() }
+  staff = Staff.new(diagram, bulletin)
+  Simulation { diagram, office: Office.new(diagram, bulletin), staff, cues: script.cues.reversed() }
 }
 
 // Runs one tick, and returns what happened in it.
@@ -41,10 +44,20 @@ pub fn Simulation.advance(edit self) -> List<Entry> {
 fn Simulation.tick(edit self) -> List<Entry> {
   var out = Output { now: @now }
   while @cues.last()?.at == @now and @cues.pop() is some(cue) { @play(cue.action, edit out) }
-  for envelope in @network.deliver(edit out) { @deliver(envelope, edit out) }
+  arriving = @network.deliver(edit out)
+  for envelope in arriving {
+    invariant every each in arriving { @staff.is_genuine(each) }
+    invariant every each in out.sent { @staff.is_genuine(each) }
+
+    @deliver(envelope, edit out)
+  }
+
   if not @down.has(office_name) { @office.tick(edit out) }
-  for name, edit desk in @desks {
-    if not @down.has(name) { desk.tick(@diagram, edit out) }
+  for name in @diagram.desks {
+    invariant every each in @network.carried() { @staff.is_genuine(each) }
+    invariant every each in out.sent { @staff.is_genuine(each) }
+
+    if not @down.has(name) { @staff.tick(name, @diagram, edit out) }
   }
 
   @flag_overtaken_release(edit out)
@@ -69,7 +82,7 @@ fn Simulation.play(edit self, action: Action, edit out: Output) {
     }
     :crash(node) => {
       @down.add(node)
-      if node == office_name { @office.crash() } else { @desks[node].crash() }
+      if node == office_name { @office.crash() } else { @staff.crash(node) }
       out.record(node, :crashed)
     }
     :restart(node) => {
@@ -83,12 +96,16 @@ fn Simulation.play(edit self, action: Action, edit out: Output) {
 }
 
 fn Simulation.deliver(edit self, envelope: Envelope, edit out: Output) {
+  proved require @staff.is_genuine(envelope)
+  claim (old @staff.sent).is_prefix_of(@staff.sent) and identical(@network, old @network)
+  claim out.extends(old out) and every sent in out.sent_since(old out) { @staff.is_genuine(sent) }
+
   if @down.has(envelope.to) {
     if not envelope.is_repeat { out.record(envelope.to, :missed(envelope)) }
   } else if envelope.to == office_name {
     @office.receive(envelope, edit out)
   } else {
-    @desks[envelope.to].receive(envelope, edit out)
+    @staff.receive(envelope, edit out)
   }
 }
 
@@ -114,7 +131,7 @@ fn Simulation.skip_quiet_time(edit self) {
 
 // The next tick at which a cue is played, a paper is finished or a delayed message arrives.
 fn Simulation.next_scheduled(self) -> Int? {
-  var ticks = @desks.filter_map((_, desk) => desk.next_finish())
+  var ticks = @staff.desks.filter_map((_, desk) => desk.next_finish())
   if @cues.last() is some(cue) { ticks.push(cue.at) }
   if @network.next_late_arrival() is some(arrival) { ticks.push(arrival) }
   ticks.min()

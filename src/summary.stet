@@ -21,7 +21,7 @@ pub fn Summary.new(simulation: Simulation) -> Summary {
 fn locate(simulation: Simulation, step: StepId) -> Whereabouts {
   // Older handovers may still be unacknowledged, but they did arrive.
   var latest: Whereabouts? = none, latest_move = 0
-  for name, desk in simulation.desks {
+  for name, desk in simulation.staff.desks {
     slot = desk.slots.get(step) else continue
     if slot.held() is some(folder) { return Whereabouts { desk: name, bound_for: none, folder } }
     if slot.outgoing is some(handover) and handover.move > latest_move {
@@ -85,7 +85,7 @@ fn Summary.row(self, step: Step) -> List<Text> {
 fn Summary.reason_for_wait(self, step: Step) -> Text {
   place = @places[step.id]
   is_out_of_action = place.bound_for is not none or @simulation.down.has(place.desk)
-  heard_of = @simulation.desks[place.desk].bulletin.revision.due[step.id]
+  heard_of = @simulation.staff.desks[place.desk].bulletin.revision.due[step.id]
   if is_out_of_action or heard_of < @due(step.id) { return @known_obstacle(step.id) }
 
   missing =
@@ -115,7 +115,7 @@ fn Summary.obstacle(self, step: StepId) -> Text? {
   if @simulation.down.has(place.desk) { return "{place.desk} is down" }
 
   latest = @simulation.office.bulletin.number
-  if @simulation.desks[place.desk].bulletin.number == latest { return none }
+  if @simulation.staff.desks[place.desk].bulletin.number == latest { return none }
   if not @simulation.down.has(office_name) { panic("a running office reaches every running desk") }
   "{place.desk} hasn't had bulletin {latest}, and the office is down"
 }
