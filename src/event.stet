@@ -56,3 +56,7 @@ pub spec fn Output.sent_since(self, earlier: Output) -> [Envelope] {
 pub spec fn Output.entries_since(self, earlier: Output) -> [Entry] {
   @entries[min(earlier.entries.size, @entries.size)..]
 }
+
+pub spec fn firings_in(entries: [Entry]) -> [Entry] {
+  entries.filter(entry => entry.event is :fired(_))
+}

@@ -1,5 +1,5 @@
 // The simulated network. A message takes one tick, unless the script loses or delays it.
-import ./event { Output }
+import ./event { Output, firings_in }
 import ./message { Envelope, Message }
 
 pub type Kind = message | notice | bulletin | handover | ack
@@ -32,6 +32,7 @@ pub fn Network.add_fault(edit self, take fault: Fault) { @faults.push(fault) }
 
 // Takes what was sent in this tick. If several faults match a message, the earliest applies.
 pub fn Network.carry(edit self, edit out: Output) {
+  claim identical(firings_in(out.entries), firings_in(old out.entries))
   claim every envelope in @carried() {
     envelope.is_among((old self).carried()) or envelope.is_among(old out.sent)
   }
@@ -55,6 +56,7 @@ pub fn Network.deliver(edit self, edit out: Output) -> List<Envelope> {
   claim every envelope in result { envelope.is_among((old self).carried()) }
   claim every envelope in @carried() { envelope.is_among((old self).carried()) }
   claim identical(out.sent, old out.sent)
+  claim identical(firings_in(out.entries), firings_in(old out.entries))
 
   var arriving = replace(edit @in_flight, [])
   while @next_late_arrival() == out.now and @delayed.pop(is_sooner) is some(late) {

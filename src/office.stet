@@ -1,7 +1,7 @@
 // The rules that the office follows. It enters amendments and reassignments in one order, and
 // tells every desk of them.
 import ./diagram { Diagram, StepId, Values, office_name }
-import ./event { Output }
+import ./event { Output, firings_in }
 import ./message { Bulletin, Envelope }
 import ./resender { Resender }
 import ./revision { Revision }
@@ -24,6 +24,8 @@ pub fn Office.new(diagram: Diagram, bulletin: Frozen<Bulletin>) -> Office {
 pub fn Office.crash(edit self) { @resender = Resender.new() }
 
 pub fn Office.enter(edit self, diagram: Diagram, order: Order, edit out: Output) {
+  claim identical(firings_in(out.entries), firings_in(old out.entries))
+
   match order {
     :amend(changes) => @amend(diagram, changes, edit out)
     :reassign(step, to) => @reassign([step], to, none, edit out)

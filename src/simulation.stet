@@ -1,6 +1,6 @@
 // Runs the nodes on the simulated network, a tick at a time, and plays the script's cues.
 import ./diagram { Diagram, office_name }
-import ./event { Entry, Output }
+import ./event { Entry, Event, Output, firings_in }
 import ./message { Bulletin, Envelope }
 import ./network { Network }
 import ./office { Office, Order }
@@ -36,18 +36,32 @@ pub fn Simulation.new(take diagram: Diagram, script: Script) -> Simulation {
 
 // Runs one tick, and returns what happened in it.
 pub fn Simulation.advance(edit self) -> List<Entry> {
+  // The firings that the report is given are exactly those that Staff's rules are about.
+  claim identical(firings_in(@staff.log), firings_in(old @staff.log) + firings_in(result))
+
   entries = @tick()
   @skip_quiet_time()
   entries
 }
 
 fn Simulation.tick(edit self) -> List<Entry> {
+  claim identical(firings_in(@staff.log), firings_in(old @staff.log) + firings_in(result))
+
   var out = Output { now: @now }
-  while @cues.last()?.at == @now and @cues.pop() is some(cue) { @play(cue.action, edit out) }
+  while @cues.last()?.at == @now and @cues.pop() is some(cue) {
+    invariant identical(@staff.log, old @staff.log) and firings_in(out.entries).is_empty()
+
+    @play(cue.action, edit out)
+  }
+
   arriving = @network.deliver(edit out)
   for envelope in arriving {
     invariant every each in arriving { @staff.is_genuine(each) }
     invariant every each in out.sent { @staff.is_genuine(each) }
+    invariant identical(
+      firings_in(@staff.log),
+      firings_in(old @staff.log) + firings_in(out.entries),
+    )
 
     @deliver(envelope, edit out)
   }
@@ -56,6 +70,10 @@ fn Simulation.tick(edit self) -> List<Entry> {
   for name in @diagram.desks {
     invariant every each in @network.carried() { @staff.is_genuine(each) }
     invariant every each in out.sent { @staff.is_genuine(each) }
+    invariant identical(
+      firings_in(@staff.log),
+      firings_in(old @staff.log) + firings_in(out.entries),
+    )
 
     if not @down.has(name) { @staff.tick(name, @diagram, edit out) }
   }
@@ -70,6 +88,9 @@ fn Simulation.tick(edit self) -> List<Entry> {
 }
 
 fn Simulation.play(edit self, action: Action, edit out: Output) {
+  claim identical(@staff.log, old @staff.log) and identical(out.sent, old out.sent)
+  claim identical(firings_in(out.entries), firings_in(old out.entries))
+
   match action {
     :order(order) if @down.has(office_name) => {
       @held_orders.push(order)
@@ -89,7 +110,11 @@ fn Simulation.play(edit self, action: Action, edit out: Output) {
       _ = @down.swap_remove(node)
       out.record(node, :restarted)
       if node == office_name {
-        for order in replace(edit @held_orders, []) { @office.enter(@diagram, order, edit out) }
+        for order in replace(edit @held_orders, []) {
+          invariant identical(firings_in(out.entries), firings_in(old out.entries))
+
+          @office.enter(@diagram, order, edit out)
+        }
       }
     }
   }
@@ -99,6 +124,10 @@ fn Simulation.deliver(edit self, envelope: Envelope, edit out: Output) {
   proved require @staff.is_genuine(envelope)
   claim (old @staff.sent).is_prefix_of(@staff.sent) and identical(@network, old @network)
   claim out.extends(old out) and every sent in out.sent_since(old out) { @staff.is_genuine(sent) }
+  claim identical(
+    firings_in(@staff.log),
+    firings_in(old @staff.log) + firings_in(out.entries_since(old out)),
+  )
 
   if @down.has(envelope.to) {
     if not envelope.is_repeat { out.record(envelope.to, :missed(envelope)) }
@@ -111,12 +140,41 @@ fn Simulation.deliver(edit self, envelope: Envelope, edit out: Output) {
 
 // No desk can know of an amendment that's still on its way, but the report's reader should.
 fn Simulation.flag_overtaken_release(self, edit out: Output) {
+  claim out.extends(old out) and identical(out.sent, old out.sent)
+
+  // A release is flagged exactly if the office has reopened it, however many revisions ago.
+  claim every entry in old out.entries {
+    if @overtaken_flag(entry) is some(flag) {
+      out.entries_since(old out).any(added => added.node == entry.node and added.event == flag)
+    }
+  }
+
+  claim every added in out.entries_since(old out) {
+    any entry in old out.entries {
+      added.node == entry.node and @overtaken_flag(entry) == added.event
+    }
+  }
+
+  claim identical(firings_in(out.entries), firings_in(old out.entries))
+
   final = @diagram.final_step()
   due = @office.bulletin.revision.due[final]
   for entry in copy out.entries {
     if entry.event is :fired(firing) and firing.step == final and firing.notice.revision < due {
       out.record(entry.node, :overtaken(firing.notice.revision, due))
     }
+  }
+}
+
+// The flag that this entry needs, if it's a release for an earlier revision than is due.
+spec fn Simulation.overtaken_flag(self, entry: Entry) -> Event? {
+  :fired(firing) = entry.event else return none
+  due = try @office.bulletin.revision.due.get(firing.step)
+  is_release = firing.step == @diagram.steps.size - 1
+  if is_release and firing.notice.revision < due {
+    :overtaken(firing.notice.revision, due)
+  } else {
+    none
   }
 }
 
