@@ -15,15 +15,41 @@ pub type Office {
   // The fields above are saved before anything is sent. This is lost in a crash.
   resender: Resender = Resender.new(),
 }
+  // Each change gets the next number, or the desks would take it for a repeat.
+  claim every method {
+    identical(@bulletin, old @bulletin) or @bulletin.number == old @bulletin.number + 1
+  }
 
 // Every desk starts with the first bulletin.
 pub fn Office.new(diagram: Diagram, bulletin: Frozen<Bulletin>) -> Office {
   Office { bulletin, acknowledged: Map.of(diagram.desks.keys(), desk => (desk, bulletin.number)) }
 }
 
-pub fn Office.crash(edit self) { @resender = Resender.new() }
+pub fn Office.crash(edit self) {
+  claim identical(@bulletin, old @bulletin) and identical(@acknowledged, old @acknowledged)
+
+  @resender = Resender.new()
+}
 
 pub fn Office.enter(edit self, diagram: Diagram, order: Order, edit out: Output) {
+  // An amendment, and no other order, makes the next revision.
+  claim if order is :amend(changes)
+      and (old @bulletin).revision.amend(diagram, changes) is some(amendment) {
+    identical(@bulletin.revision, amendment.revision)
+  } else {
+    identical(@bulletin.revision, old @bulletin.revision)
+  }
+
+  // It moves the step that's named, or all of the steps of a desk that's leaving, and no others.
+  claim every step in 0..diagram.steps.size {
+    had = (old @bulletin).desks.get(step)
+    @bulletin.desks.get(step) == match order {
+      :reassign(moved, to) if moved == step => to
+      :leave(desk, successor) if had == desk => successor
+      else => had
+    }
+  }
+
   claim identical(firings_in(out.entries), firings_in(old out.entries))
 
   match order {
@@ -44,12 +70,26 @@ fn Office.amend(edit self, diagram: Diagram, changes: Values, edit out: Output) 
 }
 
 fn Office.reassign(edit self, steps: [StepId], to: Str, leaver: Text?, edit out: Output) {
+  claim every step in 0..(old @bulletin).desks.size {
+    @bulletin.desks.get(step) == if steps.has(step) { to } else { (old @bulletin).desks[step] }
+  }
+
+  claim @bulletin.desks.size == old @bulletin.desks.size
+
   moved = steps.filter(step => @bulletin.desks[step] != to)
   out.record(office_name, :reassigned(moved, to, leaver))
   if moved.is_empty() { return }
 
   var desks = @bulletin.desks
-  for step in moved { desks[step] = to }
+  for at, step in moved {
+    invariant desks.size == @bulletin.desks.size
+    invariant every id, desk in desks {
+      desk == if moved[..at].has(id) { to } else { @bulletin.desks[id] }
+    }
+
+    desks[step] = to
+  }
+
   @publish(@bulletin.revision, desks)
 }
 

@@ -17,7 +17,7 @@ pub data Revision {
   number: Int,
   values: Values,
   due: List<Int>,  // For each step, the revision that last opened it, which it has to fire for.
-}
+} where number >= 1 and due.all(opened => 1 <= opened <= number)
 
 pub fn Revision.first(diagram: Diagram, take values: Values) -> Revision {
   Revision { number: 1, values, due: List.filled(diagram.steps.size, 1) }

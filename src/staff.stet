@@ -44,7 +44,7 @@ pub type Staff {
   claim every name, desk in @desks { desk.name == name }
   claim every method { @keepers.size == old @keepers.size }
 
-spec fn Staff.custody(self) -> Custody { Custody { desks: @desks, keepers: @keepers } }
+pub spec fn Staff.custody(self) -> Custody { Custody { desks: @desks, keepers: @keepers } }
 
 pub fn Staff.new(diagram: Diagram, bulletin: Frozen<Bulletin>) -> Staff {
   claim result.keepers.size == diagram.steps.size

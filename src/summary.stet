@@ -11,6 +11,10 @@ import ./simulation { Simulation }
 type Whereabouts { desk: Text, bound_for: Text?, folder: Folder }
 
 pub type Summary { simulation: read Simulation, places: List<Whereabouts> }
+  claim @places.size == @simulation.diagram.steps.size
+  claim every step, place in @places {
+    identical(@simulation.staff.custody().folder(step), place.folder)
+  }
 
 pub fn Summary.new(simulation: Simulation) -> Summary {
   require simulation.is_over
@@ -19,9 +23,26 @@ pub fn Summary.new(simulation: Simulation) -> Summary {
 }
 
 fn locate(simulation: Simulation, step: StepId) -> Whereabouts {
+  proved require step < simulation.diagram.steps.size
+
+  // It finds the one true folder, and never an old copy.
+  claim identical(simulation.staff.custody().folder(step), result.folder)
+
   // Older handovers may still be unacknowledged, but they did arrive.
   var latest: Whereabouts? = none, latest_move = 0
+  spec custody = simulation.staff.custody()
   for name, desk in simulation.staff.desks {
+    invariant 0 <= latest_move and (latest is none) == (latest_move == 0)
+    invariant if latest is some(place) {
+      custody.has_arrived(step, latest_move)
+        or (latest_move == custody.kept(step).last_move
+          and identical(custody.folder(step), place.folder))
+    }
+
+    invariant if custody.keepers.get(step) is some(keeper) and not _rest.has(keeper) {
+      custody.kept(step).held() is none and latest_move >= custody.kept(step).last_move
+    }
+
     slot = desk.slots.get(step) else continue
     if slot.held() is some(folder) { return Whereabouts { desk: name, bound_for: none, folder } }
     if slot.outgoing is some(handover) and handover.move > latest_move {
@@ -35,7 +56,19 @@ fn locate(simulation: Simulation, step: StepId) -> Whereabouts {
 
 // Whether the shipment is released with all of its amendments.
 pub fn Summary.is_released(self) -> Bool {
+  // That's so exactly if the last step has fired since it was last opened, and no amendment waits.
+  claim result
+    == (has_released(@simulation) and not @simulation.held_orders.any(order => order is :amend(_)))
+
   not @is_open(@simulation.diagram.final_step()) and not @has_held_amendment()
+}
+
+spec fn has_released(simulation: Simulation) -> Bool {
+  final = simulation.diagram.steps.size - 1
+  simulation.office.bulletin.revision.due.get(final) is some(due)
+    and any entry in simulation.staff.log {
+      entry.event is :fired(firing) and firing.step == final and firing.notice.revision >= due
+    }
 }
 
 pub fn Summary.text(self) -> Text {
