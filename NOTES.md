@@ -29,6 +29,8 @@
   the nodes work. The lines needn't be in order of time.
 - A message takes one tick, and is repeated every four. Notices between two steps at the same desk
   go by the network too. If several `lose` or `delay` lines match a message, the earliest applies.
+- Of the messages that arrive in one tick, those that were delayed come last. Otherwise they keep
+  the order that they were sent in.
 - A desk works on all of its steps at once. A skip takes no time, but waits for its branches as a
   paper does, so a release means that every step is finished or skipped.
 - A crash, a handover or a reopening loses a paper that's under way, and it's started again.

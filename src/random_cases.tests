@@ -141,12 +141,14 @@ fn random_values(count: Int, edit rng: random.Rng) -> Values {
   values
 }
 
-fn random_fault(harm: Harm, edit rng: random.Rng) -> Fault {
+pub fn random_fault(harm: Harm, edit rng: random.Rng) -> Fault {
   var fault = Fault { harm, count: 1 + rng.below(6), kind: Kind.all[rng.below(Kind.all.size)] }
-  if rng.chance(0.3) { fault.from = nodes[rng.below(nodes.size)] }
-  if rng.chance(0.3) { fault.to = nodes[rng.below(nodes.size)] }
+  if rng.chance(0.3) { fault.from = random_node(edit rng) }
+  if rng.chance(0.3) { fault.to = random_node(edit rng) }
   fault
 }
+
+pub fn random_node(edit rng: random.Rng) -> Text { nodes[rng.below(nodes.size)] }
 
 fn random_desk(edit rng: random.Rng) -> Text { "d{rng.below(desk_count)}" }
 

@@ -29,3 +29,21 @@ pub fn Resender.send(edit self, take owed: List<Envelope>, edit out: Output) {
     }
   }
 }
+
+test "each message is repeated every four ticks from when it was first owed, until it no longer is" {
+  var resender = Resender.new(), sent = List<Text>()
+  for now in 0..12 {
+    var out = Output { now }, owed = List<Envelope>()
+    for (to, number, first, last) in [("a", 1, 0, 7), ("b", 1, 1, 11), ("a", 2, 2, 2)] {
+      envelope = Envelope { from: "desk", to, message: :ack(:bulletin(number)) }
+      if first <= now <= last { owed.push(envelope) }
+    }
+
+    resender.send(owed, edit out)
+    for each in out.sent {
+      sent.push("{each.to}@{now}{if each.is_repeat { " again" } else { "" }}")
+    }
+  }
+
+  expect sent == ["a@0", "b@1", "a@2", "a@4 again", "b@5 again", "b@9 again"]
+}
