@@ -11,6 +11,7 @@ import ./simulation { Simulation }
 pub data StepHistory {
   desk: Text,
   bound_for: Text? = none,
+  holders: List<Text>,           // Each desk that has held it, in turn.
   filed: Map<Int, Int> = Map(),  // The latest revision that each branch's notice has come for.
   fired_for: Int = 0,
 }
@@ -30,7 +31,7 @@ pub fn simulation_of(case: Case) -> Simulation {
 pub fn History.new(case: Case) -> History {
   History {
     model: Model.of(case),
-    steps: case.papers.map(paper => StepHistory { desk: paper.desk }),
+    steps: case.papers.map(paper => StepHistory { desk: paper.desk, holders: [paper.desk] }),
   }
 }
 
@@ -43,6 +44,7 @@ pub fn History.add(edit self, entry: Entry) {
     :took_over(step, _, _) => {
       @steps[step].desk = entry.node
       @steps[step].bound_for = none
+      @steps[step].holders.push(entry.node)
     }
     :crashed => @down.add(entry.node)
     :restarted => { expect @down.swap_remove(entry.node) }

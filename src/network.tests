@@ -1,4 +1,5 @@
 import random
+import ./event { Entry }
 import ./folder { Folder, Notice }
 import ./message { Bulletin, Link }
 import ./random_cases { random_fault, random_node }
@@ -36,14 +37,14 @@ test "the network agrees with a plain list of arrivals" {
   var faults = List<Fault>(), arrivals = List<(Int, Int, Envelope)>()  // With when each was sent.
   first = Bulletin.first(export_diagram(), shipment("general"))
   for now in 0..80 {
-    var out = Output { now }, expected = List<event.Entry>()
+    var out = Output { now }, expected = List<Entry>()
 
     // Those that are on time come first, and each group is in the order that it was sent in.
     on_time = arrivals.filter(((at, sent, _)) => at == now and sent == now - 1).map(each => each.2)
     late = arrivals.filter(((at, sent, _)) => at == now and sent < now - 1).map(each => each.2)
     expect network.deliver(edit out) == on_time + late
     for envelope in late {
-      expected.push(event.Entry { at: now, node: envelope.to, event: :arrived_late(envelope) })
+      expected.push(Entry { at: now, node: envelope.to, event: :arrived_late(envelope) })
     }
 
     if rng.chance(0.3) {
@@ -62,13 +63,13 @@ test "the network agrees with a plain list of arrivals" {
 
       out.sent.push(envelope)
       ticks = travel_time(edit faults, kind, envelope) else {
-        expected.push(event.Entry { at: now, node: envelope.from, event: :lost(envelope) })
+        expected.push(Entry { at: now, node: envelope.from, event: :lost(envelope) })
         continue
       }
 
       arrivals.push((now + ticks, now, envelope))
       if ticks > 1 {
-        expected.push(event.Entry {
+        expected.push(Entry {
           at: now,
           node: envelope.from,
           event: :delayed(envelope, now + ticks),

@@ -91,6 +91,7 @@ fn folder_words(history: History, step: Int) -> Text {
 // Follows a timeline, and holds each line against the history before it.
 type Reader {
   history: History,
+  acknowledged: Set<(Subject, Text)> = Set(),
   revision: Int = 1,              // The latest that the office has announced.
   waits: Map<Int, Text> = Map(),  // What each step was last said to be waiting for.
   // The revision that's under way, and when it will be done.
@@ -152,7 +153,12 @@ fn Reader.check_words(edit self, entry: Entry, words: Str) {
       expect words
         == "takes s{step} over from {@history.steps[step].desk}{folder_words(@history, step)}"
     }
-    :turned_away(link, _) => { expect not @history.holds(entry.node, link.to) }
+    :turned_away(link, notice) => {
+      expect not @history.holds(entry.node, link.to)
+      expect words
+        == "doesn't hold s{link.to}, so it leaves the notice of s{link.from} r{notice.revision} to be sent again"
+    }
+    :acknowledged(subject, by) => @check_acknowledgment(entry.node, subject, by, words)
     :missed(_) => { expect @history.down.has(entry.node) }
     :crashed => for step in 0..@history.steps.size {
       if @history.holds(entry.node, step) { @forget(step) }
@@ -171,6 +177,29 @@ fn Reader.check_news(self, desk: Str, bulletin: Int, reopened: [StepId], words: 
   for step in 0..@history.steps.size {
     expect reopened.has(step)
       == (@history.holds(desk, step) and @history.model.due(after, step) > before)
+  }
+}
+
+// A message is acknowledged to its sender, only once, and by a desk that has taken it in.
+fn Reader.check_acknowledgment(edit self, node: Str, subject: Subject, by: Str, words: Str) {
+  key = (subject, if subject is :bulletin(_) { copy by } else { "" })  // Each desk gets a bulletin.
+  expect not @acknowledged.has(key)
+  @acknowledged.add(key)
+
+  match subject {
+    :notice(link, revision) => {
+      expect words == "{by} has acknowledged the notice of s{link.from} r{revision} for s{link.to}"
+      expect @history.holds(node, link.from) and @history.steps[link.from].fired_for == revision
+      expect @history.steps[link.to].holders.has(by)
+    }
+    :bulletin(number) => {
+      expect words == "{by} has acknowledged bulletin {number}"
+      expect node == "office" and @history.bulletin_at(by) >= number
+    }
+    :handover(step, move) => {
+      expect words == "{by} has acknowledged the handover of s{step}"
+      expect @history.steps[step].holders[move - 1..move + 1] == [node, by]
+    }
   }
 }
 

@@ -1,4 +1,5 @@
 import ./diagram_file
+import ./history { simulation_of }
 import ./random_cases { random_case }
 import ./samples { booking, export_diagram }
 
@@ -129,6 +130,12 @@ test "an amendment waits for the office to restart" {
   expect firings_from(15, run("general", cues)) == "export_permit@37 release@39"
 }
 
+test "an office that restarts sends its bulletin again at once" {
+  cues = "at 20 lose 1 bulletin to customs\nat 20 amend weight=1\nat 21 crash office\n"
+  expect firings_from(20, run("general", cues + "at 22 restart office"))
+    == "export_permit@29 release@31"
+}
+
 test "a half-collected set is handed over, though its senders and its old desk are gone" {
   cues = "at 6 crash carrier\nat 6 replace final with night\nat 10 crash final"
   entries = run("general", cues)
@@ -171,4 +178,16 @@ test "skipping quiet time changes nothing, and a run that's over stays over" {
   while not fast.is_over { skipping.append(fast.advance()) }
   while slow.now < fast.now + 20 { ticking.append(slow.tick()) }
   expect skipping == ticking
+}
+
+test "if every node is running in the end, all messages are acknowledged and the repeats stop" {
+  set_time_limit(120s)
+  var simulation = simulation_of(random_case(each(0..1000)))
+  while not simulation.is_over { _ = simulation.advance() }
+  if not simulation.down.is_empty() { return }
+
+  for _ in 0..resend_ticks {
+    var out = Output { now: simulation.now }
+    expect simulation.network.deliver(edit out).is_empty() and simulation.tick().is_empty()
+  }
 }
