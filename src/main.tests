@@ -145,6 +145,14 @@ test "a handover is reported, with the notices that it keeps" with scenarios {
   })
 }
 
+test "an order that waits, or that changes nothing, is reported" with scenarios {
+  with_tool(() => {
+    text = report_of("at 1 crash office\nat 2 reassign dg to hazmat\nat 3 restart office")
+    expect text.contains("2  office  is down, so an order waits for it\n")
+    expect text.contains("3  office  REASSIGNS nothing new to hazmat\n")
+  })
+}
+
 const eventful_script: [u8] = embed "../examples/eventful.script"
 
 // Drops one word of an example, or swaps it for another of its words.

@@ -49,7 +49,8 @@ fn random_papers(edit rng: random.Rng) -> List<Paper> {
   var papers = List<Paper>()
   for id in 0..count {
     is_last = id == count - 1
-    var paper = Paper { desk: random_desk(edit rng), ticks: rng.below(4) }
+    ticks = rng.below(if rng.chance(0.15) { horizon } else { 4 })  // A long one leaves quiet time.
+    var paper = Paper { desk: random_desk(edit rng), ticks }
     for from in 0..id {
       is_loose = papers.all(other => not other.after.has(from) and not other.needs.has(from))
       if not (is_last and is_loose) and not rng.chance(0.4) { continue }

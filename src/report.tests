@@ -1,6 +1,6 @@
 // Checks the timeline's words against what happened, over random runs.
 import ./history { History, simulation_of }
-import ./model { Model }
+import ./model { Decision, Model }
 import ./random_cases { random_case }
 
 // Writes groups as in " [a: x, y; b: z]", and leaves out those that are empty.
@@ -92,11 +92,13 @@ fn folder_words(history: History, step: Int) -> Text {
 type Reader {
   history: History,
   acknowledged: Set<(Subject, Text)> = Set(),
-  revision: Int = 1,              // The latest that the office has announced.
+  decisions: Int = 1,             // How many the office has announced.
   waits: Map<Int, Text> = Map(),  // What each step was last said to be waiting for.
   // The revision that's under way, and when it will be done.
   writing: Map<Int, (Int, Int)> = Map(),
 }
+
+fn Reader.decided(self) -> Decision { @history.model.decisions[@decisions - 1] }
 
 fn Reader.read_line(edit self, entry: Entry, line: Str) {
   [tick, node, ..] = line.words().list() else panic("a line has a tick and a node")
@@ -108,14 +110,24 @@ fn Reader.read_line(edit self, entry: Entry, line: Str) {
 fn Reader.check_words(edit self, entry: Entry, words: Str) {
   match entry.event {
     :amended(_) => {
-      @revision += 1
-      expect words == amendment_words(@history.model, @revision)
+      @decisions += 1
+      expect words == amendment_words(@history.model, @decided().revision)
+    }
+    :reassigned(steps, to, _) if not steps.is_empty() => {
+      before = @decided().desks
+      @decisions += 1
+      moved = List
+        .filled_by(before.size, step => step)
+        .filter(step => @decided().desks[step] != before[step])
+      expect moved.all(step => @decided().desks[step] == to)
+      expect words.cut_text(", as ").0
+        == "REASSIGNS {moved.map(step => "s{step}").join(", ")} to {to}"
     }
     :overtaken(_, _) => {
       final = @history.model.final_step()
       expect words
         == "that release of r{@history.steps[final].fired_for} is OUT OF DATE, as word of "
-          + "r{@history.model.due(@revision, final)} hadn't reached this desk"
+          + "r{@history.model.due(@decided().revision, final)} hadn't reached this desk"
     }
     :heard(bulletin, _, reopened) => @check_news(entry.node, bulletin, reopened, words)
     :waiting(wait) => {
@@ -247,5 +259,5 @@ test "the timeline gives the true reason for each firing, wait and reopening" {
     reader.check_up_to_date()
   }
 
-  expect reader.revision == reader.history.model.revisions.size
+  expect reader.decisions == reader.history.model.decisions.size
 }

@@ -41,6 +41,14 @@ test "every missing paper is named, each with its own reason" {
     )
 }
 
+test "a notice may be held up at the end that waits for it" {
+  cues = "at 6 lose 1 bulletin to final\nat 6 reassign release to night\nat 7 crash office"
+  expect summary_of(cues).contains(
+    "the notice of export_permit can't get here, as final hasn't had bulletin 2, and the office is "
+      + "down (it's assigned to night)\n"
+  )
+}
+
 test "a handover that's stuck is named" {
   expect summary_of("at 0 crash night\nat 5 reassign release to night")
     .contains("waits, since its handover from final to night is stuck while night is down")
