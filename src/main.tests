@@ -74,6 +74,14 @@ test "--verbose shows each notice that's filed" with scenarios {
   })
 }
 
+test "--verbose shows each bulletin that's acknowledged" with scenarios {
+  with_tool(() => {
+    write_file("script", small_booking + "at 1 amend weight=1")
+    expect run_command("-v diagram script").stdout
+      .contains("3  office  night has acknowledged bulletin 2\n")
+  })
+}
+
 test "a shipment that isn't released exits with 1" with scenarios {
   with_tool(() => {
     write_file("script", small_booking + "at 0 crash hazmat")
