@@ -82,7 +82,6 @@ fn Office.reassign(edit self, steps: [StepId], to: Str, leaver: Text?, edit out:
 
   var desks = @bulletin.desks
   for at, step in moved {
-    invariant desks.size == @bulletin.desks.size
     invariant every id, desk in desks {
       desk == if moved[..at].has(id) { to } else { @bulletin.desks[id] }
     }

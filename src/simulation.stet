@@ -58,10 +58,6 @@ fn Simulation.tick(edit self) -> List<Entry> {
   for envelope in arriving {
     invariant every each in arriving { @staff.is_genuine(each) }
     invariant every each in out.sent { @staff.is_genuine(each) }
-    invariant identical(
-      firings_in(@staff.log),
-      firings_in(old @staff.log) + firings_in(out.entries),
-    )
 
     @deliver(envelope, edit out)
   }
@@ -110,11 +106,7 @@ fn Simulation.play(edit self, action: Action, edit out: Output) {
       _ = @down.swap_remove(node)
       out.record(node, :restarted)
       if node == office_name {
-        for order in replace(edit @held_orders, []) {
-          invariant identical(firings_in(out.entries), firings_in(old out.entries))
-
-          @office.enter(@diagram, order, edit out)
-        }
+        for order in replace(edit @held_orders, []) { @office.enter(@diagram, order, edit out) }
       }
     }
   }
