@@ -24,7 +24,11 @@ pub type Standing =
 pub fn Folder.new() -> Folder { Folder {} }
 
 // The latest revision that the step has fired for, or 0.
-pub fn Folder.fired_for(self) -> Int { @issued?.revision else 0 }
+pub fn Folder.fired_for(self) -> Int {
+  claim if @issued is some(notice) { result == notice.revision } else { result == 0 }
+
+  @issued?.revision else 0
+}
 
 // Whether the folder has this branch's notice for this revision, or for a later one.
 pub fn Folder.has_input(self, from: StepId, revision: Int) -> Bool {

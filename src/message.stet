@@ -42,6 +42,15 @@ pub fn Message.subject(self) -> Subject {
 }
 
 pub fn Envelope.ack(self) -> Envelope {
+  // It goes back to the sender, and names just what was sent.
+  claim result.from == @to and result.to == @from
+  claim match @message {
+    :notice(link, notice) => result.message == :ack(:notice(link, notice.revision))
+    :bulletin(bulletin) => result.message == :ack(:bulletin(bulletin.number))
+    :handover(step, handover, _) => result.message == :ack(:handover(step, handover.move))
+    :ack(_) => true
+  }
+
   Envelope { from: @to, to: @from, message: :ack(@message.subject()) }
 }
 
