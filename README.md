@@ -62,19 +62,48 @@ KIND is `messages` for any, or `notices`, `bulletins`, `handovers` or `acks`, wi
 - Notices, bulletins and handovers are repeated until they're acknowledged or out of date.
 
 ## What's proved, and what's tested
-Proved, for every input:
+These are proved of the code that the program runs, for every diagram and script that it has read.
+They cover any run that doesn't panic. That none does is only tested.
+
+Across all of the desks (src/staff.stet), however messages are lost, repeated or overtaken, and
+whoever crashes:
+- A step's folder is never held by two desks, and never lost: a desk holds it, or is still handing
+  it over.
+- It keeps every input that was acknowledged, until a later one from that branch replaces it.
+- No step fires twice for a revision, or for an older one than it last did, at any desk.
+- No step fires until each of its branches has really finished or skipped, for the revision that the
+  desk's bulletin says is due from it. That this bulletin is one of the office's is only tested.
+
+Of each node:
+- A desk acknowledges a notice exactly if it holds the folder, which then has that notice or a later
+  one. It takes a bulletin exactly if that's later than its own. A crash leaves its bulletin, its
+  folders and its handovers as they were.
 - A folder lets its step fire exactly when it hasn't yet fired for the revision that's due, or a later
   one, and has every branch's notice for the revision that's due from that branch. The step is
-  skipped exactly when a `when` fails or a step that it `needs` was skipped.
+  skipped exactly when a `when` fails or a step that it `needs` was skipped. That a desk does fire a
+  step that's ready, and what it writes on the paper, are only tested.
 - An amendment reopens exactly the steps that used a changed field, and those that depend on them.
   Each other step would still be skipped, or would still have the same values on its paper.
-- In whatever order notices, handovers and acknowledgments arrive, repeat or go missing, a step's
-  folder is never lost or held by two desks, keeps every acknowledged input until a later one from
-  that branch replaces it, and never fires twice for a revision. This is proved of
-  src/custody.stet, which calls the real folder and handover code as a desk does. That the desks do
-  call it that way, and keep their folders through a crash, is only tested.
+- The office moves exactly the steps that an order names, and gives each change the next number.
 
-Only tested: the desks, the office, the network, the two file formats and the report's wording. So
-is the rule that the latest revision is released if every node is running in the end. Besides worked
-examples, 3,000 random runs with every kind of fault are audited at each tick against a separate
-model (src/audit.tests), and test/large.sh runs diagrams of 2,000 steps.
+Of what the report is made from, but not of its words:
+- A skip's reason is a value that fails one of the step's `when`s, or a skipped step that it `needs`.
+  A reopening's is a changed field that the step used, or a branch that's reopened.
+- The timeline is given exactly the firings that the desks made. A release is flagged as out of date
+  exactly if the office had already reopened it, however many revisions ago.
+- The shipment counts as released exactly if the last step has fired since the office last reopened
+  it, and no amendment is waiting for the office.
+
+Checked on every run, with a panic if it's false: a diagram's branches lead down the list and its
+steps are at declared desks, a step is due for a revision that exists, and the closing table finds a
+reason for each wait.
+
+Only tested: the two file formats, the report's words and the exit code, the reasons for waits, the
+timing of papers and repeats, and which messages the network loses or delays. So is the rule that
+the latest revision is released if every node is running in the end. Besides worked examples:
+- Thousands of random runs, with every kind of fault, are held against a separate model
+  (src/model.tests). src/audit.tests checks the rules at each tick, src/report.tests the timeline's
+  reasons, and src/summary.tests the whole closing table and the verdict.
+- Random diagrams and scripts have to read back as they were written, and the network has to agree
+  with a plain list of arrivals.
+- test/large.sh runs diagrams of 2,000 steps.
