@@ -89,8 +89,8 @@ Of each node:
 Of what the report is made from, but not of its words:
 - A skip's reason is a value that fails one of the step's `when`s, or a skipped step that it `needs`.
   A reopening's is a changed field that the step used, or a branch that's reopened.
-- The timeline is given exactly the firings that the desks made. A release is flagged as out of date
-  exactly if the office had already reopened it, however many revisions ago.
+- The timeline is given exactly the firings that the desks made, and a flag for each release that the
+  office had already reopened, however many revisions ago.
 - The shipment counts as released exactly if the last step has fired since the office last reopened
   it, and no amendment is waiting for the office.
 
@@ -98,9 +98,10 @@ Checked on every run, with a panic if it's false: a diagram's branches lead down
 steps are at declared desks, a step is due for a revision that exists, and the closing table finds a
 reason for each wait.
 
-Only tested: the two file formats, the report's words and the exit code, the reasons for waits, the
-timing of papers and repeats, and which messages the network loses or delays. So is the rule that
-the latest revision is released if every node is running in the end. Besides worked examples:
+Only tested: the two file formats, that those reasons reach the report unchanged, its words and the
+exit code, the reasons for waits, the timing of papers and repeats, and which messages the network
+loses or delays. So is the rule that the latest revision is released if every node is running in the
+end. Besides worked examples:
 - Thousands of random runs, with every kind of fault, are held against a separate model
   (src/model.tests). src/audit.tests checks the rules at each tick, src/report.tests the timeline's
   reasons, and src/summary.tests the whole closing table and the verdict.

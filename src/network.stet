@@ -32,6 +32,8 @@ pub fn Network.add_fault(edit self, take fault: Fault) { @faults.push(fault) }
 
 // Takes what was sent in this tick. If several faults match a message, the earliest applies.
 pub fn Network.carry(edit self, edit out: Output) {
+  claim (old out.entries).is_prefix_of(out.entries)
+  claim every entry in out.entries_since(old out) { entry.event is :lost(_) | :delayed(_, _) }
   claim identical(firings_in(out.entries), firings_in(old out.entries))
   claim every envelope in @carried() {
     envelope.is_among((old self).carried()) or envelope.is_among(old out.sent)

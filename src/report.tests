@@ -168,7 +168,8 @@ fn Reader.check_words(edit self, entry: Entry, words: Str) {
     :turned_away(link, notice) => {
       expect not @history.holds(entry.node, link.to)
       expect words
-        == "doesn't hold s{link.to}, so it leaves the notice of s{link.from} r{notice.revision} to be sent again"
+        == "doesn't hold s{link.to}, so it leaves the notice of s{link.from} "
+          + "r{notice.revision} to be sent again"
     }
     :acknowledged(subject, by) => @check_acknowledgment(entry.node, subject, by, words)
     :missed(_) => { expect @history.down.has(entry.node) }

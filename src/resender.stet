@@ -30,7 +30,7 @@ pub fn Resender.send(edit self, take owed: List<Envelope>, edit out: Output) {
   }
 }
 
-test "each message is repeated every four ticks from when it was first owed, until it no longer is" {
+test "each message is repeated every four ticks, for as long as it's owed" {
   var resender = Resender.new(), sent = List<Text>()
   for now in 0..12 {
     var out = Output { now }, owed = List<Envelope>()

@@ -39,6 +39,9 @@ pub fn Simulation.advance(edit self) -> List<Entry> {
   // The firings that the report is given are exactly those that Staff's rules are about.
   claim identical(firings_in(@staff.log), firings_in(old @staff.log) + firings_in(result))
 
+  // No release that the office has reopened goes without its flag.
+  claim @has_every_flag(result)
+
   entries = @tick()
   @skip_quiet_time()
   entries
@@ -46,6 +49,7 @@ pub fn Simulation.advance(edit self) -> List<Entry> {
 
 fn Simulation.tick(edit self) -> List<Entry> {
   claim identical(firings_in(@staff.log), firings_in(old @staff.log) + firings_in(result))
+  claim @has_every_flag(result)
 
   var out = Output { now: @now }
   while @cues.last()?.at == @now and @cues.pop() is some(cue) {
@@ -167,6 +171,14 @@ spec fn Simulation.overtaken_flag(self, entry: Entry) -> Event? {
     :overtaken(firing.notice.revision, due)
   } else {
     none
+  }
+}
+
+spec fn Simulation.has_every_flag(self, entries: [Entry]) -> Bool {
+  every entry in entries {
+    if @overtaken_flag(entry) is some(flag) {
+      entries.any(other => other.node == entry.node and other.event == flag)
+    }
   }
 }
 

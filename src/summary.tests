@@ -125,7 +125,9 @@ fn expected_row(history: History, id: Int) -> Text {
 
   row = "{heading} {history.model.outcome(due, id)}"
   if history.holds(assigned, id) { return row }
-  "{row} (it can't reach {assigned}, since {obstacle_words(history, id) else panic("something stops it")})"
+
+  obstacle = obstacle_words(history, id) else panic("something stops it")
+  "{row} (it can't reach {assigned}, since {obstacle})"
 }
 
 fn expected_verdict(history: History, down: [Text]) -> Text {
