@@ -85,6 +85,16 @@ test "a very long outage takes no time to simulate" {
   expect firings(entries).ends_with("release@1000000002")
 }
 
+test "a run on a slow network ends, though a spare desk never gets its bulletin" {
+  cues = "at 0 delay 1000000000 messages by 2\nat 0 crash night\nat 5 amend weight=1"
+  export = export_diagram()
+  var simulation = Simulation.new(export, script.parse(booking("general") + cues, export))
+  var entries = List<Entry>()
+  while not simulation.is_over and simulation.now < 100 { entries.append(simulation.advance()) }
+  expect firings(entries).ends_with("release@19")
+  expect simulation.is_over
+}
+
 // The same, for the firings from this tick on.
 fn firings_from(tick: Int, entries: [Entry]) -> Text {
   firings(entries.filter(each => each.at >= tick))
