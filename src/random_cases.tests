@@ -28,7 +28,7 @@ pub data Case {
 pub const field_count = 3
 const desk_count = 4
 const nodes: List<Text> = ["office", "d0", "d1", "d2", "d3"]
-const horizon = 40
+pub const horizon = 40
 
 pub fn random_case(seed: Int) -> Case {
   var rng = random.new(seed)
@@ -42,6 +42,11 @@ pub fn random_case(seed: Int) -> Case {
     diagram: diagram_text(papers, edit rng),
     script: script_text(shipment, cues),
   }
+}
+
+// The same shipment, with another script. The cues needn't be in order of time.
+pub fn Case.with_cues(self, cues: [Cue]) -> Case {
+  Case { ..self, cues: cues.sorted_by(cue => cue.at), script: script_text(@shipment, cues) }
 }
 
 fn random_papers(edit rng: random.Rng) -> List<Paper> {

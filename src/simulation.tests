@@ -1,6 +1,9 @@
+import random
 import ./diagram_file
 import ./history { simulation_of }
-import ./random_cases { random_case }
+import ./model { Model }
+import ./network { Fault }
+import ./random_cases { Case, horizon, random_case, random_fault }
 import ./samples { booking, export_diagram }
 
 fn run(cargo: Str, cues: Str = "") -> List<Entry> {
@@ -177,6 +180,43 @@ test "a handover that turns up after the folder has come and gone is ignored" {
   entries = run("general", cues)
   expect entries.count(entry => entry.event is :took_over(_, _, _)) == 2
   expect firings(entries).count("release") == 1
+}
+
+// Adds faults that never run out. Some messages are slow for good, and a node that stays down may
+// be cut off too.
+fn with_endless_faults(case: Case, seed: Int) -> Case {
+  endless = 1_000_000_000
+  var rng = random.new(seed), cues = case.cues
+  for _ in 0..3 {
+    fault = Fault { ..random_fault(:delay(1 + rng.below(horizon)), edit rng), count: endless }
+    cues.push(Cue { at: rng.below(horizon), action: :fault(fault) })
+  }
+
+  for node in Model.of(case).down {
+    crash = case.cues.last_where(cue => cue.action == :crash(node)) else panic("it's down")
+    fault = Fault { harm: :lose, count: endless, kind: :message, to: node }
+    if rng.chance(0.5) { cues.push(Cue { at: crash.at, action: :fault(fault) }) }
+  }
+
+  case.with_cues(cues)
+}
+
+test "a run ends soon after the last thing that a node does, even if its faults never run out" {
+  set_time_limit(120s)
+  seed = each(0..500)
+  case = with_endless_faults(random_case(seed), seed)
+  var simulation = simulation_of(case), last_deed = case.cues.last()?.at else 0
+  while not simulation.is_over {
+    expect simulation.now < 100 * horizon
+    for entry in simulation.advance() {
+      if entry.event is not (:lost(_) | :delayed(_, _) | :arrived_late(_)) {
+        last_deed = max(last_deed, entry.at)
+      }
+    }
+  }
+
+  // That leaves time for a late repeat, its late acknowledgment, and two more rounds of repeats.
+  expect simulation.now <= last_deed + 2 * (1 + horizon) + 2 * resend_ticks
 }
 
 test "skipping quiet time changes nothing, and a run that's over stays over" {
