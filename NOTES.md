@@ -46,6 +46,8 @@
 - A desk that has left still answers messages and passes on any folder that reaches it, and can be
   given steps again. A handover can't be called back, even from a desk that's down.
 - A script may crash only a node that's running, and restart only one that's down.
-- Ticks, durations and counts go up to 1,000,000,000. The run ends when nothing more can change.
+- Ticks, durations and counts go up to 1,000,000,000.
+- The run ends when nothing more can change. If a node stays down, it doesn't wait for repeats that
+  nobody will take in, even if the script would lose or delay more of them.
 - The timeline shows every message that's lost or delayed. Of those that reach a node that's down,
   or a desk without the folder, it shows only the first attempt.

@@ -71,6 +71,13 @@ pub fn Network.deliver(edit self, edit out: Output) -> List<Envelope> {
 
 pub fn Network.next_late_arrival(self) -> Int? { @delayed.peek()?.arrival }
 
+// When the last of the delayed messages that match will arrive.
+pub fn Network.last_late_arrival_where(self, matches: fn(Envelope) -> Bool) -> Int? {
+  @delayed.unordered()
+    .filter_map(late => if matches(late.envelope) { late.arrival } else { none })
+    .max()
+}
+
 fn Network.use_fault(edit self, envelope: Envelope) -> Harm? {
   at = try @faults.find_where(fault => fault.matches(envelope))
   harm = @faults[at].harm

@@ -23,6 +23,7 @@ pub type Simulation {
   cues: List<Cue>,  // The next one is last.
   now: Int = 0,
   last_event: Int = 0,
+  busy_until: Int = 0,  // The last tick that's known to have more than futile traffic.
 }
   // Staff's rules cover every step, and hold of every run, since the network makes nothing up.
   claim @staff.keepers.size == @diagram.steps.size
@@ -43,7 +44,7 @@ pub fn Simulation.advance(edit self) -> List<Entry> {
   claim @has_every_flag(result)
 
   entries = @tick()
-  @skip_quiet_time()
+  if not @is_over { @skip_quiet_time() }
   entries
 }
 
@@ -56,6 +57,7 @@ fn Simulation.tick(edit self) -> List<Entry> {
     invariant identical(@staff.log, old @staff.log) and firings_in(out.entries).is_empty()
 
     @play(cue.action, edit out)
+    @stay_busy_until(@now)
   }
 
   arriving = @network.deliver(edit out)
@@ -82,8 +84,9 @@ fn Simulation.tick(edit self) -> List<Entry> {
   @network.carry(edit out)
 
   if not out.entries.is_empty() { @last_event = @now }
+  if not out.entries.all(entry => @is_futile_traffic(entry.event)) { @stay_busy_until(@now) }
   @now += 1
-  @is_over = @is_quiet() and @next_scheduled() is none
+  @end_if_settled()
   out.entries
 }
 
@@ -179,6 +182,35 @@ spec fn Simulation.has_every_flag(self, entries: [Entry]) -> Bool {
     if @overtaken_flag(entry) is some(flag) {
       entries.any(other => other.node == entry.node and other.event == flag)
     }
+  }
+}
+
+// Whether this is a repeat that would be ignored if it arrived now, and may have no end of others
+// after it. If every node is running, the repeats stop by themselves.
+fn Simulation.is_futile(self, envelope: Envelope) -> Bool {
+  if not envelope.is_repeat or @down.is_empty() { return false }
+
+  @down.has(envelope.to)
+    or envelope.message is :notice(link, _) and @staff.desks[envelope.to].folder(link.to) is none
+}
+
+fn Simulation.is_futile_traffic(self, event: Event) -> Bool {
+  match event {
+    :lost(envelope) | :delayed(envelope, _) | :arrived_late(envelope) => @is_futile(envelope)
+    else => false
+  }
+}
+
+fn Simulation.stay_busy_until(edit self, tick: Int) { @busy_until = max(@busy_until, tick) }
+
+// Ends the run if nothing more can change, though futile repeats may still be lost or delayed.
+fn Simulation.end_if_settled(edit self) {
+  if @now - @busy_until <= settling_ticks or not @cues.is_empty() { return }
+  if @staff.desks.any((_, desk) => desk.next_finish() is not none) { return }
+
+  match @network.last_late_arrival_where(envelope => not @is_futile(envelope)) {
+    some(arrival) => @stay_busy_until(arrival)
+    none => @is_over = true
   }
 }
 

@@ -1,5 +1,4 @@
 import random
-import ./diagram_file
 import ./history { simulation_of }
 import ./model { Model }
 import ./network { Fault }
@@ -96,6 +95,17 @@ test "a run on a slow network ends, though a spare desk never gets its bulletin"
   while not simulation.is_over and simulation.now < 100 { entries.append(simulation.advance()) }
   expect firings(entries).ends_with("release@19")
   expect simulation.is_over
+}
+
+test "a delayed repeat that a desk would have missed still counts once that desk is back" {
+  cues = "at 0 crash final\nat 4 delay 1 notice from carrier by 500\nat 8 crash carrier\n"
+  expect firings(run("general", cues + "at 30 restart final")).ends_with("release@509")
+}
+
+test "a first attempt that's delayed is waited for, even if nobody takes it in" {
+  cues =
+    "at 0 delay 1 notice to final by 500\nat 20 {each("crash final", "replace final with night")}"
+  expect run("general", cues).last() is some(Entry { at: 504, node: "final", .. })
 }
 
 // The same, for the firings from this tick on.
@@ -221,13 +231,28 @@ test "a run ends soon after the last thing that a node does, even if its faults 
 
 test "skipping quiet time changes nothing, and a run that's over stays over" {
   set_time_limit(120s)
-  case = random_case(each(0..500))
-  parsed = diagram_file.parse(case.diagram)
-  var fast = Simulation.new(parsed, script.parse(case.script, parsed))
+  seed = each(0..500)
+  case = random_case(seed)
+  var fast = simulation_of(if each(false, true) { with_endless_faults(case, seed) } else { case })
   var slow = copy fast, skipping = List<Entry>(), ticking = List<Entry>()
   while not fast.is_over { skipping.append(fast.advance()) }
-  while slow.now < fast.now + 20 { ticking.append(slow.tick()) }
-  expect skipping == ticking
+  while slow.now < fast.now { ticking.append(slow.tick()) }
+  expect skipping == ticking and slow.is_over
+
+  // While a node is down, repeats go on after that, but only to where they can't be taken in.
+  for _ in 0..3 * horizon {
+    for entry in slow.tick() {
+      envelope = match entry.event {
+        :lost(repeat) | :delayed(repeat, _) | :arrived_late(repeat) => repeat
+        else => panic("a node did something after the end")
+      }
+
+      expect envelope.is_repeat and not fast.down.is_empty()
+      if fast.down.has(envelope.to) { continue }
+      expect envelope.message is :notice(link, _)
+        and fast.staff.desks[envelope.to].folder(link.to) is none
+    }
+  }
 }
 
 test "if every node is running in the end, all messages are acknowledged and the repeats stop" {
