@@ -49,6 +49,22 @@ test "a notice may be held up at the end that waits for it" {
   )
 }
 
+test "a notice isn't said to be held up by a bulletin that has nothing to do with it" {
+  // customs has heard that release is moving, and final hasn't. Bulletin 3 reopens nothing.
+  cues = """
+    at 6 lose 2 bulletins to final
+    at 6 reassign release to night
+    at 8 lose 1 bulletin to customs
+    at 8 amend mode=air
+    at 9 crash office
+    """
+
+  expect summary_of(cues).contains(
+    "the notice of export_permit can't get here, as final hasn't had bulletin 3, and the office is "
+      + "down (it's assigned to night)\n"
+  )
+}
+
 test "a handover that's stuck is named" {
   expect summary_of("at 0 crash night\nat 5 reassign release to night")
     .contains("waits, since its handover from final to night is stuck while night is down")
