@@ -156,7 +156,7 @@ pub fn random_fault(harm: Harm, edit rng: random.Rng) -> Fault {
 
 pub fn random_node(edit rng: random.Rng) -> Text { nodes[rng.below(nodes.size)] }
 
-fn random_desk(edit rng: random.Rng) -> Text { "d{rng.below(desk_count)}" }
+pub fn random_desk(edit rng: random.Rng) -> Text { "d{rng.below(desk_count)}" }
 
 fn script_text(shipment: Values, cues: [Cue]) -> Text {
   "shipment {values_text(shipment)}\n"

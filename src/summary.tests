@@ -1,7 +1,11 @@
+import random
 import ./history { History, simulation_of }
-import ./random_cases { random_case }
+import ./model { Model }
+import ./network { Fault }
+import ./office { Order }
+import ./random_cases { Case, horizon, random_case, random_desk }
 import ./samples { booking, export_diagram }
-import ./script
+import ./script { Cue }
 
 // The summary of a general shipment's run, with single spaces between its columns.
 fn summary_of(cues: Str) -> Text {
@@ -179,4 +183,80 @@ test "the closing table and the verdict say what happened, over random runs" {
   rows = List.filled_by(case.papers.size, id => expected_row(history, id))
   expect single_spaced(Summary.new(simulation)).join("\n")
     == "Where each step stands:\n{rows.join("\n")}\n\n{expected_verdict(history, down)}"
+}
+
+fn bulletins_lost(at: Int, count: Int, to: Text) -> Cue {
+  Cue { at, action: :fault(Fault { harm: :lose, count, kind: :bulletin, to }) }
+}
+
+// The office moves steps about and then goes down for good, and desks miss its last few bulletins.
+fn with_desks_left_behind(case: Case, seed: Int) -> Case {
+  var rng = random.new(seed)
+  end = 2 + rng.below(horizon / 4)
+  var cues = case.cues.filter(cue => match cue.action {
+    :crash(node) | :restart(node) => node != "office"
+    else => cue.at <= end
+  })
+
+  for _ in 0..6 {
+    cues.push(bulletins_lost(rng.below(end), 10, random_desk(edit rng)))
+    order = Order.reassign(rng.below(case.papers.size), random_desk(edit rng))
+    cues.push(Cue { at: rng.below(end), action: :order(order) })
+  }
+
+  case.with_cues(cues + [Cue { at: end, action: :crash("office") }])
+}
+
+// Goes on with a run that has ended, with the obstacle left in place and others taken away.
+fn history_with_only(obstacle: Str, case: Case, end: Int) -> History {
+  words = obstacle.words().list()
+  behind = if obstacle.contains("hasn't had bulletin") { copy words[0] } else { none }
+  var cues = case.cues
+  if behind is some(desk) {
+    cues += [bulletins_lost(end, 1000, desk), Cue { at: end, action: :restart("office") }]
+  } else {
+    blamed = (obstacle.cut_text(" while ").1 else obstacle).words().list()
+    for node in Model.of(case).down {
+      if not blamed.has(node) { cues.push(Cue { at: end, action: :restart(node) }) }
+    }
+  }
+
+  continued = case.with_cues(cues)
+  var simulation = simulation_of(continued), history = History.new(continued)
+  while not simulation.is_over {
+    for entry in simulation.advance() {
+      // Another desk may pass the news on, and then the obstacle is gone.
+      has_heard = entry.at >= end and entry.event is :heard(_, _, _) and behind == entry.node
+      if has_heard or entry.at > end + 3 * horizon { return history }
+      history.add(entry)
+    }
+  }
+
+  history
+}
+
+test "whatever the closing table blames for a wait is enough to cause it" {
+  set_time_limit(120s)
+  seed = each(0..2000)
+  case = with_desks_left_behind(random_case(seed), seed)
+  var simulation = simulation_of(case), history = History.new(case), end = 0
+  while not simulation.is_over {
+    for entry in simulation.advance() {
+      history.add(entry)
+      end = entry.at + 2 * horizon  // Any message that's delayed has come by then.
+    }
+  }
+
+  for id, row in single_spaced(Summary.new(simulation))[1..=case.papers.size] {
+    reasons = row.cut_text("waits, since ").1 else continue
+    for reason in reasons.cut_text(" (").0.split_text("; ") {
+      if reason.cut_text(" can't get here, as ") is (notice, some(obstacle)) {
+        from = notice.trim_prefix("the notice of s").to_int() else panic("it names a step")
+        expect history_with_only(obstacle, case, end).steps[id].filed.get(from)
+          != due_in_the_end(history, from)
+      } else if not reason.ends_with("is still coming") {
+        expect not is_done(history_with_only(reason, case, end), id)
+      }
+    }
+  }
 }
