@@ -108,7 +108,7 @@ fn Summary.row(self, step: Step) -> List<Text> {
     status += if @is_open(step.id) {
       " (it's assigned to {assigned})"
     } else {
-      " (it can't reach {assigned}, since {@known_obstacle(step.id)})"
+      " (it can't reach {assigned}, since {@obstacle(step.id)})"
     }
   }
 
@@ -119,7 +119,7 @@ fn Summary.reason_for_wait(self, step: Step) -> Text {
   place = @places[step.id]
   is_out_of_action = place.bound_for is not none or @simulation.down.has(place.desk)
   heard_of = @simulation.staff.desks[place.desk].bulletin.revision.due[step.id]
-  if is_out_of_action or heard_of < @due(step.id) { return @known_obstacle(step.id) }
+  if is_out_of_action or heard_of < @due(step.id) { return @obstacle(step.id) }
 
   missing =
     step.branches.filter(branch => not place.folder.has_input(branch.from, @due(branch.from)))
@@ -134,11 +134,22 @@ fn Summary.reason_for_wait(self, step: Step) -> Text {
 fn Summary.reason_for_gap(self, from: StepId, to: StepId) -> Text {
   name = @simulation.diagram.name(from)
   if @is_open(from) { return "{name} is still coming" }
-  "the notice of {name} can't get here, as {@obstacle(from) else @known_obstacle(to)}"
+
+  culprit = if @is_sending_to_assigned_desk(from, to) { to } else { from }
+  "the notice of {name} can't get here, as {@obstacle(culprit)}"
+}
+
+// If so, the sender isn't in the notice's way, whatever other news it has missed.
+fn Summary.is_sending_to_assigned_desk(self, from: StepId, to: StepId) -> Bool {
+  sender = @places[from]
+  if sender.bound_for is not none or @simulation.down.has(sender.desk) { return false }
+
+  address = @simulation.staff.desks[sender.desk].bulletin.desks[to]
+  address == @simulation.office.bulletin.desks[to]
 }
 
 // What stops a step's folder from being at a running desk that has the latest bulletin.
-fn Summary.obstacle(self, step: StepId) -> Text? {
+fn Summary.obstacle(self, step: StepId) -> Text {
   place = @places[step]
   if place.bound_for is some(to) {
     down = [place.desk, to].filter(desk => @simulation.down.has(desk))
@@ -148,13 +159,12 @@ fn Summary.obstacle(self, step: StepId) -> Text? {
   if @simulation.down.has(place.desk) { return "{place.desk} is down" }
 
   latest = @simulation.office.bulletin.number
-  if @simulation.staff.desks[place.desk].bulletin.number == latest { return none }
+  if @simulation.staff.desks[place.desk].bulletin.number == latest {
+    panic("only an obstacle can hold up a folder once the run is over")
+  }
+
   if not @simulation.down.has(office_name) { panic("a running office reaches every running desk") }
   "{place.desk} hasn't had bulletin {latest}, and the office is down"
-}
-
-fn Summary.known_obstacle(self, step: StepId) -> Text {
-  @obstacle(step) else panic("only an obstacle can hold up a folder once the run is over")
 }
 
 fn are_down(nodes: [Text]) -> Text {

@@ -127,8 +127,11 @@ fn wait_reasons(history: History, id: Int) -> List<Text> {
   history.model.branches(id).filter_map(from => {
     if step.filed.get(from) == due_in_the_end(history, from) { return none }
     if not is_done(history, from) { return "s{from} is still coming" }
-    obstacle = obstacle_words(history, from)
-      else obstacle_words(history, id)
+
+    sender = history.steps[from].desk
+    is_sent_astray = history.known_to(sender).desks[id] != history.model.latest().desks[id]
+    is_unsent = history.down.has(sender) or not history.holds(sender, from)
+    obstacle = obstacle_words(history, if is_sent_astray or is_unsent { from } else { id })
       else panic("something stops it")
     "the notice of s{from} can't get here, as {obstacle}"
   })
