@@ -63,7 +63,8 @@ KIND is `messages` for any, or `notices`, `bulletins`, `handovers` or `acks`, wi
 
 ## What's proved, and what's tested
 These are proved of the code that the program runs, for every diagram and script that it has read.
-They cover any run that doesn't panic. That none does is only tested.
+They cover any run that doesn't panic. That none does, and that a run ends, are only tested. So is
+that each line of the script is played, and that an order that waits for the office is kept for it.
 
 Across all of the desks (src/staff.stet), however messages are lost, repeated or overtaken, and
 whoever crashes:
@@ -81,7 +82,8 @@ Of each node:
 - A folder lets its step fire exactly when it hasn't yet fired for the revision that's due, or a later
   one, and has every branch's notice for the revision that's due from that branch. The step is
   skipped exactly when a `when` fails or a step that it `needs` was skipped. That a desk does fire a
-  step that's ready, and what it writes on the paper, are only tested.
+  step that's ready, that it gives the folder the right `when`s and values, and what it writes on
+  the paper, are only tested.
 - An amendment reopens exactly the steps that used a changed field, and those that depend on them.
   Each other step would still be skipped, or would still have the same values on its paper.
 - The office moves exactly the steps that an order names, and gives each change the next number.
@@ -105,6 +107,8 @@ end. Besides worked examples:
 - Thousands of random runs, with every kind of fault, are held against a separate model
   (src/model.tests). src/audit.tests checks the rules at each tick, src/report.tests the timeline's
   reasons, and src/summary.tests the whole closing table and the verdict.
+- Random runs have to end even if their faults never run out. Whatever the closing table blames for
+  a wait has to keep holding it up once other obstacles are taken away.
 - Random diagrams and scripts have to read back as they were written, and the network has to agree
   with a plain list of arrivals.
 - test/large.sh runs diagrams of 2,000 steps.
