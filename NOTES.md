@@ -5,10 +5,17 @@
   restarts. Nobody else can tell whether it fired just before the crash, so starting afresh
   elsewhere could release a shipment twice. The price is that a desk that never restarts holds up
   its steps for good.
+- **May a handover to a desk that's down be called back?** Here it can't, since that desk may have
+  taken the folder before it crashed. So one reassignment to a desk that never restarts holds the
+  step up for good, even if the office then gives it to another.
+- **Should a script be able to cut a link for good?** Here it can only give a count, and each loss
+  gets a line. So `lose 1000000000 notices from carrier to final` prints a billion lines, and then
+  releases the shipment. The alternative is a `cut` line, or one line for a string of losses.
 - **Does a join fire when all of its branches were skipped?** Here it does, so that no paper is
   dropped unless the diagram says so. A step that belongs to a conditional branch says `needs`.
-- **Which fields did a skipped step use?** Here, only those that decided the skip. Changing the
-  weight doesn't reopen a declaration that was never written.
+- **Which fields did a skipped step use?** Here, those of all its `when`s, even one that held, and
+  none of those for its paper. Changing the weight doesn't reopen a declaration that was never
+  written. Counting only the `when` that failed would reopen less.
 - **May the final desk release a revision that has just been amended?** Here it may, if word hasn't
   reached it yet. The report says so, and the run counts as released only once the amended papers
   are released too.
@@ -46,7 +53,7 @@
 - Amendments and reassignments wait while the office is down. An amendment that's still waiting at
   the end means that the shipment isn't released.
 - A desk that has left still answers messages and passes on any folder that reaches it, and can be
-  given steps again. A handover can't be called back, even from a desk that's down.
+  given steps again.
 - A script may crash only a node that's running, and restart only one that's down.
 - Ticks, durations and counts go up to 1,000,000,000.
 - The run ends when nothing more can change. If a node stays down, it doesn't wait for repeats that
