@@ -46,8 +46,8 @@
 - If a skip or a reopening has several reasons, the report gives one. For a skip, that's the first
   skipped step that it `needs`, or else its first `when` that fails. For a reopening, it's the first
   changed field that the step used, in the amendment's order, or else its first reopened branch.
-- If a notice is held up at both ends, the closing table names its sender's obstacle. A bulletin that
-  the sender has missed counts only if the notice is going to the wrong desk because of it.
+- If a notice is held up at both ends, the closing table names its sender's obstacle. A bulletin
+  that the sender has missed counts only if the notice is going to the wrong desk because of it.
 - An amendment that changes no value makes no revision. One that reopens nothing leaves the release
   standing.
 - Amendments and reassignments wait while the office is down. An amendment that's still waiting at
