@@ -1,24 +1,7 @@
 # Notes
 
 ## Open questions
-- **May a step be taken from a desk that has crashed?** Here its folder moves only once that desk
-  restarts. Nobody else can tell whether it fired just before the crash, so starting afresh
-  elsewhere could release a shipment twice. The price is that a desk that never restarts holds up
-  its steps for good.
-- **May a handover to a desk that's down be called back?** Here it can't, since that desk may have
-  taken the folder before it crashed. So one reassignment to a desk that never restarts holds the
-  step up for good, even if the office then gives it to another.
-- **Should a script be able to cut a link for good?** Here it can only give a count, and each loss
-  gets a line. So `lose 1000000000 notices from carrier to final` prints a billion lines, and then
-  releases the shipment. The alternative is a `cut` line, or one line for a string of losses.
-- **Does a join fire when all of its branches were skipped?** Here it does, so that no paper is
-  dropped unless the diagram says so. A step that belongs to a conditional branch says `needs`.
-- **Which fields did a skipped step use?** Here, those of all its `when`s, even one that held, and
-  none of those for its paper. Changing the weight doesn't reopen a declaration that was never
-  written. Counting only the `when` that failed would reopen less.
-- **May the final desk release a revision that has just been amended?** Here it may, if word hasn't
-  reached it yet. The report says so, and the run counts as released only once the amended papers
-  are released too.
+None.
 
 ## Rules that must always hold
 1. No step fires until each of its incoming branches is finished or explicitly skipped, for the
@@ -41,8 +24,9 @@
 - A desk works on all of its steps at once. A skip takes no time, but waits for its branches as a
   paper does, so a release means that every step is finished or skipped.
 - A crash, a handover or a reopening loses a paper that's under way, and it's started again.
-- A step that its own `when` skips has used all of its `when` fields. One that's skipped along with
-  a step that it `needs` has used none.
+- A join fires even when all of its branches were skipped. Only `needs` passes a skip on.
+- A step that its own `when` skips has used all of its `when` fields, even one that held, and none
+  of those for its paper. One that's skipped along with a step that it `needs` has used none.
 - If a skip or a reopening has several reasons, the report gives one. For a skip, that's the first
   skipped step that it `needs`, or else its first `when` that fails. For a reopening, it's the first
   changed field that the step used, in the amendment's order, or else its first reopened branch.
@@ -50,13 +34,20 @@
   that the sender has missed counts only if the notice is going to the wrong desk because of it.
 - An amendment that changes no value makes no revision. One that reopens nothing leaves the release
   standing.
+- The final desk may release a revision whose amendment it hasn't heard of. The report flags that,
+  and the run counts as released only once the amended papers are released too.
 - Amendments and reassignments wait while the office is down. An amendment that's still waiting at
-  the end means that the shipment isn't released.
+  the end means that the shipment isn't released, even if it would change nothing, since nobody has
+  looked at it yet.
+- `reassign` and `replace` don't take a step from a desk that's down, since it may have fired just
+  before the crash. The folder moves once that desk restarts.
+- They don't call back a handover either, since the desk that it's for may have taken the folder.
 - A desk that has left still answers messages and passes on any folder that reaches it, and can be
   given steps again.
 - A script may crash only a node that's running, and restart only one that's down.
 - Ticks, durations and counts go up to 1,000,000,000.
 - The run ends when nothing more can change. If a node stays down, it doesn't wait for repeats that
   nobody will take in, even if the script would lose or delay more of them.
-- The timeline shows every message that's lost or delayed. Of those that reach a node that's down,
-  or a desk without the folder, it shows only the first attempt.
+- There's no `cut` line. A script can only lose a count of messages.
+- The timeline shows every message that's lost or delayed, however many there are. Of those that
+  reach a node that's down, or a desk without the folder, it shows only the first attempt.

@@ -51,6 +51,9 @@ The last step releases the shipment. Every step has to lead to it, and it can't 
 
 KIND is `messages` for any, or `notices`, `bulletins`, `handovers` or `acks`, with or without the s.
 
+**A desk that never restarts holds up its steps, and any step that's handed to it, for good.**
+`reassign` and `replace` can't take a step from a desk that's down, or call a handover back.
+
 ## How it works
 - Each step has a **folder** (src/folder.stet), which collects a **notice** from each incoming
   branch: finished or skipped, and for which revision. Once they're all in, the step **fires**: it

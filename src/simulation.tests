@@ -184,6 +184,12 @@ test "a crashed desk hands over only when it restarts" {
   expect firings(run("general", cues + "\nat 20 restart final")).ends_with("release@26")
 }
 
+test "a handover to a desk that's down isn't called back" {
+  cues = "at 0 crash night\nat 5 reassign release to night\nat 10 reassign release to final"
+  expect firings(run("general", cues)).ends_with("export_permit@11")
+  expect firings(run("general", cues + "\nat 20 restart night")).contains("release@")
+}
+
 test "a handover that turns up after the folder has come and gone is ignored" {
   cues =
     "at 1 delay 1 handover by 40\nat 1 reassign release to night\nat 8 reassign release to final"
