@@ -1,6 +1,6 @@
 // These tests run the real main on a simulated machine.
 import server/scenarios { CommandResult, run_command, write_file }
-import ./samples { export_text }
+import ./samples { booking, export_text }
 
 const small_diagram = """
   desks sales hazmat final night
@@ -227,5 +227,99 @@ test "each reason is the one that applied, and not the first that might have" wi
       "mode=air, weight=1 [reopens: dg (used mode), approval (after dg), packing (used weight), "
         + "release (after approval)]\n"
     )
+  })
+}
+
+fn run_files(diagram: Str, script_text: Str) -> CommandResult {
+  write_file("diagram", diagram)
+  write_file("script", script_text)
+  run_command("diagram script")
+}
+
+const chain_diagram = """
+  desks sales hazmat final
+  field cargo general hazardous
+  field weight
+  step booking at sales
+  step declaration at hazmat
+    after booking
+    when cargo is hazardous
+    uses weight
+  step release at final
+    after declaration
+
+  """
+
+const chain_booking = "shipment cargo=general weight=900\n"
+
+// The timeline and the closing table of that shipment, when nothing goes wrong.
+const chain_timeline = """
+     0  sales   booking r1 is under way, until tick 1
+     0  hazmat  declaration r1 waits [still coming: booking]
+     0  final   release r1 waits [still coming: declaration]
+     1  sales   booking r1 is finished
+     2  hazmat  declaration r1 is skipped, since cargo is general
+     3  final   release r1 is under way, until tick 4
+     4  final   release r1 RELEASES the shipment [not needed: declaration r1 (cargo is general)]
+
+  """
+
+const chain_table = """
+
+  Where each step stands:
+    booking r1      sales   is finished
+    declaration r1  hazmat  is skipped, since cargo is general
+    release r1      final   RELEASES the shipment
+
+
+  """
+
+test "a comment in a script ends at a bare carriage return" with scenarios {
+  expected = """
+       0  sales   booking r1 is under way, until tick 1
+       0  hazmat  declaration r1 waits [still coming: booking]
+       0  final   release r1 waits [still coming: declaration]
+       1  office  AMENDS the shipment to r2: cargo=hazardous [reopens: declaration (used cargo), release (after declaration)]
+       1  sales   booking r1 is finished
+       2  hazmat  hears of r2, in bulletin 2 [reopens: declaration]
+       2  final   hears of r2, in bulletin 2 [reopens: release]
+       2  hazmat  declaration r2 is under way, until tick 3
+       2  final   release r2 waits [still coming: declaration]
+       3  hazmat  declaration r2 is finished [in hand: booking r1; used: weight=900]
+       4  final   release r2 is under way, until tick 5
+       5  final   release r2 RELEASES the shipment [in hand: declaration r2]
+
+    Where each step stands:
+      booking r1      sales   is finished
+      declaration r2  hazmat  is finished
+      release r2      final   RELEASES the shipment
+
+    RELEASED: r2.
+
+    """
+
+  with_tool(() => {
+    amended = chain_booking + "# found at the depot\nat 1 amend cargo=hazardous\n"
+    expect run_files(chain_diagram, amended.replace("\n", "\r"))
+      == CommandResult { stdout: expected }
+
+    export = booking("general") + "# cargo turns out hazardous\nat 5 amend cargo=hazardous\n"
+    expect run_files(export_text(), export.replace("\n", "\r")).stdout
+      .ends_with("\nRELEASED: r2.\n")
+  })
+}
+
+test "a diagram's lines may end in bare carriage returns" with scenarios {
+  with_tool(() => {
+    expect run_files("# Export papers\n{chain_diagram}".replace("\n", "\r"), chain_booking)
+      == CommandResult { stdout: chain_timeline + chain_table + "RELEASED: r1.\n" }
+  })
+}
+
+test "a mistake's line number counts each kind of line end once" with scenarios {
+  with_tool(() => {
+    text = "shipment cargo=general weight=900\r\n# a note\r\rat 1 amend colour=red\n"
+    expect run_files(chain_diagram, text)
+      == CommandResult { exit_code: 2, stderr: "papers: script:4: there's no field colour\n" }
   })
 }
