@@ -43,3 +43,17 @@ test "comments, blank lines and a byte-order mark are left out" {
 }
 
 expect split("a\nb\u{1b}[0m") fails Mistake { line: 2, .. }
+
+test "each line has its own words and number, whatever ends it and the lines around it" {
+  var text = "", expected = List<Line>()
+  for number in 1..=3 {
+    written = each("", "a b", "a b # c", "# c")
+    end = each("\n", "\r\n", "\r")
+    if text.ends_with("\r") and written + end == "\n" { return }  // That would be one CR LF.
+
+    text += written + end
+    if written.starts_with("a b") { expected.push(Line { number, words: ["a", "b"] }) }
+  }
+
+  expect split(text + "d") == expected + [Line { number: 4, words: ["d"] }]
+}

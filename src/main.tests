@@ -1,5 +1,7 @@
 // These tests run the real main on a simulated machine.
+import random
 import server/scenarios { CommandResult, run_command, write_file }
+import ./random_cases { random_case }
 import ./samples { booking, export_text }
 
 const small_diagram = """
@@ -321,5 +323,40 @@ test "a mistake's line number counts each kind of line end once" with scenarios 
     text = "shipment cargo=general weight=900\r\n# a note\r\rat 1 amend colour=red\n"
     expect run_files(chain_diagram, text)
       == CommandResult { exit_code: 2, stderr: "papers: script:4: there's no field colour\n" }
+  })
+}
+
+// Adds comments and blank lines, and now and then a mistake.
+fn with_clutter(text: Str, edit rng: random.Rng) -> Text {
+  var cluttered = ""
+  for line in text.lines() {
+    if rng.chance(0.005) { cluttered += "oops\n" }
+    cluttered += line + ["\n", "\n\n", " # a note\n", "\n# a note\n"][rng.below(4)]
+  }
+
+  cluttered
+}
+
+fn with_mixed_line_ends(text: Str, edit rng: random.Rng) -> Text {
+  var mixed = ""
+  for line in text.lines() {
+    can_be_lf = not (line.is_empty() and mixed.ends_with("\r"))  // The two would be one CR LF.
+    mixed += line + ["\r", "\r\n", "\n"][rng.below(if can_be_lf { 3 } else { 2 })]
+  }
+
+  mixed
+}
+
+test "random files mean the same with any mixture of line ends" with scenarios {
+  set_time_limit(120s)
+  seed = each(0..100)
+  case = random_case(seed)
+  var rng = random.new(seed)
+  diagram = with_clutter(case.diagram, edit rng)
+  cues = with_clutter(case.script, edit rng)
+  mixed_diagram = with_mixed_line_ends(diagram, edit rng)
+  mixed_cues = with_mixed_line_ends(cues, edit rng)
+  with_tool(() => {
+    expect run_files(mixed_diagram, mixed_cues) == run_files(diagram, cues)
   })
 }
