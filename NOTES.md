@@ -12,6 +12,7 @@ None.
 4. A reassigned step keeps every input that was acknowledged, and only one desk holds it at a time.
 5. If the office and every desk are running in the end, the latest revision is released.
 6. The report gives the reason for every release and every wait.
+7. A file means the same, whichever of the three line ends it has.
 
 ## Other rules
 - A run is of one shipment. Every desk knows its first revision at tick 0.

@@ -23,7 +23,8 @@ input. The same files always give the same report.
 
 ## The diagram
 Both files are lines of words. A word that begins with `#` starts a comment, and indentation is free.
-Declare each desk, field and step above the lines that name it.
+A line ends at LF, at CR LF or at a CR alone, in any mixture. Declare each desk, field and step
+above the lines that name it.
 
 | Line | Meaning |
 |-|-|
@@ -112,6 +113,6 @@ end. Besides worked examples:
   reasons, and src/summary.tests the whole closing table and the verdict.
 - Random runs have to end even if their faults never run out. Whatever the closing table blames for
   a wait has to keep holding it up once other obstacles are taken away.
-- Random diagrams and scripts have to read back as they were written, and the network has to agree
-  with a plain list of arrivals.
+- Random diagrams and scripts have to read back as they were written, and to mean the same with any
+  line ends. The network has to agree with a plain list of arrivals.
 - test/large.sh runs diagrams of 2,000 steps.

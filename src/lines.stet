@@ -8,10 +8,11 @@ pub data Line { number: Int, words: List<Text> } where words.size > 0
 // `line` is none for a mistake in the file as a whole.
 pub data Mistake { line: Int?, message: Text }
 
-// Returns the lines that have any words.
+// Returns the lines that have any words. A line ends at LF, at CR LF or at a CR alone.
 pub fn split(text: Str) -> List<Line> {
+  plain = text.trim_prefix("\u{feff}").replace("\r\n", "\n").replace("\r", "\n")
   var lines = List<Line>()
-  for index, line in text.trim_prefix("\u{feff}").lines() {
+  for index, line in plain.lines() {
     var words = List<Text>()
     for word in line.words() {
       if word.starts_with("#") { break }
