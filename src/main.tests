@@ -360,3 +360,32 @@ test "random files mean the same with any mixture of line ends" with scenarios {
     expect run_files(mixed_diagram, mixed_cues) == run_files(diagram, cues)
   })
 }
+
+test "while an amendment waits, the verdict names the revision that was released" with scenarios {
+  with_tool(() => {
+    cues = "at 10 amend weight=950\nat 15 crash office\nat 16 amend cargo=hazardous\n"
+    timeline = chain_timeline
+      + "  10  office  AMENDS the shipment to r2: weight=950 [no step used that]\n"
+      + "  15  office  CRASHES\n"
+      + "  16  office  is down, so an order waits for it\n"
+    verdict = "NOT RELEASED as amended: r1 is released and stands for r2, but an amendment is "
+      + "waiting for the office, which is down.\n"
+    expect run_files(chain_diagram, chain_booking + cues)
+      == CommandResult { exit_code: 1, stdout: timeline + chain_table + verdict }
+
+    export_cues = "at 20 amend mode=air\nat 25 crash office\nat 26 amend weight=901\n"
+    expect run_files(export_text(), booking("general") + export_cues).stdout
+      .ends_with("\n{verdict}")
+  })
+}
+
+test "an amendment that waits means no release, even if it would change nothing" with scenarios {
+  with_tool(() => {
+    timeline =
+      chain_timeline + "  15  office  CRASHES\n  16  office  is down, so an order waits for it\n"
+    verdict = "NOT RELEASED as amended: r1 is released, but an amendment is waiting for the "
+      + "office, which is down.\n"
+    expect run_files(chain_diagram, chain_booking + "at 15 crash office\nat 16 amend weight=900\n")
+      == CommandResult { exit_code: 1, stdout: timeline + chain_table + verdict }
+  })
+}
