@@ -4,6 +4,7 @@ import ./model { Model }
 import ./network { Fault }
 import ./office { Order }
 import ./random_cases { Case, horizon, random_case, random_desk }
+import ./report { Report }
 import ./samples { booking, export_diagram }
 import ./script { Cue }
 
@@ -186,6 +187,34 @@ test "the closing table and the verdict say what happened, over random runs" {
   rows = List.filled_by(case.papers.size, id => expected_row(history, id))
   expect single_spaced(Summary.new(simulation)).join("\n")
     == "Where each step stands:\n{rows.join("\n")}\n\n{expected_verdict(history, down)}"
+}
+
+const punctuation = ascii_set(".,")
+
+// Each revision that the verdict names, except one that's held up or that another stands for.
+fn called_released(verdict: Str) -> List<Text> {
+  words = verdict.replace("stands for r", "").words().map(word => copy word.trim_chars(punctuation))
+  words.filter(
+    word => word.strip_prefix("r")?.to_int() is not none
+      and not verdict.contains("{word} is held up")
+  )
+}
+
+test "a verdict calls a revision released only if that's the timeline's last release" {
+  set_time_limit(120s)
+  var simulation = simulation_of(random_case(each(0..3000))), releases = List<Text>()
+  timeline = Report.new(simulation.diagram, is_verbose: false)
+  while not simulation.is_over {
+    for entry in simulation.advance() {
+      line = timeline.line(entry) else continue
+      if line.words().list() is [_, _, _, revision, "RELEASES", ..] { releases.push(revision) }
+    }
+  }
+
+  verdict = single_spaced(Summary.new(simulation)).last() else panic("there's a verdict")
+  is_held_up = verdict.contains("is held up")
+  expect called_released(verdict) == releases.last_items(if is_held_up { 0 } else { 1 })
+  expect is_held_up or not releases.is_empty()
 }
 
 fn bulletins_lost(at: Int, count: Int, to: Text) -> Cue {
