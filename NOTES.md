@@ -13,6 +13,7 @@ None.
 5. If the office and every desk are running in the end, the latest revision is released.
 6. The report gives the reason for every release and every wait.
 7. A file means the same, whichever of the three line ends it has.
+8. A verdict calls a revision released only if the timeline shows that revision's release.
 
 ## Other rules
 - A run is of one shipment. Every desk knows its first revision at tick 0.
@@ -34,7 +35,7 @@ None.
 - If a notice is held up at both ends, the closing table names its sender's obstacle. A bulletin
   that the sender has missed counts only if the notice is going to the wrong desk because of it.
 - An amendment that changes no value makes no revision. One that reopens nothing leaves the release
-  standing.
+  standing, and the verdict then names the released revision and the latest, which it stands for.
 - The final desk may release a revision whose amendment it hasn't heard of. The report flags that,
   and the run counts as released only once the amended papers are released too.
 - Amendments and reassignments wait while the office is down. An amendment that's still waiting at

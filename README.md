@@ -110,7 +110,8 @@ loses or delays. So is the rule that the latest revision is released if every no
 end. Besides worked examples:
 - Thousands of random runs, with every kind of fault, are held against a separate model
   (src/model.tests). src/audit.tests checks the rules at each tick, src/report.tests the timeline's
-  reasons, and src/summary.tests the whole closing table and the verdict.
+  reasons, and src/summary.tests the whole closing table and the verdict. The revision that a
+  verdict calls released has to be that of the timeline's last release.
 - Random runs have to end even if their faults never run out. Whatever the closing table blames for
   a wait has to keep holding it up once other obstacles are taken away.
 - Random diagrams and scripts have to read back as they were written, and to mean the same with any

@@ -83,13 +83,15 @@ fn Summary.verdict(self) -> Text {
     return "NOT RELEASED: r{latest} is held up. At the end, {@down_nodes()}."
   }
 
+  released = @due(final)
   if @has_held_amendment() {
-    return "NOT RELEASED as amended: r{latest} is released, but an amendment is waiting for the "
-      + "office, which is down."
+    standing = if released == latest { "" } else { " and stands for r{latest}" }
+    return "NOT RELEASED as amended: r{released} is released{standing}, but an amendment is "
+      + "waiting for the office, which is down."
   }
 
-  if @due(final) == latest { return "RELEASED: r{latest}." }
-  "RELEASED: r{@due(final)}, which stands for r{latest}, as no step used what has changed since."
+  if released == latest { return "RELEASED: r{released}." }
+  "RELEASED: r{released}, which stands for r{latest}, as no step used what has changed since."
 }
 
 fn Summary.down_nodes(self) -> Text { are_down(@simulation.down.keys()) }

@@ -161,8 +161,13 @@ fn expected_verdict(history: History, down: [Text]) -> Text {
   if not is_done(history, model.final_step()) {
     "NOT RELEASED: r{latest} is held up. At the end, {down_words(down)}."
   } else if model.waiting.any(order => order is :amend(_)) {
-    "NOT RELEASED as amended: r{latest} is released, but an amendment is waiting for the office, "
-      + "which is down."
+    state = if released < latest {
+      "r{released} is released and stands for r{latest}"
+    } else {
+      "r{latest} is released"
+    }
+
+    "NOT RELEASED as amended: {state}, but an amendment is waiting for the office, which is down."
   } else if released < latest {
     "RELEASED: r{released}, which stands for r{latest}, as no step used what has changed since."
   } else {
