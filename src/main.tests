@@ -389,3 +389,63 @@ test "an amendment that waits means no release, even if it would change nothing"
       == CommandResult { exit_code: 1, stdout: timeline + chain_table + verdict }
   })
 }
+
+fn warnings_for(numbers: [Int]) -> Text {
+  numbers
+    .map(number => "papers: script:{number}: warning: this line lost or delayed no message\n")
+    .join("")
+}
+
+test "a fault that can't match gets a warning, and changes nothing else" with scenarios {
+  with_tool(() => {
+    fault = "at 0 lose 1 bulletin from sales\n"
+    expect run_files(chain_diagram, chain_booking + fault) == CommandResult {
+      stdout: chain_timeline + chain_table + "RELEASED: r1.\n",
+      stderr: "papers: script:2: warning: this line lost or delayed no message\n",
+    }
+
+    for (cues, exit_code) in [("", 0), ("at 0 crash hazmat", 1)] {
+      stdout = run_files(export_text(), booking("general") + cues).stdout
+      expect run_files(export_text(), booking("general") + fault + cues)
+        == CommandResult { exit_code, stdout, stderr: warnings_for([2]) }
+    }
+  })
+}
+
+test "a fault that comes too late gets a warning, but not one with count left" with scenarios {
+  timeline = """
+       0  sales   booking r1 is under way, until tick 1
+       0  hazmat  declaration r1 waits [still coming: booking]
+       0  final   release r1 waits [still coming: declaration]
+       1  sales   booking r1 is finished
+       2  hazmat  declaration r1 is skipped, since cargo is general
+       2  hazmat  DELAYED until tick 4 on the way to final: the notice of declaration r1 for release
+       4  final   arrives late from hazmat: the notice of declaration r1 for release
+       4  final   release r1 is under way, until tick 5
+       5  final   release r1 RELEASES the shipment [not needed: declaration r1 (cargo is general)]
+
+    """
+
+  with_tool(() => {
+    cues = "at 30 lose 1 notice to final\nat 0 delay 5 notices to final by 1\n"
+    expect run_files(chain_diagram, chain_booking + cues) == CommandResult {
+      stdout: timeline + chain_table + "RELEASED: r1.\n",
+      stderr: warnings_for([2]),
+    }
+  })
+}
+
+test "warnings are in the file's order, and tell identical lines apart" with scenarios {
+  cues = """
+    at 90 lose 1 message
+    # The first of these two takes every match.
+    at 0 delay 9 notices by 1
+    at 0 delay 9 notices by 1
+
+    at 0 lose 1 handover
+    """
+
+  with_tool(() => {
+    expect run_files(chain_diagram, chain_booking + cues).stderr == warnings_for([2, 5, 7])
+  })
+}
