@@ -1,7 +1,8 @@
 // These tests run the real main on a simulated machine.
 import random
 import server/scenarios { CommandResult, run_command, write_file }
-import ./random_cases { random_case }
+import ./history { simulation_of }
+import ./random_cases { Case, random_case, with_endless_faults }
 import ./samples { booking, export_text }
 
 const small_diagram = """
@@ -447,5 +448,42 @@ test "warnings are in the file's order, and tell identical lines apart" with sce
 
   with_tool(() => {
     expect run_files(chain_diagram, chain_booking + cues).stderr == warnings_for([2, 5, 7])
+  })
+}
+
+// Whether the fault on this line of the script strikes any message. The line is given a delay that
+// no other has, which changes nothing until it first strikes, and then shows in the timeline.
+fn strikes(case: Case, index: Int) -> Bool {
+  mark = 7777
+  var written = case.script.lines().map(line => copy line)
+  written[index] = "{written[index].replace("lose", "delay").cut_text(" by ").0} by {mark}"
+
+  var marked = simulation_of(Case { ..case, script: written.join("\n") })
+  while not marked.is_over {
+    for entry in marked.advance() {
+      if entry.event is :delayed(_, arrival) and arrival == entry.at + 1 + mark { return true }
+    }
+  }
+
+  false
+}
+
+test "each random fault either strikes a message or gets a warning, and never both" with scenarios {
+  set_time_limit(120s)
+  seed = each(0..150)
+  case = if each(false, true) {
+    with_endless_faults(random_case(seed), seed)
+  } else {
+    random_case(seed)
+  }
+
+  var unused = List<Int>()
+  for index, line in case.script.lines() {
+    is_fault = line.contains(" lose ") or line.contains(" delay ")
+    if is_fault and not strikes(case, index) { unused.push(index + 1) }
+  }
+
+  with_tool(() => {
+    expect run_files(case.diagram, case.script).stderr == warnings_for(unused)
   })
 }

@@ -1,6 +1,7 @@
 // Random diagrams and scripts. They're small and busy, so that faults often land on each other.
 import random
 import ./diagram { Values }
+import ./model { Model }
 import ./network { Fault, Harm, Kind }
 import ./script { Action, Cue }
 
@@ -47,6 +48,25 @@ pub fn random_case(seed: Int) -> Case {
 // The same shipment, with another script. The cues needn't be in order of time.
 pub fn Case.with_cues(self, cues: [Cue]) -> Case {
   Case { ..self, cues: cues.sorted_by(cue => cue.at), script: script_text(@shipment, cues) }
+}
+
+// Adds faults that never run out. Some messages are slow for good, and a node that stays down may
+// be cut off too.
+pub fn with_endless_faults(case: Case, seed: Int) -> Case {
+  endless = 1_000_000_000
+  var rng = random.new(seed), cues = case.cues
+  for _ in 0..3 {
+    fault = Fault { ..random_fault(:delay(1 + rng.below(horizon)), edit rng), count: endless }
+    cues.push(Cue { at: rng.below(horizon), action: :fault(fault) })
+  }
+
+  for node in Model.of(case).down {
+    crash = case.cues.last_where(cue => cue.action == :crash(node)) else panic("it's down")
+    fault = Fault { harm: :lose, count: endless, kind: :message, to: node }
+    if rng.chance(0.5) { cues.push(Cue { at: crash.at, action: :fault(fault) }) }
+  }
+
+  case.with_cues(cues)
 }
 
 fn random_papers(edit rng: random.Rng) -> List<Paper> {

@@ -1,8 +1,5 @@
-import random
 import ./history { simulation_of }
-import ./model { Model }
-import ./network { Fault }
-import ./random_cases { Case, horizon, random_case, random_fault }
+import ./random_cases { horizon, random_case, with_endless_faults }
 import ./samples { booking, export_diagram }
 
 fn run(cargo: Str, cues: Str = "") -> List<Entry> {
@@ -196,25 +193,6 @@ test "a handover that turns up after the folder has come and gone is ignored" {
   entries = run("general", cues)
   expect entries.count(entry => entry.event is :took_over(_, _, _)) == 2
   expect firings(entries).count("release") == 1
-}
-
-// Adds faults that never run out. Some messages are slow for good, and a node that stays down may
-// be cut off too.
-fn with_endless_faults(case: Case, seed: Int) -> Case {
-  endless = 1_000_000_000
-  var rng = random.new(seed), cues = case.cues
-  for _ in 0..3 {
-    fault = Fault { ..random_fault(:delay(1 + rng.below(horizon)), edit rng), count: endless }
-    cues.push(Cue { at: rng.below(horizon), action: :fault(fault) })
-  }
-
-  for node in Model.of(case).down {
-    crash = case.cues.last_where(cue => cue.action == :crash(node)) else panic("it's down")
-    fault = Fault { harm: :lose, count: endless, kind: :message, to: node }
-    if rng.chance(0.5) { cues.push(Cue { at: crash.at, action: :fault(fault) }) }
-  }
-
-  case.with_cues(cues)
 }
 
 test "a run ends soon after the last thing that a node does, even if its faults never run out" {
