@@ -14,6 +14,8 @@ None.
 6. The report gives the reason for every release and every wait.
 7. A file means the same, whichever of the three line ends it has.
 8. A verdict calls a revision released only if the timeline shows that revision's release.
+9. Every `lose` or `delay` line either strikes a message in the timeline or gets a warning, and
+   never both.
 
 ## Other rules
 - A run is of one shipment. Every desk knows its first revision at tick 0.

@@ -52,6 +52,11 @@ The last step releases the shipment. Every step has to lead to it, and it can't 
 
 KIND is `messages` for any, or `notices`, `bulletins`, `handovers` or `acks`, with or without the s.
 
+After the verdict, each `lose` or `delay` line that was applied to no message at all gets a warning
+on standard error, in the file's order. It changes neither the report nor the exit code.
+
+    papers: my.script:2: warning: this line lost or delayed no message
+
 **A desk that never restarts holds up its steps, and any step that's handed to it, for good.**
 `reassign` and `replace` can't take a step from a desk that's down, or call a handover back.
 
@@ -105,9 +110,9 @@ steps are at declared desks, a step is due for a revision that exists, and the c
 reason for each wait.
 
 Only tested: the two file formats, that those reasons reach the report unchanged, its words and the
-exit code, the reasons for waits, the timing of papers and repeats, and which messages the network
-loses or delays. So is the rule that the latest revision is released if every node is running in the
-end. Besides worked examples:
+exit code, the reasons for waits, the timing of papers and repeats, which messages the network loses
+or delays, and the warnings. So is the rule that the latest revision is released if every node is
+running in the end. Besides worked examples:
 - Thousands of random runs, with every kind of fault, are held against a separate model
   (src/model.tests). src/audit.tests checks the rules at each tick, src/report.tests the timeline's
   reasons, and src/summary.tests the whole closing table and the verdict. The revision that a
@@ -116,4 +121,6 @@ end. Besides worked examples:
   a wait has to keep holding it up once other obstacles are taken away.
 - Random diagrams and scripts have to read back as they were written, and to mean the same with any
   line ends. The network has to agree with a plain list of arrivals.
+- Each `lose` or `delay` line of a random script has to strike a message or get a warning, and never
+  both.
 - test/large.sh runs diagrams of 2,000 steps.

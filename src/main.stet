@@ -22,11 +22,14 @@ Options is cli.Cli {
 
 type BadInput { message: Text }
 
+fn place(file: cli.File, line: Int?) -> Text {
+  if line is some(number) { "{file}:{number}" } else { "{file}" }
+}
+
 fn load<T: Owned>(file: cli.File, parse: fn(Str) -> T fails Mistake) -> T {
   text = io.read_text(file.path()) catch e { fail BadInput { message: e.unquoted() } }
   parse(text) catch mistake {
-    place = if mistake.line is some(line) { "{file}:{line}" } else { "{file}" }
-    fail BadInput { message: "{place}: {mistake.message}" }
+    fail BadInput { message: "{place(file, mistake.line)}: {mistake.message}" }
   }
 }
 
@@ -44,6 +47,13 @@ fn run(edit simulation: Simulation, is_verbose: Bool) {
   }
 }
 
+fn warn_of_unused_faults(simulation: Simulation, file: cli.File) {
+  for line in simulation.unused_fault_lines() {
+    warning = "{place(file, line)}: warning: this line lost or delayed no message"
+    Log.line("papers: {system.unquoted_line(warning)}")
+  }
+}
+
 fn main() -> u8 {
   options = cli.read<Options>("papers") catch e { return cli.report(e) }
   var simulation = prepare(options) catch e {
@@ -53,5 +63,6 @@ fn main() -> u8 {
   run(edit simulation, options.is_verbose)
   summary = Summary.new(simulation)
   Console.print("\n{summary.text()}")
+  warn_of_unused_faults(simulation, options.script)
   if summary.is_released() { 0 } else { 1 }
 }

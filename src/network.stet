@@ -7,7 +7,14 @@ pub type Kind = message | notice | bulletin | handover | ack
 pub type Harm = lose | delay(ticks: Int)
 
 // Harms the next `count` messages that match. A `from` or `to` of none matches any node.
-pub data Fault { harm: Harm, count: Int, kind: Kind, from: Text? = none, to: Text? = none }
+pub data Fault {
+  line: Int,  // Its number in the script.
+  harm: Harm,
+  count: Int,
+  kind: Kind,
+  from: Text? = none,
+  to: Text? = none,
+}
 
 // Messages that arrive in the same tick keep the order that they were sent in.
 type Delayed { arrival: Int, order: Int, envelope: Envelope }
@@ -16,6 +23,7 @@ fn is_sooner(a: Delayed, b: Delayed) -> Bool { (a.arrival, a.order) < (b.arrival
 
 pub type Network {
   faults: List<Fault> = [],
+  unused_lines: Set<Int> = Set(),  // Those of the faults that have yet to harm a message.
   in_flight: List<Envelope> = [],
   delayed: Heap<Delayed> = Heap(),
   delay_count: Int = 0,
@@ -28,7 +36,13 @@ pub spec fn Network.carried(self) -> [Envelope] {
   @in_flight + @delayed.items().map(late => late.envelope)
 }
 
-pub fn Network.add_fault(edit self, take fault: Fault) { @faults.push(fault) }
+pub fn Network.add_fault(edit self, take fault: Fault) {
+  @unused_lines.add(fault.line)
+  @faults.push(fault)
+}
+
+// The lines of the faults that have harmed no message so far, in the script's order.
+pub fn Network.unused_fault_lines(self) -> List<Int> { @unused_lines.keys().sorted() }
 
 // Takes what was sent in this tick. If several faults match a message, the earliest applies.
 pub fn Network.carry(edit self, edit out: Output) {
@@ -81,6 +95,7 @@ pub fn Network.last_late_arrival_where(self, matches: fn(Envelope) -> Bool) -> I
 fn Network.use_fault(edit self, envelope: Envelope) -> Harm? {
   at = try @faults.find_where(fault => fault.matches(envelope))
   harm = @faults[at].harm
+  _ = @unused_lines.swap_remove(@faults[at].line)
   @faults[at].count -= 1
   if @faults[at].count == 0 { _ = @faults.remove(at) }
   harm

@@ -30,6 +30,7 @@ pub const field_count = 3
 const desk_count = 4
 const nodes: List<Text> = ["office", "d0", "d1", "d2", "d3"]
 pub const horizon = 40
+pub const no_line = 0  // A fault has this until it's put in a Case.
 
 pub fn random_case(seed: Int) -> Case {
   var rng = random.new(seed)
@@ -39,7 +40,7 @@ pub fn random_case(seed: Int) -> Case {
   Case {
     papers,
     shipment,
-    cues: cues.sorted_by(cue => cue.at),
+    cues: as_read(cues),
     diagram: diagram_text(papers, edit rng),
     script: script_text(shipment, cues),
   }
@@ -47,7 +48,17 @@ pub fn random_case(seed: Int) -> Case {
 
 // The same shipment, with another script. The cues needn't be in order of time.
 pub fn Case.with_cues(self, cues: [Cue]) -> Case {
-  Case { ..self, cues: cues.sorted_by(cue => cue.at), script: script_text(@shipment, cues) }
+  Case { ..self, cues: as_read(cues), script: script_text(@shipment, cues) }
+}
+
+// Gives each fault its line in `script_text`, and puts the cues in order of time.
+fn as_read(cues: [Cue]) -> List<Cue> {
+  var numbered = copy cues
+  for index, edit cue in numbered {
+    if edit cue.action is :fault(fault) { fault.line = index + 2 }
+  }
+
+  numbered.sorted_by(cue => cue.at)
 }
 
 // Adds faults that never run out. Some messages are slow for good, and a node that stays down may
@@ -62,7 +73,7 @@ pub fn with_endless_faults(case: Case, seed: Int) -> Case {
 
   for node in Model.of(case).down {
     crash = case.cues.last_where(cue => cue.action == :crash(node)) else panic("it's down")
-    fault = Fault { harm: :lose, count: endless, kind: :message, to: node }
+    fault = Fault { line: no_line, harm: :lose, count: endless, kind: :message, to: node }
     if rng.chance(0.5) { cues.push(Cue { at: crash.at, action: :fault(fault) }) }
   }
 
@@ -168,7 +179,13 @@ fn random_values(count: Int, edit rng: random.Rng) -> Values {
 }
 
 pub fn random_fault(harm: Harm, edit rng: random.Rng) -> Fault {
-  var fault = Fault { harm, count: 1 + rng.below(6), kind: Kind.all[rng.below(Kind.all.size)] }
+  var fault = Fault {
+    line: no_line,
+    harm,
+    count: 1 + rng.below(6),
+    kind: Kind.all[rng.below(Kind.all.size)],
+  }
+
   if rng.chance(0.3) { fault.from = random_node(edit rng) }
   if rng.chance(0.3) { fault.to = random_node(edit rng) }
   fault

@@ -87,7 +87,7 @@ fn parse_fault(line: Line, words: [Text], harm: Harm, diagram: Diagram) -> Fault
   kind = Kind.from_name(words[1].trim_suffix("s"))
     else fail line.mistake("expected one of {Kind.all.map(each => "{each.name}s").join(", ")}")
 
-  var fault = Fault { harm, count: line.number_from(words[0], 1), kind }
+  var fault = Fault { line: line.number, harm, count: line.number_from(words[0], 1), kind }
   for pair in words[2..].chunks(2) {
     match pair {
       ["from", node] if fault.from is none => fault.from = parse_node(line, node, diagram)

@@ -26,6 +26,7 @@ test "faults are read, and put in order of time" {
     Cue {
       at: 3,
       action: :fault(Fault {
+        line: 3,
         harm: :delay(7),
         count: 1,
         kind: :message,
@@ -33,7 +34,10 @@ test "faults are read, and put in order of time" {
         to: "night",
       }),
     },
-    Cue { at: 9, action: :fault(Fault { harm: :lose, count: 2, kind: :ack, to: "final" }) },
+    Cue {
+      at: 9,
+      action: :fault(Fault { line: 2, harm: :lose, count: 2, kind: :ack, to: "final" }),
+    },
   ]
 }
 

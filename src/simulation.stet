@@ -48,6 +48,13 @@ pub fn Simulation.advance(edit self) -> List<Entry> {
   entries
 }
 
+// The script's lines that lost or delayed no message, in the file's order.
+pub fn Simulation.unused_fault_lines(self) -> List<Int> {
+  require @is_over  // By then, the network has been given every fault.
+
+  @network.unused_fault_lines()
+}
+
 fn Simulation.tick(edit self) -> List<Entry> {
   claim identical(firings_in(@staff.log), firings_in(old @staff.log) + firings_in(result))
   claim @has_every_flag(result)

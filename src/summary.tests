@@ -3,7 +3,7 @@ import ./history { History, simulation_of }
 import ./model { Model }
 import ./network { Fault }
 import ./office { Order }
-import ./random_cases { Case, horizon, random_case, random_desk }
+import ./random_cases { Case, horizon, no_line, random_case, random_desk }
 import ./report { Report }
 import ./samples { booking, export_diagram }
 import ./script { Cue }
@@ -223,7 +223,7 @@ test "a verdict calls a revision released only if that's the timeline's last rel
 }
 
 fn bulletins_lost(at: Int, count: Int, to: Text) -> Cue {
-  Cue { at, action: :fault(Fault { harm: :lose, count, kind: :bulletin, to }) }
+  Cue { at, action: :fault(Fault { line: no_line, harm: :lose, count, kind: :bulletin, to }) }
 }
 
 // The office moves steps about and then goes down for good, and desks miss its last few bulletins.

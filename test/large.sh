@@ -38,3 +38,14 @@ for diagram in chain wide; do
   "$PROGRAM" "$diagram" script > out
   test "$(tail -n 1 out)" = 'RELEASED: r102.'
 done
+
+# Each of 20,000 faults that never strike gets its warning, in the file's order.
+{
+  echo 'shipment weight=0'
+  seq 20000 -1 1 | sed 's/.*/at & lose 1 handover/'
+} > script
+
+"$PROGRAM" wide script > out 2> warnings
+test "$(tail -n 1 out)" = 'RELEASED: r1.'
+seq 2 20001 | sed 's/.*/papers: script:&: warning: this line lost or delayed no message/' |
+  cmp - warnings
