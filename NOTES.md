@@ -6,16 +6,22 @@ None.
 ## Rules that must always hold
 1. No step fires until each of its incoming branches is finished or explicitly skipped, for the
    revision that it fires for. Silence never counts as a skip.
-2. No step fires twice for one revision, whatever is lost, repeated, crashed or reassigned.
+2. No step fires twice for one revision, whatever is lost, repeated, crashed, reassigned or rebuilt.
 3. An amendment reopens the steps that used a changed field and those that depend on them, and no
    others. No paper that it leaves standing is out of date.
-4. A reassigned step keeps every input that was acknowledged, and only one desk holds it at a time.
-5. If the office and every desk are running in the end, the latest revision is released.
+4. A reassigned step keeps every input that was acknowledged, unless its folder is lost. Of the desks
+   that aren't written off, only one holds it at a time.
+5. If every node is running or written off in the end, the latest revision is released.
 6. The report gives the reason for every release and every wait.
 7. A file means the same, whichever of the three line ends it has.
 8. A verdict calls a revision released only if the timeline shows that revision's release.
 9. Every `lose` or `delay` line either strikes a message in the timeline or gets a warning, and
    never both.
+10. Exactly the lost folders are rebuilt. A folder is lost if it's at a written-off desk, is being
+    handed to one, or was sent by one and not taken before its receiver heard of the write-off.
+11. A rebuild redoes no paper but the lost ones and those that depend on them.
+12. The office sends nothing to a written-off desk. Nor does a desk that has heard of the write-off,
+    which also takes nothing from it.
 
 ## Other rules
 - A run is of one shipment. Every desk knows its first revision at tick 0.
@@ -33,25 +39,37 @@ None.
   of those for its paper. One that's skipped along with a step that it `needs` has used none.
 - If a skip or a reopening has several reasons, the report gives one. For a skip, that's the first
   skipped step that it `needs`, or else its first `when` that fails. For a reopening, it's the first
-  changed field that the step used, in the amendment's order, or else its first reopened branch.
+  changed field that the step used, in the amendment's order, or else its first reopened branch. A
+  lost step's is always that it's lost.
 - If a notice is held up at both ends, the closing table names its sender's obstacle. A bulletin
-  that the sender has missed counts only if the notice is going to the wrong desk because of it.
+  that the sender has missed counts only if the notice is going to the wrong desk because of it, or
+  isn't being sent again for a new folder.
 - An amendment that changes no value makes no revision. One that reopens nothing leaves the release
   standing, and the verdict then names the released revision and the latest, which it stands for.
 - The final desk may release a revision whose amendment it hasn't heard of. The report flags that,
   and the run counts as released only once the amended papers are released too.
-- Amendments and reassignments wait while the office is down. An amendment that's still waiting at
-  the end means that the shipment isn't released, even if it would change nothing, since nobody has
-  looked at it yet.
+- Every order waits while the office is down. An amendment that's still waiting at the end means
+  that the shipment isn't released, even if it would change nothing, since nobody has looked at it
+  yet. A desk whose write-off is still waiting is just down, in the closing table.
 - `reassign` and `replace` don't take a step from a desk that's down, since it may have fired just
   before the crash. The folder moves once that desk restarts.
 - They don't call back a handover either, since the desk that it's for may have taken the folder.
 - A desk that has left still answers messages and passes on any folder that reaches it, and can be
   given steps again.
-- A script may crash only a node that's running, and restart only one that's down.
+- A script may crash only a node that's running, and restart only one that's down. A write-off is
+  checked at its own line's tick, and rules out later lines from then on, even if it has to wait.
+- The office keeps a roll call's answers through a crash.
+- A new folder is opened by the desk that had the step at the rebuild, even if the step has been
+  reassigned since. If that desk is written off before it hears, the folder is lost again.
+- A notice that's sent again for a new folder counts as a first attempt. An acknowledgment of an
+  earlier attempt doesn't stop its repeats.
+- Until a lost folder is rebuilt, the closing table shows it where it last was, and a release that
+  it made still counts. If it's between two written-off desks, the obstacle names the sender. One
+  that a written-off desk sent, and nobody took, is shown as lost even if its receiver hasn't heard.
 - Ticks, durations and counts go up to 1,000,000,000.
 - The run ends when nothing more can change. If a node stays down, it doesn't wait for repeats that
   nobody will take in, even if the script would lose or delay more of them.
 - There's no `cut` line. A script can only lose a count of messages.
 - The timeline shows every message that's lost or delayed, however many there are. Of those that
-  reach a node that's down, or a desk without the folder, it shows only the first attempt.
+  reach a node that's down, or a desk without the folder, it shows only the first attempt. It shows
+  every one that a desk ignores.
