@@ -17,6 +17,7 @@ pub type Event =
   | amended(Amendment)
   | nothing_amended(Values)
   | reassigned(steps: List<StepId>, to: Text, leaver: Text?)
+  | wrote_off(desk: Text)
   | order_held  // The office is down.
   | heard(bulletin: Int, revision: Int, reopened: List<StepId>)
   | waiting(Wait)

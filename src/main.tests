@@ -487,3 +487,50 @@ test "each random fault either strikes a message or gets a warning, and never bo
     expect run_files(case.diagram, case.script).stderr == warnings_for(unused)
   })
 }
+
+const forked_diagram = """
+  desks sales hazmat final night
+  field cargo general hazardous
+  field weight
+  step booking at sales
+  step invoice at sales
+    after booking
+  step declaration at hazmat
+    after booking
+    when cargo is hazardous
+    uses weight
+    takes 4
+  step release at final
+    after invoice declaration
+  """
+
+fn run_forked(cues: Str) -> CommandResult {
+  run_files(forked_diagram, "shipment cargo=hazardous weight=900\n" + cues)
+}
+
+test "a write-off goes out to the remaining desks, even if it moves nothing" with scenarios {
+  with_tool(() => {
+    text = report_of("at 1 crash night\nat 2 write off night for final\nat 2 lose 9 bulletins")
+    expect text.contains(
+      "2  office  WRITES OFF night\n"
+        + "   2  office  REASSIGNS nothing new to final, as night is leaving\n"
+    )
+    for desk in ["sales", "hazmat", "final"] {
+      expect text.contains("2  office  LOST on the way to {desk}: bulletin 2\n")
+    }
+
+    expect not text.contains("to night")
+  })
+}
+
+test "a mistake about a write-off is at the line that's played later" with scenarios {
+  with_tool(() => {
+    expect run_forked("at 9 crash hazmat\nat 4 write off hazmat for night\n")
+      == CommandResult { exit_code: 2, stderr: "papers: script:3: hazmat isn't down at tick 4\n" }
+    expect run_forked("at 3 crash hazmat\nat 20 restart hazmat\nat 4 write off hazmat for night\n")
+      == CommandResult {
+        exit_code: 2,
+        stderr: "papers: script:3: hazmat is written off by tick 20\n",
+      }
+  })
+}

@@ -12,6 +12,7 @@ pub data Bulletin {
   number: Int,
   revision: Revision,
   desks: List<Text>,  // The desk that each step is assigned to.
+  written_off: Set<Text> = Set(),
 }
 
 pub fn Bulletin.first(diagram: Diagram, shipment: Values) -> Bulletin {

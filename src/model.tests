@@ -39,7 +39,7 @@ fn Model.enter(edit self, at: Int, order: Order) {
   match order {
     :amend(changes) => for field, value in changes { values[field] = value }
     :reassign(step, to) => desks[step] = to
-    :leave(leaver, successor) => for edit desk in desks {
+    :leave(leaver, successor) | :write_off(leaver, successor) => for edit desk in desks {
       if desk == leaver { desk = successor }
     }
   }

@@ -1,12 +1,15 @@
-// The rules that the office follows. It enters amendments and reassignments in one order, and
-// tells every desk of them.
+// The rules that the office follows. It enters amendments, reassignments and write-offs in one
+// order, and tells every remaining desk of them.
 import ./diagram { Diagram, StepId, Values, office_name }
 import ./event { Output, firings_in }
 import ./message { Bulletin, Envelope }
 import ./resender { Resender }
-import ./revision { Revision }
 
-pub type Order = amend(Values) | reassign(StepId, to: Text) | leave(desk: Text, successor: Text)
+pub type Order =
+  | amend(Values)
+  | reassign(StepId, to: Text)
+  | leave(desk: Text, successor: Text)
+  | write_off(desk: Text, successor: Text)
 
 pub type Office {
   pub readonly bulletin: Frozen<Bulletin>,
@@ -45,9 +48,15 @@ pub fn Office.enter(edit self, diagram: Diagram, order: Order, edit out: Output)
     had = (old @bulletin).desks.get(step)
     @bulletin.desks.get(step) == match order {
       :reassign(moved, to) if moved == step => to
-      :leave(desk, successor) if had == desk => successor
+      :leave(desk, successor) | :write_off(desk, successor) if had == desk => successor
       else => had
     }
+  }
+
+  // It writes off the desk that's named, and no other.
+  claim every desk: Text {
+    @bulletin.written_off.has(desk)
+      == ((old @bulletin).written_off.has(desk) or order is :write_off(named, _) and named == desk)
   }
 
   claim identical(firings_in(out.entries), firings_in(old out.entries))
@@ -55,30 +64,46 @@ pub fn Office.enter(edit self, diagram: Diagram, order: Order, edit out: Output)
   match order {
     :amend(changes) => @amend(diagram, changes, edit out)
     :reassign(step, to) => @reassign([step], to, none, edit out)
-    :leave(desk, successor) => {
-      steps = diagram.steps.map(step => step.id).filter(id => @bulletin.desks[id] == desk)
-      @reassign(steps, successor, desk, edit out)
-    }
+    :leave(desk, successor) => @reassign(@steps_at(desk, diagram), successor, desk, edit out)
+    :write_off(desk, successor) => @write_off(diagram, desk, successor, edit out)
   }
+}
+
+fn Office.steps_at(self, desk: Str, diagram: Diagram) -> List<StepId> {
+  diagram.steps.map(step => step.id).filter(id => @bulletin.desks[id] == desk)
 }
 
 fn Office.amend(edit self, diagram: Diagram, changes: Values, edit out: Output) {
   amendment = @bulletin.revision.amend(diagram, changes)
     else return out.record(office_name, :nothing_amended(changes))
-  @publish(amendment.revision, @bulletin.desks)
+  @publish(Bulletin { ..@bulletin, revision: amendment.revision })
   out.record(office_name, :amended(amendment))
 }
 
 fn Office.reassign(edit self, steps: [StepId], to: Str, leaver: Text?, edit out: Output) {
-  claim every step in 0..(old @bulletin).desks.size {
-    @bulletin.desks.get(step) == if steps.has(step) { to } else { (old @bulletin).desks[step] }
-  }
-
-  claim @bulletin.desks.size == old @bulletin.desks.size
-
   moved = steps.filter(step => @bulletin.desks[step] != to)
   out.record(office_name, :reassigned(moved, to, leaver))
-  if moved.is_empty() { return }
+  if not moved.is_empty() {
+    @publish(Bulletin { ..@bulletin, desks: @desks_with(moved, to) })
+  }
+}
+
+fn Office.write_off(edit self, diagram: Diagram, desk: Str, successor: Str, edit out: Output) {
+  moved = @steps_at(desk, diagram)
+  out.record(office_name, :wrote_off(desk))
+  out.record(office_name, :reassigned(moved, successor, desk))
+
+  var written_off = @bulletin.written_off
+  written_off.add(desk)
+  @publish(Bulletin { ..@bulletin, desks: @desks_with(moved, successor), written_off })
+}
+
+// The desk that each step is assigned to, once these have moved.
+fn Office.desks_with(self, moved: [StepId], to: Str) -> List<Text> {
+  claim result.size == @bulletin.desks.size
+  claim every step, desk in result {
+    desk == if moved.has(step) { to } else { @bulletin.desks[step] }
+  }
 
   var desks = @bulletin.desks
   for at, step in moved {
@@ -89,11 +114,13 @@ fn Office.reassign(edit self, steps: [StepId], to: Str, leaver: Text?, edit out:
     desks[step] = to
   }
 
-  @publish(@bulletin.revision, desks)
+  desks
 }
 
-fn Office.publish(edit self, take revision: Revision, take desks: List<Text>) {
-  @bulletin = Frozen.of(Bulletin { number: @bulletin.number + 1, revision, desks })
+// Gives the changed bulletin the next number.
+fn Office.publish(edit self, take changed: Bulletin) {
+  changed.number = @bulletin.number + 1
+  @bulletin = Frozen.of(changed)
 }
 
 pub fn Office.receive(edit self, envelope: Envelope, edit out: Output) {
@@ -109,9 +136,11 @@ pub fn Office.tick(edit self, edit out: Output) {
     envelope.message is :bulletin(bulletin) and identical(bulletin, @bulletin)
   }
 
+  claim every envelope in out.sent_since(old out) { not @bulletin.written_off.has(envelope.to) }
+
   var owed = List<Envelope>()
   for desk, number in @acknowledged {
-    if number < @bulletin.number {
+    if number < @bulletin.number and not @bulletin.written_off.has(desk) {
       owed.push(Envelope { from: office_name, to: desk, message: :bulletin(@bulletin) })
     }
   }

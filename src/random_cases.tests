@@ -205,6 +205,7 @@ fn action_text(action: Action) -> Text {
     :order(:amend(changes)) => "amend {values_text(changes)}"
     :order(:reassign(step, to)) => "reassign s{step} to {to}"
     :order(:leave(desk, successor)) => "replace {desk} with {successor}"
+    :order(:write_off(desk, successor)) => "write off {desk} for {successor}"
     :crash(node) => "crash {node}"
     :restart(node) => "restart {node}"
     :fault(fault) => {

@@ -33,6 +33,7 @@ fn describe(diagram: Diagram, event: Event) -> Text {
       names = if steps.is_empty() { "nothing new" } else { names_of(diagram, steps).join(", ") }
       "REASSIGNS {names} to {to}{if leaver is some(desk) { ", as {desk} is leaving" } else { "" }}"
     }
+    :wrote_off(desk) => "WRITES OFF {desk}"
     :order_held => "is down, so an order waits for it"
     :heard(bulletin, revision, reopened) => {
       var groups = List<Text>()

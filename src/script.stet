@@ -33,17 +33,36 @@ pub fn parse(text: Str, diagram: Diagram) -> Script {
   Script { shipment, cues: cues.map(((_, cue)) => cue) }
 }
 
-// Each node has to crash and restart by turns.
+// Each node has to crash and restart by turns. A desk is written off while it's down, and for good.
 fn check_crashes(cues: [(Line, Cue)]) {
-  var down = Set<Text>()
+  var down = Set<Text>(), written_off = Set<Text>()
   for (line, cue) in cues {
+    if node_to_work(cue.action) is some(node) and written_off.has(node) {
+      fail line.mistake("{node} is written off by tick {cue.at}")
+    }
+
     if cue.action is :crash(node) {
       if down.has(node) { fail line.mistake("{node} is already down at tick {cue.at}") }
       down.add(node)
     } else if cue.action is :restart(node) {
       if not down.has(node) { fail line.mistake("{node} isn't down at tick {cue.at}") }
       _ = down.swap_remove(node)
+    } else if cue.action is :order(:write_off(desk, _)) {
+      if not down.has(desk) { fail line.mistake("{desk} isn't down at tick {cue.at}") }
+      if written_off.has(desk) {
+        fail line.mistake("{desk} is already written off at tick {cue.at}")
+      }
+
+      written_off.add(desk)
     }
+  }
+}
+
+// The node that this restarts, or names to receive steps.
+fn node_to_work(action: Action) -> Text? {
+  match action {
+    :restart(node) | :order(:reassign(_, node) | :leave(_, node) | :write_off(_, node)) => node
+    :order(:amend(_)) | :fault(_) | :crash(_) => none
   }
 }
 
@@ -60,6 +79,10 @@ fn parse_action(line: Line, diagram: Diagram) -> Action {
       if desk == successor { fail line.mistake("a desk can't replace itself") }
       :order(:leave(parse_desk(line, desk, diagram), parse_desk(line, successor, diagram)))
     }
+    ["write", "off", desk, "for", successor] => {
+      if desk == successor { fail line.mistake("a desk can't be written off for itself") }
+      :order(:write_off(parse_desk(line, desk, diagram), parse_desk(line, successor, diagram)))
+    }
     ["crash", node] => :crash(parse_node(line, node, diagram))
     ["restart", node] => :restart(parse_node(line, node, diagram))
     ["lose", _, _, ..] => :fault(parse_fault(line, words[1..], :lose, diagram))
@@ -75,11 +98,12 @@ table expected_form(action: Str) -> Str {
   "amend"    => "expected: amend FIELD=VALUE..."
   "reassign" => "expected: reassign STEP to DESK"
   "replace"  => "expected: replace DESK with DESK"
+  "write"    => "expected: write off DESK for DESK"
   "crash"    => "expected: crash NODE"
   "restart"  => "expected: restart NODE"
   "lose"     => "expected: lose COUNT KIND [from NODE] [to NODE]"
   "delay"    => "expected: delay COUNT KIND [from NODE] [to NODE] by TICKS"
-  else       => "expected amend, reassign, replace, crash, restart, lose or delay"
+  else       => "expected amend, reassign, replace, write off, crash, restart, lose or delay"
 }
 
 // Reads COUNT KIND [from NODE] [to NODE].

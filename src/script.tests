@@ -74,6 +74,33 @@ test "a step can only be given to a desk" {
   expect complaint("at 1 replace sales with sales") == "a desk can't replace itself"
 }
 
+test "a desk is written off once, while it's down, and for another desk" {
+  start = booking("general") + "at 2 crash sales\n"
+  expect cues("at 2 crash sales\nat 2 write off sales for night")[1].action
+    == :order(:write_off("sales", "night"))
+  expect complaint(start + "at 1 write off sales for night") == "sales isn't down at tick 1"
+  expect complaint(start + "at 3 restart sales\nat 3 write off sales for night")
+    == "sales isn't down at tick 3"
+  expect complaint(start + "at 3 write off sales for night\nat 4 write off sales for final")
+    == "sales is already written off at tick 4"
+  expect complaint("at 3 write off sales for sales") == "a desk can't be written off for itself"
+  expect complaint("at 3 write off {each("office for night", "sales for office")}")
+    == "there's no desk office"
+  expect complaint("at 3 write off sales") == "expected: write off DESK for DESK"
+}
+
+test "no later line may restart a written-off desk or give it steps, even if the order waits" {
+  start = booking("general")
+    + each("", "at 0 crash office\n")
+    + "at 2 crash sales\nat 2 crash final\nat 5 write off sales for night\n"
+  action =
+    each("reassign release to sales", "replace night with sales", "write off final for sales")
+  expect complaint(start + "at 4 {action}") == "accepted"
+  expect complaint(start + "at 5 {action}") == "sales is written off by tick 5"
+  expect complaint(start + "at 9 restart sales") == "sales is written off by tick 9"
+  expect complaint(start + "at 9 replace sales with night\nat 9 lose 1 ack to sales") == "accepted"
+}
+
 test "a random script reads back as it was written" {
   case = random_case(each(0..300))
   expect parse(case.script, diagram_file.parse(case.diagram))
