@@ -49,8 +49,14 @@ pub fn Desk.crash(edit self) {
 
 // A repeat is acknowledged too, since the first acknowledgment may have been lost.
 pub fn Desk.receive(edit self, envelope: Envelope, edit out: Output) {
+  // It takes nothing from a desk that it knows is written off.
+  spec is_ignored = (old @bulletin).written_off.has(envelope.from)
+  claim if is_ignored {
+    identical(self, old self) and identical(out.sent, old out.sent)
+  }
+
   // It acknowledges every bulletin and handover, a notice just if it holds the folder, and no more.
-  claim match envelope.message {
+  claim is_ignored or match envelope.message {
     :ack(_) => identical(out.sent, old out.sent)
     :notice(link, _) if slot_of(old @slots, link.to).held() is none =>
       identical(out.sent, old out.sent)
@@ -58,12 +64,12 @@ pub fn Desk.receive(edit self, envelope: Envelope, edit out: Output) {
   }
 
   // It files what it acknowledges, and touches nothing else.
-  claim every step: StepId {
+  claim is_ignored or every step: StepId {
     is_received(slot_of(old @slots, step), slot_of(@slots, step), step, envelope.message)
   }
 
   // It takes a bulletin exactly if that's later than its own.
-  claim match envelope.message {
+  claim is_ignored or match envelope.message {
     :bulletin(bulletin) | :handover(_, _, bulletin) if bulletin.number > old @bulletin.number =>
       identical(@bulletin, bulletin)
     else => identical(@bulletin, old @bulletin)
@@ -71,6 +77,8 @@ pub fn Desk.receive(edit self, envelope: Envelope, edit out: Output) {
 
   claim out.extends(old out)
   claim every entry in out.entries_since(old out) { entry.event is not :fired(_) }
+
+  if @bulletin.written_off.has(envelope.from) { return out.record(@name, :ignored(envelope)) }
 
   match envelope.message {
     :notice(link, notice) => {
@@ -161,7 +169,7 @@ fn Desk.owed(self, diagram: Diagram) -> List<Envelope> {
 
   var owed = List<Envelope>()
   for id, slot in @slots {
-    if slot.outgoing is some(handover) {
+    if slot.outgoing is some(handover) and not @bulletin.written_off.has(handover.to) {
       owed.push(Envelope {
         from: @name,
         to: handover.to,

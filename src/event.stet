@@ -26,6 +26,7 @@ pub type Event =
   | overtaken(released: Int, due: Int)  // The final desk fired before word of an amendment came.
   | filed(Link, Notice)
   | turned_away(Link, Notice)  // The desk doesn't hold the folder that it's for.
+  | ignored(Envelope)          // Its sender is written off.
   | handed_over(StepId, Folder, to: Text)
   | took_over(StepId, Folder, from: Text)
   | acknowledged(Subject, by: Text)

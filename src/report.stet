@@ -51,6 +51,8 @@ fn describe(diagram: Diagram, event: Event) -> Text {
     :turned_away(link, notice) =>
       "doesn't hold {diagram.name(link.to)}, so it leaves the notice of "
         + "{diagram.name(link.from)} r{notice.revision} to be sent again"
+    :ignored(envelope) =>
+      "ignores {describe_message(diagram, envelope.message)}, as {envelope.from} is written off"
     :handed_over(step, folder, to) =>
       "hands {diagram.name(step)} over to {to}{describe_folder(diagram, folder)}"
     :took_over(step, folder, from) =>

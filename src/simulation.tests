@@ -195,6 +195,23 @@ test "a handover that turns up after the folder has come and gone is ignored" {
   expect firings(entries).count("release") == 1
 }
 
+test "a desk that has heard of a write-off takes nothing more from that desk" {
+  kind = each("notice", "ack", "handover")
+  cues = "at 0 delay 9 {kind}s from hazmat by 20\nat 4 reassign dg_declaration to night\n"
+  late = run("general", cues + "at 9 crash hazmat\nat 9 write off hazmat for night")
+    .filter(entry => entry.at > 20 and entry.node != "office")
+  expect late.any(entry => entry.event is :ignored(_))
+  expect late.count(entry => entry.event is :ignored(_))
+    == late.count(entry => entry.event is :arrived_late(_))
+  expect not late.any(entry => entry.event is :missed(_))
+}
+
+test "a desk stops repeating a handover once it hears that the receiver is written off" {
+  cues = "at 0 crash night\nat 0 lose 99 handovers\nat 0 reassign release to night\n"
+  entries = run("general", cues + "at 8 write off night for final")
+  expect entries.filter(entry => entry.event is :lost(_)).map(entry => entry.at) == [1, 5]
+}
+
 test "a run ends soon after the last thing that a node does, even if its faults never run out" {
   set_time_limit(120s)
   seed = each(0..500)
