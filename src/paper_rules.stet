@@ -1,6 +1,6 @@
-// The terms that the claims about amendments use. They're written from the rules, apart from the
-// code.
-import ./diagram { Condition, Step, Values, is_in_order }
+// The terms that the claims about amendments and rebuilds use. They're written from the rules,
+// apart from the code.
+import ./diagram { Condition, Step, StepId, Values, is_in_order }
 import ./revision { Cause, Outcome }
 
 pub spec fn holds(condition: Condition, values: Values) -> Bool {
@@ -66,10 +66,21 @@ pub spec fn has_true_cause(
 ) -> Bool {
   0 <= id < min(steps.size, causes.size) and match causes[id] {
     none => true
+    some(:lost) => false
     some(:used(field)) => changed.has(field) and uses_field(steps, values, id, field)
     some(:depends_on(from)) =>
       steps[id].branches.any(branch => branch.from == from) and is_reopened(causes, from)
   }
+}
+
+// The step is lost, or depends on one that is.
+pub spec fn is_redone(steps: [Step], lost: Set<StepId>, id: Int) -> Bool {
+  decreases id
+
+  0 <= id < steps.size
+    and (lost.has(id) or any branch in steps[id].branches {
+      branch.from < id and is_redone(steps, lost, branch.from)
+    })
 }
 
 // The step would be skipped either way, or would write the same paper.

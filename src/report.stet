@@ -98,6 +98,7 @@ fn describe_amendment(diagram: Diagram, amendment: Amendment) -> Text {
     match cause {
       none => {}
       some(:used(field)) => reopened.push("{diagram.name(step)} (used {field})")
+      some(:lost) => reopened.push("{diagram.name(step)} (lost)")
       some(:depends_on(from)) => reopened.push("{diagram.name(step)} (after {diagram.name(from)})")
     }
   }

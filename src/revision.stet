@@ -1,7 +1,8 @@
-// Which papers a shipment needs, and which of them an amendment reopens.
+// Which papers a shipment needs, and which of them an amendment or a rebuild reopens.
 import ./diagram { Diagram, Step, StepId, Values }
 import ./paper_rules {
-  has_true_cause, is_explained, is_reopened, is_right, is_unaffected, standing_is_unaffected,
+  has_true_cause, is_explained, is_redone, is_reopened, is_right, is_unaffected,
+  standing_is_unaffected,
 }
 
 pub type Outcome =
@@ -10,7 +11,7 @@ pub type Outcome =
   | skipped_with(StepId)                  // Skipped, since this step that it needs was.
 
 // Why a step is reopened.
-pub type Cause = used(field: Text) | depends_on(StepId)
+pub type Cause = used(field: Text) | lost | depends_on(StepId)
 
 // The shipment as it stands after some amendments.
 pub data Revision {
@@ -80,14 +81,18 @@ fn causes(diagram: Diagram, values: Values, changed: [Text]) -> List<Cause?> {
 
     if changed.first_where(field => is_used(field, step, before[id])) is some(field) {
       found.push(:used(field))
-    } else if step.branches.first_where(branch => found[branch.from] is not none) is some(branch) {
-      found.push(:depends_on(branch.from))
     } else {
-      found.push(none)
+      found.push(reopened_branch(step, found))
     }
   }
 
   found
+}
+
+// Blames the first of the step's branches that has a cause, if any has.
+fn reopened_branch(step: Step, found: [Cause?]) -> Cause? {
+  branch = try step.branches.first_where(each => found[each.from] is not none)
+  :depends_on(branch.from)
 }
 
 fn overwritten(before: Values, changes: Values) -> Values {
@@ -150,7 +155,6 @@ pub fn Revision.amend(self, diagram: Diagram, changes: Values) -> Amendment? {
   if changed.is_empty() { return none }
 
   values = overwritten(@values, changes)
-  number = @number + 1
   why = causes(diagram, @values, changed)
   prove every id in 0..why.size {
     if not is_reopened(why, id) { is_unaffected(diagram.steps, @values, values, id) }
@@ -158,6 +162,42 @@ pub fn Revision.amend(self, diagram: Diagram, changes: Values) -> Amendment? {
     standing_is_unaffected(why, diagram.steps, @values, values, changed, id)
   }
 
+  Amendment { revision: @next(values, why), changed, causes: why }
+}
+
+// Returns the next revision, which redoes these steps with the same values, and each step's cause.
+pub fn Revision.rebuild(self, diagram: Diagram, lost: Set<StepId>) -> (Revision, List<Cause?>) {
+  claim result.0.number == @number + 1 and identical(result.0.values, @values)
+
+  // It reopens the lost steps, and those that depend on them, and no others.
+  claim every id in 0..diagram.steps.size {
+    result.0.due.get(id)
+      == if is_redone(diagram.steps, lost, id) { @number + 1 } else { @due.get(id) }
+  }
+
+  // A lost step's cause is that it's lost, and another's is a branch that's reopened.
+  claim result.1.size == diagram.steps.size and every id, cause in result.1 {
+    match cause {
+      none => not is_redone(diagram.steps, lost, id)
+      some(:lost) => lost.has(id)
+      some(:depends_on(from)) => not lost.has(id)
+        and diagram.steps[id].branches.any(branch => branch.from == from)
+        and is_redone(diagram.steps, lost, from)
+      some(:used(_)) => false
+    }
+  }
+
+  var why = List<Cause?>()
+  for id, step in diagram.steps {
+    why.push(if lost.has(id) { :lost } else { reopened_branch(step, why) })
+  }
+
+  (@next(@values, why), why)
+}
+
+// The revision after this one, for which each step that has a cause is due again.
+fn Revision.next(self, take values: Values, why: [Cause?]) -> Revision {
+  number = @number + 1
   due = List.filled_by(why.size, id => if why[id] is none { @due[id] } else { number })
-  Amendment { revision: Revision { number, values, due }, changed, causes: why }
+  Revision { number, values, due }
 }

@@ -46,3 +46,17 @@ test "a step that stands keeps the revision that last opened it" {
   expect third.revision.due == [1, 1, 2, 3, 1, 1, 2, 3]
   expect third.causes[3] == :used("mode") and third.causes[7] == :depends_on(3)
 }
+
+test "a rebuild reopens the lost steps and those after them, with the same values" {
+  export = export_diagram()
+  first = Revision.first(export, shipment("general"))
+  (second, why) = first.rebuild(export, Set.of([2, 5]))
+  expect second == Revision { ..first, number: 2, due: [1, 1, 2, 2, 1, 2, 1, 2] }
+  expect why == [none, none, :lost, :depends_on(2), none, :lost, none, :depends_on(3)]
+}
+
+test "a lost step's cause is that it's lost, even if a branch is too" {
+  export = export_diagram()
+  (_, why) = Revision.first(export, shipment("general")).rebuild(export, Set.of([6, 7]))
+  expect why[6..] == [:lost, :lost]
+}
