@@ -76,11 +76,11 @@ pub spec fn Custody.is_true(self, envelope: Envelope, log: [Entry]) -> Bool {
   match envelope.message {
     :notice(link, notice) => has_firing(log, link.from, notice)
     :handover(step, handover, _) => envelope.to == handover.to and @is_harmless(step, handover)
-    :ack(:notice(link, revision)) => @folder(link.to) is some(folder)
+    :ack(:notice(link, revision), _) => @folder(link.to) is some(folder)
       and folder.inputs.get(link.from) is some(kept)
       and kept.revision >= revision
-    :ack(:handover(step, move)) => @has_arrived(step, move)
-    :bulletin(_) | :ack(:bulletin(_)) => true
+    :ack(:handover(step, move), _) => @has_arrived(step, move)
+    :bulletin(_) | :ack(:bulletin(_), _) => true
   }
 }
 
@@ -141,13 +141,13 @@ pub proof fn receiving_keeps_custody(
 
   // The acknowledgment that the desk sends is true.
   claim if envelope.message is :handover(id, _, _) and id == step {
-    after.is_true(envelope.ack(), log)
+    after.is_true(envelope.ack(Map()), log)
   }
 
   claim if envelope.message is :notice(link, _)
       and link.to == step
       and before.slot(envelope.to, step).held() is not none {
-    after.is_true(envelope.ack(), log)
+    after.is_true(envelope.ack(Map()), log)
   }
 
   claim after.follows(before, step)

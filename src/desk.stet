@@ -3,9 +3,9 @@ import ./desk_rules { is_fair_work, is_new, is_owed, is_received, slot_of }
 import ./diagram { Diagram, Step, StepId }
 import ./event { Firing, Output, Wait }
 import ./folder { Folder, Notice }
-import ./message { Bulletin, Envelope, Link, Subject }
+import ./message { Answer, Bulletin, Envelope, Link, Message, Subject }
 import ./resender { Resender }
-import ./slot { Handover, Slot }
+import ./slot { Handover, Move, Slot }
 
 // What a desk is doing about a step that's open.
 type Activity = waiting(Wait) | working(revision: Int, until: Int)
@@ -57,10 +57,10 @@ pub fn Desk.receive(edit self, envelope: Envelope, edit out: Output) {
 
   // It acknowledges every bulletin and handover, a notice just if it holds the folder, and no more.
   claim is_ignored or match envelope.message {
-    :ack(_) => identical(out.sent, old out.sent)
+    :ack(_, _) => identical(out.sent, old out.sent)
     :notice(link, _) if slot_of(old @slots, link.to).held() is none =>
       identical(out.sent, old out.sent)
-    else => identical(out.sent, old out.sent + [envelope.ack()])
+    else => identical(out.sent, old out.sent + [envelope.ack(@answer(envelope.message))])
   }
 
   // It files what it acknowledges, and touches nothing else.
@@ -95,13 +95,25 @@ pub fn Desk.receive(edit self, envelope: Envelope, edit out: Output) {
       @hear(bulletin, edit out)
       @take_over(step, handover, envelope.from, edit out)
     }
-    :ack(subject) => {
+    :ack(subject, _) => {
       if @settle(subject) { out.record(@name, :acknowledged(subject, envelope.from)) }
       return
     }
   }
 
-  out.sent.push(envelope.ack())
+  out.sent.push(envelope.ack(@answer(envelope.message)))
+}
+
+// Any bulletin from a write-off on may be a roll call's.
+fn Desk.answer(self, message: Message) -> Answer {
+  var moves: Answer = Map()
+  if message is :bulletin(bulletin) and not bulletin.written_off.is_empty() {
+    for step, slot in @slots {
+      moves[step] = Move { number: slot.last_move, to: slot.sent_to else @name }
+    }
+  }
+
+  moves
 }
 
 fn Desk.hear(edit self, bulletin: Frozen<Bulletin>, edit out: Output) {

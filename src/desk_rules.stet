@@ -24,7 +24,7 @@ pub spec fn is_received(before: Slot, after: Slot, step: StepId, message: Messag
   match message {
     :notice(link, notice) if link.to == step and before.held() is not none =>
       is_filed(before, after, link.from, notice)
-    :ack(:notice(link, _)) if link.from == step and before.held() is not none =>
+    :ack(:notice(link, _), _) if link.from == step and before.held() is not none =>
       keeps_notices(before, after)
 
     // A handover is taken only if it's later than any move that the desk has had a part in.
@@ -32,7 +32,7 @@ pub spec fn is_received(before: Slot, after: Slot, step: StepId, message: Messag
       is_at_rest(after, handover.folder, handover.move)
 
     // A desk keeps a folder that it has sent until that very move is acknowledged.
-    :ack(:handover(id, move)) if id == step and before.outgoing?.move == move =>
+    :ack(:handover(id, move), _) if id == step and before.outgoing?.move == move =>
       is_at_rest(after, before.held(), before.last_move)
     else => identical(after, before)
   }
@@ -149,7 +149,7 @@ pub spec fn is_owed(envelope: Envelope, slots: Slots) -> Bool {
     :handover(step, handover, _) => envelope.to == handover.to
       and slot_of(slots, step).outgoing is some(kept)
       and identical(kept, handover)
-    :bulletin(_) | :ack(_) => false
+    :bulletin(_) | :ack(_, _) => false
   }
 }
 

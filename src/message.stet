@@ -1,8 +1,8 @@
 // What the nodes send to each other.
-import ./diagram { Diagram, StepId, Values }
+import ./diagram { Diagram, Step, StepId, Values }
 import ./folder { Notice }
 import ./revision { Revision }
-import ./slot { Handover }
+import ./slot { Handover, Move }
 
 // A branch of the diagram, along which notices travel.
 pub data Link { from: StepId, to: StepId }
@@ -20,13 +20,20 @@ pub fn Bulletin.first(diagram: Diagram, shipment: Values) -> Bulletin {
   Bulletin { number: 1, revision: Revision.first(diagram, shipment), desks }
 }
 
+// Where the step's folder began.
+pub fn Bulletin.first_move(self, step: Step) -> Move { Move { number: 0, to: step.desk } }
+
+// A desk's answer to a roll call: the latest move that it had a part in, of each folder that it has
+// ever held.
+pub type Answer = Map<StepId, Move>
+
 // A handover brings its sender's bulletin, so that the new holder never knows less than the old
 // one did. Otherwise it might send the folder straight back.
 pub type Message =
   | notice(Link, Notice)
   | bulletin(Frozen<Bulletin>)
   | handover(StepId, Handover, Frozen<Bulletin>)
-  | ack(Subject)
+  | ack(Subject, Answer)  // The answer is empty, except to a bulletin that has a write-off.
 
 // Names a message, so that it can be acknowledged.
 pub type Subject = notice(Link, revision: Int) | bulletin(number: Int) | handover(StepId, move: Int)
@@ -38,21 +45,21 @@ pub fn Message.subject(self) -> Subject {
     :notice(link, notice) => :notice(link, notice.revision)
     :bulletin(bulletin) => :bulletin(bulletin.number)
     :handover(step, handover, _) => :handover(step, handover.move)
-    :ack(subject) => subject
+    :ack(subject, _) => subject
   }
 }
 
-pub fn Envelope.ack(self) -> Envelope {
+pub fn Envelope.ack(self, take answer: Answer) -> Envelope {
   // It goes back to the sender, and names just what was sent.
   claim result.from == @to and result.to == @from
   claim match @message {
-    :notice(link, notice) => result.message == :ack(:notice(link, notice.revision))
-    :bulletin(bulletin) => result.message == :ack(:bulletin(bulletin.number))
-    :handover(step, handover, _) => result.message == :ack(:handover(step, handover.move))
-    :ack(_) => true
+    :notice(link, notice) => result.message == :ack(:notice(link, notice.revision), answer)
+    :bulletin(bulletin) => result.message == :ack(:bulletin(bulletin.number), answer)
+    :handover(step, handover, _) => result.message == :ack(:handover(step, handover.move), answer)
+    :ack(_, _) => true
   }
 
-  Envelope { from: @to, to: @from, message: :ack(@message.subject()) }
+  Envelope { from: @to, to: @from, message: :ack(@message.subject(), answer) }
 }
 
 pub spec fn Envelope.is_among(self, envelopes: [Envelope]) -> Bool {

@@ -112,6 +112,6 @@ fn kind_of(message: Message) -> Kind {
     :notice(_, _) => :notice
     :bulletin(_) => :bulletin
     :handover(_, _, _) => :handover
-    :ack(_) => :ack
+    :ack(_, _) => :ack
   }
 }

@@ -13,7 +13,7 @@ fn numbered(kind: Kind, number: Int, first: Bulletin) -> Message {
     :bulletin => :bulletin(Frozen.of(Bulletin { ..first, number }))
     :handover =>
       :handover(0, Handover { to: "d0", move: number, folder: Folder.new() }, Frozen.of(first))
-    :ack => :ack(:bulletin(number))
+    :ack => :ack(:bulletin(number), Map())
     :message => panic("that's only for faults")
   }
 }

@@ -4,6 +4,7 @@ import ./diagram { Diagram, StepId, Values, office_name }
 import ./event { Output, firings_in }
 import ./message { Bulletin, Envelope }
 import ./resender { Resender }
+import ./roll_call { RollCall }
 
 pub type Order =
   | amend(Values)
@@ -13,7 +14,8 @@ pub type Order =
 
 pub type Office {
   pub readonly bulletin: Frozen<Bulletin>,
-  acknowledged: Map<Text, Int>,  // The latest bulletin that each desk is known to have.
+  acknowledged: Map<Text, Int>,              // The latest bulletin that each desk is known to have.
+  pub readonly roll_call: RollCall? = none,  // From a write-off, until the office has acted on it.
 
   // The fields above are saved before anything is sent. This is lost in a crash.
   resender: Resender = Resender.new(),
@@ -30,6 +32,7 @@ pub fn Office.new(diagram: Diagram, bulletin: Frozen<Bulletin>) -> Office {
 
 pub fn Office.crash(edit self) {
   claim identical(@bulletin, old @bulletin) and identical(@acknowledged, old @acknowledged)
+  claim identical(@roll_call, old @roll_call)
 
   @resender = Resender.new()
 }
@@ -96,6 +99,7 @@ fn Office.write_off(edit self, diagram: Diagram, desk: Str, successor: Str, edit
   var written_off = @bulletin.written_off
   written_off.add(desk)
   @publish(Bulletin { ..@bulletin, desks: @desks_with(moved, successor), written_off })
+  @roll_call = RollCall { bulletin: @bulletin.number }
 }
 
 // The desk that each step is assigned to, once these have moved.
@@ -124,10 +128,14 @@ fn Office.publish(edit self, take changed: Bulletin) {
 }
 
 pub fn Office.receive(edit self, envelope: Envelope, edit out: Output) {
-  :ack(:bulletin(number)) = envelope.message else panic("desks only send it acknowledgments")
+  :ack(:bulletin(number), answer) =
+    envelope.message else panic("desks only send it acknowledgments")
   if number <= @acknowledged[envelope.from] { return }
   @acknowledged[envelope.from] = number
   out.record(office_name, :acknowledged(:bulletin(number), envelope.from))
+  if edit @roll_call is some(roll_call) and number >= roll_call.bulletin {
+    roll_call.answers[envelope.from] = answer
+  }
 }
 
 pub fn Office.tick(edit self, edit out: Output) {

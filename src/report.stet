@@ -72,7 +72,7 @@ fn describe(diagram: Diagram, event: Event) -> Text {
 
 fn describe_message(diagram: Diagram, message: Message) -> Text {
   subject = describe_subject(diagram, message.subject())
-  if message is :ack(_) { "the acknowledgment of {subject}" } else { subject }
+  if message is :ack(_, _) { "the acknowledgment of {subject}" } else { subject }
 }
 
 fn describe_subject(diagram: Diagram, subject: Subject) -> Text {

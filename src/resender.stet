@@ -35,7 +35,7 @@ test "each message is repeated every four ticks, for as long as it's owed" {
   for now in 0..12 {
     var out = Output { now }, owed = List<Envelope>()
     for (to, number, first, last) in [("a", 1, 0, 7), ("b", 1, 1, 11), ("a", 2, 2, 2)] {
-      envelope = Envelope { from: "desk", to, message: :ack(:bulletin(number)) }
+      envelope = Envelope { from: "desk", to, message: :ack(:bulletin(number), Map()) }
       if first <= now <= last { owed.push(envelope) }
     }
 

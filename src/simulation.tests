@@ -212,6 +212,21 @@ test "a desk stops repeating a handover once it hears that the receiver is writt
   expect entries.filter(entry => entry.event is :lost(_)).map(entry => entry.at) == [1, 5]
 }
 
+test "each remaining desk answers the roll call with where it last saw its folders go" {
+  cues = "at 1 reassign release to hazmat\nat 9 crash hazmat\nat 9 crash night\n"
+  export = export_diagram()
+  text = booking("general") + cues + "at 10 write off hazmat for night"
+  var simulation = Simulation.new(export, script.parse(text, export))
+  while not simulation.is_over { _ = simulation.advance() }
+
+  roll_call = simulation.office.roll_call else panic("night hasn't answered")
+  expect roll_call.unanswered(export, simulation.office.bulletin) == ["night"]
+  expect roll_call.answers["final"].map(
+    (step, move) => "{export.name(step)} {move.number} {move.to}"
+  ) == ["release 1 hazmat"]
+  expect roll_call.lost(export, simulation.office.bulletin) == Set.of([2, 7])
+}
+
 test "a run ends soon after the last thing that a node does, even if its faults never run out" {
   set_time_limit(120s)
   seed = each(0..500)

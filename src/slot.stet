@@ -4,12 +4,16 @@
 // at once. Moves are numbered, so a repeated or late handover can't bring back an old copy.
 import ./folder { Folder }
 
+// One of a folder's moves, and the desk that it was to. Move 0 is to the step's first desk.
+pub data Move { number: Int, to: Text }
+
 pub data Handover { to: Text, move: Int, folder: Folder }
 
 pub type Slot {
   folder: Folder? = none,
   pub readonly outgoing: Handover? = none,  // This is kept until it's acknowledged.
   pub readonly last_move: Int = 0,          // The latest move that this desk had a part in.
+  pub readonly sent_to: Text? = none,       // Where that move was to, if this desk made it.
 }
 
 pub fn Slot.empty() -> Slot { Slot {} }
@@ -24,6 +28,7 @@ pub fn Slot.held(self) -> edit Folder? { @folder }
 pub fn Slot.hand_over(edit self, to: Str) {
   folder = @folder.take() else return
   @last_move += 1
+  @sent_to = to
   @outgoing = Handover { to, move: @last_move, folder }
 }
 
@@ -31,6 +36,7 @@ pub fn Slot.hand_over(edit self, to: Str) {
 pub fn Slot.accept(edit self, handover: Handover) -> Bool {
   if handover.move <= @last_move { return false }
   @last_move = handover.move
+  @sent_to = none
   @folder = handover.folder
   @outgoing = none  // The folder has come back, so the handover that took it away did arrive.
   true
