@@ -121,6 +121,12 @@ fn Desk.hear(edit self, bulletin: Frozen<Bulletin>, edit out: Output) {
   reopened = @held_steps().filter(id => bulletin.revision.due[id] > @bulletin.revision.due[id])
   out.record(@name, :heard(bulletin.number, bulletin.revision.number, reopened))
   @bulletin = bulletin
+
+  for step, first in bulletin.new_folders {
+    if first.to == @name and @slots.get_or_insert(step, Slot.empty()).open(first) {
+      out.record(@name, :opened(step))
+    }
+  }
 }
 
 fn Desk.take_over(edit self, step: StepId, handover: Handover, from: Str, edit out: Output) {

@@ -2,7 +2,7 @@
 import ./diagram { StepId, Values }
 import ./folder { Folder, Notice, Standing }
 import ./message { Envelope, Link, Subject }
-import ./revision { Amendment }
+import ./revision { Amendment, Cause }
 
 pub data Wait { step: StepId, revision: Int, branches: List<(StepId, Standing)> }
 
@@ -18,6 +18,8 @@ pub type Event =
   | nothing_amended(Values)
   | reassigned(steps: List<StepId>, to: Text, leaver: Text?)
   | wrote_off(desk: Text)
+  | nothing_lost
+  | rebuilt(revision: Int, causes: List<Cause?>)
   | order_held  // The office is down.
   | heard(bulletin: Int, revision: Int, reopened: List<StepId>)
   | waiting(Wait)
@@ -29,6 +31,7 @@ pub type Event =
   | ignored(Envelope)          // Its sender is written off.
   | handed_over(StepId, Folder, to: Text)
   | took_over(StepId, Folder, from: Text)
+  | opened(StepId)  // The desk has a new folder for it, in place of a lost one.
   | acknowledged(Subject, by: Text)
   | lost(Envelope)
   | delayed(Envelope, arrival: Int)

@@ -534,3 +534,60 @@ test "a mistake about a write-off is at the line that's played later" with scena
       }
   })
 }
+
+test "a folder that got away from a written-off desk isn't lost" with scenarios {
+  cues = """
+    at 2 reassign declaration to night
+    at 4 crash hazmat
+    at 4 write off hazmat for sales
+    """
+
+  expected = """
+       0  sales   booking r1 is under way, until tick 1
+       0  sales   invoice r1 waits [still coming: booking]
+       0  hazmat  declaration r1 waits [still coming: booking]
+       0  final   release r1 waits [still coming: invoice, declaration]
+       1  sales   booking r1 is finished
+       2  office  REASSIGNS declaration to night
+       2  sales   invoice r1 is under way, until tick 3
+       2  hazmat  declaration r1 is under way, until tick 6
+       3  sales   invoice r1 is finished [in hand: booking r1]
+       3  hazmat  hands declaration over to night [notices kept: booking r1]
+       4  hazmat  CRASHES
+       4  office  WRITES OFF hazmat
+       4  office  REASSIGNS nothing new to sales, as hazmat is leaving
+       4  night   takes declaration over from hazmat [notices kept: booking r1]
+       4  final   release r1 waits [still coming: declaration; in hand: invoice]
+       4  night   declaration r1 is under way, until tick 8
+       5  hazmat  is down, and misses the acknowledgment of the handover of declaration
+       6  office  finds no folder lost
+       8  night   declaration r1 is finished [in hand: booking r1; used: weight=900]
+       9  final   release r1 is under way, until tick 10
+      10  final   release r1 RELEASES the shipment [in hand: invoice r1, declaration r1]
+
+    Where each step stands:
+      booking r1      sales  is finished
+      invoice r1      sales  is finished
+      declaration r1  night  is finished
+      release r1      final  RELEASES the shipment
+
+    RELEASED: r1.
+
+    """
+
+  with_tool(() => {
+    expect run_forked(cues) == CommandResult { stdout: expected }
+  })
+}
+
+test "a lost folder is opened anew, and what depends on it is redone" with scenarios {
+  with_tool(() => {
+    text = report_of("at 9 crash sales\nat 10 write off sales for night")
+    expect text.contains(
+      "12  office  REBUILDS the lost folders as r2 [reopens: invoice (lost), release (after invoice)]\n"
+    )
+    expect text.contains("13  night   opens a new folder for invoice\n")
+    expect text.contains("release r2 RELEASES the shipment [in hand: invoice r2; not needed: dg r1")
+    expect text.contains("  invoice r2  night   is finished\n")
+  })
+}

@@ -13,6 +13,10 @@ pub data Bulletin {
   revision: Revision,
   desks: List<Text>,  // The desk that each step is assigned to.
   written_off: Set<Text> = Set(),
+
+  // The first move of each rebuilt step's latest folder, in the diagram's order. It has the number
+  // of the rebuild's bulletin. No move of the lost folder got that far, as each needed a bulletin.
+  new_folders: Map<StepId, Move> = Map(),
 }
 
 pub fn Bulletin.first(diagram: Diagram, shipment: Values) -> Bulletin {
@@ -20,8 +24,10 @@ pub fn Bulletin.first(diagram: Diagram, shipment: Values) -> Bulletin {
   Bulletin { number: 1, revision: Revision.first(diagram, shipment), desks }
 }
 
-// Where the step's folder began.
-pub fn Bulletin.first_move(self, step: Step) -> Move { Move { number: 0, to: step.desk } }
+// Where the step's latest folder began.
+pub fn Bulletin.first_move(self, step: Step) -> Move {
+  @new_folders.get(step.id) else Move { number: 0, to: step.desk }
+}
 
 // A desk's answer to a roll call: the latest move that it had a part in, of each folder that it has
 // ever held.

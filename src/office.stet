@@ -5,6 +5,7 @@ import ./event { Output, firings_in }
 import ./message { Bulletin, Envelope }
 import ./resender { Resender }
 import ./roll_call { RollCall }
+import ./slot { Move }
 
 pub type Order =
   | amend(Values)
@@ -138,13 +139,15 @@ pub fn Office.receive(edit self, envelope: Envelope, edit out: Output) {
   }
 }
 
-pub fn Office.tick(edit self, edit out: Output) {
+pub fn Office.tick(edit self, diagram: Diagram, edit out: Output) {
   claim out.extends(old out)
   claim every envelope in out.sent_since(old out) {
     envelope.message is :bulletin(bulletin) and identical(bulletin, @bulletin)
   }
 
   claim every envelope in out.sent_since(old out) { not @bulletin.written_off.has(envelope.to) }
+
+  @end_roll_call(diagram, edit out)
 
   var owed = List<Envelope>()
   for desk, number in @acknowledged {
@@ -154,4 +157,32 @@ pub fn Office.tick(edit self, edit out: Output) {
   }
 
   @resender.send(owed, edit out)
+}
+
+// Acts on the roll call, if the last answer is in.
+fn Office.end_roll_call(edit self, diagram: Diagram, edit out: Output) {
+  roll_call = @roll_call else return
+  if not roll_call.unanswered(diagram, @bulletin).is_empty() { return }
+
+  lost = roll_call.lost(diagram, @bulletin)
+  @roll_call = none
+  if lost.is_empty() { return out.record(office_name, :nothing_lost) }
+
+  (revision, causes) = @bulletin.revision.rebuild(diagram, lost)
+  out.record(office_name, :rebuilt(revision.number, causes))
+  @publish(Bulletin { ..@bulletin, revision, new_folders: @new_folders_with(lost) })
+}
+
+// The next bulletin's new folders. Each lost step's begins at the desk that it's assigned to.
+fn Office.new_folders_with(self, lost: Set<StepId>) -> Map<StepId, Move> {
+  var new_folders = Map<StepId, Move>()
+  for step, desk in @bulletin.desks {
+    if lost.has(step) {
+      new_folders[step] = Move { number: @bulletin.number + 1, to: desk }
+    } else if @bulletin.new_folders.get(step) is some(earlier) {
+      new_folders[step] = earlier
+    }
+  }
+
+  new_folders
 }

@@ -3,7 +3,7 @@ import ./diagram { Diagram, StepId, Values, office_name }
 import ./event { Entry, Event, Firing, Wait }
 import ./folder { Folder, Standing }
 import ./message { Message, Subject }
-import ./revision { Amendment, Outcome }
+import ./revision { Amendment, Cause, Outcome }
 
 pub data Report { diagram: Diagram, is_verbose: Bool, node_width: Int }
 
@@ -34,6 +34,9 @@ fn describe(diagram: Diagram, event: Event) -> Text {
       "REASSIGNS {names} to {to}{if leaver is some(desk) { ", as {desk} is leaving" } else { "" }}"
     }
     :wrote_off(desk) => "WRITES OFF {desk}"
+    :nothing_lost => "finds no folder lost"
+    :rebuilt(revision, causes) =>
+      "REBUILDS the lost folders as r{revision} [reopens: {reopenings(diagram, causes).join(", ")}]"
     :order_held => "is down, so an order waits for it"
     :heard(bulletin, revision, reopened) => {
       var groups = List<Text>()
@@ -57,6 +60,7 @@ fn describe(diagram: Diagram, event: Event) -> Text {
       "hands {diagram.name(step)} over to {to}{describe_folder(diagram, folder)}"
     :took_over(step, folder, from) =>
       "takes {diagram.name(step)} over from {from}{describe_folder(diagram, folder)}"
+    :opened(step) => "opens a new folder for {diagram.name(step)}"
     :acknowledged(subject, by) => "{by} has acknowledged {describe_subject(diagram, subject)}"
     :lost(envelope) =>
       "LOST on the way to {envelope.to}: {describe_message(diagram, envelope.message)}"
@@ -92,9 +96,10 @@ fn describe_folder(diagram: Diagram, folder: Folder) -> Text {
   listed(groups)
 }
 
-fn describe_amendment(diagram: Diagram, amendment: Amendment) -> Text {
+// Each step that's reopened, with its reason.
+fn reopenings(diagram: Diagram, causes: [Cause?]) -> List<Text> {
   var reopened = List<Text>()
-  for step, cause in amendment.causes {
+  for step, cause in causes {
     match cause {
       none => {}
       some(:used(field)) => reopened.push("{diagram.name(step)} (used {field})")
@@ -103,6 +108,11 @@ fn describe_amendment(diagram: Diagram, amendment: Amendment) -> Text {
     }
   }
 
+  reopened
+}
+
+fn describe_amendment(diagram: Diagram, amendment: Amendment) -> Text {
+  reopened = reopenings(diagram, amendment.causes)
   revision = amendment.revision
   changes = amendment.changed.map(field => "{field}={revision.values[field]}").join(", ")
   effect = if reopened.is_empty() { "no step used that" } else { "reopens: {reopened.join(", ")}" }

@@ -75,7 +75,7 @@ fn Simulation.tick(edit self) -> List<Entry> {
     @deliver(envelope, edit out)
   }
 
-  if not @down.has(office_name) { @office.tick(edit out) }
+  if not @down.has(office_name) { @office.tick(@diagram, edit out) }
   for name in @diagram.desks {
     invariant every each in @network.carried() { @staff.is_genuine(each) }
     invariant every each in out.sent { @staff.is_genuine(each) }

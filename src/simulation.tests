@@ -227,6 +227,35 @@ test "each remaining desk answers the roll call with where it last saw its folde
   expect roll_call.lost(export, simulation.office.bulletin) == Set.of([2, 7])
 }
 
+// The desks that open a new folder, in turn.
+fn openers(entries: [Entry]) -> List<Text> {
+  entries.filter(entry => entry.event is :opened(_)).map(entry => entry.node)
+}
+
+// The rebuild is at tick 2.
+const sales_gone = "at 0 crash sales\nat 0 write off sales for night\n"
+
+test "a new folder is opened where its step was at the rebuild, and then handed over" {
+  entries =
+    run("general", sales_gone + "at 2 lose 1 bulletin to night\nat 3 replace night with final")
+  expect openers(entries) == ["night", "night"]
+  expect entries.count(entry => entry.node == "final" and entry.event is :took_over(_, _, _)) == 2
+  expect firings(entries).contains("release@")
+}
+
+test "a new folder is lost again with its desk, whether or not that had opened it" {
+  (at, opened_first) = each((3, 0), (4, 2))
+  entries = run("general", sales_gone + "at {at} crash night\nat 9 write off night for final")
+  expect openers(entries) == List<Text>.filled(opened_first, "night") + ["final", "final"]
+  expect firings(entries).contains("release@")
+}
+
+test "the office keeps the answers that it has had through a crash" {
+  cues = "at 0 crash final\nat 5 crash office\nat 6 crash carrier\nat 7 restart final\n"
+  entries = run("general", sales_gone + cues + "at 8 restart office")
+  expect entries.first_where(entry => entry.event is :rebuilt(_, _))?.at == 10
+}
+
 test "a run ends soon after the last thing that a node does, even if its faults never run out" {
   set_time_limit(120s)
   seed = each(0..500)

@@ -42,6 +42,11 @@ pub fn Slot.accept(edit self, handover: Handover) -> Bool {
   true
 }
 
+// Opens an empty folder in place of a lost one, and returns false if it has done so already.
+pub fn Slot.open(edit self, first: Move) -> Bool {
+  @accept(Handover { to: first.to, move: first.number, folder: Folder.new() })
+}
+
 // Records that a handover has arrived, and returns false if that's nothing new.
 pub fn Slot.acknowledge(edit self, move: Int) -> Bool {
   if @outgoing?.move != move { return false }

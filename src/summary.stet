@@ -30,6 +30,7 @@ fn locate(simulation: Simulation, step: StepId) -> Whereabouts {
 
   // Older handovers may still be unacknowledged, but they did arrive.
   var latest: Whereabouts? = none, latest_move = 0
+  first = simulation.office.bulletin.new_folders.get(step)
   spec custody = simulation.staff.custody()
   for name, desk in simulation.staff.desks {
     invariant 0 <= latest_move and (latest is none) == (latest_move == 0)
@@ -44,6 +45,7 @@ fn locate(simulation: Simulation, step: StepId) -> Whereabouts {
     }
 
     slot = desk.slots.get(step) else continue
+    if first is some(move) and slot.last_move < move.number { continue }  // That folder was lost.
     if slot.held() is some(folder) { return Whereabouts { desk: name, bound_for: none, folder } }
     if slot.outgoing is some(handover) and handover.move > latest_move {
       latest = Whereabouts { desk: name, bound_for: handover.to, folder: handover.folder }
@@ -51,7 +53,10 @@ fn locate(simulation: Simulation, step: StepId) -> Whereabouts {
     }
   }
 
-  latest else panic("a folder is either held or being handed over")
+  if latest is some(place) { return place }
+
+  unopened = first else panic("a folder is held, is being handed over, or has yet to be opened")
+  Whereabouts { desk: unopened.to, bound_for: none, folder: Folder.new() }
 }
 
 // Whether the shipment is released with all of its amendments.
