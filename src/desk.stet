@@ -139,6 +139,7 @@ fn Desk.take_over(edit self, step: StepId, handover: Handover, from: Str, edit o
 fn Desk.settle(edit self, subject: Subject) -> Bool {
   match subject {
     :notice(link, revision) => {
+      if link.folder != @bulletin.folder_number(link.to) { return false }
       edit folder = folder_in(edit @slots, link.from) else return false
       folder.acknowledge(link.to, revision)
     }
@@ -158,6 +159,7 @@ pub fn Desk.tick(edit self, diagram: Diagram, edit out: Output) {
     invariant is_fair_work(old self, self, diagram.steps, out.entries_since(old out))
 
     if @bulletin.desks[id] == @name {
+      @renew(diagram.steps[id])
       @attend(diagram.steps[id], edit out)
     } else {
       @hand_over(id, edit out)
@@ -173,6 +175,12 @@ fn Desk.held_steps(self) -> List<StepId> {
 
 // The folder of one of `held_steps`.
 fn Desk.held(self, step: StepId) -> read Folder { @folder(step) else panic("the desk holds it") }
+
+fn Desk.renew(edit self, step: Step) {
+  if @bulletin.new_folders.is_empty() { return }
+  edit folder = folder_in(edit @slots, step.id) else panic("the desk holds it")
+  folder.renew(step, @bulletin)
+}
 
 fn Desk.hand_over(edit self, step: StepId, edit out: Output) {
   to = @bulletin.desks[step]
@@ -201,7 +209,7 @@ fn Desk.owed(self, diagram: Diagram) -> List<Envelope> {
 
     notice = folder.issued else panic("a step that isn't open has fired")
     for next in folder.unacknowledged {
-      link = Link { from: id, to: next }
+      link = Link { from: id, to: next, folder: @bulletin.folder_number(next) }
       owed.push(Envelope { from: @name, to: @bulletin.desks[next], message: :notice(link, notice) })
     }
   }

@@ -1,6 +1,7 @@
 // A step's folder: the notices that it has collected, and the one that it has issued. The rules
 // for when a step may fire are all here.
 import ./diagram { Step, StepId }
+import ./message { Bulletin }
 import ./paper_rules { holds }
 import ./revision { Outcome, Revision, decide }
 
@@ -11,6 +12,7 @@ pub type Folder {
   pub readonly inputs: Map<StepId, Notice> = Map(),  // The latest notice from each branch.
   pub readonly issued: Notice? = none,
   pub readonly unacknowledged: Set<StepId> = Set(),  // The steps that may not have `issued` yet.
+  renewed_by: Int = 0,  // The latest bulletin whose new folders are counted among those.
 }
 
 // What a folder shows of one of its branches.
@@ -129,4 +131,13 @@ pub fn Folder.acknowledge(edit self, by: StepId, revision: Int) -> Bool {
   if revision != @fired_for() or not @unacknowledged.has(by) { return false }
   _ = @unacknowledged.swap_remove(by)
   true
+}
+
+// Owes its notice again to each step after it that has been given a new folder.
+pub fn Folder.renew(edit self, step: Step, bulletin: Bulletin) {
+  claim identical(@inputs, old @inputs) and @issued == old @issued
+
+  if bulletin.number <= @renewed_by { return }
+  @unacknowledged.extend(step.next.filter(next => bulletin.folder_number(next) > @renewed_by))
+  @renewed_by = bulletin.number
 }

@@ -4,8 +4,9 @@ import ./folder { Notice }
 import ./revision { Revision }
 import ./slot { Handover, Move }
 
-// A branch of the diagram, along which notices travel.
-pub data Link { from: StepId, to: StepId }
+// A branch of the diagram, along which notices travel. `folder` tells a rebuilt step's folders
+// apart, so that a late acknowledgment from a lost one doesn't count for the next.
+pub data Link { from: StepId, to: StepId, folder: Size = 0 }
 
 // All that the office has decided so far. A desk needs only the latest, and may miss the others.
 pub data Bulletin {
@@ -28,6 +29,9 @@ pub fn Bulletin.first(diagram: Diagram, shipment: Values) -> Bulletin {
 pub fn Bulletin.first_move(self, step: Step) -> Move {
   @new_folders.get(step.id) else Move { number: 0, to: step.desk }
 }
+
+// The number of that move, which is 0 unless the step has been rebuilt.
+pub fn Bulletin.folder_number(self, step: StepId) -> Int { @new_folders.get(step)?.number else 0 }
 
 // A desk's answer to a roll call: the latest move that it had a part in, of each folder that it has
 // ever held.

@@ -256,6 +256,11 @@ test "the office keeps the answers that it has had through a crash" {
   expect entries.first_where(entry => entry.event is :rebuilt(_, _))?.at == 10
 }
 
+test "a branch that's being handed over at the rebuild sends its notice again from its new desk" {
+  cues = "at 20 crash final\nat 20 reassign dg_approval to sales\nat 20 lose 2 handovers\n"
+  expect firings_from(20, run("general", cues + "at 20 write off final for night")) == "release@32"
+}
+
 test "a run ends soon after the last thing that a node does, even if its faults never run out" {
   set_time_limit(120s)
   seed = each(0..500)
