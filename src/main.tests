@@ -804,3 +804,41 @@ test "one rebuild serves two write-offs, and redoes a release that was lost" wit
     expect run_forked(cues) == CommandResult { stdout: expected }
   })
 }
+
+test "the closing table says whose answer a rebuild waits for" with scenarios {
+  cues = """
+    at 3 crash hazmat
+    at 3 crash night
+    at 4 write off hazmat for sales
+    """
+
+  expected = """
+       0  sales   booking r1 is under way, until tick 1
+       0  sales   invoice r1 waits [still coming: booking]
+       0  hazmat  declaration r1 waits [still coming: booking]
+       0  final   release r1 waits [still coming: invoice, declaration]
+       1  sales   booking r1 is finished
+       2  sales   invoice r1 is under way, until tick 3
+       2  hazmat  declaration r1 is under way, until tick 6
+       3  hazmat  CRASHES
+       3  night   CRASHES
+       3  sales   invoice r1 is finished [in hand: booking r1]
+       4  office  WRITES OFF hazmat
+       4  office  REASSIGNS declaration to sales, as hazmat is leaving
+       4  final   release r1 waits [still coming: declaration; in hand: invoice]
+       5  night   is down, and misses bulletin 2
+
+    Where each step stands:
+      booking r1      sales   is finished
+      invoice r1      sales   is finished
+      declaration r1  hazmat  waits, since hazmat is written off, and the rebuild waits for night (it's assigned to sales)
+      release r1      final   waits, since declaration is still coming
+
+    NOT RELEASED: r1 is held up. At the end, hazmat and night are down.
+
+    """
+
+  with_tool(() => {
+    expect run_forked(cues) == CommandResult { exit_code: 1, stdout: expected }
+  })
+}

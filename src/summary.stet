@@ -150,6 +150,7 @@ fn Summary.reason_for_gap(self, from: StepId, to: StepId) -> Text {
 fn Summary.is_sending_to_assigned_desk(self, from: StepId, to: StepId) -> Bool {
   sender = @places[from]
   if sender.bound_for is not none or @simulation.down.has(sender.desk) { return false }
+  if not sender.folder.unacknowledged.has(to) { return false }  // It hasn't heard of a new folder.
 
   address = @simulation.staff.desks[sender.desk].bulletin.desks[to]
   address == @simulation.office.bulletin.desks[to]
@@ -158,6 +159,10 @@ fn Summary.is_sending_to_assigned_desk(self, from: StepId, to: StepId) -> Bool {
 // What stops a step's folder from being at a running desk that has the latest bulletin.
 fn Summary.obstacle(self, step: StepId) -> Text {
   place = @places[step]
+  if @lost_with(place) is some(desk) {
+    return "{desk} is written off, and the rebuild waits for {@awaited().join(" and ")}"
+  }
+
   if place.bound_for is some(to) {
     down = [place.desk, to].filter(desk => @simulation.down.has(desk))
     return "its handover from {place.desk} to {to} is stuck while {are_down(down)}"
@@ -172,6 +177,21 @@ fn Summary.obstacle(self, step: StepId) -> Text {
 
   if not @simulation.down.has(office_name) { panic("a running office reaches every running desk") }
   "{place.desk} hasn't had bulletin {latest}, and the office is down"
+}
+
+// The written-off desk that a folder is at, or is on its way from or to.
+fn Summary.lost_with(self, place: Whereabouts) -> Text? {
+  written_off = @simulation.office.bulletin.written_off
+  if written_off.has(place.desk) { return place.desk }
+  if place.bound_for is some(to) and written_off.has(to) { to } else { none }
+}
+
+// The nodes that the rebuild waits for.
+fn Summary.awaited(self) -> List<Text> {
+  office = @simulation.office
+  roll_call = office.roll_call else panic("a roll call that has ended leaves no folder lost")
+  if @simulation.down.has(office_name) { return [office_name] }
+  roll_call.unanswered(@simulation.diagram, office.bulletin)
 }
 
 fn are_down(nodes: [Text]) -> Text {

@@ -87,6 +87,43 @@ test "a release stands if an amendment reopens nothing" {
   expect summary_of("at 20 amend mode=air").contains("RELEASED: r1, which stands for r2")
 }
 
+test "a rebuild waits for the office if that's down, or else for each desk that hasn't answered" {
+  cues = "at 0 crash night\nat 0 crash hazmat\nat 0 crash sales\nat 1 write off hazmat for final\n"
+  row = "dg_declaration r1 hazmat waits, since hazmat is written off, and the rebuild waits for "
+  expect summary_of(cues).contains(row + "sales and night (it's assigned to final)\n")
+  expect summary_of(cues + "at 9 crash office").contains(row + "office (it's assigned to final)\n")
+}
+
+test "a desk whose write-off is still waiting for the office is just down" {
+  expect summary_of("at 0 crash office\nat 0 crash hazmat\nat 1 write off hazmat for final")
+    .contains("dg_declaration r1 hazmat waits, since hazmat is down\n")
+}
+
+test "a folder that's being handed to a written-off desk is lost, but its release stands" {
+  cues = """
+    at 20 crash night
+    at 20 crash sales
+    at 20 reassign release to night
+    at 30 write off night for hazmat
+    """
+
+  expect summary_of(cues).ends_with(
+    "release r1 final RELEASES the shipment (it can't reach hazmat, since night is written off, "
+      + "and the rebuild waits for sales)\n\nRELEASED: r1."
+  )
+}
+
+test "a wait after a rebuild is traced to the desk that hasn't heard of it" {
+  (desk, reason) = each(
+    ("night", "night hasn't had bulletin 3"),
+    ("carrier", "the notice of dg_approval can't get here, as carrier hasn't had bulletin 3"),
+  )
+
+  cues = "at 20 crash final\nat 20 write off final for night\nat 22 lose 1 bulletin to {desk}\n"
+  expect summary_of(cues + "at 23 crash office")
+    .contains("release r2 night waits, since {reason}, and the office is down\n")
+}
+
 fn down_words(nodes: [Text]) -> Text {
   expect not nodes.is_empty()
   nodes.join(" and ") + if nodes.size == 1 { " is down" } else { " are down" }
