@@ -1,8 +1,9 @@
 // Checks the rules in NOTES.md over whole runs, against a model that has no desks or messages.
 import ./diagram_file
-import ./event { Entry, Event, Firing, Wait }
+import ./event { Entry, Firing, Wait }
+import ./history { model_of }
 import ./model { Model }
-import ./random_cases { random_case }
+import ./random_cases { either_case }
 import ./report { Report }
 import ./script
 import ./simulation { Simulation }
@@ -19,18 +20,28 @@ fn is_right(model: Model, revision: Int, firing: Firing) -> Bool {
 type Audit {
   model: Model,
   firings: Map<(Int, Int), Firing> = Map(),  // By step and revision.
-  filed: Set<(Int, Int, Int)> = Set(),       // The step, its branch and the notice's revision.
+  filed: Set<(Int, Int, Int)> = Set(),  // The step, its branch and the notice's revision.
   explained: Set<(Text, Int, Int)> = Set(),  // A desk has said what it's doing about this revision.
+  filed_in_lost: Set<(Int, Int, Int)> = Set(),  // What was in the folders that have been rebuilt.
 }
 
-fn Audit.check_event(edit self, node: Str, event: Event) {
-  match event {
+fn Audit.check_event(edit self, entry: Entry) {
+  node = entry.node
+  match entry.event {
     :amended(amendment) => for step, cause in amendment.causes {
       expect (cause is not none) == @model.opens(amendment.revision.number, step)
     }
+    :rebuilt(revision, causes) => {
+      for step, cause in causes { expect (cause is not none) == @model.opens(revision, step) }
+      lost = @filed.filter(((to, _, _)) => @model.is_lost(revision, to))
+      @filed_in_lost.add_all(lost)
+      @filed = @filed.difference(lost)
+    }
     :filed(link, notice) => @filed.add((link.to, link.from, notice.revision))
     :acknowledged(:notice(link, revision), _) => {
-      expect @filed.any(
+      is_current = link.folder == (@model.decided_by(entry.at).rebuilt_in.get(link.to) else 0)
+      filed = if is_current { @filed } else { @filed.union(@filed_in_lost) }
+      expect filed.any(
         ((to, from, kept)) => to == link.to and from == link.from and kept >= revision
       )
     }
@@ -73,10 +84,15 @@ fn Audit.check_firing(edit self, firing: Firing) {
 }
 
 fn Audit.check_state(self, simulation: Simulation) {
+  gone = simulation.office.bulletin.written_off
   for step in simulation.diagram.steps {
-    expect simulation.staff.desks.count((_, desk) => desk.folder(step.id) is not none) <= 1
+    var holders = 0
     for name, desk in simulation.staff.desks {
       folder = desk.folder(step.id) else continue
+      if gone.has(name) { continue }
+
+      holders += 1
+      expect holders == 1
       expect @filed.all(((to, from, revision)) => to != step.id or folder.has_input(from, revision))
 
       if folder.is_open(step, desk.bulletin.revision) and not simulation.down.has(name) {
@@ -92,6 +108,7 @@ fn Audit.check_office(self, simulation: Simulation, entries: [Entry]) {
   decided = @model.decided_by(now)
   bulletin = simulation.office.bulletin
   expect bulletin.revision.number == decided.revision and bulletin.desks == decided.desks
+  expect bulletin.written_off == decided.written_off
   expect bulletin.revision.values == @model.revisions[decided.revision - 1]
 
   due = @model.due(decided.revision, @model.final_step())
@@ -109,7 +126,7 @@ fn Audit.check_ending(self, simulation: Simulation) {
   final = @model.final_step()
   is_released = @firings.has((final, @model.due(latest, final)))
     and not @model.waiting.any(order => order is :amend(_))
-  if @model.down.is_empty() { expect is_released }
+  if @model.down == @model.latest().written_off { expect is_released }
 
   summary = Summary.new(simulation)
   text = summary.text()
@@ -126,16 +143,16 @@ fn Audit.check_ending(self, simulation: Simulation) {
 }
 
 fn audit(seed: Int) {
-  case = random_case(seed)
+  case = either_case(seed)
   diagram = diagram_file.parse(case.diagram)
   parsed = script.parse(case.script, diagram)
   report = Report.new(diagram, is_verbose: true)
   var simulation = Simulation.new(diagram, parsed)
-  var seen = Audit { model: Model.of(case) }
+  var seen = Audit { model: model_of(case) }
   while not simulation.is_over {
     entries = simulation.advance()
     for entry in entries {
-      seen.check_event(entry.node, entry.event)
+      seen.check_event(entry)
       expect report.line(entry) is not none
     }
 
@@ -146,7 +163,7 @@ fn audit(seed: Int) {
   seen.check_ending(simulation)
 }
 
-test "the rules hold through random amendments, crashes, losses and handovers" {
+test "the rules hold through random amendments, crashes, losses, handovers and write-offs" {
   set_time_limit(120s)
   audit(each(0..3000))
 }

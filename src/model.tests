@@ -5,21 +5,37 @@ import ./office { Order }
 import ./random_cases { Case, Paper, Test }
 
 // What the office has decided, as of tick `at`.
-pub data Decision { at: Int, revision: Int, desks: List<Text> }
+pub data Decision {
+  at: Int,
+  revision: Int,
+  desks: List<Text>,
+  written_off: Set<Text> = Set(),
+  // The bulletin of each step's latest rebuild, if it has had one.
+  rebuilt_in: Map<Int, Int> = Map(),
+}
+
+// These depend on the messages, so the model is told of them.
+pub data Rebuild { at: Int, lost: List<Int> }
 
 pub data Model {
   papers: List<Paper>,
-  revisions: List<Values>,           // Revision 1 comes first.
-  decisions: List<Decision>,         // There's one for each bulletin.
-  amended: List<List<Text>> = [[]],  // For each revision, the fields that its amendment named.
-  down: Set<Text> = Set(),           // The nodes that are down in the end.
-  waiting: List<Order> = [],         // The orders that the office never gets to.
+  revisions: List<Values>,            // Revision 1 comes first.
+  decisions: List<Decision>,          // There's one for each bulletin.
+  amended: List<List<Text>> = [[]],   // For each revision, the fields that its amendment named.
+  lost: Map<Int, List<Int>> = Map(),  // The steps that were lost, by the rebuild's revision.
+  down: Set<Text> = Set(),            // The nodes that are down in the end.
+  waiting: List<Order> = [],          // The orders that the office never gets to.
 }
 
-pub fn Model.of(case: Case) -> Model {
+pub fn Model.of(case: Case, rebuilds: [Rebuild] = []) -> Model {
   first = Decision { at: 0, revision: 1, desks: case.papers.map(paper => paper.desk) }
   var model = Model { papers: case.papers, revisions: [case.shipment], decisions: [first] }
+  var coming = rebuilds.reversed()
   for cue in case.cues {
+    while coming.last() is some(next) and next.at < cue.at and coming.pop() is some(rebuild) {
+      model.rebuild(rebuild)
+    }
+
     match cue.action {
       :order(order) => model.waiting.push(order)
       :crash(node) => model.down.add(node)
@@ -31,7 +47,18 @@ pub fn Model.of(case: Case) -> Model {
     for order in replace(edit model.waiting, []) { model.enter(cue.at, order) }
   }
 
+  for rebuild in reverse coming { model.rebuild(rebuild) }
   model
+}
+
+fn Model.rebuild(edit self, rebuild: Rebuild) {
+  @revisions.push(@revisions[@revisions.size - 1])
+  @amended.push([])
+  @lost[@revisions.size] = rebuild.lost
+
+  var decision = Decision { ..@latest(), at: rebuild.at, revision: @revisions.size }
+  for step in rebuild.lost { decision.rebuilt_in[step] = @decisions.size + 1 }
+  @decisions.push(decision)
 }
 
 fn Model.enter(edit self, at: Int, order: Order) {
@@ -50,8 +77,10 @@ fn Model.enter(edit self, at: Int, order: Order) {
     @amended.push(changes.keys())
   }
 
-  if is_amended or desks != @latest().desks {
-    @decisions.push(Decision { at, revision: @revisions.size, desks })
+  var decision = Decision { ..@latest(), at, revision: @revisions.size, desks }
+  if order is :write_off(desk, _) { decision.written_off.add(desk) }
+  if is_amended or desks != @latest().desks or order is :write_off(_, _) {
+    @decisions.push(decision)
   }
 }
 
@@ -92,8 +121,13 @@ pub fn Model.changed(self, revision: Int) -> List<Text> {
   )
 }
 
+pub fn Model.is_lost(self, revision: Int, step: Int) -> Bool {
+  @lost.get(revision) is some(steps) and steps.has(step)
+}
+
 pub fn Model.opens(self, revision: Int, step: Int) -> Bool {
   revision == 1
+    or @is_lost(revision, step)
     or @used(revision - 1, step).any(field => @changed(revision).has("f{field}"))
     or @branches(step).any(from => @opens(revision, from))
 }

@@ -80,6 +80,56 @@ pub fn with_endless_faults(case: Case, seed: Int) -> Case {
   case.with_cues(cues)
 }
 
+// Adds write-offs, often of a desk that's in the middle of a handover, and leaves out any line that
+// they make a mistake.
+pub fn with_write_offs(case: Case, seed: Int) -> Case {
+  var rng = random.new(seed), cues = case.cues, at = 0
+  for _ in 0..1 + rng.below(4) {
+    desk = random_desk(edit rng)
+    at += rng.below(horizon / 3)
+    for _ in 0..rng.below(4) {
+      to = if rng.chance(0.5) { copy desk } else { random_desk(edit rng) }
+      cues.push(Cue { at, action: :order(:reassign(rng.below(case.papers.size), to)) })
+      cues.push(Cue { at, action: :fault(random_fault(:delay(1 + rng.below(12)), edit rng)) })
+      at += rng.below(3)
+    }
+
+    cues.push(Cue { at, action: :crash(desk) })
+    at += rng.below(4)
+    cues.push(Cue { at, action: :order(:write_off(desk, random_desk(edit rng))) })
+  }
+
+  case.with_cues(without_mistakes(cues.sorted_by(cue => cue.at)))
+}
+
+// A random case, first as it is and then with write-offs.
+pub fn either_case(seed: Int) -> Case {
+  if each(false, true) { with_write_offs(random_case(seed), seed) } else { random_case(seed) }
+}
+
+fn without_mistakes(cues: [Cue]) -> List<Cue> {
+  var down = Set<Text>(), gone = Set<Text>(), kept = List<Cue>()
+  for cue in cues {
+    match cue.action {
+      :crash(node) => {
+        if down.has(node) { continue }
+        down.add(node)
+      }
+      :restart(node) => if gone.has(node) or not down.swap_remove(node) { continue }
+      :order(:reassign(_, to) | :leave(_, to)) => if gone.has(to) { continue }
+      :order(:write_off(desk, to)) => {
+        if not down.has(desk) or desk == to or gone.has_any(Set.of([desk, to])) { continue }
+        gone.add(desk)
+      }
+      :order(:amend(_)) | :fault(_) => {}
+    }
+
+    kept.push(cue)
+  }
+
+  kept
+}
+
 fn random_papers(edit rng: random.Rng) -> List<Paper> {
   count = 1 + rng.below(7)
   var papers = List<Paper>()
