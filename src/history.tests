@@ -3,7 +3,7 @@
 import ./diagram_file
 import ./event { Entry }
 import ./model { Decision, Model, Rebuild }
-import ./random_cases { Case }
+import ./random_cases { Case, desks }
 import ./script
 import ./simulation { Simulation }
 
@@ -11,9 +11,12 @@ import ./simulation { Simulation }
 pub data StepHistory {
   desk: Text,
   bound_for: Text? = none,
-  holders: List<Text>,           // Each desk that has held it, in turn.
+  is_opened: Bool = true,  // After a rebuild, this is false until `desk` hears.
+  move: Int = 0,
+  holders: Map<Int, Text>,       // The desk that each move brought it to, for its lost folders too.
   filed: Map<Int, Int> = Map(),  // The latest revision that each branch's notice has come for.
   fired_for: Int = 0,
+  told: Map<Int, Int> = Map(),  // Which folder of each later step has acknowledged that firing.
 }
 
 pub data History {
@@ -21,6 +24,9 @@ pub data History {
   steps: List<StepHistory>,
   bulletins: Map<Text, Int> = Map(),  // The latest that each desk has heard, after the first.
   down: Set<Text> = Set(),
+  decisions: Int = 1,             // How many the office has announced.
+  unanswered: Set<Text>? = none,  // This is set while there's a roll call.
+  roll_call: Int = 0,             // The latest write-off's bulletin.
 }
 
 pub fn simulation_of(case: Case) -> Simulation {
@@ -46,21 +52,47 @@ pub fn model_of(case: Case) -> Model {
 
 pub fn History.new(case: Case) -> History {
   History {
-    model: Model.of(case),
-    steps: case.papers.map(paper => StepHistory { desk: paper.desk, holders: [paper.desk] }),
+    model: model_of(case),
+    steps: case.papers.map(paper => StepHistory {
+      desk: paper.desk,
+      holders: Map.of_pairs([(0, paper.desk)]),
+    }),
   }
 }
 
 pub fn History.add(edit self, entry: Entry) {
   match entry.event {
+    :amended(_) => @decisions += 1
+    :reassigned(steps, _, _) => if not steps.is_empty() or @roll_call > @decisions {
+      @decisions += 1
+    }
+    :wrote_off(_) => {
+      @roll_call = @decisions + 1
+      @unanswered = desks().difference(@model.decisions[@roll_call - 1].written_off)
+    }
+    :acknowledged(:bulletin(number), by) => if number >= @roll_call
+        and edit @unanswered is some(left) {
+      _ = left.swap_remove(by)
+    }
+    :nothing_lost => @end_roll_call([])
+    :rebuilt(revision, _) => @end_roll_call(@model.lost[revision])
+    :opened(step) => {
+      expect @steps[step].desk == entry.node and not @steps[step].is_opened
+      @steps[step].is_opened = true
+    }
+    :acknowledged(:notice(link, _), _) => @steps[link.from].told[link.to] = link.folder
     :heard(bulletin, _, _) => @bulletins[entry.node] = bulletin
     :filed(link, notice) => @steps[link.to].filed[link.from] = notice.revision
-    :fired(firing) => @steps[firing.step].fired_for = firing.notice.revision
+    :fired(firing) => {
+      @steps[firing.step].fired_for = firing.notice.revision
+      @steps[firing.step].told = Map()
+    }
     :handed_over(step, _, to) => @steps[step].bound_for = to
     :took_over(step, _, _) => {
       @steps[step].desk = entry.node
       @steps[step].bound_for = none
-      @steps[step].holders.push(entry.node)
+      @steps[step].move += 1
+      @steps[step].holders[@steps[step].move] = entry.node
     }
     :crashed => @down.add(entry.node)
     :restarted => { expect @down.swap_remove(entry.node) }
@@ -68,19 +100,60 @@ pub fn History.add(edit self, entry: Entry) {
   }
 }
 
+// The office acts once every remaining desk has answered, and rebuilds exactly the lost folders.
+fn History.end_roll_call(edit self, rebuilt: [Int]) {
+  expect @unanswered.take() is some(left) and left.is_empty()
+  for step in 0..@steps.size { expect rebuilt.has(step) == (@lost_with(step) is not none) }
+  if rebuilt.is_empty() { return }
+
+  @decisions += 1
+  for step in rebuilt {
+    desk = @decided().desks[step]
+    @steps[step] = StepHistory {
+      desk,
+      is_opened: false,
+      move: @decisions,
+      holders: @steps[step].holders,
+    }
+
+    @steps[step].holders[@decisions] = desk
+  }
+}
+
+pub fn History.decided(self) -> Decision { @model.decisions[@decisions - 1] }
+
+// The written-off desk that the step's folder is at, or is on its way from or to.
+pub fn History.lost_with(self, step: Int) -> Text? {
+  ends = [@steps[step].desk, @steps[step].bound_for else @steps[step].desk]
+  ends.first_where(desk => @decided().written_off.has(desk))
+}
+
 pub fn History.bulletin_at(self, desk: Str) -> Int { @bulletins.get(desk) else 1 }
 
 pub fn History.known_to(self, desk: Str) -> Decision { @model.decisions[@bulletin_at(desk) - 1] }
 
 pub fn History.holds(self, desk: Str, step: Int) -> Bool {
-  @steps[step].desk == desk and @steps[step].bound_for is none
+  @steps[step].desk == desk and @steps[step].bound_for is none and @steps[step].is_opened
 }
 
 pub fn History.check_against(self, simulation: Simulation) {
   expect simulation.down == @down
+
+  // The office doesn't put off acting on a roll call, which leaves no folder lost.
+  match @unanswered {
+    some(left) => { expect not left.is_empty() }
+    none => for step in 0..@steps.size { expect @lost_with(step) is none }
+  }
+
   for name, desk in simulation.staff.desks {
     expect desk.bulletin.number == @bulletin_at(name)
     for id, step in @steps {
+      if not step.is_opened and step.desk == name { expect @bulletin_at(name) < step.move }
+
+      // A written-off desk still has its lost folders.
+      is_rebuilt = @decided().folder(id) > 0
+      if is_rebuilt and @decided().written_off.has(name) and not @holds(name, id) { continue }
+
       expect (desk.folder(id) is not none) == @holds(name, id)
       folder = desk.folder(id) else continue
       expect folder.fired_for() == step.fired_for

@@ -243,6 +243,8 @@ pub fn random_fault(harm: Harm, edit rng: random.Rng) -> Fault {
 
 pub fn random_node(edit rng: random.Rng) -> Text { nodes[rng.below(nodes.size)] }
 
+pub fn desks() -> Set<Text> { Set.of(nodes[1..]) }
+
 pub fn random_desk(edit rng: random.Rng) -> Text { "d{rng.below(desk_count)}" }
 
 fn script_text(shipment: Values, cues: [Cue]) -> Text {

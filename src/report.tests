@@ -1,7 +1,7 @@
 // Checks the timeline's words against what happened, over random runs.
 import ./history { History, simulation_of }
 import ./model { Decision, Model }
-import ./random_cases { random_case }
+import ./random_cases { either_case }
 
 // Writes groups as in " [a: x, y; b: z]", and leaves out those that are empty.
 fn bracketed(groups: [(Text, List<Text>)]) -> Text {
@@ -53,6 +53,19 @@ fn amendment_words(model: Model, revision: Int) -> Text {
   "AMENDS the shipment to r{revision}: {changes}{effect}"
 }
 
+fn rebuild_words(model: Model, revision: Int) -> Text {
+  var reopened = List<Text>()
+  for step in 0..model.papers.size {
+    if model.is_lost(revision, step) {
+      reopened.push("s{step} (lost)")
+    } else if model.branches(step).first_where(from => model.opens(revision, from)) is some(from) {
+      reopened.push("s{step} (after s{from})")
+    }
+  }
+
+  "REBUILDS the lost folders as r{revision}{bracketed([("reopens", reopened)])}"
+}
+
 // What the step's desk should say that it's waiting for, or none if it has every notice.
 fn wait_words(history: History, step: Int) -> Text? {
   model = history.model
@@ -92,13 +105,13 @@ fn folder_words(history: History, step: Int) -> Text {
 type Reader {
   history: History,
   acknowledged: Set<(Subject, Text)> = Set(),
-  decisions: Int = 1,             // How many the office has announced.
   waits: Map<Int, Text> = Map(),  // What each step was last said to be waiting for.
   // The revision that's under way, and when it will be done.
   writing: Map<Int, (Int, Int)> = Map(),
 }
 
-fn Reader.decided(self) -> Decision { @history.model.decisions[@decisions - 1] }
+// The decision that the office announces next.
+fn Reader.announced(self) -> Decision { @history.model.decisions[@history.decisions] }
 
 fn Reader.read_line(edit self, entry: Entry, line: Str) {
   [tick, node, ..] = line.words().list() else panic("a line has a tick and a node")
@@ -110,16 +123,31 @@ fn Reader.read_line(edit self, entry: Entry, line: Str) {
 fn Reader.check_words(edit self, entry: Entry, words: Str) {
   match entry.event {
     :amended(_) => {
-      @decisions += 1
-      expect words == amendment_words(@history.model, @decided().revision)
+      expect words == amendment_words(@history.model, @announced().revision)
+    }
+    :rebuilt(_, _) => {
+      expect words == rebuild_words(@history.model, @announced().revision)
+    }
+    :wrote_off(_) => {
+      gone = @announced().written_off.difference(@history.decided().written_off)
+      expect words == "WRITES OFF {gone.keys().join(", ")}"
+    }
+    :opened(step) => {
+      expect words == "opens a new folder for s{step}"
+      expect @history.steps[..step].all(earlier => earlier.is_opened or earlier.desk != entry.node)
+      expect @history.bulletin_at(entry.node) >= @history.steps[step].move
+    }
+    :ignored(envelope) => {
+      expect @history.known_to(entry.node).written_off.has(envelope.from)
+      expect words.starts_with("ignores the ")
+        and words.ends_with(", as {envelope.from} is written off")
     }
     :reassigned(steps, to, _) if not steps.is_empty() => {
-      before = @decided().desks
-      @decisions += 1
+      before = @history.decided().desks
       moved = List
         .filled_by(before.size, step => step)
-        .filter(step => @decided().desks[step] != before[step])
-      expect moved.all(step => @decided().desks[step] == to)
+        .filter(step => @announced().desks[step] != before[step])
+      expect moved.all(step => @announced().desks[step] == to)
       expect words.cut_text(", as ").0
         == "REASSIGNS {moved.map(step => "s{step}").join(", ")} to {to}"
     }
@@ -127,7 +155,7 @@ fn Reader.check_words(edit self, entry: Entry, words: Str) {
       final = @history.model.final_step()
       expect words
         == "that release of r{@history.steps[final].fired_for} is OUT OF DATE, as word of "
-          + "r{@history.model.due(@decided().revision, final)} hadn't reached this desk"
+          + "r{@history.model.due(@history.decided().revision, final)} hadn't reached this desk"
     }
     :heard(bulletin, _, reopened) => @check_news(entry.node, bulletin, reopened, words)
     :waiting(wait) => {
@@ -203,7 +231,7 @@ fn Reader.check_acknowledgment(edit self, node: Str, subject: Subject, by: Str, 
     :notice(link, revision) => {
       expect words == "{by} has acknowledged the notice of s{link.from} r{revision} for s{link.to}"
       expect @history.holds(node, link.from) and @history.steps[link.from].fired_for == revision
-      expect @history.steps[link.to].holders.has(by)
+      expect @history.steps[link.to].holders.values().has(by)
     }
     :bulletin(number) => {
       expect words == "{by} has acknowledged bulletin {number}"
@@ -211,7 +239,8 @@ fn Reader.check_acknowledgment(edit self, node: Str, subject: Subject, by: Str, 
     }
     :handover(step, move) => {
       expect words == "{by} has acknowledged the handover of s{step}"
-      expect @history.steps[step].holders[move - 1..move + 1] == [node, by]
+      expect @history.steps[step].holders[move - 1] == node
+        and @history.steps[step].holders[move] == by
     }
   }
 }
@@ -230,7 +259,7 @@ fn Reader.forget(edit self, step: Int) {
 // After each tick, the latest line about each open step at a running desk is still true.
 fn Reader.check_up_to_date(self) {
   for id, step in @history.steps {
-    if step.bound_for is not none or @history.down.has(step.desk) { continue }
+    if not @history.holds(step.desk, id) or @history.down.has(step.desk) { continue }
     expect @history.known_to(step.desk).desks[id] == step.desk
 
     due = @due_at(step.desk, id)
@@ -242,7 +271,7 @@ fn Reader.check_up_to_date(self) {
 
 test "the timeline gives the true reason for each firing, wait and reopening" {
   set_time_limit(120s)
-  case = random_case(each(0..2000))
+  case = either_case(each(0..2000))
   var simulation = simulation_of(case), reader = Reader { history: History.new(case) }
   verbose = Report.new(simulation.diagram, is_verbose: true)
   plain = Report.new(simulation.diagram, is_verbose: false)
@@ -260,5 +289,5 @@ test "the timeline gives the true reason for each firing, wait and reopening" {
     reader.check_up_to_date()
   }
 
-  expect reader.decisions == reader.history.model.decisions.size
+  expect reader.history.decisions == reader.history.model.decisions.size
 }
