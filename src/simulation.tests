@@ -1,5 +1,5 @@
-import ./history { simulation_of }
-import ./random_cases { horizon, random_case, with_endless_faults }
+import ./history { History, simulation_of }
+import ./random_cases { either_case, horizon, random_case, with_endless_faults, with_write_offs }
 import ./samples { booking, export_diagram }
 
 fn run(cargo: Str, cues: Str = "") -> List<Entry> {
@@ -264,7 +264,7 @@ test "a branch that's being handed over at the rebuild sends its notice again fr
 test "a run ends soon after the last thing that a node does, even if its faults never run out" {
   set_time_limit(120s)
   seed = each(0..500)
-  case = with_endless_faults(random_case(seed), seed)
+  case = with_endless_faults(either_case(seed), seed)
   var simulation = simulation_of(case), last_deed = case.cues.last()?.at else 0
   while not simulation.is_over {
     expect simulation.now < 100 * horizon
@@ -282,7 +282,7 @@ test "a run ends soon after the last thing that a node does, even if its faults 
 test "skipping quiet time changes nothing, and a run that's over stays over" {
   set_time_limit(120s)
   seed = each(0..500)
-  case = random_case(seed)
+  case = either_case(seed)
   var fast = simulation_of(if each(false, true) { with_endless_faults(case, seed) } else { case })
   var slow = copy fast, skipping = List<Entry>(), ticking = List<Entry>()
   while not fast.is_over { skipping.append(fast.advance()) }
@@ -294,6 +294,7 @@ test "skipping quiet time changes nothing, and a run that's over stays over" {
     for entry in slow.tick() {
       envelope = match entry.event {
         :lost(repeat) | :delayed(repeat, _) | :arrived_late(repeat) => repeat
+        :ignored(repeat) if repeat.message is :notice(_, _) => repeat
         else => panic("a node did something after the end")
       }
 
@@ -307,12 +308,90 @@ test "skipping quiet time changes nothing, and a run that's over stays over" {
 
 test "if every node is running in the end, all messages are acknowledged and the repeats stop" {
   set_time_limit(120s)
-  var simulation = simulation_of(random_case(each(0..1000)))
+  var simulation = simulation_of(either_case(each(0..1000)))
   while not simulation.is_over { _ = simulation.advance() }
-  if not simulation.down.is_empty() { return }
+  if simulation.down != simulation.office.bulletin.written_off { return }  // Those don't count.
 
   for _ in 0..resend_ticks {
     var out = Output { now: simulation.now }
     expect simulation.network.deliver(edit out).is_empty() and simulation.tick().is_empty()
   }
+}
+
+// All that was sent in the tick that had these entries.
+fn Simulation.just_sent(self, entries: [Entry]) -> List<Envelope> {
+  var network = copy @network, out = Output { now: -1 }  // Nothing late arrives at that tick.
+  network.deliver(edit out) + entries.filter_map(entry => match entry.event {
+    :lost(envelope) | :delayed(envelope, _) => envelope
+    else => none
+  })
+}
+
+test "a node that has heard of a write-off sends that desk nothing, and a desk takes nothing" {
+  set_time_limit(120s)
+  seed = each(0..2000)
+  case = with_write_offs(random_case(seed), seed)
+  var simulation = simulation_of(case), history = History.new(case)
+  while not simulation.is_over {
+    before = copy history
+    entries = simulation.advance()
+    for entry in entries {
+      if entry.event is :took_over(_, _, from) | :acknowledged(_, from) and entry.node != "office" {
+        expect not history.known_to(entry.node).written_off.has(from)
+      }
+
+      history.add(entry)
+    }
+
+    for sent in simulation.just_sent(entries) {
+      // An acknowledgment may go out earlier in the tick than the news comes in.
+      known = if sent.from == "office" {
+        history.decided()
+      } else if sent.message is :ack(_, _) {
+        before.known_to(sent.from)
+      } else {
+        history.known_to(sent.from)
+      }
+
+      expect not known.written_off.has(sent.to)
+    }
+  }
+}
+
+test "a branch that stands sends its notice again in the tick that its desk hears of a rebuild" {
+  set_time_limit(120s)
+  seed = each(0..2000)
+  case = with_write_offs(random_case(seed), seed)
+  var simulation = simulation_of(case), history = History.new(case)
+  while not simulation.is_over {
+    before = copy history
+    entries = simulation.advance()
+    for entry in entries { history.add(entry) }
+
+    for to in 0..case.papers.size {
+      for from in history.model.branches(to) {
+        desk = history.steps[from].desk
+        known = history.known_to(desk)
+        is_news = known.folder(to) > before.known_to(desk).folder(to)
+        is_standing = history.steps[from].fired_for == history.model.due(known.revision, from)
+        if not (is_news and is_standing and history.holds(desk, from)) { continue }
+
+        // A folder that has just been handed over may have done so at its last desk.
+        if before.steps[from].told.get(to) == known.folder(to) { continue }
+
+        expect simulation.just_sent(entries)
+          .any(sent => sent.message is :notice(link, _) and link.from == from and link.to == to)
+      }
+    }
+  }
+}
+
+test "the export is released, whichever desk is written off, and whenever" {
+  desk = each("sales", "hazmat", "customs", "carrier", "final")
+  at = each(0..=12)
+  cues = "at {at} crash {desk}\nat {at} write off {desk} for night"
+  entries = run(each("general", "chilled", "hazardous"), cues)
+  expect entries.last_where(entry => entry.event is :fired(_))?.event is some(:fired(firing))
+    and firing.step == 7
+    and firing.notice.revision == 2
 }

@@ -3,7 +3,9 @@ import ./history { History, simulation_of }
 import ./model { Model }
 import ./network { Fault }
 import ./office { Order }
-import ./random_cases { Case, horizon, no_line, random_case, random_desk }
+import ./random_cases {
+  Case, either_case, horizon, no_line, random_case, random_desk, with_write_offs,
+}
 import ./report { Report }
 import ./samples { booking, export_diagram }
 import ./script { Cue }
@@ -131,6 +133,12 @@ fn down_words(nodes: [Text]) -> Text {
 
 // What keeps the step's folder from a running desk that has heard everything, if anything does.
 fn obstacle_words(history: History, id: Int) -> Text? {
+  if history.lost_with(id) is some(desk) {
+    left = history.unanswered else panic("there's a roll call")
+    awaited = if history.down.has("office") { "office" } else { left.keys().sorted().join(" and ") }
+    return "{desk} is written off, and the rebuild waits for {awaited}"
+  }
+
   step = history.steps[id]
   if step.bound_for is some(to) {
     down = [step.desk, to].filter(desk => history.down.has(desk))
@@ -168,7 +176,8 @@ fn wait_reasons(history: History, id: Int) -> List<Text> {
 
     sender = history.steps[from].desk
     is_sent_astray = history.known_to(sender).desks[id] != history.model.latest().desks[id]
-    is_unsent = history.down.has(sender) or not history.holds(sender, from)
+    is_thought_told = history.steps[from].told.get(id) == history.known_to(sender).folder(id)
+    is_unsent = history.down.has(sender) or not history.holds(sender, from) or is_thought_told
     obstacle = obstacle_words(history, if is_sent_astray or is_unsent { from } else { id })
       else panic("something stops it")
     "the notice of s{from} can't get here, as {obstacle}"
@@ -180,7 +189,8 @@ fn expected_row(history: History, id: Int) -> Text {
   heading = "s{id} r{due} {history.steps[id].desk}"
   assigned = history.model.latest().desks[id]
   if not is_done(history, id) {
-    note = if history.holds(assigned, id) { "" } else { " (it's assigned to {assigned})" }
+    is_there = history.steps[id].desk == assigned and history.steps[id].bound_for is none
+    note = if is_there { "" } else { " (it's assigned to {assigned})" }
     return "{heading} waits, since {wait_reasons(history, id).join("; ")}{note}"
   }
 
@@ -214,7 +224,7 @@ fn expected_verdict(history: History, down: [Text]) -> Text {
 
 test "the closing table and the verdict say what happened, over random runs" {
   set_time_limit(120s)
-  case = random_case(each(0..3000))
+  case = either_case(each(0..3000))
   var simulation = simulation_of(case), history = History.new(case)
   while not simulation.is_over {
     for entry in simulation.advance() { history.add(entry) }
@@ -244,7 +254,7 @@ fn called_released(verdict: Str) -> List<Text> {
 
 test "a verdict calls a revision released only if that's the timeline's last release" {
   set_time_limit(120s)
-  var simulation = simulation_of(random_case(each(0..3000))), releases = List<Text>()
+  var simulation = simulation_of(either_case(each(0..3000))), releases = List<Text>()
   timeline = Report.new(simulation.diagram, is_verbose: false)
   while not simulation.is_over {
     for entry in simulation.advance() {
@@ -285,12 +295,19 @@ fn with_desks_left_behind(case: Case, seed: Int) -> Case {
 fn history_with_only(obstacle: Str, case: Case, end: Int) -> History {
   words = obstacle.words().list()
   behind = if obstacle.contains("hasn't had bulletin") { copy words[0] } else { none }
+  model = Model.of(case)
+
+  // An order that's still waiting for the office would change the plan, so those are left out.
   var cues = case.cues
+  for _ in model.waiting {
+    _ = cues.remove(cues.find_last_where(cue => cue.action is :order(_)) else panic("it waits"))
+  }
+
   if behind is some(desk) {
     cues += [bulletins_lost(end, 1000, desk), Cue { at: end, action: :restart("office") }]
   } else {
     blamed = (obstacle.cut_text(" while ").1 else obstacle).words().list()
-    for node in Model.of(case).down {
+    for node in model.down.difference(model.latest().written_off) {
       if not blamed.has(node) { cues.push(Cue { at: end, action: :restart(node) }) }
     }
   }
@@ -312,7 +329,8 @@ fn history_with_only(obstacle: Str, case: Case, end: Int) -> History {
 test "whatever the closing table blames for a wait is enough to cause it" {
   set_time_limit(120s)
   seed = each(0..2000)
-  case = with_desks_left_behind(random_case(seed), seed)
+  behind = with_desks_left_behind(random_case(seed), seed)
+  case = each(behind, with_write_offs(behind, seed), with_write_offs(random_case(seed), seed))
   var simulation = simulation_of(case), history = History.new(case), end = 0
   while not simulation.is_over {
     for entry in simulation.advance() {
