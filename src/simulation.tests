@@ -308,9 +308,9 @@ test "skipping quiet time changes nothing, and a run that's over stays over" {
 
 test "if every node is running in the end, all messages are acknowledged and the repeats stop" {
   set_time_limit(120s)
-  var simulation = simulation_of(either_case(each(0..1000)))
+  var simulation = simulation_of(random_case(each(0..1000)))
   while not simulation.is_over { _ = simulation.advance() }
-  if simulation.down != simulation.office.bulletin.written_off { return }  // Those don't count.
+  if not simulation.down.is_empty() { return }
 
   for _ in 0..resend_ticks {
     var out = Output { now: simulation.now }
@@ -325,6 +325,19 @@ fn Simulation.just_sent(self, entries: [Entry]) -> List<Envelope> {
     :lost(envelope) | :delayed(envelope, _) => envelope
     else => none
   })
+}
+
+test "if every node is running or written off in the end, the repeats stop" {
+  set_time_limit(120s)
+  seed = each(0..2000)
+  var simulation = simulation_of(with_write_offs(random_case(seed), seed))
+  while not simulation.is_over { _ = simulation.advance() }
+  if simulation.down != simulation.office.bulletin.written_off { return }
+
+  for _ in 0..resend_ticks {
+    entries = simulation.tick()
+    expect simulation.just_sent(entries).is_empty()
+  }
 }
 
 test "a node that has heard of a write-off sends that desk nothing, and a desk takes nothing" {
