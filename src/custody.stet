@@ -134,6 +134,7 @@ pub proof fn receiving_keeps_custody(
     after.slot(envelope.to, step),
     step,
     envelope.message,
+    none,
   )
   require after.keepers == before.keepers_after(envelope)
   claim after.is_sound(step)
@@ -156,14 +157,14 @@ pub proof fn receiving_keeps_custody(
 pub proof fn working_keeps_custody(
   before: Custody,
   after: Custody,
-  desk: Text,
+  desk: Desk,
   log: [Entry],
   entries: [Entry],
   step: StepId,
 ) {
   require before.is_sound(step), before.is_backed(step, log)
-  require after.differs_at(before, desk, step), after.keepers == before.keepers
-  require is_worked(before.slot(desk, step), after.slot(desk, step), step, desk, entries)
+  require after.differs_at(before, desk.name, step), after.keepers == before.keepers
+  require is_worked(before.slot(desk.name, step), after.slot(desk.name, step), step, desk, entries)
   claim after.is_sound(step)
   claim after.is_backed(step, log + entries)
   claim after.follows(before, step)

@@ -1,5 +1,5 @@
 // The rules that each desk follows. A desk knows the diagram, and what it has been sent.
-import ./desk_rules { is_fair_work, is_new, is_owed, is_received, slot_of }
+import ./desk_rules { is_fair_work, is_new, is_opened, is_owed, is_received, opening_in, slot_of }
 import ./diagram { Diagram, Step, StepId }
 import ./event { Firing, Output, Wait }
 import ./folder { Folder, Notice }
@@ -26,7 +26,7 @@ pub type Desk {
   claim every method { @name == old @name }
 
 pub fn Desk.new(name: Str, diagram: Diagram, bulletin: Frozen<Bulletin>) -> Desk {
-  claim is_new(result, name, diagram.steps)
+  claim is_new(result, name, diagram.steps) and identical(result.bulletin, bulletin)
 
   own = diagram.steps.filter(step => step.desk == name)
   Desk { name, bulletin, slots: Map.of(own, step => (step.id, Slot.first())) }
@@ -63,9 +63,10 @@ pub fn Desk.receive(edit self, envelope: Envelope, edit out: Output) {
     else => identical(out.sent, old out.sent + [envelope.ack(@answer(envelope.message))])
   }
 
-  // It files what it acknowledges, and touches nothing else.
+  // It files what it acknowledges, opens each new folder that's its to open, and touches no more.
   claim is_ignored or every step: StepId {
-    is_received(slot_of(old @slots, step), slot_of(@slots, step), step, envelope.message)
+    opening = opening_in(envelope.message, old self, step)
+    is_received(slot_of(old @slots, step), slot_of(@slots, step), step, envelope.message, opening)
   }
 
   // It takes a bulletin exactly if that's later than its own.
@@ -106,6 +107,15 @@ pub fn Desk.receive(edit self, envelope: Envelope, edit out: Output) {
 
 // Any bulletin from a write-off on may be a roll call's.
 fn Desk.answer(self, message: Message) -> Answer {
+  claim every step: StepId {
+    is_asked = message is :bulletin(bulletin) and not bulletin.written_off.is_empty()
+    if is_asked and @slots.get(step) is some(slot) {
+      result.get(step) == Move { number: slot.last_move, to: slot.sent_to else @name }
+    } else {
+      not result.has(step)
+    }
+  }
+
   var moves: Answer = Map()
   if message is :bulletin(bulletin) and not bulletin.written_off.is_empty() {
     for step, slot in @slots {
@@ -121,8 +131,24 @@ fn Desk.hear(edit self, bulletin: Frozen<Bulletin>, edit out: Output) {
   reopened = @held_steps().filter(id => bulletin.revision.due[id] > @bulletin.revision.due[id])
   out.record(@name, :heard(bulletin.number, bulletin.revision.number, reopened))
   @bulletin = bulletin
+  @open_new_folders(edit out)
+}
 
-  for step, first in bulletin.new_folders {
+fn Desk.open_new_folders(edit self, edit out: Output) {
+  claim identical(@bulletin, old @bulletin)
+  claim every step: StepId { is_opened(old self, self, step) }
+  claim out.extends(old out) and identical(out.sent, old out.sent)
+  claim every entry in out.entries_since(old out) { entry.event is :opened(_) }
+
+  for step, first in @bulletin.new_folders {
+    invariant every id: StepId {
+      if _rest.has(id) {
+        identical(slot_of(@slots, id), slot_of(old @slots, id))
+      } else {
+        is_opened(old self, self, id)
+      }
+    }
+
     if first.to == @name and @slots.get_or_insert(step, Slot.empty()).open(first) {
       out.record(@name, :opened(step))
     }
@@ -152,7 +178,7 @@ fn Desk.settle(edit self, subject: Subject) -> Bool {
 pub fn Desk.tick(edit self, diagram: Diagram, edit out: Output) {
   claim out.extends(old out)
   claim is_fair_work(old self, self, diagram.steps, out.entries_since(old out))
-  claim every envelope in out.sent_since(old out) { is_owed(envelope, @slots) }
+  claim every envelope in out.sent_since(old out) { is_owed(envelope, self) }
 
   for id in @held_steps() {
     invariant out.extends(old out) and identical(out.sent, old out.sent)
@@ -191,7 +217,7 @@ fn Desk.hand_over(edit self, step: StepId, edit out: Output) {
 
 // The messages that haven't been acknowledged.
 fn Desk.owed(self, diagram: Diagram) -> List<Envelope> {
-  claim every envelope in result { is_owed(envelope, @slots) }
+  claim every envelope in result { is_owed(envelope, self) }
 
   var owed = List<Envelope>()
   for id, slot in @slots {

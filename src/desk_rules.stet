@@ -3,7 +3,7 @@ import ./desk { Desk }
 import ./diagram { Step, StepId }
 import ./event { Entry, Firing }
 import ./folder { Folder, Notice }
-import ./message { Envelope, Message }
+import ./message { Bulletin, Envelope, Message }
 import ./revision { Revision }
 import ./slot { Slot }
 
@@ -19,8 +19,39 @@ pub spec fn is_new(desk: Desk, name: Text, steps: [Step]) -> Bool {
   }
 }
 
+// The first move of the step's new folder, if this bulletin has one that the desk has yet to open.
+pub spec fn opening_by(bulletin: Bulletin, desk: Desk, step: StepId) -> Int? {
+  first = try bulletin.new_folders.get(step)
+  is_new = first.to == desk.name and first.number > slot_of(desk.slots, step).last_move
+  if is_new { first.number } else { none }
+}
+
+// The same, of a message that brings a later bulletin than the desk's own.
+pub spec fn opening_in(message: Message, desk: Desk, step: StepId) -> Int? {
+  match message {
+    :bulletin(bulletin) | :handover(_, _, bulletin) if bulletin.number > desk.bulletin.number =>
+      opening_by(bulletin, desk, step)
+    else => none
+  }
+}
+
+// The desk has opened the step's new folder if it had one to open, and has otherwise left it alone.
+pub spec fn is_opened(before: Desk, after: Desk, step: StepId) -> Bool {
+  if opening_by(before.bulletin, before, step) is some(move) {
+    is_taken(slot_of(after.slots, step), Folder.new(), move)
+  } else {
+    identical(slot_of(after.slots, step), slot_of(before.slots, step))
+  }
+}
+
 // All that a message may do to a step's slot.
-pub spec fn is_received(before: Slot, after: Slot, step: StepId, message: Message) -> Bool {
+pub spec fn is_received(
+  before: Slot,
+  after: Slot,
+  step: StepId,
+  message: Message,
+  opening: Int?,
+) -> Bool {
   match message {
     :notice(link, notice) if link.to == step and before.held() is not none =>
       is_filed(before, after, link.from, notice)
@@ -28,13 +59,17 @@ pub spec fn is_received(before: Slot, after: Slot, step: StepId, message: Messag
       keeps_notices(before, after)
 
     // A handover is taken only if it's later than any move that the desk has had a part in.
-    :handover(id, handover, _) if id == step and handover.move > before.last_move =>
-      is_at_rest(after, handover.folder, handover.move)
+    :handover(id, handover, _) if id == step and handover.move > (opening else before.last_move) =>
+      is_taken(after, handover.folder, handover.move)
 
     // A desk keeps a folder that it has sent until that very move is acknowledged.
     :ack(:handover(id, move), _) if id == step and before.outgoing?.move == move =>
-      is_at_rest(after, before.held(), before.last_move)
-    else => identical(after, before)
+      is_at_rest(after, before.held(), before.last_move) and after.sent_to == before.sent_to
+    else => if opening is some(move) {
+      is_taken(after, Folder.new(), move)
+    } else {
+      identical(after, before)
+    }
   }
 }
 
@@ -60,9 +95,14 @@ pub spec fn is_at_rest(slot: Slot, folder: Folder?, last_move: Int) -> Bool {
   identical(slot.held(), folder) and slot.last_move == last_move and slot.outgoing is none
 }
 
+pub spec fn is_taken(slot: Slot, folder: Folder, move: Int) -> Bool {
+  is_at_rest(slot, folder, move) and slot.sent_to is none
+}
+
 pub spec fn is_still_held(before: Slot, after: Slot) -> Bool {
   after.held() is not none
     and after.last_move == before.last_move
+    and after.sent_to == before.sent_to
     and identical(after.outgoing, before.outgoing)
 }
 
@@ -79,12 +119,12 @@ pub spec fn has_firing(entries: [Entry], step: StepId, notice: Notice) -> Bool {
 }
 
 // All that a desk's work may do to a step's slot: fire the step and record that, or send its folder
-// to another desk as the next move. Either way, the folder keeps its inputs.
+// to the desk that it's assigned to as the next move. Either way, the folder keeps its inputs.
 pub spec fn is_worked(
   before: Slot,
   after: Slot,
   step: StepId,
-  desk: Text,
+  desk: Desk,
   entries: [Entry],
 ) -> Bool {
   folder = before.held() else return identical(after, before)
@@ -96,7 +136,9 @@ pub spec fn is_worked(
         and has_firing(entries, step, notice))
     and (is_still_held(before, after)
       or after.outgoing is some(handover)
-        and handover.to != desk
+        and handover.to != desk.name
+        and desk.bulletin.desks.get(step) == handover.to
+        and after.sent_to == handover.to
         and handover.move == before.last_move + 1
         and after.last_move == handover.move
         and after.held() is none)
@@ -132,7 +174,7 @@ pub spec fn is_fair_work(before: Desk, after: Desk, steps: [Step], entries: [Ent
   after.name == before.name
     and identical(after.bulletin, before.bulletin)
     and every step: StepId {
-      is_worked(slot_of(before.slots, step), slot_of(after.slots, step), step, before.name, entries)
+      is_worked(slot_of(before.slots, step), slot_of(after.slots, step), step, before, entries)
     }
     and every at, entry in entries {
       (if entry.event is :fired(firing) {
@@ -142,12 +184,15 @@ pub spec fn is_fair_work(before: Desk, after: Desk, steps: [Step], entries: [Ent
 }
 
 // A desk's work sends only the notices that its folders have issued, and the folders that it has
-// given up.
-pub spec fn is_owed(envelope: Envelope, slots: Slots) -> Bool {
-  match envelope.message {
-    :notice(link, notice) => slot_of(slots, link.from).held()?.issued == notice
-    :handover(step, handover, _) => envelope.to == handover.to
-      and slot_of(slots, step).outgoing is some(kept)
+// given up for a desk that it doesn't know to be written off.
+pub spec fn is_owed(envelope: Envelope, desk: Desk) -> Bool {
+  envelope.from == desk.name and match envelope.message {
+    :notice(link, notice) => slot_of(desk.slots, link.from).held()?.issued == notice
+      and link.folder == desk.bulletin.folder_number(link.to)
+    :handover(step, handover, bulletin) => envelope.to == handover.to
+      and not desk.bulletin.written_off.has(handover.to)
+      and identical(bulletin, desk.bulletin)
+      and slot_of(desk.slots, step).outgoing is some(kept)
       and identical(kept, handover)
     :bulletin(_) | :ack(_, _) => false
   }

@@ -33,6 +33,24 @@ pub fn Bulletin.first_move(self, step: Step) -> Move {
 // The number of that move, which is 0 unless the step has been rebuilt.
 pub fn Bulletin.folder_number(self, step: StepId) -> Int { @new_folders.get(step)?.number else 0 }
 
+// For claims: the revision that a step is due for.
+pub spec fn Bulletin.due(self, step: StepId) -> Int { @revision.due.get(step) else 0 }
+
+// This bulletin takes back nothing that the earlier one said.
+pub spec fn Bulletin.follows(self, earlier: Bulletin) -> Bool {
+  every desk: Text {
+    if earlier.written_off.has(desk) { @written_off.has(desk) }
+  } and every step: StepId { earlier.due(step) <= @due(step) }
+}
+
+pub spec fn Bulletin.is_for(self, step_count: Int) -> Bool {
+  @desks.size == step_count and @revision.due.size == step_count
+}
+
+pub spec fn Bulletin.is_next(self, last: Bulletin) -> Bool {
+  @number == last.number + 1 and @follows(last) and @is_for(last.desks.size)
+}
+
 // A desk's answer to a roll call: the latest move that it had a part in, of each folder that it has
 // ever held.
 pub type Answer = Map<StepId, Move>

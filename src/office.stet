@@ -1,8 +1,9 @@
 // The rules that the office follows. It enters amendments, reassignments and write-offs in one
 // order, and tells every remaining desk of them.
-import ./diagram { Diagram, StepId, Values, office_name }
+import ./diagram { Diagram, Step, StepId, Values, office_name }
 import ./event { Output, firings_in }
 import ./message { Bulletin, Envelope }
+import ./paper_rules { is_redone }
 import ./resender { Resender }
 import ./roll_call { RollCall }
 import ./slot { Move }
@@ -61,6 +62,19 @@ pub fn Office.enter(edit self, diagram: Diagram, order: Order, edit out: Output)
   claim every desk: Text {
     @bulletin.written_off.has(desk)
       == ((old @bulletin).written_off.has(desk) or order is :write_off(named, _) and named == desk)
+  }
+
+  // A write-off starts the roll call afresh. No order takes anything back, or rebuilds a folder.
+  claim if order is :write_off(_, _) {
+    @roll_call is some(fresh) and fresh.bulletin == @bulletin.number and fresh.answers.is_empty()
+  } else {
+    identical(@roll_call, old @roll_call)
+      and identical(@bulletin.written_off, old @bulletin.written_off)
+  }
+
+  claim identical(@bulletin.new_folders, old @bulletin.new_folders)
+  claim if (old @bulletin).is_for(diagram.steps.size) {
+    identical(@bulletin, old @bulletin) or @bulletin.is_next(old @bulletin)
   }
 
   claim identical(firings_in(out.entries), firings_in(old out.entries))
@@ -140,7 +154,21 @@ pub fn Office.receive(edit self, envelope: Envelope, edit out: Output) {
 }
 
 pub fn Office.tick(edit self, diagram: Diagram, edit out: Output) {
-  claim out.extends(old out)
+  // It rebuilds only once every remaining desk has answered, and just what that finds lost.
+  claim if (old @bulletin).is_for(diagram.steps.size) and not identical(@bulletin, old @bulletin) {
+    old @roll_call is some(roll_call)
+      and roll_call.is_complete(diagram, old @bulletin)
+      and is_rebuild(
+        @bulletin,
+        old @bulletin,
+        roll_call.lost(diagram, old @bulletin),
+        diagram.steps,
+      )
+  }
+
+  claim @roll_call is none
+    or identical(@roll_call, old @roll_call) and identical(@bulletin, old @bulletin)
+  claim out.extends(old out) and identical(firings_in(out.entries), firings_in(old out.entries))
   claim every envelope in out.sent_since(old out) {
     envelope.message is :bulletin(bulletin) and identical(bulletin, @bulletin)
   }
@@ -161,6 +189,21 @@ pub fn Office.tick(edit self, diagram: Diagram, edit out: Output) {
 
 // Acts on the roll call, if the last answer is in.
 fn Office.end_roll_call(edit self, diagram: Diagram, edit out: Output) {
+  claim if (old @bulletin).is_for(diagram.steps.size) and not identical(@bulletin, old @bulletin) {
+    old @roll_call is some(roll_call)
+      and roll_call.is_complete(diagram, old @bulletin)
+      and is_rebuild(
+        @bulletin,
+        old @bulletin,
+        roll_call.lost(diagram, old @bulletin),
+        diagram.steps,
+      )
+  }
+
+  claim @roll_call is none or identical(self, old self)
+  claim out.extends(old out) and identical(out.sent, old out.sent)
+  claim identical(firings_in(out.entries), firings_in(old out.entries))
+
   roll_call = @roll_call else return
   if not roll_call.unanswered(diagram, @bulletin).is_empty() { return }
 
@@ -175,6 +218,17 @@ fn Office.end_roll_call(edit self, diagram: Diagram, edit out: Output) {
 
 // The next bulletin's new folders. Each lost step's begins at the desk that it's assigned to.
 fn Office.new_folders_with(self, lost: Set<StepId>) -> Map<StepId, Move> {
+  claim every step: StepId {
+    result.get(step)
+      == if step >= @bulletin.desks.size {
+        none
+      } else if lost.has(step) {
+        Move { number: @bulletin.number + 1, to: @bulletin.desks[step] }
+      } else {
+        @bulletin.new_folders.get(step)
+      }
+  }
+
   var new_folders = Map<StepId, Move>()
   for step, desk in @bulletin.desks {
     if lost.has(step) {
@@ -185,4 +239,24 @@ fn Office.new_folders_with(self, lost: Set<StepId>) -> Map<StepId, Move> {
   }
 
   new_folders
+}
+
+// For claims: `next` has a new folder for each lost step, at the desk that it's assigned to. Those
+// steps are due again, as are those that depend on them, and nothing else changes.
+pub spec fn is_rebuild(next: Bulletin, last: Bulletin, lost: Set<StepId>, steps: [Step]) -> Bool {
+  next.is_next(last)
+    and identical(next.written_off, last.written_off)
+    and identical(next.desks, last.desks)
+    and identical(next.revision.values, last.revision.values)
+    and every id: StepId {
+      next.due(id)
+        == if is_redone(steps, lost, id) { last.revision.number + 1 } else { last.due(id) }
+    }
+    and every id: StepId {
+      next.new_folders.get(id) == match last.desks.get(id) {
+        none => none
+        some(to) if lost.has(id) => Move { number: next.number, to }
+        some(_) => last.new_folders.get(id)
+      }
+    }
 }

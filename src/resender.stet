@@ -15,7 +15,9 @@ pub fn Resender.send(edit self, take owed: List<Envelope>, edit out: Output) {
   claim out.extends(old out) and identical(out.entries, old out.entries)
   claim every sent in out.sent_since(old out) {
     any envelope in old owed {
-      sent.to == envelope.to and identical(sent.message, envelope.message)
+      sent.from == envelope.from
+        and sent.to == envelope.to
+        and identical(sent.message, envelope.message)
     }
   }
 

@@ -123,7 +123,14 @@ pub fn Staff.tick(edit self, name: Text, diagram: Diagram, edit out: Output) {
   prove every step: StepId {
     after.is_sound(step) and after.is_backed(step, @log) and after.follows(before, step)
   } by {
-    working_keeps_custody(before, after, name, old @log, out.entries_since(old out), step)
+    working_keeps_custody(
+      before,
+      after,
+      before.desks[name],
+      old @log,
+      out.entries_since(old out),
+      step,
+    )
   }
 
   prove every sent in old @sent { after.is_true(sent, @log) } by {
