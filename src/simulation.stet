@@ -29,6 +29,12 @@ pub type Simulation {
   claim @staff.keepers.size == @diagram.steps.size
   claim every envelope in @network.carried() { @staff.is_genuine(envelope) }
 
+  // They're about the office's real bulletins, and a desk that's written off does nothing more.
+  claim identical(@staff.news.latest, @office.bulletin)
+  claim every desk: Text {
+    if @office.bulletin.written_off.has(desk) { @down.has(desk) }
+  }
+
 pub fn Simulation.new(take diagram: Diagram, script: Script) -> Simulation {
   bulletin = Frozen.of(Bulletin.first(diagram, script.shipment))
   staff = Staff.new(diagram, bulletin)
@@ -75,7 +81,7 @@ fn Simulation.tick(edit self) -> List<Entry> {
     @deliver(envelope, edit out)
   }
 
-  if not @down.has(office_name) { @office.tick(@diagram, edit out) }
+  if not @down.has(office_name) { @run_office(edit out) }
   for name in @diagram.desks {
     invariant every each in @network.carried() { @staff.is_genuine(each) }
     invariant every each in out.sent { @staff.is_genuine(each) }
@@ -106,7 +112,7 @@ fn Simulation.play(edit self, action: Action, edit out: Output) {
       @held_orders.push(order)
       out.record(office_name, :order_held)
     }
-    :order(order) => @office.enter(@diagram, order, edit out)
+    :order(order) => @enter(order, edit out)
     :fault(fault) => {
       @network.add_fault(fault)
       @last_event = @now  // A repeat may be about to meet it.
@@ -117,18 +123,45 @@ fn Simulation.play(edit self, action: Action, edit out: Output) {
       out.record(node, :crashed)
     }
     :restart(node) => {
+      if @office.bulletin.written_off.has(node) {
+        panic("a script can't restart a written-off desk")
+      }
+
       _ = @down.swap_remove(node)
       out.record(node, :restarted)
       if node == office_name {
-        for order in replace(edit @held_orders, []) { @office.enter(@diagram, order, edit out) }
+        for order in replace(edit @held_orders, []) { @enter(order, edit out) }
       }
     }
   }
 }
 
+fn Simulation.enter(edit self, order: Order, edit out: Output) {
+  claim identical(@staff.log, old @staff.log) and identical(out.sent, old out.sent)
+  claim identical(firings_in(out.entries), firings_in(old out.entries))
+
+  if order is :write_off(desk, _) and not @down.has(desk) {
+    panic("a script can only write off a desk that's down")
+  }
+
+  @office.enter(@diagram, order, edit out)
+  @staff.note(@office.bulletin)
+}
+
+fn Simulation.run_office(edit self, edit out: Output) {
+  proved require every sent in out.sent { @staff.is_genuine(sent) }
+  claim every sent in out.sent { @staff.is_genuine(sent) }
+  claim identical(@staff.log, old @staff.log)
+  claim identical(firings_in(out.entries), firings_in(old out.entries))
+
+  @office.tick(@diagram, edit out)
+  @staff.note(@office.bulletin)
+}
+
 fn Simulation.deliver(edit self, envelope: Envelope, edit out: Output) {
   proved require @staff.is_genuine(envelope)
   claim (old @staff.sent).is_prefix_of(@staff.sent) and identical(@network, old @network)
+  claim identical(@staff.news, old @staff.news)
   claim out.extends(old out) and every sent in out.sent_since(old out) { @staff.is_genuine(sent) }
   claim identical(
     firings_in(@staff.log),

@@ -21,6 +21,9 @@ pub fn Slot.empty() -> Slot { Slot {} }
 // The slot of the desk that the diagram gives the step to.
 pub fn Slot.first() -> Slot { Slot { folder: Folder.new() } }
 
+// For claims: the slot of a desk that has just opened a new folder.
+pub spec fn Slot.opened(move: Int) -> Slot { Slot { folder: Folder.new(), last_move: move } }
+
 // Returns the folder, if this desk holds it.
 pub fn Slot.held(self) -> edit Folder? { @folder }
 

@@ -2,26 +2,36 @@
 //
 // The rules hold whatever order these methods are called in, and any message that was ever sent may
 // arrive at any time, any number of times, or never.
-import ./custody { Custody, receiving_keeps_custody, stays_true, working_keeps_custody }
+import ./custody {
+  Custody, news_keeps_custody, news_keeps_desks_informed, news_keeps_truth, receiving_keeps_custody,
+  stays_true, working_keeps_custody,
+}
 import ./desk { Desk }
 import ./desk_rules { fires_later, follows_branches, is_new }
 import ./diagram { Diagram, StepId }
 import ./event { Entry, Output }
 import ./message { Bulletin, Envelope }
+import ./news { News }
 
 pub type Staff {
   pub readonly desks: Map<Text, Desk>,
 
-  // Only proofs see these: the desk that last took each step's folder, and all that the desks have
-  // ever sent and recorded.
+  // Only proofs see these: the desk that last took each step's folder, all that the office has
+  // announced, and all that the desks have ever sent and recorded.
   pub readonly keepers: ProofOnly<List<Text>>,
+  pub readonly news: ProofOnly<News>,
   pub readonly sent: ProofOnly<List<Envelope>> = proof_only([]),
   pub readonly log: ProofOnly<List<Entry>> = proof_only([]),
 }
-  // Only one desk holds a step's folder, and the folder is never lost.
+  // Only one remaining desk holds a step's folder, and the folder is never dropped.
   claim every step: StepId { @custody().has_one_holder(step) }
   claim every step: StepId {
     if step < @keepers.size { @custody().is_kept(step) }
+  }
+
+  // Without a write-off, nothing is rebuilt.
+  claim if @news.latest.written_off.is_empty() {
+    every step: StepId { @custody().start(step) == 0 }
   }
 
   // Every message that a desk has sent is still true. So a folder keeps each input that was
@@ -41,34 +51,73 @@ pub type Staff {
     if entry.event is :fired(firing) { @custody().has_fired(firing.step, firing.notice.revision) }
   }
 
-  claim every name, desk in @desks { desk.name == name }
+  claim @custody().is_informed()
   claim every method { @keepers.size == old @keepers.size }
 
-pub spec fn Staff.custody(self) -> Custody { Custody { desks: @desks, keepers: @keepers } }
+pub spec fn Staff.custody(self) -> Custody {
+  Custody { desks: @desks, keepers: @keepers, news: @news }
+}
 
 pub fn Staff.new(diagram: Diagram, bulletin: Frozen<Bulletin>) -> Staff {
-  claim result.keepers.size == diagram.steps.size
+  proved require bulletin.number == 1 and bulletin.is_for(diagram.steps.size)
+  proved require bulletin.written_off.is_empty() and bulletin.new_folders.is_empty()
+  claim result.keepers.size == diagram.steps.size and identical(result.news.latest, bulletin)
 
   var desks = Map<Text, Desk>()
   for name in diagram.desks {
     invariant every other in diagram.desks { _rest.has(other) or desks.has(other) }
-    invariant every other, desk in desks { is_new(desk, other, diagram.steps) }
+    invariant every other, desk in desks {
+      is_new(desk, other, diagram.steps) and identical(desk.bulletin, bulletin)
+    }
 
     desks[name] = Desk.new(name, diagram, bulletin)
   }
 
-  Staff { desks, keepers: proof_only(diagram.steps.map(step => step.desk)) }
+  Staff {
+    desks,
+    keepers: proof_only(diagram.steps.map(step => step.desk)),
+    news: proof_only(News { bulletins: [bulletin], latest: bulletin, roll_call: 1 }),
+  }
 }
 
-// Whether a desk sent this message, or it's one that the office may send.
+// Whether a desk sent this message, or it's one of the office's bulletins.
 pub spec fn Staff.is_genuine(self, envelope: Envelope) -> Bool {
-  envelope.message is :bulletin(_) or envelope.is_among(@sent)
+  envelope.message is :bulletin(bulletin) and @news.has(bulletin) or envelope.is_among(@sent)
+}
+
+// Tells the proofs of the office's latest bulletin. No desk learns of it by this.
+pub fn Staff.note(edit self, bulletin: Frozen<Bulletin>) {
+  proved require identical(bulletin, @news.latest) or @custody().allows(bulletin)
+  claim identical(@news.latest, bulletin) and (old @news).bulletins.is_prefix_of(@news.bulletins)
+  claim identical(@sent, old @sent) and identical(@log, old @log)
+
+  spec before = @custody()
+  spec is_news = not identical(bulletin, @news.latest)
+  spec after = if is_news { before.after(bulletin) } else { before }
+  @keepers = proof_only(after.keepers)
+  @news = proof_only(after.news)
+
+  prove after.is_informed() by {
+    if is_news { news_keeps_desks_informed(before, bulletin) }
+  }
+
+  prove every step: StepId {
+    after.is_sound(step) and after.is_backed(step, @log) and every revision: Int {
+      if before.has_fired(step, revision) { after.has_fired(step, revision) }
+    }
+  } by {
+    if is_news { news_keeps_custody(before, bulletin, @log, step) }
+  }
+
+  prove every sent in @sent { after.is_true(sent, @log) } by {
+    if is_news { news_keeps_truth(before, bulletin, sent, @log) }
+  }
 }
 
 pub fn Staff.crash(edit self, name: Str) { @desks[name].crash() }
 
 pub fn Staff.receive(edit self, envelope: Envelope, edit out: Output) {
-  proved require @is_genuine(envelope)
+  proved require @is_genuine(envelope) and not @news.is_written_off(envelope.to)
   claim out.extends(old out)
   claim identical(@sent, old @sent + out.sent_since(old out))
   claim identical(@log, old @log + out.entries_since(old out))
@@ -80,28 +129,35 @@ pub fn Staff.receive(edit self, envelope: Envelope, edit out: Output) {
   @log = proof_only(@log + out.entries_since(old out))
 
   spec after = @custody()
+  spec is_ignored = before.is_cut_off(envelope.from, envelope.to)
+  prove before.is_true(envelope, old @log)
+  prove after.is_informed() and after.differs_at(before, envelope.to)
+  prove every step: StepId { is_ignored or after.has_received(before, envelope, step) }
   prove every step: StepId {
     after.is_sound(step) and after.is_backed(step, old @log) and after.follows(before, step)
   } by {
-    receiving_keeps_custody(before, after, envelope, old @log, step)
+    if not is_ignored {
+      receiving_keeps_custody(before, after, envelope, old @log, step)
+    }
   }
 
   prove every sent in out.sent_since(old out) { after.is_true(sent, @log) } by {
-    if envelope.message is :handover(step, _, _) {
+    if envelope.message is :handover(step, _, _) and not is_ignored {
       receiving_keeps_custody(before, after, envelope, old @log, step)
     }
 
-    if envelope.message is :notice(link, _) {
+    if envelope.message is :notice(link, _) and not is_ignored {
       receiving_keeps_custody(before, after, envelope, old @log, link.to)
     }
   }
 
   prove every sent in old @sent { after.is_true(sent, @log) } by {
-    stays_true(before, after, sent, old @log, out.entries_since(old out))
+    stays_true(before, after, envelope.to, sent, old @log, out.entries_since(old out))
   }
 }
 
 pub fn Staff.tick(edit self, name: Text, diagram: Diagram, edit out: Output) {
+  proved require not @news.is_written_off(name)
   claim out.extends(old out)
   claim identical(@sent, old @sent + out.sent_since(old out))
   claim identical(@log, old @log + out.entries_since(old out))
@@ -120,20 +176,18 @@ pub fn Staff.tick(edit self, name: Text, diagram: Diagram, edit out: Output) {
   @log = proof_only(@log + out.entries_since(old out))
 
   spec after = @custody()
+  prove after.is_informed() and after.differs_at(before, name)
+  prove every step: StepId {
+    after.has_worked(before, name, out.entries_since(old out), step)
+  }
+
   prove every step: StepId {
     after.is_sound(step) and after.is_backed(step, @log) and after.follows(before, step)
   } by {
-    working_keeps_custody(
-      before,
-      after,
-      before.desks[name],
-      old @log,
-      out.entries_since(old out),
-      step,
-    )
+    working_keeps_custody(before, after, name, old @log, out.entries_since(old out), step)
   }
 
   prove every sent in old @sent { after.is_true(sent, @log) } by {
-    stays_true(before, after, sent, old @log, out.entries_since(old out))
+    stays_true(before, after, name, sent, old @log, out.entries_since(old out))
   }
 }

@@ -35,13 +35,15 @@ fn locate(simulation: Simulation, step: StepId) -> Whereabouts {
   for name, desk in simulation.staff.desks {
     invariant 0 <= latest_move and (latest is none) == (latest_move == 0)
     invariant if latest is some(place) {
-      custody.has_arrived(step, latest_move)
+      (custody.has_arrived(step, latest_move)
+          and custody.start(step) < custody.kept(step).last_move)
         or (latest_move == custody.kept(step).last_move
           and identical(custody.folder(step), place.folder))
     }
 
     invariant if custody.keepers.get(step) is some(keeper) and not _rest.has(keeper) {
-      custody.kept(step).held() is none and latest_move >= custody.kept(step).last_move
+      custody.slot(keeper, step).last_move < custody.start(step)
+        or (custody.kept(step).held() is none and latest_move >= custody.kept(step).last_move)
     }
 
     slot = desk.slots.get(step) else continue
