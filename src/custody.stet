@@ -149,7 +149,9 @@ pub spec fn Custody.is_true(self, envelope: Envelope, log: [Entry]) -> Bool {
     // This says nothing of a folder that was opened after the notice was addressed.
     :ack(:notice(link, revision), _) => link.folder <= @news.latest.number
       and (link.folder < @start(link.to)
-        or @folder(link.to) is some(folder) and folder.has_input(link.from, revision))
+        or @folder(link.to) is some(folder)
+          and folder.inputs.get(link.from) is some(kept)
+          and kept.revision >= revision)
     :ack(:handover(step, move), _) => @has_arrived(step, move)
     :ack(:bulletin(number), _) =>
       @desks.get(envelope.from) is some(desk) and number <= desk.bulletin.number

@@ -5,7 +5,8 @@ import ./message { Bulletin }
 pub spec data News {
   bulletins: List<Frozen<Bulletin>>,
   latest: Frozen<Bulletin>,
-  roll_call: Int,  // The bulletin that last added to the written-off desks, or else 1.
+  first_desks: List<Text>,  // The desk that the diagram gives each step to.
+  roll_call: Int,           // The bulletin that last added to the written-off desks, or else 1.
 }
 
 pub spec fn News.has(self, bulletin: Frozen<Bulletin>) -> Bool {
@@ -13,6 +14,11 @@ pub spec fn News.has(self, bulletin: Frozen<Bulletin>) -> Bool {
 }
 
 pub spec fn News.is_written_off(self, desk: Text) -> Bool { @latest.written_off.has(desk) }
+
+// The desk at which the step's latest folder began.
+pub spec fn News.first_desk(self, step: StepId) -> Text? {
+  if @latest.new_folders.get(step) is some(first) { first.to } else { @first_desks.get(step) }
+}
 
 // A folder can't have made a move without a later bulletin than it had for the one before.
 pub spec fn is_in_reach(move: Int, to: Text, step: StepId, bulletin: Bulletin) -> Bool {
@@ -44,6 +50,7 @@ pub spec fn News.followed_by(self, next: Frozen<Bulletin>) -> News {
   News {
     bulletins: @bulletins + [next],
     latest: next,
+    first_desks: @first_desks,
     roll_call: if is_same_call { @roll_call } else { next.number },
   }
 }

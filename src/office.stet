@@ -153,7 +153,26 @@ pub fn Office.receive(edit self, envelope: Envelope, edit out: Output) {
   }
 }
 
-pub fn Office.tick(edit self, diagram: Diagram, edit out: Output) {
+pub fn Office.tick(edit self, edit out: Output) {
+  claim out.extends(old out)
+  claim every envelope in out.sent_since(old out) {
+    envelope.message is :bulletin(bulletin) and identical(bulletin, @bulletin)
+  }
+
+  claim every envelope in out.sent_since(old out) { not @bulletin.written_off.has(envelope.to) }
+
+  var owed = List<Envelope>()
+  for desk, number in @acknowledged {
+    if number < @bulletin.number and not @bulletin.written_off.has(desk) {
+      owed.push(Envelope { from: office_name, to: desk, message: :bulletin(@bulletin) })
+    }
+  }
+
+  @resender.send(owed, edit out)
+}
+
+// Acts on the roll call, if the last answer is in. This comes between a tick's arrivals and `tick`.
+pub fn Office.end_roll_call(edit self, diagram: Diagram, edit out: Output) {
   // It rebuilds only once every remaining desk has answered, and just what that finds lost.
   claim if (old @bulletin).is_for(diagram.steps.size) and not identical(@bulletin, old @bulletin) {
     old @roll_call is some(roll_call)
@@ -166,42 +185,8 @@ pub fn Office.tick(edit self, diagram: Diagram, edit out: Output) {
       )
   }
 
-  claim @roll_call is none
-    or identical(@roll_call, old @roll_call) and identical(@bulletin, old @bulletin)
-  claim out.extends(old out) and identical(firings_in(out.entries), firings_in(old out.entries))
-  claim every envelope in out.sent_since(old out) {
-    envelope.message is :bulletin(bulletin) and identical(bulletin, @bulletin)
-  }
-
-  claim every envelope in out.sent_since(old out) { not @bulletin.written_off.has(envelope.to) }
-
-  @end_roll_call(diagram, edit out)
-
-  var owed = List<Envelope>()
-  for desk, number in @acknowledged {
-    if number < @bulletin.number and not @bulletin.written_off.has(desk) {
-      owed.push(Envelope { from: office_name, to: desk, message: :bulletin(@bulletin) })
-    }
-  }
-
-  @resender.send(owed, edit out)
-}
-
-// Acts on the roll call, if the last answer is in.
-fn Office.end_roll_call(edit self, diagram: Diagram, edit out: Output) {
-  claim if (old @bulletin).is_for(diagram.steps.size) and not identical(@bulletin, old @bulletin) {
-    old @roll_call is some(roll_call)
-      and roll_call.is_complete(diagram, old @bulletin)
-      and is_rebuild(
-        @bulletin,
-        old @bulletin,
-        roll_call.lost(diagram, old @bulletin),
-        diagram.steps,
-      )
-  }
-
   claim @roll_call is none or identical(self, old self)
-  claim out.extends(old out) and identical(out.sent, old out.sent)
+  claim identical(out.sent, old out.sent)
   claim identical(firings_in(out.entries), firings_in(old out.entries))
 
   roll_call = @roll_call else return

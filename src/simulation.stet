@@ -7,6 +7,7 @@ import ./office { Office, Order }
 import ./resender { resend_ticks }
 import ./script { Action, Cue, Script }
 import ./staff { Staff }
+import ./trail { is_honest, rebuild_is_allowed }
 
 // In this long, every message that's owed is sent again, and could be acknowledged. If there has
 // been no event by then, repeating them further can't change anything.
@@ -34,6 +35,13 @@ pub type Simulation {
   claim every desk: Text {
     if @office.bulletin.written_off.has(desk) { @down.has(desk) }
   }
+
+  // The office's roll call has only answers that the diagram's desks really gave.
+  claim if @office.roll_call is some(roll_call) {
+    is_honest(roll_call, @staff.custody(), @staff.sent)
+  }
+  claim every name: Text { @staff.desks.has(name) == @diagram.desks.has(name) }
+  claim every id, step in @diagram.steps { @staff.news.first_desks.get(id) == step.desk }
 
 pub fn Simulation.new(take diagram: Diagram, script: Script) -> Simulation {
   bulletin = Frozen.of(Bulletin.first(diagram, script.shipment))
@@ -154,8 +162,27 @@ fn Simulation.run_office(edit self, edit out: Output) {
   claim identical(@staff.log, old @staff.log)
   claim identical(firings_in(out.entries), firings_in(old out.entries))
 
-  @office.tick(@diagram, edit out)
+  spec was = @office
+  @office.end_roll_call(@diagram, edit out)
+
+  spec is_rebuilt = not identical(@office.bulletin, was.bulletin)
+  prove if is_rebuilt { @staff.custody().allows(@office.bulletin) } by {
+    if was.roll_call is some(roll_call) {
+      lost = roll_call.lost(@diagram, was.bulletin)
+      rebuild_is_allowed(
+        roll_call,
+        lost,
+        @office.bulletin,
+        @diagram,
+        @staff.custody(),
+        @staff.sent,
+        @staff.log,
+      )
+    }
+  }
+
   @staff.note(@office.bulletin)
+  @office.tick(edit out)
 }
 
 fn Simulation.deliver(edit self, envelope: Envelope, edit out: Output) {

@@ -1,7 +1,7 @@
 // All of the desks, and the rules that hold across them. Nothing else can change a desk.
 //
 // The rules hold whatever order these methods are called in, and any message that was ever sent may
-// arrive at any time, any number of times, or never.
+// arrive at any time, any number of times, or never. But a written-off desk has to stay down.
 import ./custody {
   Custody, news_keeps_custody, news_keeps_desks_informed, news_keeps_truth, receiving_keeps_custody,
   stays_true, working_keeps_custody,
@@ -12,6 +12,10 @@ import ./diagram { Diagram, StepId }
 import ./event { Entry, Output }
 import ./message { Bulletin, Envelope }
 import ./news { News }
+import ./trail {
+  answering_keeps_anchor, has_anchor, is_anchored, latest_anchor, news_keeps_anchor,
+  receiving_keeps_anchor, working_keeps_anchor,
+}
 
 pub type Staff {
   pub readonly desks: Map<Text, Desk>,
@@ -35,7 +39,8 @@ pub type Staff {
   }
 
   // Every message that a desk has sent is still true. So a folder keeps each input that was
-  // acknowledged, or a later one from the same branch, wherever it has been since.
+  // acknowledged, or a later one from the same branch, wherever it has been since, unless it's
+  // lost.
   claim every envelope in @sent { @custody().is_true(envelope, @log) }
 
   // No step fires twice for a revision, or for an older one, at any desk.
@@ -51,8 +56,15 @@ pub type Staff {
     if entry.event is :fired(firing) { @custody().has_fired(firing.step, firing.notice.revision) }
   }
 
+  claim every step: StepId {
+    if step < @keepers.size { has_anchor(@custody(), step, @sent) }
+  }
   claim @custody().is_informed()
   claim every method { @keepers.size == old @keepers.size }
+  claim every method { identical(@news.first_desks, old @news.first_desks) }
+  claim every method {
+    every name: Text { @desks.has(name) == (old @desks).has(name) }
+  }
 
 pub spec fn Staff.custody(self) -> Custody {
   Custody { desks: @desks, keepers: @keepers, news: @news }
@@ -62,6 +74,8 @@ pub fn Staff.new(diagram: Diagram, bulletin: Frozen<Bulletin>) -> Staff {
   proved require bulletin.number == 1 and bulletin.is_for(diagram.steps.size)
   proved require bulletin.written_off.is_empty() and bulletin.new_folders.is_empty()
   claim result.keepers.size == diagram.steps.size and identical(result.news.latest, bulletin)
+  claim result.news.first_desks == diagram.steps.map(step => step.desk)
+  claim every name: Text { result.desks.has(name) == diagram.desks.has(name) }
 
   var desks = Map<Text, Desk>()
   for name in diagram.desks {
@@ -73,11 +87,14 @@ pub fn Staff.new(diagram: Diagram, bulletin: Frozen<Bulletin>) -> Staff {
     desks[name] = Desk.new(name, diagram, bulletin)
   }
 
-  Staff {
-    desks,
-    keepers: proof_only(diagram.steps.map(step => step.desk)),
-    news: proof_only(News { bulletins: [bulletin], latest: bulletin, roll_call: 1 }),
+  spec keepers = diagram.steps.map(step => step.desk)
+  spec news = News { bulletins: [bulletin], latest: bulletin, first_desks: keepers, roll_call: 1 }
+  spec custody = Custody { desks, keepers, news }
+  prove every step: StepId {
+    if step < keepers.size { is_anchored(custody, step, latest_anchor(custody, step), []) }
   }
+
+  Staff { desks, keepers: proof_only(keepers), news: proof_only(news) }
 }
 
 // Whether a desk sent this message, or it's one of the office's bulletins.
@@ -90,6 +107,9 @@ pub fn Staff.note(edit self, bulletin: Frozen<Bulletin>) {
   proved require identical(bulletin, @news.latest) or @custody().allows(bulletin)
   claim identical(@news.latest, bulletin) and (old @news).bulletins.is_prefix_of(@news.bulletins)
   claim identical(@sent, old @sent) and identical(@log, old @log)
+  claim if identical(bulletin.written_off, (old @news).latest.written_off) {
+    @news.roll_call == old @news.roll_call
+  }
 
   spec before = @custody()
   spec is_news = not identical(bulletin, @news.latest)
@@ -111,6 +131,12 @@ pub fn Staff.note(edit self, bulletin: Frozen<Bulletin>) {
 
   prove every sent in @sent { after.is_true(sent, @log) } by {
     if is_news { news_keeps_truth(before, bulletin, sent, @log) }
+  }
+
+  prove every step: StepId {
+    if step < @keepers.size { has_anchor(after, step, @sent) }
+  } by {
+    if is_news { news_keeps_anchor(before, bulletin, @sent, @log, step) }
   }
 }
 
@@ -154,6 +180,15 @@ pub fn Staff.receive(edit self, envelope: Envelope, edit out: Output) {
   prove every sent in old @sent { after.is_true(sent, @log) } by {
     stays_true(before, after, envelope.to, sent, old @log, out.entries_since(old out))
   }
+
+  prove every step: StepId {
+    if step < @keepers.size { has_anchor(after, step, @sent) }
+  } by {
+    if not is_ignored {
+      receiving_keeps_anchor(before, after, envelope, old @sent, old @log, step)
+      answering_keeps_anchor(after, envelope.to, old @sent, out.sent_since(old out), step)
+    }
+  }
 }
 
 pub fn Staff.tick(edit self, name: Text, diagram: Diagram, edit out: Output) {
@@ -189,5 +224,12 @@ pub fn Staff.tick(edit self, name: Text, diagram: Diagram, edit out: Output) {
 
   prove every sent in old @sent { after.is_true(sent, @log) } by {
     stays_true(before, after, name, sent, old @log, out.entries_since(old out))
+  }
+
+  prove every step: StepId {
+    if step < @keepers.size { has_anchor(after, step, @sent) }
+  } by {
+    working_keeps_anchor(before, after, name, old @sent, out.entries_since(old out), step)
+    answering_keeps_anchor(after, name, old @sent, out.sent_since(old out), step)
   }
 }

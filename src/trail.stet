@@ -1,0 +1,257 @@
+// Why the roll call never finds a folder lost that isn't, though its answers are of different ages.
+//
+// A folder that isn't lost has an anchor: a move that brought it to a remaining desk, before that
+// desk answered. That desk's answer can't be of an earlier move, and no later move has gone to a
+// written-off desk. So the latest move that the office hears of is to a remaining desk.
+import ./custody { Custody, is_rebuilt_by }
+import ./diagram { Diagram, StepId }
+import ./event { Entry }
+import ./message { Answer, Bulletin, Envelope }
+import ./office { is_rebuild }
+import ./paper_rules { is_redone }
+import ./roll_call { RollCall }
+
+pub spec data Anchor { move: Int, desk: Text? }
+
+// The move has been made, and if it's the folder's latest, then that's where it was to.
+pub spec fn is_on_trail(custody: Custody, step: StepId, move: Int, to: Text) -> Bool {
+  kept = custody.kept(step)
+  destination = if kept.outgoing is some(handover) {
+    handover.to
+  } else {
+    custody.keepers.get(step)
+  }
+
+  move < kept.last_move or (move == kept.last_move and destination == to)
+}
+
+// If the move was to a written-off desk, then the folder is lost, or the anchor is later.
+pub spec fn is_outdone(
+  custody: Custody,
+  step: StepId,
+  anchor: Anchor,
+  move: Int,
+  to: Text,
+) -> Bool {
+  if custody.news.is_written_off(to) {
+    is_on_trail(custody, step, move, to) and (custody.is_lost(step) or move < anchor.move)
+  }
+}
+
+// The answer to the latest roll call that this message has, if it has one.
+pub spec fn answer_in(envelope: Envelope, custody: Custody) -> Answer? {
+  :ack(:bulletin(number), answer) = envelope.message else return none
+  is_asked = number >= custody.news.roll_call and not custody.news.latest.written_off.is_empty()
+  if is_asked { answer } else { none }
+}
+
+// The answer has no move that would make the folder seem lost, and leaves out no anchor.
+pub spec fn is_candid(custody: Custody, step: StepId, anchor: Anchor, envelope: Envelope) -> Bool {
+  answer = answer_in(envelope, custody) else return true
+  seen = answer.get(step)
+  (if seen is some(move) { is_outdone(custody, step, anchor, move.number, move.to) })
+    and if anchor.desk == envelope.from and not custody.is_lost(step) {
+      anchor.move <= max(custody.start(step), seen?.number else 0)
+    }
+}
+
+pub spec fn is_anchored(custody: Custody, step: StepId, anchor: Anchor, sent: [Envelope]) -> Bool {
+  start = custody.start(step)
+  custody.news.first_desk(step) is some(first)
+    and is_on_trail(custody, step, start, first)
+    and is_outdone(custody, step, anchor, start, first)
+    and (custody.is_lost(step)
+      or anchor.desk is some(desk)
+        and not custody.news.is_written_off(desk)
+        and anchor.move <= max(start, custody.slot(desk, step).last_move))
+    and every desk: Text {
+      slot = custody.slot(desk, step)
+      if slot.sent_to is some(to) {
+        is_on_trail(custody, step, slot.last_move, to)
+          and is_outdone(custody, step, anchor, slot.last_move, to)
+      }
+    }
+    and every envelope in sent { is_candid(custody, step, anchor, envelope) }
+}
+
+pub spec fn has_anchor(custody: Custody, step: StepId, sent: [Envelope]) -> Bool {
+  any anchor: Anchor { is_anchored(custody, step, anchor, sent) }
+}
+
+// The anchor is reset to this by a write-off or a rebuild, or if the folder gets away in time.
+pub spec fn latest_anchor(custody: Custody, step: StepId) -> Anchor {
+  Anchor { move: custody.kept(step).last_move, desk: custody.keepers.get(step) }
+}
+
+// Any answer that the desk has just sent is true of its slot.
+pub spec fn is_answered(custody: Custody, desk: Text, step: StepId, replies: [Envelope]) -> Bool {
+  slot = custody.slot(desk, step)
+  every reply in replies {
+    if answer_in(reply, custody) is some(answer) {
+      reply.from == desk
+        and if answer.get(step) is some(move) {
+          move.number == slot.last_move and move.to == (slot.sent_to else desk)
+        } else {
+          slot.last_move == 0
+        }
+    }
+  }
+}
+
+pub proof fn answering_keeps_anchor(
+  custody: Custody,
+  desk: Text,
+  sent: [Envelope],
+  replies: [Envelope],
+  step: StepId,
+) {
+  require has_anchor(custody, step, sent), is_answered(custody, desk, step, replies)
+  require not custody.news.is_written_off(desk)
+  claim has_anchor(custody, step, sent + replies)
+
+  prove every anchor: Anchor {
+    if is_anchored(custody, step, anchor, sent) {
+      is_anchored(custody, step, anchor, sent + replies)
+    }
+  }
+}
+
+pub proof fn receiving_keeps_anchor(
+  before: Custody,
+  after: Custody,
+  envelope: Envelope,
+  sent: [Envelope],
+  log: [Entry],
+  step: StepId,
+) {
+  require before.is_informed(), after.is_informed(), after.has_received(before, envelope, step)
+  require before.is_sound(step), after.is_sound(step), step < before.keepers.size
+  require before.is_true(envelope, log), every each in sent { before.is_true(each, log) }
+  require has_anchor(before, step, sent)
+  claim has_anchor(after, step, sent)
+
+  spec got_away = before.is_lost(step) and not after.is_lost(step)
+  prove every anchor: Anchor {
+    if is_anchored(before, step, anchor, sent) {
+      is_anchored(after, step, if got_away { latest_anchor(after, step) } else { anchor }, sent)
+    }
+  }
+}
+
+pub proof fn working_keeps_anchor(
+  before: Custody,
+  after: Custody,
+  desk: Text,
+  sent: [Envelope],
+  entries: [Entry],
+  step: StepId,
+) {
+  require before.is_informed(), after.is_informed(), after.has_worked(before, desk, entries, step)
+  require before.is_sound(step), after.is_sound(step), step < before.keepers.size
+  require has_anchor(before, step, sent)
+  claim has_anchor(after, step, sent)
+
+  prove every anchor: Anchor {
+    if is_anchored(before, step, anchor, sent) { is_anchored(after, step, anchor, sent) }
+  }
+}
+
+pub proof fn news_keeps_anchor(
+  before: Custody,
+  next: Frozen<Bulletin>,
+  sent: [Envelope],
+  log: [Entry],
+  step: StepId,
+) {
+  require before.is_informed(), before.allows(next), before.after(next).is_informed()
+  require before.is_sound(step), step < before.keepers.size
+  require every each in sent { before.is_true(each, log) }
+  require has_anchor(before, step, sent)
+  claim has_anchor(before.after(next), step, sent)
+
+  spec after = before.after(next)
+  spec is_reset = after.news.roll_call == next.number or after.start(step) == next.number
+  prove every anchor: Anchor {
+    if is_anchored(before, step, anchor, sent) {
+      is_anchored(after, step, if is_reset { latest_anchor(after, step) } else { anchor }, sent)
+    }
+  }
+}
+
+// Each answer that the office has is one that its desk sent for the latest roll call.
+pub spec fn is_honest(roll_call: RollCall, custody: Custody, sent: [Envelope]) -> Bool {
+  roll_call.bulletin >= custody.news.roll_call
+    and not custody.news.latest.written_off.is_empty()
+    and every desk, answer in roll_call.answers {
+      any envelope in sent {
+        envelope.from == desk
+          and envelope.message is :ack(:bulletin(number), given)
+          and number >= roll_call.bulletin
+          and identical(given, answer)
+      }
+    }
+}
+
+// The roll call has an honest answer from every remaining desk.
+pub spec fn is_over(
+  roll_call: RollCall,
+  diagram: Diagram,
+  custody: Custody,
+  sent: [Envelope],
+) -> Bool {
+  custody.is_informed()
+    and custody.keepers.size == diagram.steps.size
+    and is_honest(roll_call, custody, sent)
+    and roll_call.is_complete(diagram, custody.news.latest)
+    and every name: Text { custody.desks.has(name) == diagram.desks.has(name) }
+    and every id, step in diagram.steps { custody.news.first_desks.get(id) == step.desk }
+}
+
+proof fn found_lost_is_lost(
+  roll_call: RollCall,
+  diagram: Diagram,
+  custody: Custody,
+  sent: [Envelope],
+  step: StepId,
+) {
+  require is_over(roll_call, diagram, custody, sent), has_anchor(custody, step, sent)
+  require step < diagram.steps.size, roll_call.shows_lost(diagram.steps[step], custody.news.latest)
+  claim custody.is_lost(step)
+}
+
+// So the office rebuilds only folders that are lost, and only once no desk would take them.
+pub proof fn rebuild_is_allowed(
+  roll_call: RollCall,
+  lost: Set<StepId>,
+  next: Bulletin,
+  diagram: Diagram,
+  custody: Custody,
+  sent: [Envelope],
+  log: [Entry],
+) {
+  require is_over(roll_call, diagram, custody, sent)
+  require every each in sent { custody.is_true(each, log) }
+  require every step in lost {
+    step < diagram.steps.size
+      and has_anchor(custody, step, sent)
+      and roll_call.shows_lost(diagram.steps[step], custody.news.latest)
+  }
+
+  require is_rebuild(next, custody.news.latest, lost, diagram.steps)
+  claim custody.allows(next)
+
+  prove every step in lost { custody.is_lost(step) } by {
+    found_lost_is_lost(roll_call, diagram, custody, sent, step)
+  }
+
+  prove every step: StepId { is_rebuilt_by(next, step) == lost.has(step) }
+  prove every step in lost {
+    is_redone(diagram.steps, lost, step) and next.due(step) > custody.news.latest.due(step)
+  }
+
+  prove every name: Text {
+    if custody.desks.get(name) is some(desk) {
+      custody.news.is_written_off(name) or desk.bulletin.number >= custody.news.roll_call
+    }
+  }
+}
