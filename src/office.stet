@@ -125,13 +125,7 @@ fn Office.desks_with(self, moved: [StepId], to: Str) -> List<Text> {
   }
 
   var desks = @bulletin.desks
-  for at, step in moved {
-    invariant every id, desk in desks {
-      desk == if moved[..at].has(id) { to } else { @bulletin.desks[id] }
-    }
-
-    desks[step] = to
-  }
+  for step in moved { desks[step] = to }
 
   desks
 }

@@ -77,7 +77,6 @@ fn causes(diagram: Diagram, values: Values, changed: [Text]) -> List<Cause?> {
   var found = List<Cause?>()
   for id, step in diagram.steps {
     invariant found.size == id
-    invariant every done in 0..id { is_explained(found, diagram.steps, values, changed, done) }
 
     if changed.first_where(field => is_used(field, step, before[id])) is some(field) {
       found.push(:used(field))

@@ -75,8 +75,6 @@ fn Simulation.tick(edit self) -> List<Entry> {
 
   var out = Output { now: @now }
   while @cues.last()?.at == @now and @cues.pop() is some(cue) {
-    invariant identical(@staff.log, old @staff.log) and firings_in(out.entries).is_empty()
-
     @play(cue.action, edit out)
     @stay_busy_until(@now)
   }

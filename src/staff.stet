@@ -39,8 +39,7 @@ pub type Staff {
   }
 
   // Every message that a desk has sent is still true. So a folder keeps each input that was
-  // acknowledged, or a later one from the same branch, wherever it has been since, unless it's
-  // lost.
+  // acknowledged, or a later one from the same branch, wherever it has been, until it's lost.
   claim every envelope in @sent { @custody().is_true(envelope, @log) }
 
   // No step fires twice for a revision, or for an older one, at any desk.
@@ -211,6 +210,16 @@ pub fn Staff.tick(edit self, name: Text, diagram: Diagram, edit out: Output) {
   @log = proof_only(@log + out.entries_since(old out))
 
   spec after = @custody()
+
+  // Whoever holds a new folder has heard of its rebuild, and so fires later than the lost one did.
+  prove every entry in out.entries_since(old out) {
+    if entry.event is :fired(firing) {
+      every revision: Int {
+        if before.has_fired(firing.step, revision) { revision < firing.notice.revision }
+      }
+    }
+  }
+
   prove after.is_informed() and after.differs_at(before, name)
   prove every step: StepId {
     after.has_worked(before, name, out.entries_since(old out), step)

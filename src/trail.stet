@@ -108,12 +108,6 @@ pub proof fn answering_keeps_anchor(
   require has_anchor(custody, step, sent), is_answered(custody, desk, step, replies)
   require not custody.news.is_written_off(desk)
   claim has_anchor(custody, step, sent + replies)
-
-  prove every anchor: Anchor {
-    if is_anchored(custody, step, anchor, sent) {
-      is_anchored(custody, step, anchor, sent + replies)
-    }
-  }
 }
 
 pub proof fn receiving_keeps_anchor(
@@ -242,11 +236,6 @@ pub proof fn rebuild_is_allowed(
 
   prove every step in lost { custody.is_lost(step) } by {
     found_lost_is_lost(roll_call, diagram, custody, sent, step)
-  }
-
-  prove every step: StepId { is_rebuilt_by(next, step) == lost.has(step) }
-  prove every step in lost {
-    is_redone(diagram.steps, lost, step) and next.due(step) > custody.news.latest.due(step)
   }
 
   prove every name: Text {
