@@ -39,6 +39,22 @@ for diagram in chain wide; do
   test "$(tail -n 1 out)" = 'RELEASED: r102.'
 done
 
+# All but one of the desks are written off in turn. Some have only just been given new folders.
+{
+  echo 'shipment weight=0'
+  for i in $(seq 0 48); do
+    echo "at $((i * 7)) lose 5 messages"
+    echo "at $((i * 7)) crash d$i"
+    echo "at $((i * 7)) write off d$i for d$((i + 1))"
+  done
+} > script
+
+for diagram in chain wide; do
+  "$PROGRAM" "$diagram" script > out
+  test "$(tail -n 1 out)" = "RELEASED: r$(($(grep -c REBUILDS out) + 1))."
+  grep -q 'd49  *RELEASES the shipment$' out
+done
+
 # Each of 20,000 faults that never strike gets its warning, in the file's order.
 {
   echo 'shipment weight=0'

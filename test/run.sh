@@ -16,4 +16,5 @@ check() {
 
 check plain 0 'RELEASED: r1.'
 check eventful 0 'RELEASED: r3.'
+check written_off 0 'night    opens a new folder for dg_approval'
 check stuck 1 "the notice of dg_approval can't get here, as carrier is down"
