@@ -9,8 +9,8 @@ None.
 2. No step fires twice for one revision, whatever is lost, repeated, crashed, reassigned or rebuilt.
 3. An amendment reopens the steps that used a changed field and those that depend on them, and no
    others. No paper that it leaves standing is out of date.
-4. A reassigned step keeps every input that was acknowledged, unless its folder is lost. Of the desks
-   that aren't written off, only one holds it at a time.
+4. A reassigned step keeps every input that was acknowledged, unless its folder is lost. Of the
+   desks that aren't written off, only one holds it at a time.
 5. If every node is running or written off in the end, the latest revision is released.
 6. The report gives the reason for every release and every wait.
 7. A file means the same, whichever of the three line ends it has.
@@ -68,7 +68,8 @@ None.
   that a written-off desk sent, and nobody took, is shown as lost even if its receiver hasn't heard.
 - Ticks, durations and counts go up to 1,000,000,000.
 - The run ends when nothing more can change. If a node stays down, it doesn't wait for repeats that
-  nobody will take in, even if the script would lose or delay more of them.
+  nobody will take in, even if the script would lose or delay more of them. It does wait for a late
+  message from a written-off desk, as it would if that weren't going to be ignored.
 - There's no `cut` line. A script can only lose a count of messages.
 - The timeline shows every message that's lost or delayed, however many there are. Of those that
   reach a node that's down, or a desk without the folder, it shows only the first attempt. It shows

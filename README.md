@@ -1,8 +1,8 @@
 # Shipment papers that reconverge
 
 Simulated documentation desks split a shipment's paperwork into conditional branches, and decide
-when it can rejoin. You supply a process diagram, and a script of amendments, reassignments, crashes
-and lost messages. The report explains every release and every wait.
+when it can rejoin. You supply a process diagram, and a script of amendments, reassignments,
+crashes, write-offs and lost messages. The report explains every release and every wait.
 
     stet build
     tmp/main examples/export.diagram examples/eventful.script
@@ -22,9 +22,9 @@ with all of its amendments, 1 if it isn't (try examples/stuck.script), and 2 for
 input. The same files always give the same report.
 
 ## The diagram
-Both files are lines of words. A word that begins with `#` starts a comment, and indentation is free.
-A line ends at LF, at CR LF or at a CR alone, in any mixture. Declare each desk, field and step
-above the lines that name it.
+Both files are lines of words. A word that begins with `#` starts a comment, and indentation is
+free. A line ends at LF, at CR LF or at a CR alone, in any mixture. Declare each desk, field and
+step above the lines that name it.
 
 | Line | Meaning |
 |-|-|
@@ -37,7 +37,8 @@ above the lines that name it.
 | `uses FIELD...` | These fields go on its paper. |
 | `takes TICKS` | How long its paper takes. The default is 1. |
 
-The last step releases the shipment. Every step has to lead to it, and it can't have `when` or `needs`.
+The last step releases the shipment. Every step has to lead to it, and it can't have `when` or
+`needs`.
 
 ## The script
 | Line | Meaning |
@@ -46,6 +47,7 @@ The last step releases the shipment. Every step has to lead to it, and it can't 
 | `at TICK amend FIELD=VALUE...` | Makes the next revision. |
 | `at TICK reassign STEP to DESK` | Moves one step. |
 | `at TICK replace DESK with DESK` | The first desk is leaving, and all of its steps move to the second. |
+| `at TICK write off DESK for DESK` | The first desk is down for good. Its steps move to the second, and its folders are rebuilt. |
 | `at TICK crash NODE`, `at TICK restart NODE` | A node is a desk, or `office`. |
 | `at TICK lose COUNT KIND [from NODE] [to NODE]` | Loses the next messages that match. |
 | `at TICK delay COUNT KIND [from NODE] [to NODE] by TICKS` | Delays them, so that others overtake them. |
@@ -57,17 +59,39 @@ on standard error, in the file's order. It changes neither the report nor the ex
 
     papers: my.script:2: warning: this line lost or delayed no message
 
-**A desk that never restarts holds up its steps, and any step that's handed to it, for good.**
-`reassign` and `replace` can't take a step from a desk that's down, or call a handover back.
+**A desk that never restarts holds up its steps, and any step that's handed to it, until it's
+written off.** `reassign` and `replace` can't take a step from a desk that's down, or call a
+handover back.
+
+## Writing off a desk
+A desk can be written off once, while it's down, and for another desk. No line that's played later
+may restart it or name it to receive steps. Try examples/written_off.script:
+
+    20  office   WRITES OFF carrier
+    20  office   REASSIGNS dg_approval to night, as carrier is leaving
+    22  office   REBUILDS the lost folders as r2 [reopens: dg_approval (lost), release (after dg_approval)]
+    23  night    opens a new folder for dg_approval
+
+The office sends that desk nothing more. Nor does a desk that has heard of the write-off, which also
+ignores whatever still arrives from it. A folder is **lost** if it's at a written-off desk, is being
+handed to one, or was sent by one and not taken before its receiver heard.
+
+The office first holds a **roll call**, and waits for every remaining desk, however long that's
+down. Another write-off starts the roll call afresh. If any folder is lost, the office then
+**rebuilds**: it makes the next revision, with the same values, which reopens each lost step and
+those that depend on them. A lost step is redone even if it had fired, so a shipment may be released
+again. Its branches that stand just send their notices again.
 
 ## How it works
 - Each step has a **folder** (src/folder.stet), which collects a **notice** from each incoming
   branch: finished or skipped, and for which revision. Once they're all in, the step **fires**: it
   finishes or skips, and sends its own notice on.
-- The **office** (src/office.stet) takes amendments and reassignments, and sends every desk a
-  **bulletin** of which revision each step is due for, and which desk should have it.
+- The **office** (src/office.stet) takes the orders, and sends every remaining desk a **bulletin**
+  of which revision each step is due for, which desk should have it, and who is written off.
 - A **desk** (src/desk.stet) acknowledges a notice only once it's in the folder. When a step is
   reassigned, it gives the folder up and sends it in a numbered **handover** (src/slot.stet).
+- A desk answers a roll call (src/roll_call.stet) as it acknowledges the bulletin, with where it
+  last saw each folder go. A rebuild's bulletin says which desk is to open each new folder.
 - Notices, bulletins and handovers are repeated until they're acknowledged or out of date.
 
 ## What's proved, and what's tested
@@ -77,50 +101,64 @@ that each line of the script is played, and that an order that waits for the off
 
 Across all of the desks (src/staff.stet), however messages are lost, repeated or overtaken, and
 whoever crashes:
-- A step's folder is never held by two desks, and never lost: a desk holds it, or is still handing
-  it over.
-- It keeps every input that was acknowledged, until a later one from that branch replaces it.
-- No step fires twice for a revision, or for an older one than it last did, at any desk.
+- A step's folder is never held by two desks that aren't written off, and is never dropped: a desk
+  holds it, is still handing it over, or has been named by a rebuild to open a new one.
+- It keeps every input that was acknowledged, until a later one from that branch replaces it. For a
+  step that has been rebuilt, that covers the notices sent by a desk that had heard of its latest
+  rebuild.
+- No step fires twice for a revision, or for an older one than it last did, at any desk, and even
+  from a new folder.
 - No step fires until each of its branches has really finished or skipped, for the revision that the
-  desk's bulletin says is due from it. That this bulletin is one of the office's is only tested.
+  desk's bulletin says is due from it. That bulletin is one of the office's.
+- The office rebuilds only a folder that's really lost, and only once every remaining desk has heard
+  of every write-off. So without a write-off, nothing is rebuilt. That it rebuilds every lost
+  folder, and in which tick, are only tested.
 
 Of each node:
-- A desk acknowledges a notice exactly if it holds the folder, which then has that notice or a later
-  one. It takes a bulletin exactly if that's later than its own. A crash leaves its bulletin, its
-  folders and its handovers as they were.
-- A folder lets its step fire exactly when it hasn't yet fired for the revision that's due, or a later
-  one, and has every branch's notice for the revision that's due from that branch. The step is
+- A message from a desk that it knows is written off changes nothing at a desk, and gets no reply.
+  Otherwise, it acknowledges a notice exactly if it holds the folder, which then has that notice or
+  a later one, and it takes a bulletin exactly if that's later than its own. A crash leaves its
+  bulletin, its folders and its handovers as they were.
+- The office sends a written-off desk no bulletin, and a desk that has heard sends it no handover.
+  That it sends it no notice is only tested, as is sending notices again for a new folder.
+- A folder lets its step fire exactly when it hasn't yet fired for the revision that's due, or a
+  later one, and has every branch's notice for the revision that's due from that branch. The step is
   skipped exactly when a `when` fails or a step that it `needs` was skipped. That a desk does fire a
   step that's ready, that it gives the folder the right `when`s and values, and what it writes on
   the paper, are only tested.
 - An amendment reopens exactly the steps that used a changed field, and those that depend on them.
   Each other step would still be skipped, or would still have the same values on its paper.
+- A rebuild keeps the values, and reopens exactly the steps whose folders it rebuilds, and those
+  that depend on them.
 - The office moves exactly the steps that an order names, and gives each change the next number.
 
 Of what the report is made from, but not of its words:
-- A skip's reason is a value that fails one of the step's `when`s, or a skipped step that it `needs`.
-  A reopening's is a changed field that the step used, or a branch that's reopened.
-- The timeline is given exactly the firings that the desks made, and a flag for each release that the
-  office had already reopened, however many revisions ago.
+- A skip's reason is a value that fails one of the step's `when`s, or a skipped step that it
+  `needs`. A reopening's is a changed field that the step used, its lost folder, or a branch that's
+  reopened.
+- The timeline is given exactly the firings that the desks made, and a flag for each release that
+  the office had already reopened, however many revisions ago.
 - The shipment counts as released exactly if the last step has fired since the office last reopened
   it, and no amendment is waiting for the office.
 
 Checked on every run, with a panic if it's false: a diagram's branches lead down the list and its
-steps are at declared desks, a step is due for a revision that exists, and the closing table finds a
-reason for each wait.
+steps are at declared desks, a step is due for a revision that exists, a written-off desk is down
+and stays down, and the closing table finds a reason for each wait.
 
 Only tested: the two file formats, that those reasons reach the report unchanged, its words and the
 exit code, the reasons for waits, the timing of papers and repeats, which messages the network loses
 or delays, and the warnings. So is the rule that the latest revision is released if every node is
-running in the end. Besides worked examples:
+running or written off in the end. Besides worked examples:
 - Thousands of random runs, with every kind of fault, are held against a separate model
   (src/model.tests). src/audit.tests checks the rules at each tick, src/report.tests the timeline's
   reasons, and src/summary.tests the whole closing table and the verdict. The revision that a
   verdict calls released has to be that of the timeline's last release.
+- The same runs are made with write-offs. The model is told of their rebuilds, and src/history.tests
+  checks that each comes in the tick of the last answer, and has exactly the folders that are lost.
 - Random runs have to end even if their faults never run out. Whatever the closing table blames for
   a wait has to keep holding it up once other obstacles are taken away.
 - Random diagrams and scripts have to read back as they were written, and to mean the same with any
   line ends. The network has to agree with a plain list of arrivals.
 - Each `lose` or `delay` line of a random script has to strike a message or get a warning, and never
   both.
-- test/large.sh runs diagrams of 2,000 steps.
+- test/large.sh runs diagrams of 2,000 steps, and writes off 49 of their 50 desks.
