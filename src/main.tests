@@ -2,7 +2,7 @@
 import random
 import server/scenarios { CommandResult, run_command, write_file }
 import ./history { simulation_of }
-import ./random_cases { Case, random_case, with_endless_faults }
+import ./random_cases { Case, either_case, random_case, with_endless_faults }
 import ./samples { booking, export_text }
 
 const small_diagram = """
@@ -472,9 +472,9 @@ test "each random fault either strikes a message or gets a warning, and never bo
   set_time_limit(120s)
   seed = each(0..150)
   case = if each(false, true) {
-    with_endless_faults(random_case(seed), seed)
+    with_endless_faults(either_case(seed), seed)
   } else {
-    random_case(seed)
+    either_case(seed)
   }
 
   var unused = List<Int>()
