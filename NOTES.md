@@ -1,7 +1,8 @@
 # Notes
 
 ## Open questions
-None.
+- Should the timeline's `AMENDS` line list a field that changes only by its default? The ticket's
+  cases have none. It does, since that line lists what has changed, and a reopening may name it.
 
 ## Rules that must always hold
 1. No step fires until each of its incoming branches is finished or explicitly skipped, for the
@@ -22,6 +23,8 @@ None.
 11. A rebuild redoes no paper but the lost ones and those that depend on them.
 12. The office sends nothing to a written-off desk. Nor does a desk that has heard of the write-off,
     which also takes nothing from it.
+13. A field with no value of its own always has the value of the field that it defaults to.
+14. A default never overrides a value that the script gave.
 
 ## Other rules
 - A run is of one shipment. Every desk knows its first revision at tick 0.
@@ -41,6 +44,9 @@ None.
   skipped step that it `needs`, or else its first `when` that fails. For a reopening, it's the first
   changed field that the step used, in the amendment's order, or else its first reopened branch. A
   lost step's is always that it's lost.
+- A field that changes by its default is a changed field like any other. In an amendment's order,
+  such fields come after those that it names, in the order of their `field` lines.
+- The office remembers which fields have values of their own through a crash or a rebuild.
 - If a notice is held up at both ends, the closing table names its sender's obstacle. A bulletin
   that the sender has missed counts only if the notice is going to the wrong desk because of it, or
   isn't being sent again for a new folder.
