@@ -28,6 +28,7 @@ pub data Step {
 pub data Diagram {
   desks: Set<Text>,
   fields: Map<Text, List<Text>>,  // Each field's possible values, or none of them if any will do.
+  defaults: Map<Text, Text>,      // What each field defaults to, if any, in the order of `fields`.
   steps: List<Step>,
 } where steps.size > 0 and is_in_order(steps) and steps.all(step => desks.has(step.desk))
 

@@ -5,6 +5,7 @@ import ./lines { Line, Mistake }
 type Draft {
   desks: Set<Text> = Set(),
   fields: Map<Text, List<Text>> = Map(),
+  defaults: Map<Text, Text> = Map(),
   steps: List<Step> = [],
   ids: Map<Text, StepId> = Map(),
   has_duration: Bool = false,  // Whether the latest step has had a `takes` line.
@@ -15,7 +16,8 @@ pub fn parse(text: Str) -> Diagram {
   for line in lines.split(text) { draft.add_line(line) }
 
   check_ending(draft.steps)
-  Diagram { desks: draft.desks, fields: draft.fields, steps: draft.steps }
+  defaults = draft.defaults_in_order()
+  Diagram { desks: draft.desks, fields: draft.fields, defaults, steps: draft.steps }
 }
 
 // Fails unless the field is declared, and may have this value. A misspelled cargo would otherwise
@@ -32,6 +34,7 @@ fn Draft.add_line(edit self, line: Line) {
   match words {
     ["desks", _, ..] => for name in words[1..] { @add_desk(line, name) }
     ["field", name, ..] => @add_field(line, name, words[2..])
+    ["default", field, "to", other] => @add_default(line, field, other)
     ["step", name, "at", desk] => @add_step(line, name, desk)
     ["takes", ticks] => @set_duration(line, ticks)
     ["after", _, ..] => for name in words[1..] { @add_branch(line, name, passes_skip: false) }
@@ -45,15 +48,16 @@ fn Draft.add_line(edit self, line: Line) {
 }
 
 table expected_form(keyword: Str) -> Str {
-  "desks" => "expected: desks NAME..."
-  "field" => "expected: field NAME [VALUE...]"
-  "step"  => "expected: step NAME at DESK"
-  "takes" => "expected: takes TICKS"
-  "after" => "expected: after STEP..."
-  "needs" => "expected: needs STEP..."
-  "uses"  => "expected: uses FIELD..."
-  "when"  => "expected: when FIELD is [not] VALUE..."
-  else    => "expected desks, field, step, takes, after, needs, uses or when"
+  "desks"   => "expected: desks NAME..."
+  "field"   => "expected: field NAME [VALUE...]"
+  "default" => "expected: default FIELD to OTHER"
+  "step"    => "expected: step NAME at DESK"
+  "takes"   => "expected: takes TICKS"
+  "after"   => "expected: after STEP..."
+  "needs"   => "expected: needs STEP..."
+  "uses"    => "expected: uses FIELD..."
+  "when"    => "expected: when FIELD is [not] VALUE..."
+  else      => "expected desks, field, default, step, takes, after, needs, uses or when"
 }
 
 fn Draft.add_desk(edit self, line: Line, name: Str) {
@@ -66,6 +70,43 @@ fn Draft.add_field(edit self, line: Line, name: Str, choices: [Text]) {
   if name.has('=') { fail line.mistake("a field's name can't have = in it") }
   if @fields.has(name) { fail line.mistake("there's already a field {name}") }
   @fields[name] = copy choices
+}
+
+fn Draft.add_default(edit self, line: Line, field: Str, other: Str) {
+  position = @fields.position(field) else fail line.mistake("there's no field {field}")
+  other_position = @fields.position(other) else fail line.mistake("there's no field {other}")
+  if other_position >= position {
+    fail line.mistake("{field} can only default to a field that's declared above it")
+  }
+
+  if @defaults.has(field) { fail line.mistake("{field} already has a default") }
+  @check_choices(line, field, other)
+  @defaults[field] = other
+}
+
+// Fails unless the field accepts every value that the other may have.
+fn Draft.check_choices(self, line: Line, field: Str, other: Str) {
+  choices = Set.of(@fields[field])
+  if choices.is_empty() { return }
+  if @fields[other].is_empty() {
+    fail line.mistake("{field} lists its values, but {other} may be anything")
+  }
+
+  for value in @fields[other] {
+    if not choices.has(value) {
+      fail line.mistake("{other} may be {value}, but {field} can't")
+    }
+  }
+}
+
+// Each field comes after the one that it defaults to, wherever their `default` lines stand.
+fn Draft.defaults_in_order(self) -> Map<Text, Text> {
+  var ordered = Map<Text, Text>()
+  for field, _ in @fields {
+    if @defaults.get(field) is some(other) { ordered[field] = other }
+  }
+
+  ordered
 }
 
 fn Draft.add_step(edit self, line: Line, name: Str, desk: Str) {

@@ -62,6 +62,45 @@ test "a mistake in a line is named" {
     == "expected a number from 0 to 1,000,000,000, but found -1"
 }
 
+const three_fields = "desks d\nfield x\nfield y\nfield z\n"
+
+test "defaults are kept in the order of their fields" {
+  lines = each("default y to x\ndefault z to y\n", "default z to y\ndefault y to x\n")
+  defaults = parse(three_fields + lines + "step a at d").defaults
+  expect defaults.keys() == ["y", "z"] and defaults.values() == ["x", "y"]
+}
+
+test "a default describes no step, and doesn't end one" {
+  start = three_fields + "step a at d\ntakes 2\n"
+  expect parse(start + "default y to x\nuses y").steps == parse(start + "uses y").steps
+  expect complaint(start + "default y to x\ntakes 3") == "this step already says how long it takes"
+}
+
+test "a field has one default, which is a field above it" {
+  expect complaint(three_fields + "default y to {each("y", "z")}")
+    == "y can only default to a field that's declared above it"
+  expect complaint(three_fields + "default z to x\ndefault z to {each("x", "y")}")
+    == "z already has a default"
+  expect complaint(three_fields + "default {each("w to x", "z to w")}\nfield w")
+    == "there's no field w"
+  expect complaint(three_fields + "default {each("y", "y x", "y is x", "z to x y")}")
+    == "expected: default FIELD to OTHER"
+}
+
+test "a field has to accept every value of the one that it defaults to" {
+  (others, own, verdict) = each(
+    ("", "", "accepted"),
+    ("AU US", "", "accepted"),
+    ("AU US", "US AU", "accepted"),
+    ("AU US", "AU NZ US", "accepted"),
+    ("", "AU US", "y lists its values, but x may be anything"),
+    ("AU NZ US", "AU US", "x may be NZ, but y can't"),
+  )
+
+  expect complaint("desks d\nfield x {others}\nfield y {own}\ndefault y to x\nstep a at d")
+    == verdict
+}
+
 test "cycles and repeated branches can't be written" {
   expect complaint(heading + "after a") == "a step can't wait for itself"
   expect complaint(heading + "after b\nstep b at d\nafter a") == "there's no step b above this one"

@@ -842,3 +842,61 @@ test "the closing table says whose answer a rebuild waits for" with scenarios {
     expect run_forked(cues) == CommandResult { exit_code: 1, stdout: expected }
   })
 }
+
+const parties_diagram = """
+  desks sales final
+  field consignee
+  field notify
+  field delivery
+  default notify to consignee
+  default delivery to notify
+  step invoice at sales
+    uses consignee
+  step bill at sales
+    uses notify
+  step label at sales
+    uses delivery
+  step release at final
+    after invoice bill label
+
+  """
+
+// Its `default` line stands in the middle of a step.
+const ports_diagram = """
+  desks customs final
+  field destination AU US
+  field discharge AU NZ US
+  step filing at customs
+  default discharge to destination
+    when discharge is US
+    takes 2
+  step release at final
+    after filing
+    uses discharge
+
+  """
+
+test "a mistake in a default is at its line" with scenarios {
+  (diagram, booked, message) = each(
+    (
+      parties_diagram.replace("default delivery to notify", "default consignee to delivery"),
+      "consignee=Tan delivery=Depot",
+      "6: consignee can only default to a field that's declared above it",
+    ),
+    (
+      parties_diagram.replace("step invoice", "default delivery to consignee\nstep invoice"),
+      "consignee=Tan",
+      "7: delivery already has a default",
+    ),
+    (
+      ports_diagram + "field final_port AU US\ndefault final_port to discharge\n",
+      "destination=AU",
+      "12: discharge may be NZ, but final_port can't",
+    ),
+  )
+
+  with_tool(() => {
+    expect run_files(diagram, "shipment {booked}\n")
+      == CommandResult { exit_code: 2, stderr: "papers: diagram:{message}\n" }
+  })
+}
