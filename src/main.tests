@@ -900,3 +900,105 @@ test "a mistake in a default is at its line" with scenarios {
       == CommandResult { exit_code: 2, stderr: "papers: diagram:{message}\n" }
   })
 }
+
+test "a field that the shipment leaves out has its default, which may have one too" with scenarios {
+  expected = """
+       0  sales   invoice r1 is under way, until tick 1
+       0  sales   bill r1 is under way, until tick 1
+       0  sales   label r1 is under way, until tick 1
+       0  final   release r1 waits [still coming: invoice, bill, label]
+       1  sales   invoice r1 is finished [used: consignee=Tan]
+       1  sales   bill r1 is finished [used: notify=Tan]
+       1  sales   label r1 is finished [used: delivery=Tan]
+       2  final   release r1 is under way, until tick 3
+       3  final   release r1 RELEASES the shipment [in hand: invoice r1, bill r1, label r1]
+
+    Where each step stands:
+      invoice r1  sales  is finished
+      bill r1     sales  is finished
+      label r1    sales  is finished
+      release r1  final  RELEASES the shipment
+
+    RELEASED: r1.
+
+    """
+
+  with_tool(() => {
+    expect run_files(parties_diagram, "shipment consignee=Tan\n")
+      == CommandResult { stdout: expected }
+  })
+}
+
+test "a default gives way to a value from the shipment or from an amendment" with scenarios {
+  expected = """
+       0  sales   invoice r1 is under way, until tick 1
+       0  sales   bill r1 is under way, until tick 1
+       0  sales   label r1 is under way, until tick 1
+       0  final   release r1 waits [still coming: invoice, bill, label]
+       1  sales   invoice r1 is finished [used: consignee=Tan]
+       1  sales   bill r1 is finished [used: notify=Bank]
+       1  sales   label r1 is finished [used: delivery=Bank]
+       2  final   release r1 is under way, until tick 3
+       3  final   release r1 RELEASES the shipment [in hand: invoice r1, bill r1, label r1]
+       5  office  AMENDS the shipment to r2: delivery=Depot [reopens: label (used delivery), release (after label)]
+       6  sales   hears of r2, in bulletin 2 [reopens: label]
+       6  final   hears of r2, in bulletin 2 [reopens: release]
+       6  sales   label r2 is under way, until tick 7
+       6  final   release r2 waits [being redone: label; in hand: invoice, bill]
+       7  sales   label r2 is finished [used: delivery=Depot]
+       8  final   release r2 is under way, until tick 9
+       9  final   release r2 RELEASES the shipment [in hand: invoice r1, bill r1, label r2]
+
+    Where each step stands:
+      invoice r1  sales  is finished
+      bill r1     sales  is finished
+      label r2    sales  is finished
+      release r2  final  RELEASES the shipment
+
+    RELEASED: r2.
+
+    """
+
+  with_tool(() => {
+    expect run_files(
+      parties_diagram,
+      "shipment notify=Bank consignee=Tan\nat 5 amend delivery=Depot\n",
+    ) == CommandResult { stdout: expected }
+  })
+}
+
+test "a when tests a field's default" with scenarios {
+  expected = """
+       0  customs  filing r1 is skipped, since discharge is AU
+       0  final    release r1 waits [still coming: filing]
+       1  final    release r1 is under way, until tick 2
+       2  final    release r1 RELEASES the shipment [not needed: filing r1 (discharge is AU); used: discharge=AU]
+       4  office   AMENDS the shipment to r2: discharge=US [reopens: filing (used discharge), release (used discharge)]
+       5  customs  hears of r2, in bulletin 2 [reopens: filing]
+       5  final    hears of r2, in bulletin 2 [reopens: release]
+       5  customs  filing r2 is under way, until tick 7
+       5  final    release r2 waits [being redone: filing]
+       7  customs  filing r2 is finished
+       8  final    release r2 is under way, until tick 9
+       9  final    release r2 RELEASES the shipment [in hand: filing r2; used: discharge=US]
+
+    Where each step stands:
+      filing r2   customs  is finished
+      release r2  final    RELEASES the shipment
+
+    RELEASED: r2.
+
+    """
+
+  with_tool(() => {
+    expect run_files(ports_diagram, "shipment destination=AU\nat 4 amend discharge=US\n")
+      == CommandResult { stdout: expected }
+  })
+}
+
+test "a field that has no default still has to be in the shipment" with scenarios {
+  with_tool(() => {
+    expect run_files(parties_diagram, "shipment notify=Bank delivery=Depot\n")
+      == CommandResult { exit_code: 2, stderr: "papers: script:1: the shipment has no consignee\n" }
+  })
+}

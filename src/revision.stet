@@ -20,8 +20,20 @@ pub data Revision {
   due: List<Int>,  // For each step, the revision that last opened it, which it has to fire for.
 } where number >= 1 and due.all(opened => 1 <= opened <= number)
 
-pub fn Revision.first(diagram: Diagram, take values: Values) -> Revision {
+pub fn Revision.first(diagram: Diagram, shipment: Values) -> Revision {
+  values = with_defaults(shipment, diagram, own_values: shipment)
   Revision { number: 1, values, due: List.filled(diagram.steps.size, 1) }
+}
+
+// What a line of the script comes to: the values that it names, and then the default of each field
+// that has no value of its own. `own_values` are all that the script has given, with this line's.
+pub fn with_defaults(named: Values, diagram: Diagram, own_values: Values) -> Values {
+  var values = named
+  for field, other in diagram.defaults {
+    if not own_values.has(field) { values[field] = own_values.get(other) else values[other] }
+  }
+
+  values
 }
 
 // Decides what a step does once all of its branches are in.

@@ -9,7 +9,8 @@ pub type Action = order(Order) | fault(Fault) | crash(node: Text) | restart(node
 
 pub data Cue { at: Int, action: Action }
 
-// The cues are in order of time. Those in one tick keep the file's order.
+// The shipment has just the values that its line gives. The cues are in order of time, and those in
+// one tick keep the file's order.
 pub data Script { shipment: Values, cues: List<Cue> }
 
 pub fn parse(text: Str, diagram: Diagram) -> Script {
@@ -135,7 +136,9 @@ fn parse_desk(line: Line, name: Str, diagram: Diagram) -> Text {
 fn parse_shipment(line: Line, diagram: Diagram) -> Values {
   values = parse_values(line, line.words[1..], diagram)
   for field, _ in diagram.fields {
-    if not values.has(field) { fail line.mistake("the shipment has no {field}") }
+    if not values.has(field) and not diagram.defaults.has(field) {
+      fail line.mistake("the shipment has no {field}")
+    }
   }
 
   values
