@@ -1002,3 +1002,105 @@ test "a field that has no default still has to be in the shipment" with scenario
       == CommandResult { exit_code: 2, stderr: "papers: script:1: the shipment has no consignee\n" }
   })
 }
+
+test "an amendment gives a field its own value, even if it makes no revision" with scenarios {
+  diagram = """
+    desks sales final
+    field consignee
+    field notify
+    default notify to consignee
+    step invoice at sales
+      uses consignee
+    step bill at sales
+      uses notify
+    step release at final
+      after invoice bill
+    """
+
+  expected = """
+       0  sales   invoice r1 is under way, until tick 1
+       0  sales   bill r1 is under way, until tick 1
+       0  final   release r1 waits [still coming: invoice, bill]
+       1  sales   invoice r1 is finished [used: consignee=Tan]
+       1  sales   bill r1 is finished [used: notify=Tan]
+       2  final   release r1 is under way, until tick 3
+       3  final   release r1 RELEASES the shipment [in hand: invoice r1, bill r1]
+       5  office  makes no revision, as it already has notify=Tan
+       6  office  AMENDS the shipment to r2: consignee=Lim [reopens: invoice (used consignee), release (after invoice)]
+       7  sales   hears of r2, in bulletin 2 [reopens: invoice]
+       7  final   hears of r2, in bulletin 2 [reopens: release]
+       7  sales   invoice r2 is under way, until tick 8
+       7  final   release r2 waits [being redone: invoice; in hand: bill]
+       8  sales   invoice r2 is finished [used: consignee=Lim]
+       9  final   release r2 is under way, until tick 10
+      10  final   release r2 RELEASES the shipment [in hand: invoice r2, bill r1]
+
+    Where each step stands:
+      invoice r2  sales  is finished
+      bill r1     sales  is finished
+      release r2  final  RELEASES the shipment
+
+    RELEASED: r2.
+
+    """
+
+  with_tool(() => {
+    expect run_files(
+      diagram,
+      "shipment consignee=Tan\nat 5 amend notify=Tan\nat 6 amend consignee=Lim\n",
+    ) == CommandResult { stdout: expected }
+  })
+}
+
+// The timeline's lines about amendments, for a shipment that only names its consignee.
+fn amendments_of(cues: Str) -> List<Text> {
+  run_files(parties_diagram, "shipment consignee=Tan\n" + cues).stdout
+    .lines()
+    .filter_map(line => line.cut_text("AMENDS the shipment to ").1.map(rest => copy rest))
+}
+
+test "defaults follow an amendment, which reopens the steps that used them" with scenarios {
+  with_tool(() => {
+    text = run_files(parties_diagram, "shipment consignee=Tan\nat 5 amend notify=Bank").stdout
+    expect text.contains(
+      "5  office  AMENDS the shipment to r2: notify=Bank, delivery=Bank "
+        + "[reopens: bill (used notify), label (used delivery), release (after bill)]\n"
+    )
+    expect text.contains("7  sales   label r2 is finished [used: delivery=Bank]\n")
+  })
+}
+
+test "an amendment lists the fields that it names, and then those that follow" with scenarios {
+  with_tool(() => {
+    expect amendments_of("at 5 amend delivery=Depot consignee=Lim") == [
+      "r2: delivery=Depot, consignee=Lim, notify=Lim [reopens: invoice (used consignee), "
+        + "bill (used notify), label (used delivery), release (after invoice)]",
+    ]
+  })
+}
+
+test "a field keeps its own value for good, and so do those that default to it" with scenarios {
+  cues = each(
+    "at 5 amend consignee=Lim notify=Tan",
+    "at 5 amend notify=Tan\nat 6 crash office\nat 7 restart office\nat 8 amend consignee=Lim",
+    "at 4 crash office\nat 5 amend notify=Tan\nat 6 amend consignee=Lim\nat 7 restart office",
+    "at 3 amend notify=Bank\nat 4 amend notify=Tan\nat 5 amend consignee=Lim",
+    "at 3 amend notify=Tan\nat 4 crash final\nat 4 write off final for sales\nat 20 amend consignee=Lim",
+  )
+
+  with_tool(() => {
+    expect amendments_of(cues).last() is some(last)
+      and last.ends_with(
+        ": consignee=Lim [reopens: invoice (used consignee), release (after invoice)]"
+      )
+  })
+}
+
+test "a field follows its default until the office enters the amendment that names it"
+    with scenarios {
+  with_tool(() => {
+    cues = "at 4 crash office\nat 6 amend notify=Tan\nat 5 amend consignee=Lim\nat 7 restart office"
+    expect amendments_of(cues).map(line => copy line.cut_text(" [").0)
+      == ["r2: consignee=Lim, notify=Lim, delivery=Lim", "r3: notify=Tan, delivery=Tan"]
+  })
+}

@@ -5,6 +5,7 @@ import ./event { Output, firings_in }
 import ./message { Bulletin, Envelope }
 import ./paper_rules { is_redone }
 import ./resender { Resender }
+import ./revision { with_defaults }
 import ./roll_call { RollCall }
 import ./slot { Move }
 
@@ -16,6 +17,8 @@ pub type Order =
 
 pub type Office {
   pub readonly bulletin: Frozen<Bulletin>,
+  // The latest value that the script has given each field, if any.
+  pub readonly own_values: Values,
   acknowledged: Map<Text, Int>,              // The latest bulletin that each desk is known to have.
   pub readonly roll_call: RollCall? = none,  // From a write-off, until the office has acted on it.
 
@@ -28,8 +31,9 @@ pub type Office {
   }
 
 // Every desk starts with the first bulletin.
-pub fn Office.new(diagram: Diagram, bulletin: Frozen<Bulletin>) -> Office {
-  Office { bulletin, acknowledged: Map.of(diagram.desks.keys(), desk => (desk, bulletin.number)) }
+pub fn Office.new(diagram: Diagram, shipment: Values, bulletin: Frozen<Bulletin>) -> Office {
+  acknowledged = Map.of(diagram.desks.keys(), desk => (desk, bulletin.number))
+  Office { bulletin, own_values: shipment, acknowledged }
 }
 
 pub fn Office.crash(edit self) {
@@ -40,9 +44,10 @@ pub fn Office.crash(edit self) {
 }
 
 pub fn Office.enter(edit self, diagram: Diagram, order: Order, edit out: Output) {
-  // An amendment, and no other order, makes the next revision.
+  // An amendment, and no other order, makes the next revision. The defaults follow it.
   claim if order is :amend(changes)
-      and (old @bulletin).revision.amend(diagram, changes) is some(amendment) {
+      and (old @bulletin).revision.amend(diagram, with_defaults(changes, diagram, @own_values))
+        is some(amendment) {
     identical(@bulletin.revision, amendment.revision)
   } else {
     identical(@bulletin.revision, old @bulletin.revision)
@@ -92,7 +97,10 @@ fn Office.steps_at(self, desk: Str, diagram: Diagram) -> List<StepId> {
 }
 
 fn Office.amend(edit self, diagram: Diagram, changes: Values, edit out: Output) {
-  amendment = @bulletin.revision.amend(diagram, changes)
+  // These are the fields' own from now on, even if that makes no revision.
+  for field, value in changes { @own_values[field] = value }
+
+  amendment = @bulletin.revision.amend(diagram, with_defaults(changes, diagram, @own_values))
     else return out.record(office_name, :nothing_amended(changes))
   @publish(Bulletin { ..@bulletin, revision: amendment.revision })
   out.record(office_name, :amended(amendment))

@@ -46,7 +46,8 @@ pub type Simulation {
 pub fn Simulation.new(take diagram: Diagram, script: Script) -> Simulation {
   bulletin = Frozen.of(Bulletin.first(diagram, script.shipment))
   staff = Staff.new(diagram, bulletin)
-  Simulation { diagram, office: Office.new(diagram, bulletin), staff, cues: script.cues.reversed() }
+  office = Office.new(diagram, script.shipment, bulletin)
+  Simulation { diagram, office, staff, cues: script.cues.reversed() }
 }
 
 // Runs one tick, and returns what happened in it.
