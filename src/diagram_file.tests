@@ -1,4 +1,4 @@
-import ./random_cases { random_case }
+import ./random_cases { random_case, with_default_lines }
 
 const heading = "desks d\nfield cargo dry wet\nstep a at d\n"
 
@@ -115,7 +115,10 @@ test "every step leads to the last, which is never skipped" {
 }
 
 test "a random diagram reads back as it was written" {
-  case = random_case(each(0..300))
+  seed = each(0..300)
+  case = each(random_case(seed), with_default_lines(random_case(seed), seed))
+  expect parse(case.diagram).defaults == case.defaults
+
   ids = List.filled_by(case.papers.size, id => StepId(id))
   expect parse(case.diagram).steps == ids.map(id => {
     paper = case.papers[id]

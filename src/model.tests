@@ -2,7 +2,7 @@
 // messages, and calls none of the program's code.
 import ./diagram { Values }
 import ./office { Order }
-import ./random_cases { Case, Paper, Test }
+import ./random_cases { Case, Paper, Test, field_count }
 
 // What the office has decided, as of tick `at`.
 pub data Decision {
@@ -21,7 +21,9 @@ pub data Rebuild { at: Int, lost: List<Int> }
 
 pub data Model {
   papers: List<Paper>,
-  revisions: List<Values>,            // Revision 1 comes first.
+  defaults: Map<Text, Text>,
+  given: Values,                      // The values that the script has given so far.
+  revisions: List<Values> = [],       // Revision 1 comes first.
   decisions: List<Decision>,          // There's one for each bulletin.
   amended: List<List<Text>> = [[]],   // For each revision, the fields that its amendment named.
   lost: Map<Int, List<Int>> = Map(),  // The steps that were lost, by the rebuild's revision.
@@ -31,7 +33,15 @@ pub data Model {
 
 pub fn Model.of(case: Case, rebuilds: [Rebuild] = []) -> Model {
   first = Decision { at: 0, revision: 1, desks: case.papers.map(paper => paper.desk) }
-  var model = Model { papers: case.papers, revisions: [case.shipment], decisions: [first] }
+  var model = Model {
+    papers: case.papers,
+    defaults: case.defaults,
+    given: case.shipment,
+    decisions: [first],
+  }
+
+  model.revisions.push(model.current_values())
+
   var coming = rebuilds.reversed()
   for cue in case.cues {
     while coming.last() is some(next) and next.at < cue.at and coming.pop() is some(rebuild) {
@@ -53,6 +63,16 @@ pub fn Model.of(case: Case, rebuilds: [Rebuild] = []) -> Model {
   model
 }
 
+fn all_fields() -> List<Text> { List.filled_by(field_count, field => "f{field}") }
+
+fn Model.current_value(self, field: Str) -> Text {
+  @given.get(field) else @current_value(@defaults[field])
+}
+
+fn Model.current_values(self) -> Values {
+  Map.of(all_fields(), field => (field, @current_value(field)))
+}
+
 fn Model.rebuild(edit self, rebuild: Rebuild) {
   @revisions.push(@revisions[@revisions.size - 1])
   @amended.push([])
@@ -64,15 +84,16 @@ fn Model.rebuild(edit self, rebuild: Rebuild) {
 }
 
 fn Model.enter(edit self, at: Int, order: Order) {
-  var values = @revisions[@latest().revision - 1], desks = @latest().desks
+  var desks = @latest().desks
   match order {
-    :amend(changes) => for field, value in changes { values[field] = value }
+    :amend(changes) => for field, value in changes { @given[field] = value }
     :reassign(step, to) => desks[step] = to
     :leave(leaver, successor) | :write_off(leaver, successor) => for edit desk in desks {
       if desk == leaver { desk = successor }
     }
   }
 
+  values = @current_values()
   is_amended = @revisions.last() != values
   if is_amended and order is :amend(changes) {
     @revisions.push(values)
@@ -116,9 +137,10 @@ pub fn Model.used(self, revision: Int, step: Int) -> List<Int> {
   if @is_needed(revision, step) { tested + @papers[step].fields } else { tested }
 }
 
-// The fields that this revision changed, in its amendment's order.
+// The fields that this revision changed: in its amendment's order, and then any others.
 pub fn Model.changed(self, revision: Int) -> List<Text> {
-  @amended[revision - 1].filter(
+  named = @amended[revision - 1]
+  (named + all_fields().filter(field => not named.has(field))).filter(
     field => @revisions[revision - 1][field] != @revisions[revision - 2][field]
   )
 }

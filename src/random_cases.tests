@@ -20,6 +20,7 @@ pub data Paper {
 // The two files are written from the rest, so that a test needn't trust the program to read them.
 pub data Case {
   papers: List<Paper>,
+  defaults: Map<Text, Text> = Map(),
   shipment: Values,
   cues: List<Cue>,  // In order of time.
   diagram: Text,
@@ -102,9 +103,30 @@ pub fn with_write_offs(case: Case, seed: Int) -> Case {
   case.with_cues(without_mistakes(cues.sorted_by(cue => cue.at)))
 }
 
-// A random case, first as it is and then with write-offs.
+// Adds `default` lines anywhere below the fields, and leaves most of their fields out of the
+// shipment.
+pub fn with_default_lines(case: Case, seed: Int) -> Case {
+  var rng = random.new(seed), changed = case, lines = case.diagram.lines().map(line => copy line)
+  last_field = lines.find_last_where(line => line.starts_with("field")) else panic("it has fields")
+  for number in 1..field_count {
+    if rng.chance(0.15) { continue }
+
+    (field, other) = ("f{number}", "f{rng.below(number)}")
+    changed.defaults[field] = other
+    lines.insert(last_field + 1 + rng.below(lines.size - last_field), "default {field} to {other}")
+    if rng.chance(0.8) { _ = changed.shipment.swap_remove(field) }
+  }
+
+  changed.diagram = lines.join("\n")
+  changed.with_cues(case.cues)
+}
+
+// A random case: as it is, with write-offs, and then as either of those with defaults.
 pub fn either_case(seed: Int) -> Case {
-  if each(false, true) { with_write_offs(random_case(seed), seed) } else { random_case(seed) }
+  (has_write_offs, has_defaults) = each((false, false), (true, false), (seed % 2 == 0, true))
+  var case = random_case(seed)
+  if has_write_offs { case = with_write_offs(case, seed) }
+  if has_defaults { with_default_lines(case, seed) } else { case }
 }
 
 fn without_mistakes(cues: [Cue]) -> List<Cue> {
