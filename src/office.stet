@@ -3,7 +3,7 @@
 import ./diagram { Diagram, Step, StepId, Values, office_name }
 import ./event { Output, firings_in }
 import ./message { Bulletin, Envelope }
-import ./paper_rules { is_redone }
+import ./paper_rules { follows_defaults, is_redone, keeps_own_values }
 import ./resender { Resender }
 import ./revision { with_defaults }
 import ./roll_call { RollCall }
@@ -36,9 +36,15 @@ pub fn Office.new(diagram: Diagram, shipment: Values, bulletin: Frozen<Bulletin>
   Office { bulletin, own_values: shipment, acknowledged }
 }
 
+// For claims: each field has its own value in the latest revision, or else its default.
+pub spec fn Office.has_right_values(self, diagram: Diagram) -> Bool {
+  keeps_own_values(@bulletin.revision.values, @own_values)
+    and follows_defaults(@bulletin.revision.values, @own_values, diagram.defaults)
+}
+
 pub fn Office.crash(edit self) {
   claim identical(@bulletin, old @bulletin) and identical(@acknowledged, old @acknowledged)
-  claim identical(@roll_call, old @roll_call)
+  claim identical(@roll_call, old @roll_call) and identical(@own_values, old @own_values)
 
   @resender = Resender.new()
 }
@@ -52,6 +58,19 @@ pub fn Office.enter(edit self, diagram: Diagram, order: Order, edit out: Output)
   } else {
     identical(@bulletin.revision, old @bulletin.revision)
   }
+
+  // Each field that an amendment names has that value as its own, even if there's no revision.
+  claim every field: Text {
+    @own_values.get(field)
+      == if order is :amend(changes) and changes.has(field) {
+        changes.get(field)
+      } else {
+        (old @own_values).get(field)
+      }
+  }
+
+  // The defaults follow it, and override none of those values.
+  claim if (old self).has_right_values(diagram) { @has_right_values(diagram) }
 
   // It moves the step that's named, or all of the steps of a desk that's leaving, and no others.
   claim every step in 0..diagram.steps.size {
@@ -145,6 +164,8 @@ fn Office.publish(edit self, take changed: Bulletin) {
 }
 
 pub fn Office.receive(edit self, envelope: Envelope, edit out: Output) {
+  claim identical(@own_values, old @own_values)
+
   :ack(:bulletin(number), answer) =
     envelope.message else panic("desks only send it acknowledgments")
   if number <= @acknowledged[envelope.from] { return }
@@ -156,7 +177,7 @@ pub fn Office.receive(edit self, envelope: Envelope, edit out: Output) {
 }
 
 pub fn Office.tick(edit self, edit out: Output) {
-  claim out.extends(old out)
+  claim out.extends(old out) and identical(@own_values, old @own_values)
   claim every envelope in out.sent_since(old out) {
     envelope.message is :bulletin(bulletin) and identical(bulletin, @bulletin)
   }
@@ -188,7 +209,7 @@ pub fn Office.end_roll_call(edit self, diagram: Diagram, edit out: Output) {
   }
 
   claim @roll_call is none or identical(self, old self)
-  claim identical(out.sent, old out.sent)
+  claim identical(out.sent, old out.sent) and identical(@own_values, old @own_values)
   claim identical(firings_in(out.entries), firings_in(old out.entries))
 
   roll_call = @roll_call else return

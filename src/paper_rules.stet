@@ -1,7 +1,43 @@
-// The terms that the claims about amendments and rebuilds use. They're written from the rules,
-// apart from the code.
+// The terms that the claims about defaults, amendments and rebuilds use. They're written from the
+// rules, apart from the code.
 import ./diagram { Condition, Step, StepId, Values, is_in_order }
 import ./revision { Cause, Outcome }
+
+// Each value that the script gave is in force, whatever the field's default.
+pub spec fn keeps_own_values(values: Values, own_values: Values) -> Bool {
+  every field: Text {
+    if own_values.has(field) { values.get(field) == own_values.get(field) }
+  }
+}
+
+// Each field that has no value of its own has a value, which is that of the field it defaults to.
+pub spec fn follows_defaults(
+  values: Values,
+  own_values: Values,
+  defaults: Map<Text, Text>,
+) -> Bool {
+  every field: Text {
+    if defaults.get(field) is some(other) and not own_values.has(field) {
+      values.has(field) and values.get(field) == values.get(other)
+    }
+  }
+}
+
+// `values` has the field's default if it has no value of its own, and otherwise only what's named.
+pub spec fn is_filled_in(
+  values: Values,
+  field: Text,
+  named: Values,
+  own_values: Values,
+  defaults: Map<Text, Text>,
+) -> Bool {
+  if defaults.get(field) is some(other) and not own_values.has(field) {
+    source = if own_values.has(other) { own_values.get(other) } else { values.get(other) }
+    source is not none and values.get(field) == source
+  } else {
+    values.get(field) == named.get(field)
+  }
+}
 
 pub spec fn holds(condition: Condition, values: Values) -> Bool {
   values.get(condition.field) is some(value) and condition.values.has(value) != condition.is_negated

@@ -1,8 +1,8 @@
 // Which papers a shipment needs, and which of them an amendment or a rebuild reopens.
 import ./diagram { Diagram, Step, StepId, Values }
 import ./paper_rules {
-  has_true_cause, is_explained, is_redone, is_reopened, is_right, is_unaffected,
-  standing_is_unaffected,
+  follows_defaults, keeps_own_values, has_true_cause, is_explained, is_filled_in, is_redone,
+  is_reopened, is_right, is_unaffected, standing_is_unaffected,
 }
 
 pub type Outcome =
@@ -21,6 +21,9 @@ pub data Revision {
 } where number >= 1 and due.all(opened => 1 <= opened <= number)
 
 pub fn Revision.first(diagram: Diagram, shipment: Values) -> Revision {
+  claim keeps_own_values(result.values, shipment)
+  claim follows_defaults(result.values, shipment, diagram.defaults)
+
   values = with_defaults(shipment, diagram, own_values: shipment)
   Revision { number: 1, values, due: List.filled(diagram.steps.size, 1) }
 }
@@ -28,8 +31,21 @@ pub fn Revision.first(diagram: Diagram, shipment: Values) -> Revision {
 // What a line of the script comes to: the values that it names, and then the default of each field
 // that has no value of its own. `own_values` are all that the script has given, with this line's.
 pub fn with_defaults(named: Values, diagram: Diagram, own_values: Values) -> Values {
+  proved require keeps_own_values(own_values, named)
+  claim every field: Text {
+    is_filled_in(result, field, named, own_values, diagram.defaults)
+  }
+
   var values = named
   for field, other in diagram.defaults {
+    invariant every each: Text {
+      if _rest.has(each) {
+        values.get(each) == named.get(each)
+      } else {
+        is_filled_in(values, each, named, own_values, diagram.defaults)
+      }
+    }
+
     if not own_values.has(field) { values[field] = own_values.get(other) else values[other] }
   }
 

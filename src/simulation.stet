@@ -36,6 +36,9 @@ pub type Simulation {
     if @office.bulletin.written_off.has(desk) { @down.has(desk) }
   }
 
+  // No default overrides a value that the script gave, and every other field follows its default.
+  claim @office.has_right_values(@diagram)
+
   // The office's roll call has only answers that the diagram's desks really gave.
   claim if @office.roll_call is some(roll_call) {
     is_honest(roll_call, @staff.custody(), @staff.sent)
@@ -44,6 +47,8 @@ pub type Simulation {
   claim every id, step in @diagram.steps { @staff.news.first_desks.get(id) == step.desk }
 
 pub fn Simulation.new(take diagram: Diagram, script: Script) -> Simulation {
+  claim identical(result.office.own_values, script.shipment)
+
   bulletin = Frozen.of(Bulletin.first(diagram, script.shipment))
   staff = Staff.new(diagram, bulletin)
   office = Office.new(diagram, script.shipment, bulletin)
