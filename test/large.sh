@@ -65,3 +65,22 @@ done
 test "$(tail -n 1 out)" = 'RELEASED: r1.'
 seq 2 20001 | sed 's/.*/papers: script:&: warning: this line lost or delayed no message/' |
   cmp - warnings
+
+# A chain of 20,000 defaults, written backward. The field in the middle is then given its own value.
+{
+  echo 'desks d'
+  seq 0 20000 | sed 's/.*/field f&/'
+  seq 20000 -1 1 | awk '{ print "default f" $1 " to f" $1 - 1 }'
+  echo 'step release at d'
+  echo 'uses f9999 f20000'
+} > defaults
+
+{
+  echo 'shipment f0=0'
+  for i in $(seq 1 100); do echo "at $((i * 7)) amend f0=$i"; done
+  echo 'at 351 amend f10000=50'
+} > script
+
+"$PROGRAM" defaults script > out
+test "$(tail -n 1 out)" = 'RELEASED: r101.'
+grep -qF 'release r101 RELEASES the shipment [used: f9999=100, f20000=50]' out
