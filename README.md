@@ -30,6 +30,7 @@ step above the lines that name it.
 |-|-|
 | `desks NAME...` | Declares desks, including any that only take over later. |
 | `field NAME [VALUE...]` | Declares a field. If values are listed, no others are accepted. |
+| `default FIELD to OTHER` | FIELD has OTHER's value for as long as it has none of its own. |
 | `step NAME at DESK` | Begins a step, which the lines below describe. |
 | `after STEP...` | It waits until these are finished or skipped. |
 | `needs STEP...` | The same, and it's skipped if any of them is. |
@@ -40,10 +41,27 @@ step above the lines that name it.
 The last step releases the shipment. Every step has to lead to it, and it can't have `when` or
 `needs`.
 
+### Defaults
+    field consignee
+    field notify
+    default notify to consignee
+
+The `shipment` line may now leave `notify` out. It then has whatever value `consignee` has, in a
+`when` and on a paper, and changes along with it:
+
+     5  office  AMENDS the shipment to r2: consignee=Lim, notify=Lim [reopens: bill (used notify), release (after bill)]
+
+A field gets a value of its own from the `shipment` line, or when the office enters an amendment
+that names it, even one that makes no revision. It never goes back to its default.
+
+A `default` line may stand anywhere below both `field` lines, even in the middle of a step. OTHER
+has to be declared above FIELD, and may have a default too. A field has one default at most. If
+FIELD lists its values, OTHER has to list its own, and FIELD has to accept each of them.
+
 ## The script
 | Line | Meaning |
 |-|-|
-| `shipment FIELD=VALUE...` | Gives every field its first value. |
+| `shipment FIELD=VALUE...` | Gives the fields their first values. Only a field with a default may be left out. |
 | `at TICK amend FIELD=VALUE...` | Makes the next revision. |
 | `at TICK reassign STEP to DESK` | Moves one step. |
 | `at TICK replace DESK with DESK` | The first desk is leaving, and all of its steps move to the second. |
@@ -114,6 +132,12 @@ whoever crashes:
   of every write-off. So without a write-off, nothing is rebuilt. That it rebuilds every lost
   folder, and in which tick, are only tested.
 
+Of the office's latest revision, throughout a run:
+- A field that the script has given a value has the last one that the office entered, from the
+  `shipment` line or an amendment. No default overrides it, even after a crash or a rebuild.
+- A field that has a default, and no value of its own, has the value of the field that it defaults
+  to.
+
 Of each node:
 - A message from a desk that it knows is written off changes nothing at a desk, and gets no reply.
   Otherwise, it acknowledges a notice exactly if it holds the folder, which then has that notice or
@@ -127,7 +151,8 @@ Of each node:
   step that's ready, that it gives the folder the right `when`s and values, and what it writes on
   the paper, are only tested.
 - An amendment reopens exactly the steps that used a changed field, and those that depend on them.
-  Each other step would still be skipped, or would still have the same values on its paper.
+  That includes a field that changed by its default. Each other step would still be skipped, or
+  would still have the same values on its paper.
 - A rebuild keeps the values, and reopens exactly the steps whose folders it rebuilds, and those
   that depend on them.
 - The office moves exactly the steps that an order names, and gives each change the next number.
@@ -142,8 +167,9 @@ Of what the report is made from, but not of its words:
   it, and no amendment is waiting for the office.
 
 Checked on every run, with a panic if it's false: a diagram's branches lead down the list and its
-steps are at declared desks, a step is due for a revision that exists, a written-off desk is down
-and stays down, and the closing table finds a reason for each wait.
+steps are at declared desks, a default has a value to take, a step is due for a revision that
+exists, a written-off desk is down and stays down, and the closing table finds a reason for each
+wait.
 
 Only tested: the two file formats, that those reasons reach the report unchanged, its words and the
 exit code, the reasons for waits, the timing of papers and repeats, which messages the network loses
@@ -155,10 +181,12 @@ running or written off in the end. Besides worked examples:
   verdict calls released has to be that of the timeline's last release.
 - The same runs are made with write-offs. The model is told of their rebuilds, and src/history.tests
   checks that each comes in the tick of the last answer, and has exactly the folders that are lost.
+- They're made with defaults too. That checks the order in which an amendment lists its changes.
 - Random runs have to end even if their faults never run out. Whatever the closing table blames for
   a wait has to keep holding it up once other obstacles are taken away.
 - Random diagrams and scripts have to read back as they were written, and to mean the same with any
   line ends. The network has to agree with a plain list of arrivals.
 - Each `lose` or `delay` line of a random script has to strike a message or get a warning, and never
   both.
-- test/large.sh runs diagrams of 2,000 steps, and writes off 49 of their 50 desks.
+- test/large.sh runs diagrams of 2,000 steps, and writes off 49 of their 50 desks. It also amends a
+  chain of 20,000 defaults.
