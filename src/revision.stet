@@ -1,8 +1,8 @@
 // Which papers a shipment needs, and which of them an amendment or a rebuild reopens.
 import ./diagram { Diagram, Step, StepId, Values }
 import ./paper_rules {
-  follows_defaults, keeps_own_values, has_true_cause, is_explained, is_filled_in, is_redone,
-  is_reopened, is_right, is_unaffected, standing_is_unaffected,
+  follows_defaults, has_true_cause, is_explained, is_filled_in, is_redone, is_reopened, is_right,
+  is_unaffected, keeps_own_values, standing_is_unaffected,
 }
 
 pub type Outcome =

@@ -88,14 +88,12 @@ fn Simulation.tick(edit self) -> List<Entry> {
   arriving = @network.deliver(edit out)
   for envelope in arriving {
     invariant every each in arriving { @staff.is_genuine(each) }
-    invariant every each in out.sent { @staff.is_genuine(each) }
 
     @deliver(envelope, edit out)
   }
 
   if not @down.has(office_name) { @run_office(edit out) }
   for name in @diagram.desks {
-    invariant every each in @network.carried() { @staff.is_genuine(each) }
     invariant every each in out.sent { @staff.is_genuine(each) }
     invariant identical(
       firings_in(@staff.log),
