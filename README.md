@@ -113,49 +113,52 @@ again. Its branches that stand just send their notices again.
 - Notices, bulletins and handovers are repeated until they're acknowledged or out of date.
 
 ## What's proved, and what's tested
-These are proved of the code that the program runs, for every diagram and script that it has read.
-They cover any run that doesn't panic. That none does, and that a run ends, are only tested. So is
-that each line of the script is played, and that an order that waits for the office is kept for it.
+The rules in the lists below are proved of the code that the program runs, for every diagram and
+script that it has read. They cover any run that doesn't panic.
+
+They say what can't go wrong, and not that the work gets done. It's only tested that a run ends
+without a panic, that each line of the script is played, and that an order that waits for the office
+is kept for it. So is that a desk fires a step that's ready, and hands over one that's reassigned.
 
 Across all of the desks (src/staff.stet), however messages are lost, repeated or overtaken, and
 whoever crashes:
-- A step's folder is never held by two desks that aren't written off, and is never dropped: a desk
-  holds it, is still handing it over, or has been named by a rebuild to open a new one.
-- It keeps every input that was acknowledged, until a later one from that branch replaces it. For a
-  step that has been rebuilt, that covers the notices sent by a desk that had heard of its latest
-  rebuild.
+- A step's folder is never held by two desks that aren't written off.
+- A folder is never dropped, though it can be lost with a written-off desk. Some desk holds it, is
+  still handing it over, or has been named by a rebuild to open a new one.
+- A folder keeps every notice that was acknowledged, until a later one from that branch replaces it.
+  After a rebuild, that's proved only of the notices that were sent for the new folder.
 - No step fires twice for a revision, or for an older one than it last did, at any desk, and even
   from a new folder.
-- No step fires until each of its branches has really finished or skipped, for the revision that the
-  desk's bulletin says is due from it. That bulletin is one of the office's.
+- No step fires until each of its branches has really finished or been skipped, for the revision
+  that the office last told its desk was due. A desk may not have heard of the latest amendment.
 - The office rebuilds only a folder that's really lost, and only once every remaining desk has heard
   of every write-off. So without a write-off, nothing is rebuilt. That it rebuilds every lost
   folder, and in which tick, are only tested.
 
-Of the office's latest revision, throughout a run:
-- A field that the script has given a value has the last one that the office entered, from the
-  `shipment` line or an amendment. No default overrides it, even after a crash or a rebuild.
-- A field that has a default, and no value of its own, has the value of the field that it defaults
-  to.
-
-Of each node:
-- A message from a desk that it knows is written off changes nothing at a desk, and gets no reply.
-  Otherwise, it acknowledges a notice exactly if it holds the folder, which then has that notice or
-  a later one, and it takes a bulletin exactly if that's later than its own. A crash leaves its
-  bulletin, its folders and its handovers as they were.
-- The office sends a written-off desk no bulletin, and a desk that has heard sends it no handover.
-  That it sends it no notice is only tested, as is sending notices again for a new folder.
-- A folder lets its step fire exactly when it hasn't yet fired for the revision that's due, or a
-  later one, and has every branch's notice for the revision that's due from that branch. The step is
-  skipped exactly when a `when` fails or a step that it `needs` was skipped. That a desk does fire a
-  step that's ready, that it gives the folder the right `when`s and values, and what it writes on
-  the paper, are only tested.
+Of the office (src/office.stet):
+- In its latest revision, a field that the script has given a value has the last one that the office
+  entered. No default overrides it, even after a crash or a rebuild. Any other field that has a
+  default has the value of the field that it defaults to.
 - An amendment reopens exactly the steps that used a changed field, and those that depend on them.
   That includes a field that changed by its default. Each other step would still be skipped, or
   would still have the same values on its paper.
 - A rebuild keeps the values, and reopens exactly the steps whose folders it rebuilds, and those
   that depend on them.
-- The office moves exactly the steps that an order names, and gives each change the next number.
+- It reassigns exactly the steps that an order names, and gives each new bulletin the next number.
+- It sends a written-off desk no bulletin.
+
+Of each desk (src/desk.stet):
+- Once it has heard of a write-off, it ignores every message from that desk, and sends it no
+  handover. That it sends it no notice is only tested.
+- It acknowledges any other desk's notice exactly if it holds the folder, which then has that notice
+  or a later one.
+- It takes a bulletin exactly if that's later than its own.
+- A crash leaves its bulletin, its folders and its handovers as they were.
+- A folder lets its step fire exactly when it has the notice that's due from every branch, and
+  hasn't yet fired for the revision that's due, or a later one.
+- The step is then skipped exactly when a `when` fails or a step that it `needs` was skipped. That
+  the desk gives the folder the right `when`s and values, and what it writes on the paper, are only
+  tested.
 
 Of what the report is made from, but not of its words:
 - A skip's reason is a value that fails one of the step's `when`s, or a skipped step that it
@@ -163,18 +166,20 @@ Of what the report is made from, but not of its words:
   reopened.
 - The timeline is given exactly the firings that the desks made, and a flag for each release that
   the office had already reopened, however many revisions ago.
-- The shipment counts as released exactly if the last step has fired since the office last reopened
-  it, and no amendment is waiting for the office.
+- The shipment counts as released exactly if the last step has fired for the revision that last
+  opened it, and no amendment is waiting for the office. So a release that's flagged as out of date
+  doesn't count.
 
 Checked on every run, with a panic if it's false: a diagram's branches lead down the list and its
 steps are at declared desks, a default has a value to take, a step is due for a revision that
 exists, a written-off desk is down and stays down, and the closing table finds a reason for each
 wait.
 
-Only tested: the two file formats, that those reasons reach the report unchanged, its words and the
-exit code, the reasons for waits, the timing of papers and repeats, which messages the network loses
-or delays, and the warnings. So is the rule that the latest revision is released if every node is
-running or written off in the end. Besides worked examples:
+Also only tested: the two file formats, that the reasons for skips and reopenings reach the report
+unchanged, its words and the exit code, the reasons for waits, the timing of papers and repeats,
+sending notices again for a new folder, which messages the network loses or delays, and the
+warnings. So is the rule that the latest revision is released if every node is running or written
+off in the end. Besides worked examples:
 - Thousands of random runs, with every kind of fault, are held against a separate model
   (src/model.tests). src/audit.tests checks the rules at each tick, src/report.tests the timeline's
   reasons, and src/summary.tests the whole closing table and the verdict. The revision that a
