@@ -1104,3 +1104,12 @@ test "a field follows its default until the office enters the amendment that nam
       == ["r2: consignee=Lim, notify=Lim, delivery=Lim", "r3: notify=Tan, delivery=Tan"]
   })
 }
+
+test "a no-break space separates the halves of an amendment" with scenarios {
+  with_tool(() => {
+    cues = "at 5 amend consignee=Lim\u{a0}cargo=hazardous\n"
+    text = run_files(export_text(), booking("general") + cues).stdout
+    expect text.contains("dg_declaration r2 is finished")
+    expect text.contains("booking r2 is finished [used: consignee=Lim]\n")
+  })
+}
