@@ -362,6 +362,40 @@ test "random files mean the same with any mixture of line ends" with scenarios {
   })
 }
 
+// All of Unicode's category Zs.
+const spaces: Str = " \u{a0}\u{1680}\u{2000}\u{2001}\u{2002}\u{2003}\u{2004}\u{2005}\u{2006}"
+  + "\u{2007}\u{2008}\u{2009}\u{200a}\u{202f}\u{205f}\u{3000}"
+
+// Draws each space afresh, and may add others after it, or at either end of a line.
+fn with_mixed_spaces(text: Str, edit rng: random.Rng) -> Text {
+  choices = spaces.char_list()
+  var mixed = ""
+  for line in text.lines() {
+    for index, part in "{line} ".split(' ').list() {
+      for _ in 0..min(index, 1) + rng.below(2) { mixed.push_char(choices[rng.below(choices.size)]) }
+      mixed += part
+    }
+
+    mixed += "\n"
+  }
+
+  mixed
+}
+
+test "random files mean the same with any mixture of spaces" with scenarios {
+  set_time_limit(120s)
+  seed = each(0..100)
+  case = either_case(seed)
+  var rng = random.new(seed)
+  diagram = with_clutter(case.diagram, edit rng)
+  cues = with_clutter(case.script, edit rng)
+  mixed_diagram = with_mixed_spaces(diagram, edit rng)
+  mixed_cues = with_mixed_spaces(cues, edit rng)
+  with_tool(() => {
+    expect run_files(mixed_diagram, mixed_cues) == run_files(diagram, cues)
+  })
+}
+
 test "while an amendment waits, the verdict names the revision that was released" with scenarios {
   with_tool(() => {
     cues = "at 10 amend weight=950\nat 15 crash office\nat 16 amend cargo=hazardous\n"
