@@ -14,7 +14,7 @@
    desks that aren't written off, only one holds it at a time.
 5. If every node is running or written off in the end, the latest revision is released.
 6. The report gives the reason for every release and every wait.
-7. A file means the same, whichever of the three line ends it has.
+7. A file means the same, whichever of the three line ends and whichever spaces it has.
 8. A verdict calls a revision released only if the timeline shows that revision's release.
 9. Every `lose` or `delay` line either strikes a message in the timeline or gets a warning, and
    never both.

@@ -23,8 +23,10 @@ input. The same files always give the same report.
 
 ## The diagram
 Both files are lines of words. A word that begins with `#` starts a comment, and indentation is
-free. A line ends at LF, at CR LF or at a CR alone, in any mixture. Declare each desk, field and
-step above the lines that name it.
+free. A line ends at LF, at CR LF or at a CR alone, in any mixture. Every Unicode space separator
+(category Zs), such as a no-break space, counts as an ordinary space.
+
+Declare each desk, field and step above the lines that name it.
 
 | Line | Meaning |
 |-|-|
@@ -190,7 +192,7 @@ off in the end. Besides worked examples:
 - Random runs have to end even if their faults never run out. Whatever the closing table blames for
   a wait has to keep holding it up once other obstacles are taken away.
 - Random diagrams and scripts have to read back as they were written, and to mean the same with any
-  line ends. The network has to agree with a plain list of arrivals.
+  line ends and any spaces. The network has to agree with a plain list of arrivals.
 - Each `lose` or `delay` line of a random script has to strike a message or get a warning, and never
   both.
 - test/large.sh runs diagrams of 2,000 steps, and writes off 49 of their 50 desks. It also amends a

@@ -1,4 +1,5 @@
 // What the diagram's and the script's files have in common: lines of words, with # for comments.
+import unicode
 
 // Times, durations and counts in the files. The limit keeps their sums far from overflow.
 const max_number = 1_000_000_000
@@ -14,7 +15,8 @@ pub fn split(text: Str) -> List<Line> {
   var lines = List<Line>()
   for index, line in plain.lines() {
     var words = List<Text>()
-    for word in line.words() {
+    for word in unicode.split_where(line, separates_words) {
+      if word.is_empty() { continue }
       if word.starts_with("#") { break }
 
       // Words end up in the report, so they mustn't be able to control a terminal.
@@ -31,6 +33,11 @@ pub fn split(text: Str) -> List<Line> {
   lines
 }
 
+// Text that's pasted from an email may have any of Unicode's spaces.
+fn separates_words(char: Char) -> Bool {
+  char is '\t' | '\u{c}' or unicode.category(char) is :space_separator
+}
+
 pub fn Line.mistake(self, message: Str) -> Mistake { Mistake { line: @number, message } }
 
 pub fn Line.number_from(self, word: Str, least: Int) -> Int {
@@ -44,6 +51,11 @@ test "comments, blank lines and a byte-order mark are left out" {
 }
 
 expect split("a\nb\u{1b}[0m") fails Mistake { line: 2, .. }
+
+test "a form feed separates words, but no other break that isn't a line end does" {
+  expect split("a\u{c}b") == [Line { number: 1, words: ["a", "b"] }]
+  expect split("a{each("\u{b}", "\u{85}", "\u{2028}", "\u{2029}")}b") fails Mistake { line: 1, .. }
+}
 
 test "each line has its own words and number, whatever ends it and the lines around it" {
   var text = "", expected = List<Line>()
