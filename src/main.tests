@@ -1147,3 +1147,28 @@ test "a no-break space separates the halves of an amendment" with scenarios {
     expect text.contains("booking r2 is finished [used: consignee=Lim]\n")
   })
 }
+
+// What the command gives for a mistake, whose words begin with its file and line.
+fn refusal(words: Str) -> CommandResult {
+  CommandResult { exit_code: 2, stderr: "papers: {words}\n" }
+}
+
+test "an amendment can't be joined up by punctuation" with scenarios {
+  (changes, value) = each(
+    ("consignee=Lim,cargo=hazardous", "Lim,cargo=hazardous"),
+    ("consignee=Lim;cargo=hazardous", "Lim;cargo=hazardous"),
+    ("consignee=Lim, cargo=hazardous", "Lim,"),
+  )
+
+  with_tool(() => {
+    expect run_files(export_text(), booking("general") + "at 5 amend {changes}\n") == refusal(
+      "script:2: a value can't have =, or a comma that isn't between digits, but found {value}"
+    )
+  })
+}
+
+test "a number may have commas in it" with scenarios {
+  with_tool(() => {
+    expect report_of("at 5 amend weight=1,200").contains("[used: weight=1,200]\n")
+  })
+}
