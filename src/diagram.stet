@@ -6,13 +6,22 @@ pub const office_name: Str = "office"
 // A step's position in the diagram.
 pub type StepId = Size
 
+// What a field may hold. It can't hide a second FIELD=VALUE, or be a piece of a list.
+pub type Value = Text where not it.has('=') and has_commas_only_in_numbers(it)
+
+fn has_commas_only_in_numbers(word: [u8]) -> Bool {
+  every at, byte in word {
+    byte != ',' or (0 < at < word.size - 1 and word[at - 1].is_digit() and word[at + 1].is_digit())
+  }
+}
+
 // Each of the shipment's fields, with its value.
-pub type Values = Map<Text, Text>
+pub type Values = Map<Text, Value>
 
 // If `passes_skip`, the step that this branch leads to is skipped whenever the branch is.
 pub data Branch { from: StepId, passes_skip: Bool }
 
-pub data Condition { field: Text, values: List<Text>, is_negated: Bool }
+pub data Condition { field: Text, values: List<Value>, is_negated: Bool }
 
 pub data Step {
   id: StepId,
@@ -27,8 +36,8 @@ pub data Step {
 
 pub data Diagram {
   desks: Set<Text>,
-  fields: Map<Text, List<Text>>,  // Each field's possible values, or none of them if any will do.
-  defaults: Map<Text, Text>,      // What each field defaults to, if any, in the order of `fields`.
+  fields: Map<Text, List<Value>>,  // Each field's possible values, or none of them if any will do.
+  defaults: Map<Text, Text>,       // What each field defaults to, if any, in the order of `fields`.
   steps: List<Step>,
 } where steps.size > 0 and is_in_order(steps) and steps.all(step => desks.has(step.desk))
 

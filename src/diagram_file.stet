@@ -1,10 +1,10 @@
 // Reads a diagram from its file. README.md describes the format.
-import ./diagram { Branch, Condition, Diagram, Step, StepId, office_name }
+import ./diagram { Branch, Condition, Diagram, Step, StepId, Value, office_name }
 import ./lines { Line, Mistake }
 
 type Draft {
   desks: Set<Text> = Set(),
-  fields: Map<Text, List<Text>> = Map(),
+  fields: Map<Text, List<Value>> = Map(),
   defaults: Map<Text, Text> = Map(),
   steps: List<Step> = [],
   ids: Map<Text, StepId> = Map(),
@@ -22,7 +22,7 @@ pub fn parse(text: Str) -> Diagram {
 
 // Fails unless the field is declared, and may have this value. A misspelled cargo would otherwise
 // skip its papers without a word.
-pub fn check_value(fields: Map<Text, List<Text>>, line: Line, field: Str, value: Str) {
+pub fn check_value(fields: Map<Text, List<Value>>, line: Line, field: Str, value: Str) {
   choices = fields.get(field) else fail line.mistake("there's no field {field}")
   if not choices.is_empty() and not choices.has(value) {
     fail line.mistake("{field} can't be {value}, only {choices.join(", ")}")
@@ -69,7 +69,7 @@ fn Draft.add_desk(edit self, line: Line, name: Str) {
 fn Draft.add_field(edit self, line: Line, name: Str, choices: [Text]) {
   if name.has('=') { fail line.mistake("a field's name can't have = in it") }
   if @fields.has(name) { fail line.mistake("there's already a field {name}") }
-  @fields[name] = copy choices
+  @fields[name] = choices.map(word => Value(word))
 }
 
 fn Draft.add_default(edit self, line: Line, field: Str, other: Str) {
@@ -154,7 +154,11 @@ fn Draft.add_input(edit self, line: Line, field: Str) {
 fn Draft.add_condition(edit self, line: Line, field: Str, values: [Text], is_negated: Bool) {
   id = @current(line)
   for value in values { check_value(@fields, line, field, value) }
-  @steps[id].conditions.push(Condition { field, values: copy values, is_negated })
+  @steps[id].conditions.push(Condition {
+    field,
+    values: values.map(word => Value(word)),
+    is_negated,
+  })
 }
 
 // A release has to mean that all of the papers are done, so every step has to lead to the last.

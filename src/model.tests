@@ -1,6 +1,6 @@
 // What should happen in a random case. This is worked out from the rules, with no desks or
 // messages, and calls none of the program's code.
-import ./diagram { Values }
+import ./diagram { Value, Values }
 import ./office { Order }
 import ./random_cases { Case, Paper, Test, field_count }
 
@@ -115,7 +115,9 @@ pub fn Model.latest(self) -> Decision { @decisions[@decisions.size - 1] }
 
 pub fn Model.final_step(self) -> Int { @papers.size - 1 }
 
-pub fn Model.value(self, revision: Int, field: Int) -> Text { @revisions[revision - 1]["f{field}"] }
+pub fn Model.value(self, revision: Int, field: Int) -> Value {
+  @revisions[revision - 1]["f{field}"]
+}
 
 pub fn Model.branches(self, step: Int) -> List<Int> { @papers[step].after + @papers[step].needs }
 

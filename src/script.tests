@@ -65,6 +65,40 @@ test "an amendment is checked as a shipment is" {
   expect complaint("at 1 amend") == "expected: amend FIELD=VALUE..."
 }
 
+test "whatever joins two changes, the amendment makes both or is a mistake" {
+  joint = "{Char(u8(each(0..256)))}{each("", " ")}"
+  played = cues("at 5 amend consignee=Lim{joint}cargo=hazardous") catch mistake {
+    expect mistake.line == if joint.has('\n') or joint.has('\r') { 3 } else { 2 }
+    return
+  }
+
+  expect played[0].action is :order(:amend(changes)) and changes.get("cargo") == "hazardous"
+}
+
+// The line of the first mistake in these files, if they have one.
+fn mistaken_line(diagram: Str, text: Str) -> Int? {
+  _ = parse(text, diagram_file.parse(diagram)) catch mistake { return mistake.line else 0 }
+  none
+}
+
+test "on every kind of line, a value is good unless it has = or a comma that's not in a number" {
+  var word = ""
+  for _ in 0..each(1..=4) { word += each("a", "0", "9", "\u{663}", ",", "=") }
+
+  shape = word.replace("0", "9").replace("9", "<>").replace(">,<", "")
+  is_good = not shape.has(',') and not shape.has('=')
+  diagram = "desks d\nfield x\nstep a at d\n"
+  (described, text, line) = each(
+    (diagram, "shipment x={word}", 1),
+    (diagram, "shipment x=1\nat 1 amend x={word}", 2),
+    (diagram + "field y 1 {word}", "shipment x=1 y=1", 4),
+    (diagram + "when x is {word}\nstep b at d\nafter a", "shipment x=1", 4),
+    (diagram + "when x is not {word}\nstep b at d\nafter a", "shipment x=1", 4),
+  )
+
+  expect mistaken_line(described, text) == if is_good { none } else { line }
+}
+
 test "a step can only be given to a desk" {
   expect cues("at 1 reassign release to night\nat 2 replace sales with night")
       .map(cue => cue.action)
