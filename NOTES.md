@@ -25,6 +25,7 @@
     which also takes nothing from it.
 13. A field with no value of its own always has the value of the field that it defaults to.
 14. A default never overrides a value that the script gave.
+15. No value hides a second `FIELD=VALUE`.
 
 ## Other rules
 - A run is of one shipment. Every desk knows its first revision at tick 0.

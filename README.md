@@ -26,6 +26,9 @@ Both files are lines of words. A word that begins with `#` starts a comment, and
 free. A line ends at LF, at CR LF or at a CR alone, in any mixture. Every Unicode space separator
 (category Zs), such as a no-break space, counts as an ordinary space.
 
+A value is one word. In both files, it's a mistake if a value holds `=`, or a comma that isn't
+between two digits from 0 to 9, as the one in `1,200` is.
+
 Declare each desk, field and step above the lines that name it.
 
 | Line | Meaning |

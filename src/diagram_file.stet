@@ -20,13 +20,22 @@ pub fn parse(text: Str) -> Diagram {
   Diagram { desks: draft.desks, fields: draft.fields, defaults, steps: draft.steps }
 }
 
+fn parse_value(line: Line, word: Str) -> Value {
+  Value.of(word) else fail line.mistake(
+    "a value can't have =, or a comma that isn't between digits, but found {word}"
+  )
+}
+
 // Fails unless the field is declared, and may have this value. A misspelled cargo would otherwise
 // skip its papers without a word.
-pub fn check_value(fields: Map<Text, List<Value>>, line: Line, field: Str, value: Str) {
+pub fn value_for(fields: Map<Text, List<Value>>, line: Line, field: Str, word: Str) -> Value {
   choices = fields.get(field) else fail line.mistake("there's no field {field}")
+  value = parse_value(line, word)
   if not choices.is_empty() and not choices.has(value) {
     fail line.mistake("{field} can't be {value}, only {choices.join(", ")}")
   }
+
+  value
 }
 
 fn Draft.add_line(edit self, line: Line) {
@@ -69,7 +78,7 @@ fn Draft.add_desk(edit self, line: Line, name: Str) {
 fn Draft.add_field(edit self, line: Line, name: Str, choices: [Text]) {
   if name.has('=') { fail line.mistake("a field's name can't have = in it") }
   if @fields.has(name) { fail line.mistake("there's already a field {name}") }
-  @fields[name] = choices.map(word => Value(word))
+  @fields[name] = choices.map(word => parse_value(line, word))
 }
 
 fn Draft.add_default(edit self, line: Line, field: Str, other: Str) {
@@ -151,14 +160,10 @@ fn Draft.add_input(edit self, line: Line, field: Str) {
   @steps[id].inputs.push_unique(field)
 }
 
-fn Draft.add_condition(edit self, line: Line, field: Str, values: [Text], is_negated: Bool) {
+fn Draft.add_condition(edit self, line: Line, field: Str, words: [Text], is_negated: Bool) {
   id = @current(line)
-  for value in values { check_value(@fields, line, field, value) }
-  @steps[id].conditions.push(Condition {
-    field,
-    values: values.map(word => Value(word)),
-    is_negated,
-  })
+  values = words.map(word => value_for(@fields, line, field, word))
+  @steps[id].conditions.push(Condition { field, values, is_negated })
 }
 
 // A release has to mean that all of the papers are done, so every step has to lead to the last.

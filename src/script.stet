@@ -1,6 +1,6 @@
 // Reads a script: a shipment, and what happens to it. README.md describes the format.
 import ./diagram { Diagram, Values, office_name }
-import ./diagram_file { check_value }
+import ./diagram_file { value_for }
 import ./lines { Line, Mistake }
 import ./network { Fault, Harm, Kind }
 import ./office { Order }
@@ -151,8 +151,7 @@ fn parse_values(line: Line, words: [Text], diagram: Diagram) -> Values {
     value = rest else ""
     if value.is_empty() { fail line.mistake("expected FIELD=VALUE, but found {word}") }
     if values.has(field) { fail line.mistake("{field} is given twice") }
-    check_value(diagram.fields, line, field, value)
-    values[field] = value
+    values[field] = value_for(diagram.fields, line, field, value)
   }
 
   values
