@@ -39,6 +39,43 @@ test "a when keeps all of its values, and each is checked" {
     == "cargo can't be damp, only dry, wet"
 }
 
+// Every way to write a list of up to `most` values, with the values that it stands for.
+fn spellings(most: Int, joints: [Text]) -> Map<Text, List<Value>> {
+  values: List<Value> = ["a", "OR", "not"]
+  var all = Map<Text, List<Value>>()
+  for value in values { all[value] = [value] }
+  if most == 1 { return all }
+
+  for start, earlier in spellings(most - 1, joints) {
+    for joint in joints {
+      for value in values { all["{start}{joint}{value}"] = earlier + [value] }
+    }
+  }
+
+  all
+}
+
+const with_or = spellings(5, [" or "])
+const with_or_without = spellings(5, [" or ", " "])
+
+test "a when is accepted exactly if it spells a list of values, and then it means that list" {
+  listed = each("", "a OR not or")
+  var words = List<Text>()
+  for _ in 0..each(1..=5) { words.push(each("a", "OR", "not", "or")) }
+
+  is_negated = words[0] == "not"
+  list = words[if is_negated { 1 } else { 0 }..].join(" ")
+  meant = if listed.is_empty() { with_or.get(list) } else { with_or_without.get(list) }
+  text = "desks d\nfield x {listed}\nstep a at d\nwhen x is {words.join(" ")}\nstep b at d\nafter a"
+  parsed = parse(text) catch mistake {
+    expect meant is none and mistake.line == 4
+    return
+  }
+
+  expect meant is some(values)
+    and parsed.steps[0].conditions == [Condition { field: "x", values, is_negated }]
+}
+
 fn complaint(text: Str) -> Text {
   _ = parse(text) catch mistake { return mistake.message }
   "accepted"
