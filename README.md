@@ -39,12 +39,23 @@ Declare each desk, field and step above the lines that name it.
 | `step NAME at DESK` | Begins a step, which the lines below describe. |
 | `after STEP...` | It waits until these are finished or skipped. |
 | `needs STEP...` | The same, and it's skipped if any of them is. |
-| `when FIELD is [not] VALUE...` | It's skipped unless the field has one of these values (or with `not`, none of them). Every `when` has to hold. |
+| `when FIELD is [not] VALUE [or VALUE]...` | It's skipped unless the field has one of these values (or with `not`, none of them). Every `when` has to hold. |
 | `uses FIELD...` | These fields go on its paper. |
 | `takes TICKS` | How long its paper takes. The default is 1. |
 
 The last step releases the shipment. Every step has to lead to it, and it can't have `when` or
 `needs`.
+
+### Conditions
+    when consignee is Tan or Lim
+    when consignee is not Tan or Lim
+
+The second means neither. The `or` may be left out only if the field lists its values, so
+`when weight is over 500` is a mistake. In a `when`, `or` is never a value, even if the field lists
+it, and one that's first, last or doubled is a mistake.
+
+**If a field lists no values, a misspelled one, or a word such as `>500`, can't be caught,** even if
+the field's default lists its own. It's taken as a value, and the paper may be skipped for it.
 
 ### Defaults
     field consignee

@@ -162,8 +162,23 @@ fn Draft.add_input(edit self, line: Line, field: Str) {
 
 fn Draft.add_condition(edit self, line: Line, field: Str, words: [Text], is_negated: Bool) {
   id = @current(line)
-  values = words.map(word => value_for(@fields, line, field, word))
+  values = @alternatives(line, field, words)
   @steps[id].conditions.push(Condition { field, values, is_negated })
+}
+
+// Reads VALUE [or VALUE]... The `or` may be left out only if the field lists its values, since
+// nothing else would tell a stray word from a value.
+fn Draft.alternatives(self, line: Line, field: Str, words: [Text]) -> List<Value> {
+  var values = List<Value>()
+  for run in words.split_where(word => word == "or") {
+    if run.is_empty() { fail line.mistake("or has to stand between two values") }
+    for word in run { values.push(value_for(@fields, line, field, word)) }
+    if @fields[field].is_empty() and run is [first, second, ..] {
+      fail line.mistake("{field} lists no values, so expected or between {first} and {second}")
+    }
+  }
+
+  values
 }
 
 // A release has to mean that all of the papers are done, so every step has to lead to the last.
