@@ -27,6 +27,7 @@ pub data History {
   decisions: Int = 1,             // How many the office has announced.
   unanswered: Set<Text>? = none,  // This is set while there's a roll call.
   roll_call: Int = 0,             // The latest write-off's bulletin.
+  releases: List<(Int, Int)> = [],  // Each one's revision and tick.
 }
 
 pub fn simulation_of(case: Case) -> Simulation {
@@ -86,6 +87,7 @@ pub fn History.add(edit self, entry: Entry) {
     :fired(firing) => {
       @steps[firing.step].fired_for = firing.notice.revision
       @steps[firing.step].told = Map()
+      if firing.step == @model.final_step() { @releases.push((firing.notice.revision, entry.at)) }
     }
     :handed_over(step, _, to) => @steps[step].bound_for = to
     :took_over(step, _, _) => {

@@ -206,7 +206,12 @@ fn expected_verdict(history: History, down: [Text]) -> Text {
   latest = model.latest().revision
   released = history.steps[model.final_step()].fired_for
   if not is_done(history, model.final_step()) {
-    "NOT RELEASED: r{latest} is held up. At the end, {down_words(down)}."
+    but = match history.releases.last() {
+      none => ""
+      some((revision, tick)) => ", but r{revision} was released at tick {tick}"
+    }
+
+    "NOT RELEASED: r{latest} is held up{but}. At the end, {down_words(down)}."
   } else if model.waiting.any(order => order is :amend(_)) {
     state = if released < latest {
       "r{released} is released and stands for r{latest}"
@@ -252,7 +257,7 @@ fn called_released(verdict: Str) -> List<Text> {
   )
 }
 
-test "a verdict calls a revision released only if that's the timeline's last release" {
+test "a verdict names the timeline's last release, and calls no other revision released" {
   set_time_limit(120s)
   var simulation = simulation_of(either_case(each(0..3000))), releases = List<Text>()
   timeline = Report.new(simulation.diagram, is_verbose: false)
@@ -264,9 +269,8 @@ test "a verdict calls a revision released only if that's the timeline's last rel
   }
 
   verdict = single_spaced(Summary.new(simulation)).last() else panic("there's a verdict")
-  is_held_up = verdict.contains("is held up")
-  expect called_released(verdict) == releases.last_items(if is_held_up { 0 } else { 1 })
-  expect is_held_up or not releases.is_empty()
+  expect called_released(verdict) == releases.last_items(1)
+  expect verdict.contains("is held up") or not releases.is_empty()
 }
 
 fn bulletins_lost(at: Int, count: Int, to: Text) -> Cue {
