@@ -15,7 +15,8 @@
 5. If every node is running or written off in the end, the latest revision is released.
 6. The report gives the reason for every release and every wait.
 7. A file means the same, whichever of the three line ends and whichever spaces it has.
-8. A verdict calls a revision released only if the timeline shows that revision's release.
+8. If the timeline has a release, the verdict names the last one's revision. It calls no other
+   revision released.
 9. Every `lose` or `delay` line either strikes a message in the timeline or gets a warning, and
    never both.
 10. Exactly the lost folders are rebuilt. A folder is lost if it's at a written-off desk, is being

@@ -21,6 +21,11 @@ where `r1` means revision 1 of the shipment:
 with all of its amendments, 1 if it isn't (try examples/stuck.script), and 2 for a mistake in the
 input. The same files always give the same report.
 
+If a revision is held up after an earlier one went out, the verdict names the timeline's last
+release, even one that was flagged as out of date, or whose folder was later lost:
+
+    NOT RELEASED: r2 is held up, but r1 was released at tick 13. At the end, hazmat is down.
+
 ## The diagram
 Both files are lines of words. A word that begins with `#` starts a comment, and indentation is
 free. A line ends at LF, at CR LF or at a CR alone, in any mixture. Every Unicode space separator
@@ -198,8 +203,8 @@ warnings. So is the rule that the latest revision is released if every node is r
 off in the end. Besides worked examples:
 - Thousands of random runs, with every kind of fault, are held against a separate model
   (src/model.tests). src/audit.tests checks the rules at each tick, src/report.tests the timeline's
-  reasons, and src/summary.tests the whole closing table and the verdict. The revision that a
-  verdict calls released has to be that of the timeline's last release.
+  reasons, and src/summary.tests the whole closing table and the verdict. A verdict has to name
+  the timeline's last release, if there is one, and call no other revision released.
 - The same runs are made with write-offs. The model is told of their rebuilds, and src/history.tests
   checks that each comes in the tick of the last answer, and has exactly the folders that are lost.
 - They're made with defaults too. That checks the order in which an amendment lists its changes.

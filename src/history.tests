@@ -24,9 +24,9 @@ pub data History {
   steps: List<StepHistory>,
   bulletins: Map<Text, Int> = Map(),  // The latest that each desk has heard, after the first.
   down: Set<Text> = Set(),
-  decisions: Int = 1,             // How many the office has announced.
-  unanswered: Set<Text>? = none,  // This is set while there's a roll call.
-  roll_call: Int = 0,             // The latest write-off's bulletin.
+  decisions: Int = 1,               // How many the office has announced.
+  unanswered: Set<Text>? = none,    // This is set while there's a roll call.
+  roll_call: Int = 0,               // The latest write-off's bulletin.
   releases: List<(Int, Int)> = [],  // Each one's revision and tick.
 }
 

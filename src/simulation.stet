@@ -1,5 +1,5 @@
 // Runs the nodes on the simulated network, a tick at a time, and plays the script's cues.
-import ./diagram { Diagram, office_name }
+import ./diagram { Diagram, StepId, office_name }
 import ./event { Entry, Event, Output, firings_in }
 import ./message { Bulletin, Envelope }
 import ./network { Network }
@@ -13,12 +13,16 @@ import ./trail { is_honest, rebuild_is_allowed }
 // been no event by then, repeating them further can't change anything.
 const settling_ticks = resend_ticks + 2
 
+pub data Release { revision: Int, at: Int }
+
 pub type Simulation {
   pub readonly diagram: Diagram,
   pub readonly office: Office,
   pub readonly staff: Staff,
   pub readonly down: Set<Text> = Set(),
   pub readonly held_orders: List<Order> = [],  // These came while the office was down.
+  // No node keeps this. The folder that made the release may have been lost since.
+  pub readonly last_release: Release? = none,
   pub readonly is_over: Bool = false,
   network: Network = Network.new(),
   cues: List<Cue>,  // The next one is last.
@@ -103,6 +107,7 @@ fn Simulation.tick(edit self) -> List<Entry> {
     if not @down.has(name) { @staff.tick(name, @diagram, edit out) }
   }
 
+  @last_release = last_release_in(out.entries, @diagram.final_step()) else @last_release
   @flag_overtaken_release(edit out)
   @network.carry(edit out)
 
@@ -204,6 +209,16 @@ fn Simulation.deliver(edit self, envelope: Envelope, edit out: Output) {
   } else {
     @staff.receive(envelope, edit out)
   }
+}
+
+fn last_release_in(entries: [Entry], final: StepId) -> Release? {
+  for entry in reverse entries {
+    if entry.event is :fired(firing) and firing.step == final {
+      return Release { revision: firing.notice.revision, at: entry.at }
+    }
+  }
+
+  none
 }
 
 // No desk can know of an amendment that's still on its way, but the report's reader should.

@@ -87,7 +87,12 @@ fn Summary.verdict(self) -> Text {
   final = @simulation.diagram.final_step()
   latest = @simulation.office.bulletin.revision.number
   if @is_open(final) {
-    return "NOT RELEASED: r{latest} is held up. At the end, {@down_nodes()}."
+    earlier = match @simulation.last_release {
+      some(release) => ", but r{release.revision} was released at tick {release.at}"
+      none => ""
+    }
+
+    return "NOT RELEASED: r{latest} is held up{earlier}. At the end, {@down_nodes()}."
   }
 
   released = @due(final)
