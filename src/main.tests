@@ -1360,3 +1360,67 @@ test "the verdict names the last release, even if it was flagged" with scenarios
       == CommandResult { exit_code: 1, stdout: expected }
   })
 }
+
+test "a release is flagged if an amendment is waiting, even one that would change nothing"
+    with scenarios {
+  (cargo, verdict) = each(("hazardous", "RELEASED: r2."), ("general", "RELEASED: r1."))
+  with_tool(() => {
+    cues = "at 3 crash office\nat 4 amend cargo={cargo}\nat 40 restart office\n"
+    result = run_files(export_text(), booking("general") + cues)
+    expect result.stdout.contains(
+      "  13  final    that release of r1 may be OUT OF DATE, as an amendment is waiting for the "
+        + "office\n"
+    )
+    expect result.exit_code == 0 and result.stdout.ends_with("\n{verdict}\n")
+  })
+}
+
+test "an amendment that waits flags a release, and another order doesn't" with scenarios {
+  cues = """
+    at 1 crash office
+    at 3 amend cargo=hazardous
+    at 6 restart office
+    at 8 crash office
+    at 8 reassign invoice to night
+    """
+
+  expected = """
+       0  sales   invoice r1 is under way, until tick 1
+       0  hazmat  declaration r1 is skipped, since cargo is general
+       0  final   release r1 waits [still coming: declaration, invoice]
+       1  office  CRASHES
+       1  sales   invoice r1 is finished [used: consignee=Tan]
+       1  final   release r1 waits [still coming: invoice; not needed: declaration]
+       2  final   release r1 is under way, until tick 3
+       3  office  is down, so an order waits for it
+       3  final   release r1 RELEASES the shipment [in hand: invoice r1; not needed: declaration r1 (cargo is general)]
+       3  final   that release of r1 may be OUT OF DATE, as an amendment is waiting for the office
+       6  office  restarts from what it had saved
+       6  office  AMENDS the shipment to r2: cargo=hazardous [reopens: declaration (used cargo), release (after declaration)]
+       7  hazmat  hears of r2, in bulletin 2 [reopens: declaration]
+       7  final   hears of r2, in bulletin 2 [reopens: release]
+       7  hazmat  declaration r2 is under way, until tick 9
+       7  final   release r2 waits [being redone: declaration; in hand: invoice]
+       8  office  CRASHES
+       8  office  is down, so an order waits for it
+       8  office  is down, and misses the acknowledgment of bulletin 2
+       8  office  is down, and misses the acknowledgment of bulletin 2
+       8  office  is down, and misses the acknowledgment of bulletin 2
+       8  office  is down, and misses the acknowledgment of bulletin 2
+       9  hazmat  declaration r2 is finished [used: weight=900]
+      10  final   release r2 is under way, until tick 11
+      11  final   release r2 RELEASES the shipment [in hand: declaration r2, invoice r1]
+
+    Where each step stands:
+      declaration r2  hazmat  is finished
+      invoice r1      sales   is finished
+      release r2      final   RELEASES the shipment
+
+    RELEASED: r2.
+
+    """
+
+  with_tool(() => {
+    expect run_files(depot_diagram, depot_booking + cues) == CommandResult { stdout: expected }
+  })
+}
