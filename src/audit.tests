@@ -102,7 +102,8 @@ fn Audit.check_state(self, simulation: Simulation) {
   }
 }
 
-// The office has entered the script's orders so far, and each release that it overtook is flagged.
+// The office has entered the script's orders so far. Each release that it overtook is flagged, and
+// so is any other while an amendment waits.
 fn Audit.check_office(self, simulation: Simulation, entries: [Entry]) {
   now = entries.first()?.at else return
   decided = @model.decided_by(now)
@@ -112,13 +113,17 @@ fn Audit.check_office(self, simulation: Simulation, entries: [Entry]) {
   expect bulletin.revision.values == @model.revisions[decided.revision - 1]
 
   due = @model.due(decided.revision, @model.final_step())
-  overtaken = entries.filter_map(entry => {
+  flags = entries.filter_map(entry => {
     :fired(firing) = entry.event else return none
-    if firing.step != @model.final_step() or firing.notice.revision == due { return none }
-    Entry { ..entry, event: :overtaken(firing.notice.revision, due) }
+    if firing.step != @model.final_step() { return none }
+
+    released = firing.notice.revision
+    if released != due { return Entry { ..entry, event: :overtaken(released, due) } }
+    if not @model.has_amendment_waiting(now) { return none }
+    Entry { ..entry, event: :maybe_overtaken(released) }
   })
 
-  expect entries.filter(entry => entry.event is :overtaken(_, _)) == overtaken
+  expect entries.filter(entry => entry.event is :overtaken(_, _) | :maybe_overtaken(_)) == flags
 }
 
 fn Audit.check_ending(self, simulation: Simulation) {

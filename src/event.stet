@@ -26,6 +26,7 @@ pub type Event =
   | started(step: StepId, revision: Int, until: Int)
   | fired(Firing)
   | overtaken(released: Int, due: Int)  // The final desk fired before word of an amendment came.
+  | maybe_overtaken(released: Int)      // It fired while an amendment was waiting for the office.
   | filed(Link, Notice)
   | turned_away(Link, Notice)  // The desk doesn't hold the folder that it's for.
   | ignored(Envelope)          // Its sender is written off.

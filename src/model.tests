@@ -29,6 +29,8 @@ pub data Model {
   lost: Map<Int, List<Int>> = Map(),  // The steps that were lost, by the rebuild's revision.
   down: Set<Text> = Set(),            // The nodes that are down in the end.
   waiting: List<Order> = [],          // The orders that the office never gets to.
+  // Whether an amendment is waiting for the office, after the last cue of each tick that has any.
+  unentered: Map<Int, Bool> = Map(),
 }
 
 pub fn Model.of(case: Case, rebuilds: [Rebuild] = []) -> Model {
@@ -55,8 +57,11 @@ pub fn Model.of(case: Case, rebuilds: [Rebuild] = []) -> Model {
       :fault(_) => {}
     }
 
-    if model.down.has("office") { continue }
-    for order in replace(edit model.waiting, []) { model.enter(cue.at, order) }
+    if not model.down.has("office") {
+      for order in replace(edit model.waiting, []) { model.enter(cue.at, order) }
+    }
+
+    model.unentered[cue.at] = model.waiting.any(order => order is :amend(_))
   }
 
   for rebuild in reverse coming { model.rebuild(rebuild) }
@@ -109,6 +114,10 @@ fn Model.enter(edit self, at: Int, order: Order) {
 
 pub fn Model.decided_by(self, tick: Int) -> Decision {
   @decisions.last_where(decision => decision.at <= tick) else panic("the first is at tick 0")
+}
+
+pub fn Model.has_amendment_waiting(self, tick: Int) -> Bool {
+  @unentered.keys().last_where(at => at <= tick) is some(at) and @unentered[at]
 }
 
 pub fn Model.latest(self) -> Decision { @decisions[@decisions.size - 1] }

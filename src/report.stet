@@ -49,6 +49,8 @@ fn describe(diagram: Diagram, event: Event) -> Text {
     :fired(firing) => describe_firing(diagram, firing)
     :overtaken(released, due) =>
       "that release of r{released} is OUT OF DATE, as word of r{due} hadn't reached this desk"
+    :maybe_overtaken(released) =>
+      "that release of r{released} may be OUT OF DATE, as an amendment is waiting for the office"
     :filed(link, notice) =>
       "{diagram.name(link.to)} files the notice of {diagram.name(link.from)} r{notice.revision}"
     :turned_away(link, notice) =>

@@ -157,6 +157,11 @@ fn Reader.check_words(edit self, entry: Entry, words: Str) {
         == "that release of r{@history.steps[final].fired_for} is OUT OF DATE, as word of "
           + "r{@history.model.due(@history.decided().revision, final)} hadn't reached this desk"
     }
+    :maybe_overtaken(_) => {
+      expect words
+        == "that release of r{@history.steps[@history.model.final_step()].fired_for} may be OUT OF "
+          + "DATE, as an amendment is waiting for the office"
+    }
     :heard(bulletin, _, reopened) => @check_news(entry.node, bulletin, reopened, words)
     :waiting(wait) => {
       _ = @due_at(entry.node, wait.step)

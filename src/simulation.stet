@@ -64,7 +64,7 @@ pub fn Simulation.advance(edit self) -> List<Entry> {
   // The firings that the report is given are exactly those that Staff's rules are about.
   claim identical(firings_in(@staff.log), firings_in(old @staff.log) + firings_in(result))
 
-  // No release that the office has reopened goes without its flag.
+  // No release goes without its flag if the office has reopened it, or has an amendment waiting.
   claim @has_every_flag(result)
 
   entries = @tick()
@@ -225,7 +225,8 @@ fn last_release_in(entries: [Entry], final: StepId) -> Release? {
 fn Simulation.flag_overtaken_release(self, edit out: Output) {
   claim out.extends(old out) and identical(out.sent, old out.sent)
 
-  // A release is flagged exactly if the office has reopened it, however many revisions ago.
+  // A release is flagged exactly if the office has reopened it, however many revisions ago, or has
+  // an amendment waiting.
   claim every entry in old out.entries {
     if @overtaken_flag(entry) is some(flag) {
       out.entries_since(old out).any(added => added.node == entry.node and added.event == flag)
@@ -249,13 +250,15 @@ fn Simulation.flag_overtaken_release(self, edit out: Output) {
   }
 }
 
-// The flag that this entry needs, if it's a release for an earlier revision than is due.
+// The flag that this entry needs, if it's a release that is or may be out of date.
 spec fn Simulation.overtaken_flag(self, entry: Entry) -> Event? {
   :fired(firing) = entry.event else return none
   due = try @office.bulletin.revision.due.get(firing.step)
   is_release = firing.step == @diagram.steps.size - 1
   if is_release and firing.notice.revision < due {
     :overtaken(firing.notice.revision, due)
+  } else if is_release and any order in @held_orders { order is :amend(_) } {
+    :maybe_overtaken(firing.notice.revision)
   } else {
     none
   }
