@@ -27,6 +27,7 @@
 13. A field with no value of its own always has the value of the field that it defaults to.
 14. A default never overrides a value that the script gave.
 15. No value hides a second `FIELD=VALUE`.
+16. Every release is flagged if the office has reopened it or has an amendment waiting.
 
 ## Other rules
 - A run is of one shipment. Every desk knows its first revision at tick 0.
@@ -56,6 +57,9 @@
   standing, and the verdict then names the released revision and the latest, which it stands for.
 - The final desk may release a revision whose amendment it hasn't heard of. The report flags that,
   and the run counts as released only once the amended papers are released too.
+- Any other release gets a `may be OUT OF DATE` line if an amendment is waiting for the office, even
+  one that would change nothing. Other waiting orders don't count. That line changes no verdict or
+  exit code.
 - Every order waits while the office is down. An amendment that's still waiting at the end means
   that the shipment isn't released, even if it would change nothing, since nobody has looked at it
   yet. A desk whose write-off is still waiting is just down, in the closing table.

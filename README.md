@@ -21,6 +21,12 @@ where `r1` means revision 1 of the shipment:
 with all of its amendments, 1 if it isn't (try examples/stuck.script), and 2 for a mistake in the
 input. The same files always give the same report.
 
+A release is flagged in the timeline if the office has already reopened it, or else if an amendment
+is waiting for the office, which is down:
+
+    13  final    that release of r1 is OUT OF DATE, as word of r2 hadn't reached this desk
+    13  final    that release of r1 may be OUT OF DATE, as an amendment is waiting for the office
+
 If a revision is held up after an earlier one went out, the verdict names the timeline's last
 release, even one that was flagged as out of date, or whose folder was later lost:
 
@@ -186,9 +192,10 @@ Of what the report is made from, but not of its words:
   `needs`. A reopening's is a changed field that the step used, its lost folder, or a branch that's
   reopened.
 - The timeline is given exactly the firings that the desks made, and a flag for each release that
-  the office had already reopened, however many revisions ago.
+  the office had already reopened, however many revisions ago. Any other release is given the
+  `may be` flag if an amendment is waiting for the office.
 - The shipment counts as released exactly if the last step has fired for the revision that last
-  opened it, and no amendment is waiting for the office. So a release that's flagged as out of date
+  opened it, and no amendment is waiting for the office. So a release that the office has reopened
   doesn't count.
 
 Checked on every run, with a panic if it's false: a diagram's branches lead down the list and its

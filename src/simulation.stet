@@ -79,6 +79,8 @@ pub fn Simulation.unused_fault_lines(self) -> List<Int> {
   @network.unused_fault_lines()
 }
 
+pub fn Simulation.has_held_amendment(self) -> Bool { @held_orders.any(order => order is :amend(_)) }
+
 fn Simulation.tick(edit self) -> List<Entry> {
   claim identical(firings_in(@staff.log), firings_in(old @staff.log) + firings_in(result))
   claim @has_every_flag(result)
@@ -244,8 +246,13 @@ fn Simulation.flag_overtaken_release(self, edit out: Output) {
   final = @diagram.final_step()
   due = @office.bulletin.revision.due[final]
   for entry in copy out.entries {
-    if entry.event is :fired(firing) and firing.step == final and firing.notice.revision < due {
+    :fired(firing) = entry.event else continue
+    if firing.step != final { continue }
+
+    if firing.notice.revision < due {
       out.record(entry.node, :overtaken(firing.notice.revision, due))
+    } else if @has_held_amendment() {
+      out.record(entry.node, :maybe_overtaken(firing.notice.revision))
     }
   }
 }

@@ -67,7 +67,7 @@ pub fn Summary.is_released(self) -> Bool {
   claim result
     == (has_released(@simulation) and not @simulation.held_orders.any(order => order is :amend(_)))
 
-  not @is_open(@simulation.diagram.final_step()) and not @has_held_amendment()
+  not @is_open(@simulation.diagram.final_step()) and not @simulation.has_held_amendment()
 }
 
 spec fn has_released(simulation: Simulation) -> Bool {
@@ -96,7 +96,7 @@ fn Summary.verdict(self) -> Text {
   }
 
   released = @due(final)
-  if @has_held_amendment() {
+  if @simulation.has_held_amendment() {
     standing = if released == latest { "" } else { " and stands for r{latest}" }
     return "NOT RELEASED as amended: r{released} is released{standing}, but an amendment is "
       + "waiting for the office, which is down."
@@ -212,7 +212,3 @@ fn are_down(nodes: [Text]) -> Text {
 fn Summary.due(self, step: StepId) -> Int { @simulation.office.bulletin.revision.due[step] }
 
 fn Summary.is_open(self, step: StepId) -> Bool { @places[step].folder.fired_for() < @due(step) }
-
-fn Summary.has_held_amendment(self) -> Bool {
-  @simulation.held_orders.any(order => order is :amend(_))
-}
