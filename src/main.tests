@@ -1424,3 +1424,14 @@ test "an amendment that waits flags a release, and another order doesn't" with s
     expect run_files(depot_diagram, depot_booking + cues) == CommandResult { stdout: expected }
   })
 }
+
+test "a comment can't hide a line behind a break that isn't a line end" with scenarios {
+  comment = "# note{each("\u{b}", "\u{c}", "\u{85}", "\u{2028}", "\u{2029}")}"
+  message = "a comment has a line break in it, but only LF or CR ends a line"
+  with_tool(() => {
+    expect run_files(depot_diagram, depot_booking + "{comment}at 5 amend cargo=hazardous\n")
+      == refusal("script:2: {message}")
+    expect run_files(depot_diagram.replace("  uses weight", "{comment}uses weight"), depot_booking)
+      == refusal("diagram:7: {message}")
+  })
+}
