@@ -70,3 +70,20 @@ test "each line has its own words and number, whatever ends it and the lines aro
 
   expect split(text + "d") == expected + [Line { number: 4, words: ["d"] }]
 }
+
+test "a comment is a mistake exactly if it holds a break that isn't a line end" {
+  (before, after) = each(("#", "b"), ("a # b", ""), ("a#\u{c}#\u{a0}", " # b"))
+  for code in 0..=0x3000 {
+    char = Char.of(u32(code)) else panic("it's below the surrogates")
+    if char is '\n' | '\r' { continue }
+
+    // Any white space that doesn't just move along the line may be shown as a new one.
+    is_break = char.is_space() and char != '\t' and unicode.category(char) is not :space_separator
+    text = "a\n{before}{char}{after}\nc"
+    if is_break {
+      expect split(text) fails Mistake { line: 2, .. }
+    } else {
+      expect split(text) == split("a\n{before}\nc")
+    }
+  }
+}
