@@ -35,7 +35,8 @@ release, even one that was flagged as out of date, or whose folder was later los
 ## The diagram
 Both files are lines of words. A word that begins with `#` starts a comment, and indentation is
 free. A line ends at LF, at CR LF or at a CR alone, in any mixture. Every Unicode space separator
-(category Zs), such as a no-break space, counts as an ordinary space.
+(category Zs), such as a no-break space, counts as an ordinary space. A comment that holds U+000B,
+U+000C, U+0085, U+2028 or U+2029 is a mistake, since an editor may show the rest as another line.
 
 A value is one word. In both files, it's a mistake if a value holds `=`, or a comma that isn't
 between two digits from 0 to 9, as the one in `1,200` is.

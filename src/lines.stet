@@ -14,10 +14,10 @@ pub fn split(text: Str) -> List<Line> {
   plain = text.trim_prefix("\u{feff}").replace("\r\n", "\n").replace("\r", "\n")
   var lines = List<Line>()
   for index, line in plain.lines() {
+    (written, comment) = cut_comment(line)
     var words = List<Text>()
-    for word in unicode.split_where(line, separates_words) {
+    for word in unicode.split_where(written, separates_words) {
       if word.is_empty() { continue }
-      if word.starts_with("#") { break }
 
       // Words end up in the report, so they mustn't be able to control a terminal.
       if word.char_list().any(char => char.is_unsafe_to_print()) {
@@ -27,10 +27,33 @@ pub fn split(text: Str) -> List<Line> {
       words.push(word)
     }
 
+    if comment.char_list().any(may_look_like_line_end) {
+      fail Mistake {
+        line: index + 1,
+        message: "a comment has a line break in it, but only LF or CR ends a line",
+      }
+    }
+
     if not words.is_empty() { lines.push(Line { number: index + 1, words }) }
   }
 
   lines
+}
+
+// A comment begins at the first # that begins a word. It's empty if the line has none.
+fn cut_comment(line: Str) -> (Str, Str) {
+  var is_between_words = true
+  for (at, char) in unicode.char_indices(line) {
+    if char == '#' and is_between_words { return (line[..at], line[at..]) }
+    is_between_words = separates_words(char)
+  }
+
+  (line, "")
+}
+
+// An editor may show what follows one of these as a line of its own, which a comment would swallow.
+fn may_look_like_line_end(char: Char) -> Bool {
+  char is '\u{b}' | '\u{c}' | '\u{85}' | '\u{2028}' | '\u{2029}'
 }
 
 // Text that's pasted from an email may have any of Unicode's spaces.
@@ -53,7 +76,7 @@ test "comments, blank lines and a byte-order mark are left out" {
 expect split("a\nb\u{1b}[0m") fails Mistake { line: 2, .. }
 
 test "a form feed separates words, but no other break that isn't a line end does" {
-  expect split("a\u{c}b") == [Line { number: 1, words: ["a", "b"] }]
+  expect split("a\u{c}b\u{c}# c") == [Line { number: 1, words: ["a", "b"] }]
   expect split("a{each("\u{b}", "\u{85}", "\u{2028}", "\u{2029}")}b") fails Mistake { line: 1, .. }
 }
 
