@@ -1,8 +1,8 @@
 // Which papers a shipment needs, and which of them an amendment or a rebuild reopens.
 import ./diagram { Diagram, Step, StepId, Values }
 import ./paper_rules {
-  follows_defaults, has_true_cause, is_explained, is_filled_in, is_redone, is_reopened, is_right,
-  is_unaffected, keeps_own_values, standing_is_unaffected,
+  follows_defaults, has_true_cause, holds, is_explained, is_filled_in, is_redone, is_reopened,
+  is_right, is_unaffected, keeps_own_values, standing_is_unaffected,
 }
 
 pub type Outcome =
@@ -54,6 +54,12 @@ pub fn with_defaults(named: Values, diagram: Diagram, own_values: Values) -> Val
 
 // Decides what a step does once all of its branches are in.
 pub fn decide(step: Step, values: Values, is_skipped: fn(StepId) -> Bool) -> Outcome {
+  // A skipped branch that it needs comes first. Otherwise its conditions decide.
+  claim (result is :skipped_with(_))
+    == any branch in step.branches { branch.passes_skip and is_skipped(branch.from) }
+  claim result is :skipped_with(_)
+    or (result is :finished) == every condition in step.conditions { holds(condition, values) }
+
   for branch in step.branches {
     if branch.passes_skip and is_skipped(branch.from) { return :skipped_with(branch.from) }
   }
