@@ -84,3 +84,24 @@ seq 2 20001 | sed 's/.*/papers: script:&: warning: this line lost or delayed no 
 "$PROGRAM" defaults script > out
 test "$(tail -n 1 out)" = 'RELEASED: r101.'
 grep -qF 'release r101 RELEASES the shipment [used: f9999=100, f20000=50]' out
+
+# A when of 100,000 values between wide spaces, and an amendment that waits behind 20,000 orders.
+{
+  printf 'desks d\nfield weight\nstep permit at d\nwhen weight is 0'
+  seq 1 100000 | awk '{ printf "\343\200\200or\302\240%d,000", $1 }'
+  printf '\nstep release at d\nafter permit\n'
+} > listed
+
+{
+  echo 'shipment weight=100000,000'
+  echo 'at 0 crash office'
+  seq 1 20000 | sed 's/.*/at 1 reassign permit to d/'
+  echo 'at 1 amend weight=1'
+  echo 'at 9 restart office'
+} > script
+
+"$PROGRAM" listed script > out
+test "$(tail -n 1 out)" = 'RELEASED: r2.'
+grep -qF 'permit r1 is finished' out
+grep -qF 'permit r2 is skipped, since weight is 1' out
+test "$(grep -c 'that release of r1 may be OUT OF DATE' out)" = 1
