@@ -1,8 +1,8 @@
 # Notes
 
 ## Open questions
-- Should the timeline's `AMENDS` line list a field that changes only by its default? The ticket's
-  cases have none. It does, since that line lists what has changed, and a reopening may name it.
+- Should a value be refused for a full-width `＝` or `，` too, as a Chinese keyboard types them? Only
+  the ASCII ones are, so `consignee=Lim，cargo＝hazardous` is one change, to the consignee.
 
 ## Rules that must always hold
 1. No step fires until each of its incoming branches is finished or explicitly skipped, for the
@@ -30,6 +30,8 @@
 16. Every release is flagged if the office has reopened it or has an amendment waiting.
 
 ## Other rules
+- Outside a comment, a tab or a form feed separates words. U+000B, U+0085, U+2028 and U+2029 are
+  mistakes there, like any other control character.
 - A run is of one shipment. Every desk knows its first revision at tick 0.
 - In each tick, the script's lines come first, in the file's order, then messages arrive, and then
   the nodes work. The lines needn't be in order of time.
@@ -47,8 +49,9 @@
   skipped step that it `needs`, or else its first `when` that fails. For a reopening, it's the first
   changed field that the step used, in the amendment's order, or else its first reopened branch. A
   lost step's is always that it's lost.
-- A field that changes by its default is a changed field like any other. In an amendment's order,
-  such fields come after those that it names, in the order of their `field` lines.
+- A field that changes by its default is a changed field like any other, and the `AMENDS` line lists
+  it. In an amendment's order, such fields come after those that it names, in the order of their
+  `field` lines.
 - The office remembers which fields have values of their own through a crash or a rebuild.
 - If a notice is held up at both ends, the closing table names its sender's obstacle. A bulletin
   that the sender has missed counts only if the notice is going to the wrong desk because of it, or

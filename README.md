@@ -39,7 +39,7 @@ free. A line ends at LF, at CR LF or at a CR alone, in any mixture. Every Unicod
 U+000C, U+0085, U+2028 or U+2029 is a mistake, since an editor may show the rest as another line.
 
 A value is one word. In both files, it's a mistake if a value holds `=`, or a comma that isn't
-between two digits from 0 to 9, as the one in `1,200` is.
+between two digits from 0 to 9. So `1,200` is good, and `Lim,` isn't.
 
 Declare each desk, field and step above the lines that name it.
 
@@ -199,16 +199,18 @@ Of what the report is made from, but not of its words:
   opened it, and no amendment is waiting for the office. So a release that the office has reopened
   doesn't count.
 
+Each value is checked for `=` and stray commas as it's read, and its type keeps it that way.
+
 Checked on every run, with a panic if it's false: a diagram's branches lead down the list and its
 steps are at declared desks, a default has a value to take, a step is due for a revision that
 exists, a written-off desk is down and stays down, and the closing table finds a reason for each
 wait.
 
 Also only tested: the two file formats, that the reasons for skips and reopenings reach the report
-unchanged, its words and the exit code, the reasons for waits, the timing of papers and repeats,
-sending notices again for a new folder, which messages the network loses or delays, and the
-warnings. So is the rule that the latest revision is released if every node is running or written
-off in the end. Besides worked examples:
+unchanged, its words and the exit code, which release the verdict names, the reasons for waits, the
+timing of papers and repeats, sending notices again for a new folder, which messages the network
+loses or delays, and the warnings. So is the rule that the latest revision is released if every node
+is running or written off in the end. Besides worked examples:
 - Thousands of random runs, with every kind of fault, are held against a separate model
   (src/model.tests). src/audit.tests checks the rules at each tick, src/report.tests the timeline's
   reasons, and src/summary.tests the whole closing table and the verdict. A verdict has to name
@@ -220,7 +222,9 @@ off in the end. Besides worked examples:
   a wait has to keep holding it up once other obstacles are taken away.
 - Random diagrams and scripts have to read back as they were written, and to mean the same with any
   line ends and any spaces. The network has to agree with a plain list of arrivals.
+- Each short run of words in a `when`, each short value on each kind of line, and each character up
+  to U+3000 in a comment has to be accepted or refused as this page says.
 - Each `lose` or `delay` line of a random script has to strike a message or get a warning, and never
   both.
 - test/large.sh runs diagrams of 2,000 steps, and writes off 49 of their 50 desks. It also amends a
-  chain of 20,000 defaults.
+  chain of 20,000 defaults, and reads a `when` of 100,000 values.
