@@ -1,6 +1,6 @@
 # Shipment papers that reconverge
 
-Simulated documentation desks split a shipment's paperwork into conditional branches, and decide
+Simulated documentation desks split one shipment's paperwork into conditional branches, and decide
 when it can rejoin. You supply a process diagram, and a script of amendments, reassignments,
 crashes, write-offs and lost messages. The report explains every release and every wait.
 
@@ -27,6 +27,10 @@ is waiting for the office, which is down:
     13  final    that release of r1 is OUT OF DATE, as word of r2 hadn't reached this desk
     13  final    that release of r1 may be OUT OF DATE, as an amendment is waiting for the office
 
+After the first flag, the shipment counts as released only once the reopened papers are released
+too. The second flag changes no verdict or exit code. Any waiting amendment causes it, even one that
+would change nothing, and no other order does.
+
 If a revision is held up after an earlier one went out, the verdict names the timeline's last
 release, even one that was flagged as out of date, or whose folder was later lost:
 
@@ -40,6 +44,9 @@ U+000C, U+0085, U+2028 or U+2029 is a mistake, since an editor may show the rest
 
 A value is one word. In both files, it's a mistake if a value holds `=`, or a comma that isn't
 between two digits from 0 to 9. So `1,200` is good, and `Lim,` isn't.
+
+**Only the ASCII `=` and comma are checked.** A full-width `＝` or `，` is an ordinary character, so
+`consignee=Lim，cargo＝hazardous` is one change, to the consignee.
 
 Declare each desk, field and step above the lines that name it.
 
@@ -100,14 +107,22 @@ FIELD lists its values, OTHER has to list its own, and FIELD has to accept each 
 
 KIND is `messages` for any, or `notices`, `bulletins`, `handovers` or `acks`, with or without the s.
 
+Every order waits while the office is down. An amendment that's still waiting at the end means that
+the shipment isn't released, even if it would change nothing, since nobody has looked at it yet.
+
+**A huge `lose` or `delay` count can make a huge report,** since the timeline shows every message
+that's lost or delayed, and the sender keeps repeating it. A huge count with a long delay can also
+fill the memory.
+
 After the verdict, each `lose` or `delay` line that was applied to no message at all gets a warning
 on standard error, in the file's order. It changes neither the report nor the exit code.
 
     papers: my.script:2: warning: this line lost or delayed no message
 
 **A desk that never restarts holds up its steps, and any step that's handed to it, until it's
-written off.** `reassign` and `replace` can't take a step from a desk that's down, or call a
-handover back.
+written off.** `reassign` and `replace` can't take a step from a desk that's down, since it may have
+fired just before the crash. The folder moves once that desk restarts. Nor can they call a handover
+back, since the desk that it's for may have taken the folder.
 
 ## Writing off a desk
 A desk can be written off once, while it's down, and for another desk. No line that's played later
