@@ -1,6 +1,6 @@
 // These tests run the real main on a simulated machine.
 import random
-import server/scenarios { CommandResult, run_command, write_file }
+import server/scenarios { CommandResult, run_command }
 import ./history { simulation_of }
 import ./random_cases { Case, either_case, random_case, with_endless_faults }
 import ./samples { booking, export_text }
@@ -20,9 +20,17 @@ const small_diagram = """
 
 const small_booking = "shipment cargo=general weight=9\n"
 
-fn with_tool(scene: fn()) {
-  files = [("diagram", small_diagram), ("script", small_booking)]
-  scenarios.run(main, autostart: false, files: files.map(x => (x.0, x.1.bytes)), scene)
+// Runs the command on a machine that has these two files, which are named diagram and script.
+fn run_files(diagram: Str, script_text: Str, arguments: Str = "diagram script") -> CommandResult {
+  var result = CommandResult {}
+  files = [("diagram", diagram.bytes), ("script", script_text.bytes)]
+  scenarios.run(main, autostart: false, files: files, () => { result = run_command(arguments) })
+  result
+}
+
+// What the command gives for a mistake, whose words begin with its file and line.
+fn refusal(words: Str) -> CommandResult {
+  CommandResult { exit_code: 2, stderr: "papers: {words}\n" }
 }
 
 test "the report explains each wait, and the release" with scenarios {
@@ -44,9 +52,7 @@ test "the report explains each wait, and the release" with scenarios {
 
     """
 
-  with_tool(() => {
-    expect run_command("diagram script") == CommandResult { stdout: expected }
-  })
+  expect run_files(small_diagram, small_booking) == CommandResult { stdout: expected }
 }
 
 test "a when with several values holds for each of them, and for no other" with scenarios {
@@ -59,109 +65,74 @@ test "a when with several values holds for each of them, and for no other" with 
     ("not chilled hazardous", "general", "is finished"),
   )
 
-  with_tool(() => {
-    write_file(
-      "diagram",
-      small_diagram
-        .replace("general hazardous", "general chilled hazardous")
-        .replace("cargo is hazardous", "cargo is {condition}"),
-    )
-    write_file("script", "shipment cargo={cargo} weight=9")
-    expect run_command("diagram script").stdout.contains("  dg r1       hazmat  {verdict}\n")
-  })
+  diagram = small_diagram
+    .replace("general hazardous", "general chilled hazardous")
+    .replace("cargo is hazardous", "cargo is {condition}")
+  expect run_files(diagram, "shipment cargo={cargo} weight=9").stdout
+    .contains("  dg r1       hazmat  {verdict}\n")
 }
 
 test "--verbose shows each notice that's filed" with scenarios {
-  with_tool(() => {
-    expect run_command("-v diagram script").stdout.contains("release files the notice of dg r1\n")
-  })
+  expect run_files(small_diagram, small_booking, "-v diagram script").stdout
+    .contains("release files the notice of dg r1\n")
 }
 
 test "--verbose shows each bulletin that's acknowledged" with scenarios {
-  with_tool(() => {
-    write_file("script", small_booking + "at 1 amend weight=1")
-    expect run_command("-v diagram script").stdout
-      .contains("3  office  night has acknowledged bulletin 2\n")
-  })
+  expect run_files(small_diagram, small_booking + "at 1 amend weight=1", "-v diagram script").stdout
+    .contains("3  office  night has acknowledged bulletin 2\n")
 }
 
 test "a shipment that isn't released exits with 1" with scenarios {
-  with_tool(() => {
-    write_file("script", small_booking + "at 0 crash hazmat")
-    expect run_command("diagram script").exit_code == 1
-  })
+  expect run_files(small_diagram, small_booking + "at 0 crash hazmat").exit_code == 1
 }
 
 test "bad input exits with 2, and says where it is" with scenarios {
-  with_tool(() => {
-    write_file("bad", "desks d\nstep a at e")
-    write_file("empty", "")
-    expect run_command("bad script")
-      == CommandResult { exit_code: 2, stderr: "papers: bad:2: there's no desk e\n" }
-    expect run_command("diagram empty")
-      == CommandResult { exit_code: 2, stderr: "papers: empty: there's no shipment\n" }
-    expect run_command("diagram x")
-      == CommandResult { exit_code: 2, stderr: "papers: x: no such file or folder\n" }
-  })
-}
-
-// The report of the small shipment, with these cues.
-fn report_of(cues: Str) -> Text {
-  write_file("script", small_booking + cues)
-  run_command("diagram script").stdout
+  expect run_files("desks d\nstep a at e", small_booking) == refusal("diagram:2: there's no desk e")
+  expect run_files(small_diagram, "") == refusal("script: there's no shipment")
+  expect run_files(small_diagram, small_booking, "diagram x")
+    == refusal("x: no such file or folder")
 }
 
 test "lost and delayed messages are reported" with scenarios {
-  with_tool(() => {
-    text = report_of("at 0 lose 1 notice from hazmat\nat 0 delay 1 ack by 9")
-    expect text.contains("0  hazmat  LOST on the way to final: the notice of dg r1 for release\n")
-    expect text.contains("4  final   DELAYED until tick 14 on the way to sales: the acknowledgment")
-    expect text.contains("14  sales   arrives late from final: the acknowledgment of the notice")
-  })
+  cues = "at 0 lose 1 notice from hazmat\nat 0 delay 1 ack by 9"
+  text = run_files(small_diagram, small_booking + cues).stdout
+  expect text.contains("0  hazmat  LOST on the way to final: the notice of dg r1 for release\n")
+  expect text.contains("4  final   DELAYED until tick 14 on the way to sales: the acknowledgment")
+  expect text.contains("14  sales   arrives late from final: the acknowledgment of the notice")
 }
 
 test "a crash is reported, with what it misses" with scenarios {
-  with_tool(() => {
-    text = report_of("at 1 crash final\nat 20 restart final")
-    expect text.contains("1  final   CRASHES\n")
-    expect text.count("final   is down, and misses the notice of dg r1 for release\n") == 1
-    expect text.contains("20  final   restarts from what it had saved\n")
-  })
+  cues = "at 1 crash final\nat 20 restart final"
+  text = run_files(small_diagram, small_booking + cues).stdout
+  expect text.contains("1  final   CRASHES\n")
+  expect text.count("final   is down, and misses the notice of dg r1 for release\n") == 1
+  expect text.contains("20  final   restarts from what it had saved\n")
 }
 
 test "an amendment is reported, with why each step is reopened" with scenarios {
-  with_tool(() => {
-    text = report_of(
-      "at 4 amend weight=7 cargo=general\nat 4 lose 1 bulletin to final\nat 30 amend weight=7"
-    )
-    expect text.contains(
-      "to r2: weight=7 [reopens: invoice (used weight), release (after invoice)]"
-    )
-    expect text.contains("5  sales   hears of r2, in bulletin 2 [reopens: invoice]\n")
-    expect text.contains("5  final   that release of r1 is OUT OF DATE")
-    expect text.contains(
-      "release r2 RELEASES the shipment [in hand: invoice r2; not needed: dg r1 ("
-    )
-    expect text.contains("30  office  makes no revision, as it already has weight=7\n")
-  })
+  cues = "at 4 amend weight=7 cargo=general\nat 4 lose 1 bulletin to final\nat 30 amend weight=7"
+  text = run_files(small_diagram, small_booking + cues).stdout
+  expect text.contains("to r2: weight=7 [reopens: invoice (used weight), release (after invoice)]")
+  expect text.contains("5  sales   hears of r2, in bulletin 2 [reopens: invoice]\n")
+  expect text.contains("5  final   that release of r1 is OUT OF DATE")
+  expect text.contains("release r2 RELEASES the shipment [in hand: invoice r2; not needed: dg r1 (")
+  expect text.contains("30  office  makes no revision, as it already has weight=7\n")
 }
 
 test "a handover is reported, with the notices that it keeps" with scenarios {
-  with_tool(() => {
-    text = report_of("at 1 replace final with night")
-    expect text.contains("1  office  REASSIGNS release to night, as final is leaving\n")
-    expect text.contains("2  final   hands release over to night [notices kept: dg r1]\n")
-    expect text.contains("3  night   takes release over from final [notices kept: dg r1]\n")
-    expect text.contains("5  night   release r1 RELEASES the shipment")
-  })
+  cues = "at 1 replace final with night"
+  text = run_files(small_diagram, small_booking + cues).stdout
+  expect text.contains("1  office  REASSIGNS release to night, as final is leaving\n")
+  expect text.contains("2  final   hands release over to night [notices kept: dg r1]\n")
+  expect text.contains("3  night   takes release over from final [notices kept: dg r1]\n")
+  expect text.contains("5  night   release r1 RELEASES the shipment")
 }
 
 test "an order that waits, or that changes nothing, is reported" with scenarios {
-  with_tool(() => {
-    text = report_of("at 1 crash office\nat 2 reassign dg to hazmat\nat 3 restart office")
-    expect text.contains("2  office  is down, so an order waits for it\n")
-    expect text.contains("3  office  REASSIGNS nothing new to hazmat\n")
-  })
+  cues = "at 1 crash office\nat 2 reassign dg to hazmat\nat 3 restart office"
+  text = run_files(small_diagram, small_booking + cues).stdout
+  expect text.contains("2  office  is down, so an order waits for it\n")
+  expect text.contains("3  office  REASSIGNS nothing new to hazmat\n")
 }
 
 const eventful_script: [u8] = embed "../examples/eventful.script"
@@ -182,18 +153,16 @@ test "a damaged diagram or script is run or refused, and never crashes the progr
 ) with scenarios {
   diagram = export_text()
   cues = eventful_script.utf8_lossy()
-  with_tool(() => {
-    write_file(
-      "diagram",
-      if is_diagram { damaged(diagram, position, replacement) } else { diagram },
-    )
-    write_file("script", if is_diagram { cues } else { damaged(cues, position, replacement) })
-    result = run_command("diagram script")
-    expect result.exit_code == match result.stdout.lines().last() {
-      none => 2
-      some(verdict) => if verdict.starts_with("RELEASED") { 0 } else { 1 }
-    }
-  })
+  result = if is_diagram {
+    run_files(damaged(diagram, position, replacement), cues)
+  } else {
+    run_files(diagram, damaged(cues, position, replacement))
+  }
+
+  expect result.exit_code == match result.stdout.lines().last() {
+    none => 2
+    some(verdict) => if verdict.starts_with("RELEASED") { 0 } else { 1 }
+  }
 }
 
 // In this diagram, no step's first `when`, field or branch is the reason for anything.
@@ -217,26 +186,14 @@ const two_reasons_diagram = """
   """
 
 test "each reason is the one that applied, and not the first that might have" with scenarios {
-  with_tool(() => {
-    write_file("diagram", two_reasons_diagram)
-    write_file(
-      "script",
-      "shipment cargo=general mode=sea weight=9 consignee=Tan\nat 20 amend mode=air weight=1",
-    )
-    text = run_command("diagram script").stdout
-    expect text.contains("dg r1 is skipped, since cargo is general\n")
-    expect text.contains("approval r1 is skipped, since dg was skipped\n")
-    expect text.contains(
-      "mode=air, weight=1 [reopens: dg (used mode), approval (after dg), packing (used weight), "
-        + "release (after approval)]\n"
-    )
-  })
-}
-
-fn run_files(diagram: Str, script_text: Str) -> CommandResult {
-  write_file("diagram", diagram)
-  write_file("script", script_text)
-  run_command("diagram script")
+  booked = "shipment cargo=general mode=sea weight=9 consignee=Tan\n"
+  text = run_files(two_reasons_diagram, booked + "at 20 amend mode=air weight=1").stdout
+  expect text.contains("dg r1 is skipped, since cargo is general\n")
+  expect text.contains("approval r1 is skipped, since dg was skipped\n")
+  expect text.contains(
+    "mode=air, weight=1 [reopens: dg (used mode), approval (after dg), packing (used weight), "
+      + "release (after approval)]\n"
+  )
 }
 
 const chain_diagram = """
@@ -301,30 +258,21 @@ test "a comment in a script ends at a bare carriage return" with scenarios {
 
     """
 
-  with_tool(() => {
-    amended = chain_booking + "# found at the depot\nat 1 amend cargo=hazardous\n"
-    expect run_files(chain_diagram, amended.replace("\n", "\r"))
-      == CommandResult { stdout: expected }
+  amended = chain_booking + "# found at the depot\nat 1 amend cargo=hazardous\n"
+  expect run_files(chain_diagram, amended.replace("\n", "\r")) == CommandResult { stdout: expected }
 
-    export = booking("general") + "# cargo turns out hazardous\nat 5 amend cargo=hazardous\n"
-    expect run_files(export_text(), export.replace("\n", "\r")).stdout
-      .ends_with("\nRELEASED: r2.\n")
-  })
+  export = booking("general") + "# cargo turns out hazardous\nat 5 amend cargo=hazardous\n"
+  expect run_files(export_text(), export.replace("\n", "\r")).stdout.ends_with("\nRELEASED: r2.\n")
 }
 
 test "a diagram's lines may end in bare carriage returns" with scenarios {
-  with_tool(() => {
-    expect run_files("# Export papers\n{chain_diagram}".replace("\n", "\r"), chain_booking)
-      == CommandResult { stdout: chain_timeline + chain_table + "RELEASED: r1.\n" }
-  })
+  expect run_files("# Export papers\n{chain_diagram}".replace("\n", "\r"), chain_booking)
+    == CommandResult { stdout: chain_timeline + chain_table + "RELEASED: r1.\n" }
 }
 
 test "a mistake's line number counts each kind of line end once" with scenarios {
-  with_tool(() => {
-    text = "shipment cargo=general weight=900\r\n# a note\r\rat 1 amend colour=red\n"
-    expect run_files(chain_diagram, text)
-      == CommandResult { exit_code: 2, stderr: "papers: script:4: there's no field colour\n" }
-  })
+  text = "shipment cargo=general weight=900\r\n# a note\r\rat 1 amend colour=red\n"
+  expect run_files(chain_diagram, text) == refusal("script:4: there's no field colour")
 }
 
 // Adds comments and blank lines, and now and then a mistake.
@@ -357,9 +305,7 @@ test "random files mean the same with any mixture of line ends" with scenarios {
   cues = with_clutter(case.script, edit rng)
   mixed_diagram = with_mixed_line_ends(diagram, edit rng)
   mixed_cues = with_mixed_line_ends(cues, edit rng)
-  with_tool(() => {
-    expect run_files(mixed_diagram, mixed_cues) == run_files(diagram, cues)
-  })
+  expect run_files(mixed_diagram, mixed_cues) == run_files(diagram, cues)
 }
 
 // All of Unicode's category Zs.
@@ -391,38 +337,31 @@ test "random files mean the same with any mixture of spaces" with scenarios {
   cues = with_clutter(case.script, edit rng)
   mixed_diagram = with_mixed_spaces(diagram, edit rng)
   mixed_cues = with_mixed_spaces(cues, edit rng)
-  with_tool(() => {
-    expect run_files(mixed_diagram, mixed_cues) == run_files(diagram, cues)
-  })
+  expect run_files(mixed_diagram, mixed_cues) == run_files(diagram, cues)
 }
 
 test "while an amendment waits, the verdict names the revision that was released" with scenarios {
-  with_tool(() => {
-    cues = "at 10 amend weight=950\nat 15 crash office\nat 16 amend cargo=hazardous\n"
-    timeline = chain_timeline
-      + "  10  office  AMENDS the shipment to r2: weight=950 [no step used that]\n"
-      + "  15  office  CRASHES\n"
-      + "  16  office  is down, so an order waits for it\n"
-    verdict = "NOT RELEASED as amended: r1 is released and stands for r2, but an amendment is "
-      + "waiting for the office, which is down.\n"
-    expect run_files(chain_diagram, chain_booking + cues)
-      == CommandResult { exit_code: 1, stdout: timeline + chain_table + verdict }
+  cues = "at 10 amend weight=950\nat 15 crash office\nat 16 amend cargo=hazardous\n"
+  timeline = chain_timeline
+    + "  10  office  AMENDS the shipment to r2: weight=950 [no step used that]\n"
+    + "  15  office  CRASHES\n"
+    + "  16  office  is down, so an order waits for it\n"
+  verdict = "NOT RELEASED as amended: r1 is released and stands for r2, but an amendment is "
+    + "waiting for the office, which is down.\n"
+  expect run_files(chain_diagram, chain_booking + cues)
+    == CommandResult { exit_code: 1, stdout: timeline + chain_table + verdict }
 
-    export_cues = "at 20 amend mode=air\nat 25 crash office\nat 26 amend weight=901\n"
-    expect run_files(export_text(), booking("general") + export_cues).stdout
-      .ends_with("\n{verdict}")
-  })
+  export_cues = "at 20 amend mode=air\nat 25 crash office\nat 26 amend weight=901\n"
+  expect run_files(export_text(), booking("general") + export_cues).stdout.ends_with("\n{verdict}")
 }
 
 test "an amendment that waits means no release, even if it would change nothing" with scenarios {
-  with_tool(() => {
-    timeline =
-      chain_timeline + "  15  office  CRASHES\n  16  office  is down, so an order waits for it\n"
-    verdict = "NOT RELEASED as amended: r1 is released, but an amendment is waiting for the "
-      + "office, which is down.\n"
-    expect run_files(chain_diagram, chain_booking + "at 15 crash office\nat 16 amend weight=900\n")
-      == CommandResult { exit_code: 1, stdout: timeline + chain_table + verdict }
-  })
+  timeline =
+    chain_timeline + "  15  office  CRASHES\n  16  office  is down, so an order waits for it\n"
+  verdict = "NOT RELEASED as amended: r1 is released, but an amendment is waiting for the "
+    + "office, which is down.\n"
+  expect run_files(chain_diagram, chain_booking + "at 15 crash office\nat 16 amend weight=900\n")
+    == CommandResult { exit_code: 1, stdout: timeline + chain_table + verdict }
 }
 
 fn warnings_for(numbers: [Int]) -> Text {
@@ -432,19 +371,17 @@ fn warnings_for(numbers: [Int]) -> Text {
 }
 
 test "a fault that can't match gets a warning, and changes nothing else" with scenarios {
-  with_tool(() => {
-    fault = "at 0 lose 1 bulletin from sales\n"
-    expect run_files(chain_diagram, chain_booking + fault) == CommandResult {
-      stdout: chain_timeline + chain_table + "RELEASED: r1.\n",
-      stderr: "papers: script:2: warning: this line lost or delayed no message\n",
-    }
+  fault = "at 0 lose 1 bulletin from sales\n"
+  expect run_files(chain_diagram, chain_booking + fault) == CommandResult {
+    stdout: chain_timeline + chain_table + "RELEASED: r1.\n",
+    stderr: "papers: script:2: warning: this line lost or delayed no message\n",
+  }
 
-    for (cues, exit_code) in [("", 0), ("at 0 crash hazmat", 1)] {
-      stdout = run_files(export_text(), booking("general") + cues).stdout
-      expect run_files(export_text(), booking("general") + fault + cues)
-        == CommandResult { exit_code, stdout, stderr: warnings_for([2]) }
-    }
-  })
+  for (cues, exit_code) in [("", 0), ("at 0 crash hazmat", 1)] {
+    stdout = run_files(export_text(), booking("general") + cues).stdout
+    expect run_files(export_text(), booking("general") + fault + cues)
+      == CommandResult { exit_code, stdout, stderr: warnings_for([2]) }
+  }
 }
 
 test "a fault that comes too late gets a warning, but not one with count left" with scenarios {
@@ -461,13 +398,11 @@ test "a fault that comes too late gets a warning, but not one with count left" w
 
     """
 
-  with_tool(() => {
-    cues = "at 30 lose 1 notice to final\nat 0 delay 5 notices to final by 1\n"
-    expect run_files(chain_diagram, chain_booking + cues) == CommandResult {
-      stdout: timeline + chain_table + "RELEASED: r1.\n",
-      stderr: warnings_for([2]),
-    }
-  })
+  cues = "at 30 lose 1 notice to final\nat 0 delay 5 notices to final by 1\n"
+  expect run_files(chain_diagram, chain_booking + cues) == CommandResult {
+    stdout: timeline + chain_table + "RELEASED: r1.\n",
+    stderr: warnings_for([2]),
+  }
 }
 
 test "warnings are in the file's order, and tell identical lines apart" with scenarios {
@@ -480,9 +415,7 @@ test "warnings are in the file's order, and tell identical lines apart" with sce
     at 0 lose 1 handover
     """
 
-  with_tool(() => {
-    expect run_files(chain_diagram, chain_booking + cues).stderr == warnings_for([2, 5, 7])
-  })
+  expect run_files(chain_diagram, chain_booking + cues).stderr == warnings_for([2, 5, 7])
 }
 
 // Whether the fault on this line of the script strikes any message. The line is given a delay that
@@ -517,9 +450,7 @@ test "each random fault either strikes a message or gets a warning, and never bo
     if is_fault and not strikes(case, index) { unused.push(index + 1) }
   }
 
-  with_tool(() => {
-    expect run_files(case.diagram, case.script).stderr == warnings_for(unused)
-  })
+  expect run_files(case.diagram, case.script).stderr == warnings_for(unused)
 }
 
 const forked_diagram = """
@@ -538,35 +469,32 @@ const forked_diagram = """
     after invoice declaration
   """
 
-fn run_forked(cues: Str) -> CommandResult {
-  run_files(forked_diagram, "shipment cargo=hazardous weight=900\n" + cues)
-}
+const forked_booking = "shipment cargo=hazardous weight=900\n"
 
 test "a write-off goes out to the remaining desks, even if it moves nothing" with scenarios {
-  with_tool(() => {
-    text = report_of("at 1 crash night\nat 2 write off night for final\nat 2 lose 9 bulletins")
-    expect text.contains(
-      "2  office  WRITES OFF night\n"
-        + "   2  office  REASSIGNS nothing new to final, as night is leaving\n"
-    )
-    for desk in ["sales", "hazmat", "final"] {
-      expect text.contains("2  office  LOST on the way to {desk}: bulletin 2\n")
-    }
+  cues = "at 1 crash night\nat 2 write off night for final\nat 2 lose 9 bulletins"
+  text = run_files(small_diagram, small_booking + cues).stdout
+  expect text.contains(
+    "2  office  WRITES OFF night\n"
+      + "   2  office  REASSIGNS nothing new to final, as night is leaving\n"
+  )
+  for desk in ["sales", "hazmat", "final"] {
+    expect text.contains("2  office  LOST on the way to {desk}: bulletin 2\n")
+  }
 
-    expect not text.contains("to night")
-  })
+  expect not text.contains("to night")
 }
 
 test "a mistake about a write-off is at the line that's played later" with scenarios {
-  with_tool(() => {
-    expect run_forked("at 9 crash hazmat\nat 4 write off hazmat for night\n")
-      == CommandResult { exit_code: 2, stderr: "papers: script:3: hazmat isn't down at tick 4\n" }
-    expect run_forked("at 3 crash hazmat\nat 20 restart hazmat\nat 4 write off hazmat for night\n")
-      == CommandResult {
-        exit_code: 2,
-        stderr: "papers: script:3: hazmat is written off by tick 20\n",
-      }
-  })
+  (cues, message) = each(
+    ("at 9 crash hazmat\nat 4 write off hazmat for night\n", "hazmat isn't down at tick 4"),
+    (
+      "at 3 crash hazmat\nat 20 restart hazmat\nat 4 write off hazmat for night\n",
+      "hazmat is written off by tick 20",
+    ),
+  )
+
+  expect run_files(forked_diagram, forked_booking + cues) == refusal("script:3: {message}")
 }
 
 test "a folder that got away from a written-off desk isn't lost" with scenarios {
@@ -609,21 +537,18 @@ test "a folder that got away from a written-off desk isn't lost" with scenarios 
 
     """
 
-  with_tool(() => {
-    expect run_forked(cues) == CommandResult { stdout: expected }
-  })
+  expect run_files(forked_diagram, forked_booking + cues) == CommandResult { stdout: expected }
 }
 
 test "a lost folder is opened anew, and what depends on it is redone" with scenarios {
-  with_tool(() => {
-    text = report_of("at 9 crash sales\nat 10 write off sales for night")
-    expect text.contains(
-      "12  office  REBUILDS the lost folders as r2 [reopens: invoice (lost), release (after invoice)]\n"
-    )
-    expect text.contains("13  night   opens a new folder for invoice\n")
-    expect text.contains("release r2 RELEASES the shipment [in hand: invoice r2; not needed: dg r1")
-    expect text.contains("  invoice r2  night   is finished\n")
-  })
+  cues = "at 9 crash sales\nat 10 write off sales for night"
+  text = run_files(small_diagram, small_booking + cues).stdout
+  expect text.contains(
+    "12  office  REBUILDS the lost folders as r2 [reopens: invoice (lost), release (after invoice)]\n"
+  )
+  expect text.contains("13  night   opens a new folder for invoice\n")
+  expect text.contains("release r2 RELEASES the shipment [in hand: invoice r2; not needed: dg r1")
+  expect text.contains("  invoice r2  night   is finished\n")
 }
 
 test "a new folder is sent the notices that the lost one had acknowledged" with scenarios {
@@ -665,9 +590,7 @@ test "a new folder is sent the notices that the lost one had acknowledged" with 
 
     """
 
-  with_tool(() => {
-    expect run_forked(cues) == CommandResult { stdout: expected }
-  })
+  expect run_files(forked_diagram, forked_booking + cues) == CommandResult { stdout: expected }
 }
 
 test "a lost folder's late acknowledgment doesn't count for the new one" with scenarios {
@@ -721,9 +644,7 @@ test "a lost folder's late acknowledgment doesn't count for the new one" with sc
 
     """
 
-  with_tool(() => {
-    expect run_forked(cues) == CommandResult { stdout: expected }
-  })
+  expect run_files(forked_diagram, forked_booking + cues) == CommandResult { stdout: expected }
 }
 
 test "a handover that arrives after its sender is written off is ignored" with scenarios {
@@ -772,9 +693,7 @@ test "a handover that arrives after its sender is written off is ignored" with s
 
     """
 
-  with_tool(() => {
-    expect run_forked(cues) == CommandResult { stdout: expected }
-  })
+  expect run_files(forked_diagram, forked_booking + cues) == CommandResult { stdout: expected }
 }
 
 test "one rebuild serves two write-offs, and redoes a release that was lost" with scenarios {
@@ -834,9 +753,7 @@ test "one rebuild serves two write-offs, and redoes a release that was lost" wit
 
     """
 
-  with_tool(() => {
-    expect run_forked(cues) == CommandResult { stdout: expected }
-  })
+  expect run_files(forked_diagram, forked_booking + cues) == CommandResult { stdout: expected }
 }
 
 test "the closing table says whose answer a rebuild waits for" with scenarios {
@@ -872,9 +789,8 @@ test "the closing table says whose answer a rebuild waits for" with scenarios {
 
     """
 
-  with_tool(() => {
-    expect run_forked(cues) == CommandResult { exit_code: 1, stdout: expected }
-  })
+  expect run_files(forked_diagram, forked_booking + cues)
+    == CommandResult { exit_code: 1, stdout: expected }
 }
 
 const parties_diagram = """
@@ -894,6 +810,8 @@ const parties_diagram = """
     after invoice bill label
 
   """
+
+const parties_booking = "shipment consignee=Tan\n"
 
 // Its `default` line stands in the middle of a step.
 const ports_diagram = """
@@ -929,10 +847,7 @@ test "a mistake in a default is at its line" with scenarios {
     ),
   )
 
-  with_tool(() => {
-    expect run_files(diagram, "shipment {booked}\n")
-      == CommandResult { exit_code: 2, stderr: "papers: diagram:{message}\n" }
-  })
+  expect run_files(diagram, "shipment {booked}\n") == refusal("diagram:{message}")
 }
 
 test "a field that the shipment leaves out has its default, which may have one too" with scenarios {
@@ -957,10 +872,7 @@ test "a field that the shipment leaves out has its default, which may have one t
 
     """
 
-  with_tool(() => {
-    expect run_files(parties_diagram, "shipment consignee=Tan\n")
-      == CommandResult { stdout: expected }
-  })
+  expect run_files(parties_diagram, parties_booking) == CommandResult { stdout: expected }
 }
 
 test "a default gives way to a value from the shipment or from an amendment" with scenarios {
@@ -993,12 +905,10 @@ test "a default gives way to a value from the shipment or from an amendment" wit
 
     """
 
-  with_tool(() => {
-    expect run_files(
-      parties_diagram,
-      "shipment notify=Bank consignee=Tan\nat 5 amend delivery=Depot\n",
-    ) == CommandResult { stdout: expected }
-  })
+  expect run_files(
+    parties_diagram,
+    "shipment notify=Bank consignee=Tan\nat 5 amend delivery=Depot\n",
+  ) == CommandResult { stdout: expected }
 }
 
 test "a when tests a field's default" with scenarios {
@@ -1024,93 +934,71 @@ test "a when tests a field's default" with scenarios {
 
     """
 
-  with_tool(() => {
-    expect run_files(ports_diagram, "shipment destination=AU\nat 4 amend discharge=US\n")
-      == CommandResult { stdout: expected }
-  })
+  expect run_files(ports_diagram, "shipment destination=AU\nat 4 amend discharge=US\n")
+    == CommandResult { stdout: expected }
 }
 
 test "a field that has no default still has to be in the shipment" with scenarios {
-  with_tool(() => {
-    expect run_files(parties_diagram, "shipment notify=Bank delivery=Depot\n")
-      == CommandResult { exit_code: 2, stderr: "papers: script:1: the shipment has no consignee\n" }
-  })
+  expect run_files(parties_diagram, "shipment notify=Bank delivery=Depot\n")
+    == refusal("script:1: the shipment has no consignee")
 }
 
 test "an amendment gives a field its own value, even if it makes no revision" with scenarios {
-  diagram = """
-    desks sales final
-    field consignee
-    field notify
-    default notify to consignee
-    step invoice at sales
-      uses consignee
-    step bill at sales
-      uses notify
-    step release at final
-      after invoice bill
-    """
-
+  cues = "at 5 amend notify=Tan\nat 6 amend consignee=Lim\n"
   expected = """
        0  sales   invoice r1 is under way, until tick 1
        0  sales   bill r1 is under way, until tick 1
-       0  final   release r1 waits [still coming: invoice, bill]
+       0  sales   label r1 is under way, until tick 1
+       0  final   release r1 waits [still coming: invoice, bill, label]
        1  sales   invoice r1 is finished [used: consignee=Tan]
        1  sales   bill r1 is finished [used: notify=Tan]
+       1  sales   label r1 is finished [used: delivery=Tan]
        2  final   release r1 is under way, until tick 3
-       3  final   release r1 RELEASES the shipment [in hand: invoice r1, bill r1]
+       3  final   release r1 RELEASES the shipment [in hand: invoice r1, bill r1, label r1]
        5  office  makes no revision, as it already has notify=Tan
        6  office  AMENDS the shipment to r2: consignee=Lim [reopens: invoice (used consignee), release (after invoice)]
        7  sales   hears of r2, in bulletin 2 [reopens: invoice]
        7  final   hears of r2, in bulletin 2 [reopens: release]
        7  sales   invoice r2 is under way, until tick 8
-       7  final   release r2 waits [being redone: invoice; in hand: bill]
+       7  final   release r2 waits [being redone: invoice; in hand: bill, label]
        8  sales   invoice r2 is finished [used: consignee=Lim]
        9  final   release r2 is under way, until tick 10
-      10  final   release r2 RELEASES the shipment [in hand: invoice r2, bill r1]
+      10  final   release r2 RELEASES the shipment [in hand: invoice r2, bill r1, label r1]
 
     Where each step stands:
       invoice r2  sales  is finished
       bill r1     sales  is finished
+      label r1    sales  is finished
       release r2  final  RELEASES the shipment
 
     RELEASED: r2.
 
     """
 
-  with_tool(() => {
-    expect run_files(
-      diagram,
-      "shipment consignee=Tan\nat 5 amend notify=Tan\nat 6 amend consignee=Lim\n",
-    ) == CommandResult { stdout: expected }
-  })
+  expect run_files(parties_diagram, parties_booking + cues) == CommandResult { stdout: expected }
 }
 
 // The timeline's lines about amendments, for a shipment that only names its consignee.
 fn amendments_of(cues: Str) -> List<Text> {
-  run_files(parties_diagram, "shipment consignee=Tan\n" + cues).stdout
+  run_files(parties_diagram, parties_booking + cues).stdout
     .lines()
     .filter_map(line => line.cut_text("AMENDS the shipment to ").1.map(rest => copy rest))
 }
 
 test "defaults follow an amendment, which reopens the steps that used them" with scenarios {
-  with_tool(() => {
-    text = run_files(parties_diagram, "shipment consignee=Tan\nat 5 amend notify=Bank").stdout
-    expect text.contains(
-      "5  office  AMENDS the shipment to r2: notify=Bank, delivery=Bank "
-        + "[reopens: bill (used notify), label (used delivery), release (after bill)]\n"
-    )
-    expect text.contains("7  sales   label r2 is finished [used: delivery=Bank]\n")
-  })
+  text = run_files(parties_diagram, parties_booking + "at 5 amend notify=Bank").stdout
+  expect text.contains(
+    "5  office  AMENDS the shipment to r2: notify=Bank, delivery=Bank "
+      + "[reopens: bill (used notify), label (used delivery), release (after bill)]\n"
+  )
+  expect text.contains("7  sales   label r2 is finished [used: delivery=Bank]\n")
 }
 
 test "an amendment lists the fields that it names, and then those that follow" with scenarios {
-  with_tool(() => {
-    expect amendments_of("at 5 amend delivery=Depot consignee=Lim") == [
-      "r2: delivery=Depot, consignee=Lim, notify=Lim [reopens: invoice (used consignee), "
-        + "bill (used notify), label (used delivery), release (after invoice)]",
-    ]
-  })
+  expect amendments_of("at 5 amend delivery=Depot consignee=Lim") == [
+    "r2: delivery=Depot, consignee=Lim, notify=Lim [reopens: invoice (used consignee), "
+      + "bill (used notify), label (used delivery), release (after invoice)]",
+  ]
 }
 
 test "a field keeps its own value for good, and so do those that default to it" with scenarios {
@@ -1122,35 +1010,24 @@ test "a field keeps its own value for good, and so do those that default to it" 
     "at 3 amend notify=Tan\nat 4 crash final\nat 4 write off final for sales\nat 20 amend consignee=Lim",
   )
 
-  with_tool(() => {
-    expect amendments_of(cues).last() is some(last)
-      and last.ends_with(
-        ": consignee=Lim [reopens: invoice (used consignee), release (after invoice)]"
-      )
-  })
+  expect amendments_of(cues).last() is some(last)
+    and last.ends_with(
+      ": consignee=Lim [reopens: invoice (used consignee), release (after invoice)]"
+    )
 }
 
 test "a field follows its default until the office enters the amendment that names it"
     with scenarios {
-  with_tool(() => {
-    cues = "at 4 crash office\nat 6 amend notify=Tan\nat 5 amend consignee=Lim\nat 7 restart office"
-    expect amendments_of(cues).map(line => copy line.cut_text(" [").0)
-      == ["r2: consignee=Lim, notify=Lim, delivery=Lim", "r3: notify=Tan, delivery=Tan"]
-  })
+  cues = "at 4 crash office\nat 6 amend notify=Tan\nat 5 amend consignee=Lim\nat 7 restart office"
+  expect amendments_of(cues).map(line => copy line.cut_text(" [").0)
+    == ["r2: consignee=Lim, notify=Lim, delivery=Lim", "r3: notify=Tan, delivery=Tan"]
 }
 
 test "a no-break space separates the halves of an amendment" with scenarios {
-  with_tool(() => {
-    cues = "at 5 amend consignee=Lim\u{a0}cargo=hazardous\n"
-    text = run_files(export_text(), booking("general") + cues).stdout
-    expect text.contains("dg_declaration r2 is finished")
-    expect text.contains("booking r2 is finished [used: consignee=Lim]\n")
-  })
-}
-
-// What the command gives for a mistake, whose words begin with its file and line.
-fn refusal(words: Str) -> CommandResult {
-  CommandResult { exit_code: 2, stderr: "papers: {words}\n" }
+  cues = "at 5 amend consignee=Lim\u{a0}cargo=hazardous\n"
+  text = run_files(export_text(), booking("general") + cues).stdout
+  expect text.contains("dg_declaration r2 is finished")
+  expect text.contains("booking r2 is finished [used: consignee=Lim]\n")
 }
 
 test "an amendment can't be joined up by punctuation" with scenarios {
@@ -1160,17 +1037,14 @@ test "an amendment can't be joined up by punctuation" with scenarios {
     ("consignee=Lim, cargo=hazardous", "Lim,"),
   )
 
-  with_tool(() => {
-    expect run_files(export_text(), booking("general") + "at 5 amend {changes}\n") == refusal(
-      "script:2: a value can't have =, or a comma that isn't between digits, but found {value}"
-    )
-  })
+  expect run_files(export_text(), booking("general") + "at 5 amend {changes}\n") == refusal(
+    "script:2: a value can't have =, or a comma that isn't between digits, but found {value}"
+  )
 }
 
 test "a number may have commas in it" with scenarios {
-  with_tool(() => {
-    expect report_of("at 5 amend weight=1,200").contains("[used: weight=1,200]\n")
-  })
+  expect run_files(small_diagram, small_booking + "at 5 amend weight=1,200").stdout
+    .contains("[used: weight=1,200]\n")
 }
 
 const depot_diagram = """
@@ -1201,10 +1075,8 @@ test "stray words in a when are a mistake" with scenarios {
     ("consignee is Tan or", "or has to stand between two values"),
   )
 
-  with_tool(() => {
-    expect run_files(depot_diagram.replace("cargo is hazardous", condition), depot_booking)
-      == refusal("diagram:6: {message}")
-  })
+  expect run_files(depot_diagram.replace("cargo is hazardous", condition), depot_booking)
+    == refusal("diagram:6: {message}")
 }
 
 test "a when with or holds for each of its values, and with not for neither" with scenarios {
@@ -1260,19 +1132,15 @@ test "a when with or holds for each of its values, and with not for neither" wit
 
     """
 
-  with_tool(() => {
-    cues = "at 5 amend consignee=Lim\u{a0}cargo=hazardous\u{3000}weight=1,200\n"
-    expect run_files(diagram, depot_booking + cues) == CommandResult { stdout: expected }
-  })
+  cues = "at 5 amend consignee=Lim\u{a0}cargo=hazardous\u{3000}weight=1,200\n"
+  expect run_files(diagram, depot_booking + cues) == CommandResult { stdout: expected }
 }
 
 test "a verdict that holds a revision up names the earlier release" with scenarios {
-  with_tool(() => {
-    cues = "at 20 crash hazmat\nat 21 amend cargo=hazardous\n"
-    expect run_files(export_text(), booking("general") + cues).stdout.ends_with(
-      "\nNOT RELEASED: r2 is held up, but r1 was released at tick 13. At the end, hazmat is down.\n"
-    )
-  })
+  cues = "at 20 crash hazmat\nat 21 amend cargo=hazardous\n"
+  expect run_files(export_text(), booking("general") + cues).stdout.ends_with(
+    "\nNOT RELEASED: r2 is held up, but r1 was released at tick 13. At the end, hazmat is down.\n"
+  )
 }
 
 test "the verdict names the last release, even if its folder was lost" with scenarios {
@@ -1317,10 +1185,8 @@ test "the verdict names the last release, even if its folder was lost" with scen
 
     """
 
-  with_tool(() => {
-    expect run_files(depot_diagram, depot_booking + cues)
-      == CommandResult { exit_code: 1, stdout: expected }
-  })
+  expect run_files(depot_diagram, depot_booking + cues)
+    == CommandResult { exit_code: 1, stdout: expected }
 }
 
 test "the verdict names the last release, even if it was flagged" with scenarios {
@@ -1355,24 +1221,20 @@ test "the verdict names the last release, even if it was flagged" with scenarios
 
     """
 
-  with_tool(() => {
-    expect run_files(depot_diagram, depot_booking + cues)
-      == CommandResult { exit_code: 1, stdout: expected }
-  })
+  expect run_files(depot_diagram, depot_booking + cues)
+    == CommandResult { exit_code: 1, stdout: expected }
 }
 
 test "a release is flagged if an amendment is waiting, even one that would change nothing"
     with scenarios {
   (cargo, verdict) = each(("hazardous", "RELEASED: r2."), ("general", "RELEASED: r1."))
-  with_tool(() => {
-    cues = "at 3 crash office\nat 4 amend cargo={cargo}\nat 40 restart office\n"
-    result = run_files(export_text(), booking("general") + cues)
-    expect result.stdout.contains(
-      "  13  final    that release of r1 may be OUT OF DATE, as an amendment is waiting for the "
-        + "office\n"
-    )
-    expect result.exit_code == 0 and result.stdout.ends_with("\n{verdict}\n")
-  })
+  cues = "at 3 crash office\nat 4 amend cargo={cargo}\nat 40 restart office\n"
+  result = run_files(export_text(), booking("general") + cues)
+  expect result.stdout.contains(
+    "  13  final    that release of r1 may be OUT OF DATE, as an amendment is waiting for the "
+      + "office\n"
+  )
+  expect result.exit_code == 0 and result.stdout.ends_with("\n{verdict}\n")
 }
 
 test "an amendment that waits flags a release, and another order doesn't" with scenarios {
@@ -1420,18 +1282,14 @@ test "an amendment that waits flags a release, and another order doesn't" with s
 
     """
 
-  with_tool(() => {
-    expect run_files(depot_diagram, depot_booking + cues) == CommandResult { stdout: expected }
-  })
+  expect run_files(depot_diagram, depot_booking + cues) == CommandResult { stdout: expected }
 }
 
 test "a comment can't hide a line behind a break that isn't a line end" with scenarios {
   comment = "# note{each("\u{b}", "\u{c}", "\u{85}", "\u{2028}", "\u{2029}")}"
   message = "a comment has a line break in it, but only LF or CR ends a line"
-  with_tool(() => {
-    expect run_files(depot_diagram, depot_booking + "{comment}at 5 amend cargo=hazardous\n")
-      == refusal("script:2: {message}")
-    expect run_files(depot_diagram.replace("  uses weight", "{comment}uses weight"), depot_booking)
-      == refusal("diagram:7: {message}")
-  })
+  expect run_files(depot_diagram, depot_booking + "{comment}at 5 amend cargo=hazardous\n")
+    == refusal("script:2: {message}")
+  expect run_files(depot_diagram.replace("  uses weight", "{comment}uses weight"), depot_booking)
+    == refusal("diagram:7: {message}")
 }
