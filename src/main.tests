@@ -1,24 +1,14 @@
 // These tests run the real main on a simulated machine.
 import random
 import server/scenarios { CommandResult, run_command }
+import ./command/diagrams {
+  chain_booking, chain_diagram, chain_table, chain_timeline, depot_booking, depot_diagram,
+  forked_booking, forked_diagram, parties_booking, parties_diagram, ports_diagram, small_booking,
+  small_diagram, two_reasons_diagram,
+}
 import ./history { simulation_of }
 import ./random_cases { Case, either_case, random_case, with_endless_faults }
 import ./samples { booking, export_text }
-
-const small_diagram = """
-  desks sales hazmat final night
-  field cargo general hazardous
-  field weight
-  step invoice at sales
-    uses weight
-    takes 3
-  step dg at hazmat
-    when cargo is hazardous
-  step release at final
-    after invoice dg
-  """
-
-const small_booking = "shipment cargo=general weight=9\n"
 
 // Runs the command on a machine that has these two files, which are named diagram and script.
 fn run_files(diagram: Str, script_text: Str, arguments: Str = "diagram script") -> CommandResult {
@@ -165,26 +155,6 @@ test "a damaged diagram or script is run or refused, and never crashes the progr
   }
 }
 
-// In this diagram, no step's first `when`, field or branch is the reason for anything.
-const two_reasons_diagram = """
-  desks d
-  field cargo general hazardous
-  field mode sea air
-  field weight
-  field consignee
-  step invoice at d
-    uses consignee
-  step dg at d
-    when mode is sea
-    when cargo is hazardous
-  step approval at d
-    needs invoice dg
-  step packing at d
-    uses weight
-  step release at d
-    after invoice approval packing
-  """
-
 test "each reason is the one that applied, and not the first that might have" with scenarios {
   booked = "shipment cargo=general mode=sea weight=9 consignee=Tan\n"
   text = run_files(two_reasons_diagram, booked + "at 20 amend mode=air weight=1").stdout
@@ -195,44 +165,6 @@ test "each reason is the one that applied, and not the first that might have" wi
       + "release (after approval)]\n"
   )
 }
-
-const chain_diagram = """
-  desks sales hazmat final
-  field cargo general hazardous
-  field weight
-  step booking at sales
-  step declaration at hazmat
-    after booking
-    when cargo is hazardous
-    uses weight
-  step release at final
-    after declaration
-
-  """
-
-const chain_booking = "shipment cargo=general weight=900\n"
-
-// The timeline and the closing table of that shipment, when nothing goes wrong.
-const chain_timeline = """
-     0  sales   booking r1 is under way, until tick 1
-     0  hazmat  declaration r1 waits [still coming: booking]
-     0  final   release r1 waits [still coming: declaration]
-     1  sales   booking r1 is finished
-     2  hazmat  declaration r1 is skipped, since cargo is general
-     3  final   release r1 is under way, until tick 4
-     4  final   release r1 RELEASES the shipment [not needed: declaration r1 (cargo is general)]
-
-  """
-
-const chain_table = """
-
-  Where each step stands:
-    booking r1      sales   is finished
-    declaration r1  hazmat  is skipped, since cargo is general
-    release r1      final   RELEASES the shipment
-
-
-  """
 
 test "a comment in a script ends at a bare carriage return" with scenarios {
   expected = """
@@ -452,24 +384,6 @@ test "each random fault either strikes a message or gets a warning, and never bo
 
   expect run_files(case.diagram, case.script).stderr == warnings_for(unused)
 }
-
-const forked_diagram = """
-  desks sales hazmat final night
-  field cargo general hazardous
-  field weight
-  step booking at sales
-  step invoice at sales
-    after booking
-  step declaration at hazmat
-    after booking
-    when cargo is hazardous
-    uses weight
-    takes 4
-  step release at final
-    after invoice declaration
-  """
-
-const forked_booking = "shipment cargo=hazardous weight=900\n"
 
 test "a write-off goes out to the remaining desks, even if it moves nothing" with scenarios {
   cues = "at 1 crash night\nat 2 write off night for final\nat 2 lose 9 bulletins"
@@ -793,41 +707,6 @@ test "the closing table says whose answer a rebuild waits for" with scenarios {
     == CommandResult { exit_code: 1, stdout: expected }
 }
 
-const parties_diagram = """
-  desks sales final
-  field consignee
-  field notify
-  field delivery
-  default notify to consignee
-  default delivery to notify
-  step invoice at sales
-    uses consignee
-  step bill at sales
-    uses notify
-  step label at sales
-    uses delivery
-  step release at final
-    after invoice bill label
-
-  """
-
-const parties_booking = "shipment consignee=Tan\n"
-
-// Its `default` line stands in the middle of a step.
-const ports_diagram = """
-  desks customs final
-  field destination AU US
-  field discharge AU NZ US
-  step filing at customs
-  default discharge to destination
-    when discharge is US
-    takes 2
-  step release at final
-    after filing
-    uses discharge
-
-  """
-
 test "a mistake in a default is at its line" with scenarios {
   (diagram, booked, message) = each(
     (
@@ -1046,24 +925,6 @@ test "a number may have commas in it" with scenarios {
   expect run_files(small_diagram, small_booking + "at 5 amend weight=1,200").stdout
     .contains("[used: weight=1,200]\n")
 }
-
-const depot_diagram = """
-  desks sales hazmat final night
-  field cargo general chilled hazardous
-  field weight
-  field consignee
-  step declaration at hazmat
-    when cargo is hazardous
-    uses weight
-    takes 2
-  step invoice at sales
-    uses consignee
-  step release at final
-    after declaration invoice
-
-  """
-
-const depot_booking = "shipment cargo=general weight=900 consignee=Tan\n"
 
 test "stray words in a when are a mistake" with scenarios {
   comma = "a value can't have =, or a comma that isn't between digits, but found Tan,"
