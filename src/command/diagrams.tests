@@ -1,6 +1,17 @@
 // The diagrams that the command's tests run, most with a booking, which is a script's first line.
 // Tests that need a larger one use examples/export.diagram, from src/samples.tests.
 
+// One paper, and a release that takes long enough to be handed over.
+pub const pair_diagram = """
+  desks sales final night
+  field weight
+  step invoice at sales
+    uses weight
+  step release at final
+    after invoice
+    takes 3
+  """
+
 // A paper that takes a while and one that may be skipped meet at the release. night is spare.
 pub const small_diagram = """
   desks sales hazmat final night
@@ -93,6 +104,27 @@ pub const forked_diagram = """
   """
 
 pub const forked_booking = "shipment cargo=hazardous weight=900\n"
+
+// approval `needs` a paper that may be skipped, and the invoice is slow.
+pub const approval_diagram = """
+  desks sales hazmat carrier final night
+  field cargo general hazardous
+  field mode sea air
+  field consignee
+  step invoice at sales
+    uses consignee
+    takes 5
+  step declaration at hazmat
+    when cargo is hazardous
+    takes 2
+  step approval at carrier
+    needs declaration
+    uses mode
+  step release at final
+    after invoice approval
+  """
+
+pub const approval_booking = "shipment cargo=general mode=sea consignee=Tan\n"
 
 // In this diagram, no step's first `when`, field or branch is the reason for anything.
 pub const two_reasons_diagram = """

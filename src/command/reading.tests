@@ -5,8 +5,8 @@ import /src/main { refusal, run_files }
 import /src/random_cases { either_case, random_case }
 import /src/samples { booking, export_text }
 import ./diagrams {
-  chain_booking, chain_diagram, chain_table, chain_timeline, depot_booking, depot_diagram,
-  small_booking, small_diagram,
+  approval_booking, approval_diagram, chain_booking, chain_diagram, chain_table, chain_timeline,
+  depot_booking, depot_diagram, small_booking, small_diagram,
 }
 
 // Adds comments and blank lines, and now and then a mistake.
@@ -146,4 +146,38 @@ test "an amendment can't be joined up by punctuation" with scenarios {
 test "a number may have commas in it" with scenarios {
   expect run_files(small_diagram, small_booking + "at 5 amend weight=1,200").stdout
     .contains("[used: weight=1,200]\n")
+}
+
+test "a full-width comma or equals sign is an ordinary character" with scenarios {
+  cues = "at 8 amend consignee=Lim，cargo＝hazardous"
+  expected = """
+       0  sales    invoice r1 is under way, until tick 5
+       0  hazmat   declaration r1 is skipped, since cargo is general
+       0  carrier  approval r1 waits [still coming: declaration]
+       0  final    release r1 waits [still coming: invoice, approval]
+       1  carrier  approval r1 is skipped, since declaration was skipped
+       2  final    release r1 waits [still coming: invoice; not needed: approval]
+       5  sales    invoice r1 is finished [used: consignee=Tan]
+       6  final    release r1 is under way, until tick 7
+       7  final    release r1 RELEASES the shipment [in hand: invoice r1; not needed: approval r1 (declaration was skipped)]
+       8  office   AMENDS the shipment to r2: consignee=Lim，cargo＝hazardous [reopens: invoice (used consignee), release (after invoice)]
+       9  sales    hears of r2, in bulletin 2 [reopens: invoice]
+       9  final    hears of r2, in bulletin 2 [reopens: release]
+       9  sales    invoice r2 is under way, until tick 14
+       9  final    release r2 waits [being redone: invoice; not needed: approval]
+      14  sales    invoice r2 is finished [used: consignee=Lim，cargo＝hazardous]
+      15  final    release r2 is under way, until tick 16
+      16  final    release r2 RELEASES the shipment [in hand: invoice r2; not needed: approval r1 (declaration was skipped)]
+
+    Where each step stands:
+      invoice r2      sales    is finished
+      declaration r1  hazmat   is skipped, since cargo is general
+      approval r1     carrier  is skipped, since declaration was skipped
+      release r2      final    RELEASES the shipment
+
+    RELEASED: r2.
+
+    """
+
+  expect run_files(approval_diagram, approval_booking + cues) == CommandResult { stdout: expected }
 }

@@ -3,7 +3,8 @@ import server/scenarios { CommandResult }
 import /src/main { run_files }
 import /src/samples { booking, export_text }
 import ./diagrams {
-  chain_booking, chain_diagram, chain_table, chain_timeline, depot_booking, depot_diagram,
+  approval_booking, approval_diagram, chain_booking, chain_diagram, chain_table, chain_timeline,
+  depot_booking, depot_diagram,
 }
 
 test "a release is flagged if an amendment is waiting, even one that would change nothing"
@@ -88,6 +89,37 @@ test "while an amendment waits, the verdict names the revision that was released
 
   export_cues = "at 20 amend mode=air\nat 25 crash office\nat 26 amend weight=901\n"
   expect run_files(export_text(), booking("general") + export_cues).stdout.ends_with("\n{verdict}")
+}
+
+test "a skip whose notice never comes holds up the release" with scenarios {
+  cues = """
+    at 0 lose 1 notice from carrier to final
+    at 3 crash carrier
+    """
+
+  expected = """
+       0  sales    invoice r1 is under way, until tick 5
+       0  hazmat   declaration r1 is skipped, since cargo is general
+       0  carrier  approval r1 waits [still coming: declaration]
+       0  final    release r1 waits [still coming: invoice, approval]
+       1  carrier  approval r1 is skipped, since declaration was skipped
+       1  carrier  LOST on the way to final: the notice of approval r1 for release
+       3  carrier  CRASHES
+       5  sales    invoice r1 is finished [used: consignee=Tan]
+       6  final    release r1 waits [still coming: approval; in hand: invoice]
+
+    Where each step stands:
+      invoice r1      sales    is finished
+      declaration r1  hazmat   is skipped, since cargo is general
+      approval r1     carrier  is skipped, since declaration was skipped
+      release r1      final    waits, since the notice of approval can't get here, as carrier is down
+
+    NOT RELEASED: r1 is held up. At the end, carrier is down.
+
+    """
+
+  expect run_files(approval_diagram, approval_booking + cues)
+    == CommandResult { exit_code: 1, stdout: expected }
 }
 
 test "a verdict that holds a revision up names the earlier release" with scenarios {

@@ -1,7 +1,9 @@
 // Writing off a desk: the roll call, the lost folders and their rebuild.
 import server/scenarios { CommandResult }
 import /src/main { refusal, run_files }
-import ./diagrams { forked_booking, forked_diagram, small_booking, small_diagram }
+import ./diagrams {
+  approval_booking, approval_diagram, forked_booking, forked_diagram, small_booking, small_diagram,
+}
 
 test "a mistake about a write-off is at the line that's played later" with scenarios {
   (cues, message) = each(
@@ -322,5 +324,47 @@ test "the closing table says whose answer a rebuild waits for" with scenarios {
     """
 
   expect run_files(forked_diagram, forked_booking + cues)
+    == CommandResult { exit_code: 1, stdout: expected }
+}
+
+test "a rebuild waits for the office, and a late notice is ignored meanwhile" with scenarios {
+  cues = """
+    at 0 delay 1 notice from carrier by 6
+    at 3 crash carrier
+    at 3 write off carrier for night
+    at 5 crash office
+    """
+
+  expected = """
+       0  sales    invoice r1 is under way, until tick 5
+       0  hazmat   declaration r1 is skipped, since cargo is general
+       0  carrier  approval r1 waits [still coming: declaration]
+       0  final    release r1 waits [still coming: invoice, approval]
+       1  carrier  approval r1 is skipped, since declaration was skipped
+       1  carrier  DELAYED until tick 8 on the way to final: the notice of approval r1 for release
+       3  carrier  CRASHES
+       3  office   WRITES OFF carrier
+       3  office   REASSIGNS approval to night, as carrier is leaving
+       5  office   CRASHES
+       5  office   is down, and misses the acknowledgment of bulletin 2
+       5  office   is down, and misses the acknowledgment of bulletin 2
+       5  office   is down, and misses the acknowledgment of bulletin 2
+       5  office   is down, and misses the acknowledgment of bulletin 2
+       5  sales    invoice r1 is finished [used: consignee=Tan]
+       6  final    release r1 waits [still coming: approval; in hand: invoice]
+       8  final    arrives late from carrier: the notice of approval r1 for release
+       8  final    ignores the notice of approval r1 for release, as carrier is written off
+
+    Where each step stands:
+      invoice r1      sales    is finished
+      declaration r1  hazmat   is skipped, since cargo is general
+      approval r1     carrier  is skipped, since declaration was skipped (it can't reach night, since carrier is written off, and the rebuild waits for office)
+      release r1      final    waits, since the notice of approval can't get here, as carrier is written off, and the rebuild waits for office
+
+    NOT RELEASED: r1 is held up. At the end, carrier and office are down.
+
+    """
+
+  expect run_files(approval_diagram, approval_booking + cues)
     == CommandResult { exit_code: 1, stdout: expected }
 }
