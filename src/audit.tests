@@ -1,11 +1,10 @@
 // Checks the rules in NOTES.md over whole runs, against a model that has no desks or messages.
-import ./diagram_file
 import ./event { Entry, Firing, Wait }
 import ./history { model_of }
 import ./model { Model }
 import ./random_cases { either_case }
 import ./report { Report }
-import ./script
+import ./runs { simulation_of }
 import ./simulation { Simulation }
 import ./summary { Summary }
 
@@ -149,11 +148,8 @@ fn Audit.check_ending(self, simulation: Simulation) {
 
 fn audit(seed: Int) {
   case = either_case(seed)
-  diagram = diagram_file.parse(case.diagram)
-  parsed = script.parse(case.script, diagram)
-  report = Report.new(diagram, is_verbose: true)
-  var simulation = Simulation.new(diagram, parsed)
-  var seen = Audit { model: model_of(case) }
+  var simulation = simulation_of(case), seen = Audit { model: model_of(case) }
+  report = Report.new(simulation.diagram, is_verbose: true)
   while not simulation.is_over {
     entries = simulation.advance()
     for entry in entries {

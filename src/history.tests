@@ -1,10 +1,9 @@
 // What has happened so far in a random run, for checking the report against. It's gathered from
 // the run's events, and `check_against` shows that those tell the truth about the nodes.
-import ./diagram_file
 import ./event { Entry }
 import ./model { Decision, Model, Rebuild }
 import ./random_cases { Case, desks }
-import ./script
+import ./runs { run_to_end, simulation_of }
 import ./simulation { Simulation }
 
 // The folder is at `desk`, or on its way from there if `bound_for` is set.
@@ -30,22 +29,15 @@ pub data History {
   releases: List<(Int, Int)> = [],  // Each one's revision and tick.
 }
 
-pub fn simulation_of(case: Case) -> Simulation {
-  diagram = diagram_file.parse(case.diagram)
-  Simulation.new(diagram, script.parse(case.script, diagram))
-}
-
 // The model of a case, with the rebuilds that its run has.
 pub fn model_of(case: Case) -> Model {
   if not case.cues.any(cue => cue.action is :order(:write_off(_, _))) { return Model.of(case) }
 
   var simulation = simulation_of(case), rebuilds = List<Rebuild>()
-  while not simulation.is_over {
-    for entry in simulation.advance() {
-      :rebuilt(_, causes) = entry.event else continue
-      lost = List.filled_by(causes.size, step => step).filter(step => causes[step] == :lost)
-      rebuilds.push(Rebuild { at: entry.at, lost })
-    }
+  for entry in run_to_end(edit simulation) {
+    :rebuilt(_, causes) = entry.event else continue
+    lost = List.filled_by(causes.size, step => step).filter(step => causes[step] == :lost)
+    rebuilds.push(Rebuild { at: entry.at, lost })
   }
 
   Model.of(case, rebuilds)

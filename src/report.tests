@@ -1,7 +1,8 @@
 // Checks the timeline's words against what happened, over random runs.
-import ./history { History, simulation_of }
+import ./history { History }
 import ./model { Decision, Model }
 import ./random_cases { either_case }
+import ./runs { simulation_of }
 
 // Writes groups as in " [a: x, y; b: z]", and leaves out those that are empty.
 fn bracketed(groups: [(Text, List<Text>)]) -> Text {

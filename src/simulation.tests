@@ -1,13 +1,11 @@
-import ./history { History, simulation_of }
+import ./history { History }
 import ./random_cases { either_case, horizon, random_case, with_endless_faults, with_write_offs }
-import ./samples { booking, export_diagram }
+import ./runs { export_simulation, run_to_end, simulation_of }
+import ./samples { export_diagram }
 
 fn run(cargo: Str, cues: Str = "") -> List<Entry> {
-  export = export_diagram()
-  var simulation = Simulation.new(export, script.parse(booking(cargo) + cues, export))
-  var entries = List<Entry>()
-  while not simulation.is_over { entries.append(simulation.advance()) }
-  entries
+  var simulation = export_simulation(cargo, cues)
+  run_to_end(edit simulation)
 }
 
 // Each firing, as the step's name and the tick, with a skip in parentheses.
@@ -86,9 +84,7 @@ test "a very long outage takes no time to simulate" {
 
 test "a run on a slow network ends, though a spare desk never gets its bulletin" {
   cues = "at 0 delay 1000000000 messages by 2\nat 0 crash night\nat 5 amend weight=1"
-  export = export_diagram()
-  var simulation = Simulation.new(export, script.parse(booking("general") + cues, export))
-  var entries = List<Entry>()
+  var simulation = export_simulation("general", cues), entries = List<Entry>()
   while not simulation.is_over and simulation.now < 100 { entries.append(simulation.advance()) }
   expect firings(entries).ends_with("release@19")
   expect simulation.is_over
@@ -214,11 +210,10 @@ test "a desk stops repeating a handover once it hears that the receiver is writt
 
 test "each remaining desk answers the roll call with where it last saw its folders go" {
   cues = "at 1 reassign release to hazmat\nat 9 crash hazmat\nat 9 crash night\n"
-  export = export_diagram()
-  text = booking("general") + cues + "at 10 write off hazmat for night"
-  var simulation = Simulation.new(export, script.parse(text, export))
-  while not simulation.is_over { _ = simulation.advance() }
+  var simulation = export_simulation("general", cues + "at 10 write off hazmat for night")
+  _ = run_to_end(edit simulation)
 
+  export = simulation.diagram
   roll_call = simulation.office.roll_call else panic("night hasn't answered")
   expect roll_call.unanswered(export, simulation.office.bulletin) == ["night"]
   expect roll_call.answers["final"].map(
@@ -284,8 +279,8 @@ test "skipping quiet time changes nothing, and a run that's over stays over" {
   seed = each(0..500)
   case = either_case(seed)
   var fast = simulation_of(if each(false, true) { with_endless_faults(case, seed) } else { case })
-  var slow = copy fast, skipping = List<Entry>(), ticking = List<Entry>()
-  while not fast.is_over { skipping.append(fast.advance()) }
+  var slow = copy fast, ticking = List<Entry>()
+  skipping = run_to_end(edit fast)
   while slow.now < fast.now { ticking.append(slow.tick()) }
   expect skipping == ticking and slow.is_over
 
@@ -309,7 +304,7 @@ test "skipping quiet time changes nothing, and a run that's over stays over" {
 test "if every node is running in the end, all messages are acknowledged and the repeats stop" {
   set_time_limit(120s)
   var simulation = simulation_of(random_case(each(0..1000)))
-  while not simulation.is_over { _ = simulation.advance() }
+  _ = run_to_end(edit simulation)
   if not simulation.down.is_empty() { return }
 
   for _ in 0..resend_ticks {
@@ -331,7 +326,7 @@ test "if every node is running or written off in the end, the repeats stop" {
   set_time_limit(120s)
   seed = each(0..2000)
   var simulation = simulation_of(with_write_offs(random_case(seed), seed))
-  while not simulation.is_over { _ = simulation.advance() }
+  _ = run_to_end(edit simulation)
   if simulation.down != simulation.office.bulletin.written_off { return }
 
   for _ in 0..resend_ticks {

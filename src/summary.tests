@@ -1,5 +1,5 @@
 import random
-import ./history { History, simulation_of }
+import ./history { History }
 import ./model { Model }
 import ./network { Fault }
 import ./office { Order }
@@ -7,14 +7,13 @@ import ./random_cases {
   Case, either_case, horizon, no_line, random_case, random_desk, with_write_offs,
 }
 import ./report { Report }
-import ./samples { booking, export_diagram }
+import ./runs { export_simulation, run_to_end, simulation_of }
 import ./script { Cue }
 
 // The summary of a general shipment's run, with single spaces between its columns.
 fn summary_of(cues: Str) -> Text {
-  export = export_diagram()
-  var simulation = Simulation.new(export, script.parse(booking("general") + cues, export))
-  while not simulation.is_over { _ = simulation.advance() }
+  var simulation = export_simulation("general", cues)
+  _ = run_to_end(edit simulation)
 
   summary = Summary.new(simulation)
   expect summary.is_released() == summary.text().contains("\nRELEASED")
@@ -231,10 +230,7 @@ test "the closing table and the verdict say what happened, over random runs" {
   set_time_limit(120s)
   case = either_case(each(0..3000))
   var simulation = simulation_of(case), history = History.new(case)
-  while not simulation.is_over {
-    for entry in simulation.advance() { history.add(entry) }
-  }
-
+  for entry in run_to_end(edit simulation) { history.add(entry) }
   history.check_against(simulation)
 
   // The verdict may name these in any order.
@@ -261,11 +257,9 @@ test "a verdict names the timeline's last release, and calls no other revision r
   set_time_limit(120s)
   var simulation = simulation_of(either_case(each(0..3000))), releases = List<Text>()
   timeline = Report.new(simulation.diagram, is_verbose: false)
-  while not simulation.is_over {
-    for entry in simulation.advance() {
-      line = timeline.line(entry) else continue
-      if line.words().list() is [_, _, _, revision, "RELEASES", ..] { releases.push(revision) }
-    }
+  for entry in run_to_end(edit simulation) {
+    line = timeline.line(entry) else continue
+    if line.words().list() is [_, _, _, revision, "RELEASES", ..] { releases.push(revision) }
   }
 
   verdict = single_spaced(Summary.new(simulation)).last() else panic("there's a verdict")
@@ -336,11 +330,9 @@ test "whatever the closing table blames for a wait is enough to cause it" {
   behind = with_desks_left_behind(random_case(seed), seed)
   case = each(behind, with_write_offs(behind, seed), with_write_offs(random_case(seed), seed))
   var simulation = simulation_of(case), history = History.new(case), end = 0
-  while not simulation.is_over {
-    for entry in simulation.advance() {
-      history.add(entry)
-      end = entry.at + 2 * horizon  // Any message that's delayed has come by then.
-    }
+  for entry in run_to_end(edit simulation) {
+    history.add(entry)
+    end = entry.at + 2 * horizon  // Any message that's delayed has come by then.
   }
 
   for id, row in single_spaced(Summary.new(simulation))[1..=case.papers.size] {

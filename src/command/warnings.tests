@@ -1,8 +1,8 @@
 // The warning for a `lose` or `delay` line that strikes no message.
 import server/scenarios { CommandResult }
-import /src/history { simulation_of }
 import /src/main { run_files }
 import /src/random_cases { Case, either_case, with_endless_faults }
+import /src/runs { simulation_of }
 import /src/samples { booking, export_text }
 import ./diagrams { chain_booking, chain_diagram, chain_table, chain_timeline }
 
