@@ -301,18 +301,6 @@ test "skipping quiet time changes nothing, and a run that's over stays over" {
   }
 }
 
-test "if every node is running in the end, all messages are acknowledged and the repeats stop" {
-  set_time_limit(120s)
-  var simulation = simulation_of(random_case(each(0..1000)))
-  _ = run_to_end(edit simulation)
-  if not simulation.down.is_empty() { return }
-
-  for _ in 0..resend_ticks {
-    var out = Output { now: simulation.now }
-    expect simulation.network.deliver(edit out).is_empty() and simulation.tick().is_empty()
-  }
-}
-
 // All that was sent in the tick that had these entries.
 fn Simulation.just_sent(self, entries: [Entry]) -> List<Envelope> {
   var network = copy @network, out = Output { now: -1 }  // Nothing late arrives at that tick.
@@ -325,13 +313,20 @@ fn Simulation.just_sent(self, entries: [Entry]) -> List<Envelope> {
 test "if every node is running or written off in the end, the repeats stop" {
   set_time_limit(120s)
   seed = each(0..2000)
-  var simulation = simulation_of(with_write_offs(random_case(seed), seed))
+  case = each(random_case(seed), with_write_offs(random_case(seed), seed))
+  var simulation = simulation_of(case)
   _ = run_to_end(edit simulation)
   if simulation.down != simulation.office.bulletin.written_off { return }
 
+  // A late repeat may still be on its way to a written-off desk. Otherwise all is still.
+  is_still = simulation.down.is_empty()
   for _ in 0..resend_ticks {
+    var out = Output { now: simulation.now }
+    if is_still { expect simulation.network.deliver(edit out).is_empty() }
+
     entries = simulation.tick()
     expect simulation.just_sent(entries).is_empty()
+    if is_still { expect entries.is_empty() }
   }
 }
 
