@@ -2,7 +2,7 @@
 import ./event { Entry, Firing, Wait }
 import ./history { model_of }
 import ./model { Model }
-import ./random_cases { either_case }
+import ./random_cases { each_kind_of_case }
 import ./report { Report }
 import ./runs { simulation_of }
 import ./simulation { Simulation }
@@ -147,7 +147,7 @@ fn Audit.check_ending(self, simulation: Simulation) {
 }
 
 fn audit(seed: Int) {
-  case = either_case(seed)
+  case = each_kind_of_case(seed)
   var simulation = simulation_of(case), seen = Audit { model: model_of(case) }
   report = Report.new(simulation.diagram, is_verbose: true)
   while not simulation.is_over {

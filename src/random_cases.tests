@@ -121,8 +121,9 @@ pub fn with_default_lines(case: Case, seed: Int) -> Case {
   changed.with_cues(case.cues)
 }
 
-// A random case: as it is, with write-offs, and then as either of those with defaults.
-pub fn either_case(seed: Int) -> Case {
+// The test runs three times: on this seed's case as it is, with write-offs, and with defaults. The
+// last also has write-offs if the seed is even.
+pub fn each_kind_of_case(seed: Int) -> Case {
   (has_write_offs, has_defaults) = each((false, false), (true, false), (seed % 2 == 0, true))
   var case = random_case(seed)
   if has_write_offs { case = with_write_offs(case, seed) }

@@ -1,7 +1,7 @@
 // Checks the timeline's words against what happened, over random runs.
 import ./history { History }
 import ./model { Decision, Model }
-import ./random_cases { either_case }
+import ./random_cases { each_kind_of_case }
 import ./runs { simulation_of }
 
 // Writes groups as in " [a: x, y; b: z]", and leaves out those that are empty.
@@ -277,7 +277,7 @@ fn Reader.check_up_to_date(self) {
 
 test "the timeline gives the true reason for each firing, wait and reopening" {
   set_time_limit(120s)
-  case = either_case(each(0..2000))
+  case = each_kind_of_case(each(0..2000))
   var simulation = simulation_of(case), reader = Reader { history: History.new(case) }
   verbose = Report.new(simulation.diagram, is_verbose: true)
   plain = Report.new(simulation.diagram, is_verbose: false)

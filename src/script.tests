@@ -1,5 +1,5 @@
 import ./diagram_file
-import ./random_cases { either_case }
+import ./random_cases { each_kind_of_case }
 import ./samples { booking, export_diagram, shipment }
 
 fn complaint(text: Str) -> Text {
@@ -136,7 +136,7 @@ test "no later line may restart a written-off desk or give it steps, even if the
 }
 
 test "a random script reads back as it was written" {
-  case = either_case(each(0..300))
+  case = each_kind_of_case(each(0..300))
   expect parse(case.script, diagram_file.parse(case.diagram))
     == Script { shipment: case.shipment, cues: case.cues }
 }

@@ -1,5 +1,7 @@
 import ./history { History }
-import ./random_cases { either_case, horizon, random_case, with_endless_faults, with_write_offs }
+import ./random_cases {
+  each_kind_of_case, horizon, random_case, with_endless_faults, with_write_offs,
+}
 import ./runs { export_simulation, run_to_end, simulation_of }
 import ./samples { export_diagram }
 
@@ -259,7 +261,7 @@ test "a branch that's being handed over at the rebuild sends its notice again fr
 test "a run ends soon after the last thing that a node does, even if its faults never run out" {
   set_time_limit(120s)
   seed = each(0..500)
-  case = with_endless_faults(either_case(seed), seed)
+  case = with_endless_faults(each_kind_of_case(seed), seed)
   var simulation = simulation_of(case), last_deed = case.cues.last()?.at else 0
   while not simulation.is_over {
     expect simulation.now < 100 * horizon
@@ -277,7 +279,7 @@ test "a run ends soon after the last thing that a node does, even if its faults 
 test "skipping quiet time changes nothing, and a run that's over stays over" {
   set_time_limit(120s)
   seed = each(0..500)
-  case = either_case(seed)
+  case = each_kind_of_case(seed)
   var fast = simulation_of(if each(false, true) { with_endless_faults(case, seed) } else { case })
   var slow = copy fast, ticking = List<Entry>()
   skipping = run_to_end(edit fast)

@@ -4,7 +4,7 @@ import ./model { Model }
 import ./network { Fault }
 import ./office { Order }
 import ./random_cases {
-  Case, either_case, horizon, no_line, random_case, random_desk, with_write_offs,
+  Case, each_kind_of_case, horizon, no_line, random_case, random_desk, with_write_offs,
 }
 import ./report { Report }
 import ./runs { export_simulation, run_to_end, simulation_of }
@@ -228,7 +228,7 @@ fn expected_verdict(history: History, down: [Text]) -> Text {
 
 test "the closing table and the verdict say what happened, over random runs" {
   set_time_limit(120s)
-  case = either_case(each(0..3000))
+  case = each_kind_of_case(each(0..3000))
   var simulation = simulation_of(case), history = History.new(case)
   for entry in run_to_end(edit simulation) { history.add(entry) }
   history.check_against(simulation)
@@ -255,7 +255,7 @@ fn called_released(verdict: Str) -> List<Text> {
 
 test "a verdict names the timeline's last release, and calls no other revision released" {
   set_time_limit(120s)
-  var simulation = simulation_of(either_case(each(0..3000))), releases = List<Text>()
+  var simulation = simulation_of(each_kind_of_case(each(0..3000))), releases = List<Text>()
   timeline = Report.new(simulation.diagram, is_verbose: false)
   for entry in run_to_end(edit simulation) {
     line = timeline.line(entry) else continue

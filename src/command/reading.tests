@@ -2,7 +2,7 @@
 import random
 import server/scenarios { CommandResult }
 import /src/main { refusal, run_files }
-import /src/random_cases { either_case, random_case }
+import /src/random_cases { each_kind_of_case, random_case }
 import /src/samples { booking, export_text }
 import ./diagrams {
   approval_booking, approval_diagram, chain_booking, chain_diagram, chain_table, chain_timeline,
@@ -82,7 +82,7 @@ test "a no-break space separates the halves of an amendment" with scenarios {
 test "random files mean the same with any mixture of spaces" with scenarios {
   set_time_limit(120s)
   seed = each(0..100)
-  case = either_case(seed)
+  case = each_kind_of_case(seed)
   var rng = random.new(seed)
   diagram = with_clutter(case.diagram, edit rng)
   cues = with_clutter(case.script, edit rng)

@@ -1,7 +1,7 @@
 // The warning for a `lose` or `delay` line that strikes no message.
 import server/scenarios { CommandResult }
 import /src/main { run_files }
-import /src/random_cases { Case, either_case, with_endless_faults }
+import /src/random_cases { Case, each_kind_of_case, with_endless_faults }
 import /src/runs { simulation_of }
 import /src/samples { booking, export_text }
 import ./diagrams { chain_booking, chain_diagram, chain_table, chain_timeline }
@@ -81,9 +81,9 @@ test "each random fault either strikes a message or gets a warning, and never bo
   set_time_limit(120s)
   seed = each(0..150)
   case = if each(false, true) {
-    with_endless_faults(either_case(seed), seed)
+    with_endless_faults(each_kind_of_case(seed), seed)
   } else {
-    either_case(seed)
+    each_kind_of_case(seed)
   }
 
   var unused = List<Int>()
