@@ -1,11 +1,7 @@
-import ./samples { export_diagram, shipment }
-
-const invoice = 1
-const health_cert = 4
-const release = 7
+import ./samples { export_diagram, export_permit, health_cert, invoice, release, shipment }
 
 // This step joins invoice and health_cert, and leads to release.
-fn permit() -> Step { export_diagram().steps[6] }
+fn permit() -> Step { export_diagram().steps[export_permit] }
 
 fn first() -> Revision { Revision.first(export_diagram(), shipment("general")) }
 

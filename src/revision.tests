@@ -1,4 +1,6 @@
-import ./samples { export_diagram, shipment }
+import ./samples {
+  dg_approval, dg_declaration, export_diagram, export_permit, origin_cert, release, shipment,
+}
 
 fn change(field: Str, value: Str) -> Values { Map.of_pairs([(field, value)]) }
 
@@ -15,7 +17,7 @@ test "a skip passes along needs, and stops at after" {
     :finished,
     :finished,
     :not_needed("cargo", "general"),
-    :skipped_with(2),
+    :skipped_with(dg_declaration),
     :not_needed("cargo", "general"),
     :finished,
     :finished,
@@ -44,19 +46,22 @@ test "a step that stands keeps the revision that last opened it" {
   second = first.amend(export, change("weight", "1")) else panic("the weight changed")
   third = second.revision.amend(export, change("mode", "air")) else panic("the mode changed")
   expect third.revision.due == [1, 1, 2, 3, 1, 1, 2, 3]
-  expect third.causes[3] == :used("mode") and third.causes[7] == :depends_on(3)
+  expect third.causes[dg_approval] == :used("mode")
+  expect third.causes[release] == :depends_on(dg_approval)
 }
 
 test "a rebuild reopens the lost steps and those after them, with the same values" {
   export = export_diagram()
   first = Revision.first(export, shipment("general"))
-  (second, why) = first.rebuild(export, Set.of([2, 5]))
+  (second, why) = first.rebuild(export, Set.of([dg_declaration, origin_cert]))
   expect second == Revision { ..first, number: 2, due: [1, 1, 2, 2, 1, 2, 1, 2] }
-  expect why == [none, none, :lost, :depends_on(2), none, :lost, none, :depends_on(3)]
+  expect why
+    == [none, none, :lost, :depends_on(dg_declaration), none, :lost, none, :depends_on(dg_approval)]
 }
 
 test "a lost step's cause is that it's lost, even if a branch is too" {
   export = export_diagram()
-  (_, why) = Revision.first(export, shipment("general")).rebuild(export, Set.of([6, 7]))
-  expect why[6..] == [:lost, :lost]
+  lost = Set.of([export_permit, release])
+  (_, why) = Revision.first(export, shipment("general")).rebuild(export, lost)
+  expect why[export_permit..] == [:lost, :lost]
 }

@@ -1,9 +1,7 @@
-import ./samples { export_diagram, shipment }
+import ./samples { dg_declaration, export_diagram, release, shipment }
 import ./slot { Move }
 
-const dg_declaration = 2  // The only step that begins at hazmat.
-const release = 7
-
+// dg_declaration is the only step that begins at hazmat.
 fn without_hazmat() -> Bulletin {
   Bulletin {
     ..Bulletin.first(export_diagram(), shipment("general")),

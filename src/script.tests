@@ -1,6 +1,6 @@
 import ./diagram_file
 import ./random_cases { each_kind_of_case }
-import ./samples { booking, export_diagram, shipment }
+import ./samples { booking, export_diagram, release, shipment }
 
 fn complaint(text: Str) -> Text {
   _ = parse(text, export_diagram()) catch mistake { return mistake.message }
@@ -102,7 +102,7 @@ test "on every kind of line, a value is good unless it has = or a comma that's n
 test "a step can only be given to a desk" {
   expect cues("at 1 reassign release to night\nat 2 replace sales with night")
       .map(cue => cue.action)
-    == [:order(:reassign(7, "night")), :order(:leave("sales", "night"))]
+    == [:order(:reassign(release, "night")), :order(:leave("sales", "night"))]
   expect complaint("at 1 reassign release to office") == "there's no desk office"
   expect complaint("at 1 reassign lunch to night") == "there's no step lunch"
   expect complaint("at 1 replace sales with sales") == "a desk can't replace itself"

@@ -3,7 +3,7 @@ import ./random_cases {
   each_kind_of_case, horizon, random_case, with_endless_faults, with_write_offs,
 }
 import ./runs { export_simulation, run_to_end, simulation_of }
-import ./samples { export_diagram }
+import ./samples { dg_declaration, export_diagram, export_permit, release }
 
 fn run(cargo: Str, cues: Str = "") -> List<Entry> {
   var simulation = export_simulation(cargo, cues)
@@ -36,7 +36,7 @@ test "a join waits for its slowest branch" {
 test "a wait is reported each time that it changes" {
   waits = run("general").filter_map(entry => {
     :waiting(wait) = entry.event else return none
-    if wait.step == 7 {
+    if wait.step == release {
       wait.branches.map(((_, standing)) => standing.name).join(" ")
     } else {
       none
@@ -64,7 +64,7 @@ test "a delayed notice is overtaken by its repeat, and changes nothing when it a
 test "a crash loses the paper that's under way, but not the notices that were filed" {
   entries = run("general", "at 6 crash customs\nat 20 restart customs")
   expect firings(entries).ends_with("invoice@4 origin_cert@23 export_permit@26 release@28")
-  expect entries.count(entry => entry.event is :filed(link, _) and link.to == 6) == 2
+  expect entries.count(entry => entry.event is :filed(link, _) and link.to == export_permit) == 2
 }
 
 test "a crash just after firing doesn't fire it again, and its lost notice is still sent" {
@@ -157,7 +157,11 @@ test "an office that restarts sends its bulletin again at once" {
 test "a half-collected set is handed over, though its senders and its old desk are gone" {
   cues = "at 6 crash carrier\nat 6 replace final with night\nat 10 crash final"
   entries = run("general", cues)
-  expect entries.any(entry => entry.event is :took_over(7, folder, _) and folder.inputs.size == 1)
+  expect entries.any(
+    entry => entry.event is :took_over(step, folder, _)
+      and step == release
+      and folder.inputs.size == 1
+  )
   expect firings(entries).ends_with("export_permit@11 release@13")
 }
 
@@ -221,7 +225,7 @@ test "each remaining desk answers the roll call with where it last saw its folde
   expect roll_call.answers["final"].map(
     (step, move) => "{export.name(step)} {move.number} {move.to}"
   ) == ["release 1 hazmat"]
-  expect roll_call.lost(export, simulation.office.bulletin) == Set.of([2, 7])
+  expect roll_call.lost(export, simulation.office.bulletin) == Set.of([dg_declaration, release])
 }
 
 // The desks that open a new folder, in turn.
@@ -397,6 +401,6 @@ test "the export is released, whichever desk is written off, and whenever" {
   cues = "at {at} crash {desk}\nat {at} write off {desk} for night"
   entries = run(each("general", "chilled", "hazardous"), cues)
   expect entries.last_where(entry => entry.event is :fired(_))?.event is some(:fired(firing))
-    and firing.step == 7
+    and firing.step == release
     and firing.notice.revision == 2
 }
