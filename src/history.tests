@@ -25,7 +25,8 @@ pub data History {
   down: Set<Text> = Set(),
   decisions: Int = 1,               // How many the office has announced.
   unanswered: Set<Text>? = none,    // This is set while there's a roll call.
-  roll_call: Int = 0,               // The latest write-off's bulletin.
+  write_off_bulletin: Int = 0,      // The number of the latest write-off's.
+  is_writing_off: Bool = false,     // From a WRITES OFF line to the REASSIGNS line below it.
   releases: List<(Int, Int)> = [],  // Each one's revision and tick.
 }
 
@@ -56,14 +57,17 @@ pub fn History.new(case: Case) -> History {
 pub fn History.add(edit self, entry: Entry) {
   match entry.event {
     :amended(_) => @decisions += 1
-    :reassigned(steps, _, _) => if not steps.is_empty() or @roll_call > @decisions {
-      @decisions += 1
+    :reassigned(steps, _, _) => {
+      // A write-off's two lines share one bulletin, which goes out even if no step moves.
+      if @is_writing_off or not steps.is_empty() { @decisions += 1 }
+      @is_writing_off = false
     }
     :wrote_off(_) => {
-      @roll_call = @decisions + 1
-      @unanswered = desks().difference(@model.decisions[@roll_call - 1].written_off)
+      @is_writing_off = true
+      @write_off_bulletin = @decisions + 1
+      @unanswered = desks().difference(@model.decisions[@write_off_bulletin - 1].written_off)
     }
-    :acknowledged(:bulletin(number), by) => if number >= @roll_call
+    :acknowledged(:bulletin(number), by) => if number >= @write_off_bulletin
         and edit @unanswered is some(left) {
       _ = left.swap_remove(by)
     }
