@@ -1,4 +1,6 @@
 // Runs the nodes on the simulated network, a tick at a time, and plays the script's cues.
+part releases
+
 import ./diagram { Diagram, StepId, office_name }
 import ./event { Entry, Event, Output, firings_in }
 import ./message { Bulletin, Envelope }
@@ -12,8 +14,6 @@ import ./trail { is_honest, rebuild_is_allowed }
 // In this long, every message that's owed is sent again, and could be acknowledged. If there has
 // been no event by then, repeating them further can't change anything.
 const settling_ticks = resend_ticks + 2
-
-pub data Release { revision: Int, at: Int }
 
 pub type Simulation {
   pub readonly diagram: Diagram,
@@ -109,8 +109,7 @@ fn Simulation.tick(edit self) -> List<Entry> {
     if not @down.has(name) { @staff.tick(name, @diagram, edit out) }
   }
 
-  @last_release = last_release_in(out.entries, @diagram.final_step()) else @last_release
-  @flag_overtaken_release(edit out)
+  @note_releases(edit out)
   @network.carry(edit out)
 
   if not out.entries.is_empty() { @last_event = @now }
@@ -210,72 +209,6 @@ fn Simulation.deliver(edit self, envelope: Envelope, edit out: Output) {
     @office.receive(envelope, edit out)
   } else {
     @staff.receive(envelope, edit out)
-  }
-}
-
-fn last_release_in(entries: [Entry], final: StepId) -> Release? {
-  for entry in reverse entries {
-    if entry.event is :fired(firing) and firing.step == final {
-      return Release { revision: firing.notice.revision, at: entry.at }
-    }
-  }
-
-  none
-}
-
-// No desk can know of an amendment that's still on its way, but the report's reader should.
-fn Simulation.flag_overtaken_release(self, edit out: Output) {
-  claim out.extends(old out) and identical(out.sent, old out.sent)
-
-  // A release is flagged exactly if the office has reopened it, however many revisions ago, or has
-  // an amendment waiting.
-  claim every entry in old out.entries {
-    if @overtaken_flag(entry) is some(flag) {
-      out.entries_since(old out).any(added => added.node == entry.node and added.event == flag)
-    }
-  }
-
-  claim every added in out.entries_since(old out) {
-    any entry in old out.entries {
-      added.node == entry.node and @overtaken_flag(entry) == added.event
-    }
-  }
-
-  claim identical(firings_in(out.entries), firings_in(old out.entries))
-
-  final = @diagram.final_step()
-  due = @office.bulletin.revision.due[final]
-  for entry in copy out.entries {
-    :fired(firing) = entry.event else continue
-    if firing.step != final { continue }
-
-    if firing.notice.revision < due {
-      out.record(entry.node, :overtaken(firing.notice.revision, due))
-    } else if @has_held_amendment() {
-      out.record(entry.node, :maybe_overtaken(firing.notice.revision))
-    }
-  }
-}
-
-// The flag that this entry needs, if it's a release that is or may be out of date.
-spec fn Simulation.overtaken_flag(self, entry: Entry) -> Event? {
-  :fired(firing) = entry.event else return none
-  due = try @office.bulletin.revision.due.get(firing.step)
-  is_release = firing.step == @diagram.steps.size - 1
-  if is_release and firing.notice.revision < due {
-    :overtaken(firing.notice.revision, due)
-  } else if is_release and any order in @held_orders { order is :amend(_) } {
-    :maybe_overtaken(firing.notice.revision)
-  } else {
-    none
-  }
-}
-
-spec fn Simulation.has_every_flag(self, entries: [Entry]) -> Bool {
-  every entry in entries {
-    if @overtaken_flag(entry) is some(flag) {
-      entries.any(other => other.node == entry.node and other.event == flag)
-    }
   }
 }
 

@@ -84,10 +84,10 @@ pub fn Summary.text(self) -> Text {
 }
 
 fn Summary.verdict(self) -> Text {
-  final = @simulation.diagram.final_step()
   latest = @simulation.office.bulletin.revision.number
-  if @is_open(final) {
-    earlier = match @simulation.last_release {
+  last_release = @simulation.last_release
+  if @is_open(@simulation.diagram.final_step()) {
+    earlier = match last_release {
       some(release) => ", but r{release.revision} was released at tick {release.at}"
       none => ""
     }
@@ -95,7 +95,7 @@ fn Summary.verdict(self) -> Text {
     return "NOT RELEASED: r{latest} is held up{earlier}. At the end, {@down_nodes()}."
   }
 
-  released = @due(final)
+  released = last_release?.revision else panic("a step that isn't open has fired")
   if @simulation.has_held_amendment() {
     standing = if released == latest { "" } else { " and stands for r{latest}" }
     return "NOT RELEASED as amended: r{released} is released{standing}, but an amendment is "
