@@ -1,5 +1,6 @@
 // Runs the nodes on the simulated network, a tick at a time, and plays the script's cues.
-part releases
+// pacing.stet says when to skip time or stop, and releases.stet keeps the books on releases.
+part pacing, releases
 
 import ./diagram { Diagram, StepId, office_name }
 import ./event { Entry, Event, Output, firings_in }
@@ -10,10 +11,6 @@ import ./resender { resend_ticks }
 import ./script { Action, Cue, Script }
 import ./staff { Staff }
 import ./trail { is_honest, rebuild_is_allowed }
-
-// In this long, every message that's owed is sent again, and could be acknowledged. If there has
-// been no event by then, repeating them further can't change anything.
-const settling_ticks = resend_ticks + 2
 
 pub type Simulation {
   pub readonly diagram: Diagram,
@@ -27,8 +24,7 @@ pub type Simulation {
   network: Network = Network.new(),
   cues: List<Cue>,  // The next one is last.
   now: Int = 0,
-  last_event: Int = 0,
-  busy_until: Int = 0,  // The last tick that's known to have more than futile traffic.
+  pace: Pace = Pace {},
 }
   // Staff's rules cover every step, and hold of every run, since the network makes nothing up.
   claim @staff.keepers.size == @diagram.steps.size
@@ -86,10 +82,8 @@ fn Simulation.tick(edit self) -> List<Entry> {
   claim @has_every_flag(result)
 
   var out = Output { now: @now }
-  while @cues.last()?.at == @now and @cues.pop() is some(cue) {
-    @play(cue.action, edit out)
-    @stay_busy_until(@now)
-  }
+  has_cue = @cues.last()?.at == @now
+  while @cues.last()?.at == @now and @cues.pop() is some(cue) { @play(cue.action, edit out) }
 
   arriving = @network.deliver(edit out)
   for envelope in arriving {
@@ -111,11 +105,7 @@ fn Simulation.tick(edit self) -> List<Entry> {
 
   @note_releases(edit out)
   @network.carry(edit out)
-
-  if not out.entries.is_empty() { @last_event = @now }
-  if not out.entries.all(entry => @is_futile_traffic(entry.event)) { @stay_busy_until(@now) }
-  @now += 1
-  @end_if_settled()
+  @end_tick(has_cue, out.entries)
   out.entries
 }
 
@@ -129,10 +119,7 @@ fn Simulation.play(edit self, action: Action, edit out: Output) {
       out.record(office_name, :order_held)
     }
     :order(order) => @enter(order, edit out)
-    :fault(fault) => {
-      @network.add_fault(fault)
-      @last_event = @now  // A repeat may be about to meet it.
-    }
+    :fault(fault) => @network.add_fault(fault)
     :crash(node) => {
       @down.add(node)
       if node == office_name { @office.crash() } else { @staff.crash(node) }
@@ -210,50 +197,4 @@ fn Simulation.deliver(edit self, envelope: Envelope, edit out: Output) {
   } else {
     @staff.receive(envelope, edit out)
   }
-}
-
-// Whether this is a repeat that would be ignored if it arrived now, and may have no end of others
-// after it. If every node is running, the repeats stop by themselves.
-fn Simulation.is_futile(self, envelope: Envelope) -> Bool {
-  if not envelope.is_repeat or @down.is_empty() { return false }
-
-  @down.has(envelope.to)
-    or envelope.message is :notice(link, _) and @staff.desks[envelope.to].folder(link.to) is none
-}
-
-fn Simulation.is_futile_traffic(self, event: Event) -> Bool {
-  match event {
-    :lost(envelope) | :delayed(envelope, _) | :arrived_late(envelope) => @is_futile(envelope)
-    else => false
-  }
-}
-
-fn Simulation.stay_busy_until(edit self, tick: Int) { @busy_until = max(@busy_until, tick) }
-
-// Ends the run if nothing more can change, though futile repeats may still be lost or delayed.
-fn Simulation.end_if_settled(edit self) {
-  if @now - @busy_until <= settling_ticks or not @cues.is_empty() { return }
-  if @staff.desks.any((_, desk) => desk.next_finish() is not none) { return }
-
-  match @network.last_late_arrival_where(envelope => not @is_futile(envelope)) {
-    some(arrival) => @stay_busy_until(arrival)
-    none => @is_over = true
-  }
-}
-
-fn Simulation.is_quiet(self) -> Bool { @now - @last_event > settling_ticks }
-
-// While it's quiet, each round of repeats is the same as the last, so whole rounds can be left out.
-fn Simulation.skip_quiet_time(edit self) {
-  if @is_quiet() and @next_scheduled() is some(next) {
-    @now += (next - @now) / resend_ticks * resend_ticks
-  }
-}
-
-// The next tick at which a cue is played, a paper is finished or a delayed message arrives.
-fn Simulation.next_scheduled(self) -> Int? {
-  var ticks = @staff.desks.filter_map((_, desk) => desk.next_finish())
-  if @cues.last() is some(cue) { ticks.push(cue.at) }
-  if @network.next_late_arrival() is some(arrival) { ticks.push(arrival) }
-  ticks.min()
 }
