@@ -38,7 +38,7 @@ fn Audit.check_event(edit self, entry: Entry) {
     }
     :filed(link, notice) => @filed.add((link.to, link.from, notice.revision))
     :acknowledged(:notice(link, revision), _) => {
-      is_current = link.folder == @model.decided_by(entry.at).folder(link.to)
+      is_current = link.folder_number == @model.decided_by(entry.at).folder_number(link.to)
       filed = if is_current { @filed } else { @filed.union(@filed_in_lost) }
       expect filed.any(
         ((to, from, kept)) => to == link.to and from == link.from and kept >= revision

@@ -16,14 +16,14 @@ pub spec fn Custody.slot(self, desk: Text, step: StepId) -> Slot {
   if @desks.get(desk) is some(found) { slot_of(found.slots, step) } else { Slot.empty() }
 }
 
-// Any earlier move than this was one of a folder that's lost.
-pub spec fn Custody.start(self, step: StepId) -> Int { @news.latest.folder_number(step) }
+// The number of the step's latest folder, and of its first move. Any earlier move was a lost one's.
+pub spec fn Custody.folder_number(self, step: StepId) -> Int { @news.latest.folder_number(step) }
 
 // The keeper's slot, as it will be if the keeper has yet to open a new folder.
 pub spec fn Custody.kept(self, step: StepId) -> Slot {
   keeper = @keepers.get(step) else return Slot.empty()
   slot = @slot(keeper, step)
-  if slot.last_move < @start(step) { Slot.opened(@start(step)) } else { slot }
+  if slot.last_move < @folder_number(step) { Slot.opened(@folder_number(step)) } else { slot }
 }
 
 // The folder is at a written-off desk, or is on its way from or to one.
@@ -41,7 +41,7 @@ pub spec fn Custody.has_one_holder(self, step: StepId) -> Bool {
   every desk: Text {
     slot = @slot(desk, step)
     slot.held() is none
-      or if slot.last_move < @start(step) {
+      or if slot.last_move < @folder_number(step) {
         @news.is_written_off(desk)
       } else {
         @keepers.get(step) == desk
@@ -113,7 +113,7 @@ pub spec fn Custody.is_sound(self, step: StepId) -> Bool {
       slot = @slot(desk, step)
       (@keepers.get(step) == desk or @has_arrived(step, slot.last_move))
         and (if slot.outgoing is some(handover) {
-          @is_harmless(step, handover, desk) and handover.move != @start(step)
+          @is_harmless(step, handover, desk) and handover.move != @folder_number(step)
         })
         and if @desks.get(desk) is some(found) { is_tidy(slot, found, step) }
     }
@@ -139,7 +139,7 @@ pub spec fn Custody.is_backed(self, step: StepId, log: [Entry]) -> Bool {
 pub spec fn Custody.is_true(self, envelope: Envelope, log: [Entry]) -> Bool {
   match envelope.message {
     :notice(link, notice) =>
-      has_firing(log, link.from, notice) and link.folder <= @news.latest.number
+      has_firing(log, link.from, notice) and link.folder_number <= @news.latest.number
     :bulletin(bulletin) => @news.has(bulletin)
     :handover(step, handover, bulletin) => envelope.to == handover.to
       and @is_harmless(step, handover, envelope.from)
@@ -147,8 +147,8 @@ pub spec fn Custody.is_true(self, envelope: Envelope, log: [Entry]) -> Bool {
       and is_in_reach(handover.move, handover.to, step, bulletin)
 
     // This says nothing of a folder that was opened after the notice was addressed.
-    :ack(:notice(link, revision), _) => link.folder <= @news.latest.number
-      and (link.folder < @start(link.to)
+    :ack(:notice(link, revision), _) => link.folder_number <= @news.latest.number
+      and (link.folder_number < @folder_number(link.to)
         or @folder(link.to) is some(folder)
           and folder.inputs.get(link.from) is some(kept)
           and kept.revision >= revision)
@@ -163,7 +163,8 @@ pub spec fn Custody.is_true(self, envelope: Envelope, log: [Entry]) -> Bool {
 pub spec fn Custody.has_fired(self, step: StepId, revision: Int) -> Bool {
   revision <= @news.latest.due(step)
     and (@folder(step) is some(folder) and revision <= folder.fired_for()
-      or @news.bulletins.get(@start(step) - 1) is some(rebuild) and revision < rebuild.due(step))
+      or @news.bulletins.get(@folder_number(step) - 1) is some(rebuild)
+        and revision < rebuild.due(step))
 }
 
 // All that was true of the step still is.

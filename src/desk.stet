@@ -165,7 +165,7 @@ fn Desk.take_over(edit self, step: StepId, handover: Handover, from: Str, edit o
 fn Desk.settle(edit self, subject: Subject) -> Bool {
   match subject {
     :notice(link, revision) => {
-      if link.folder != @bulletin.folder_number(link.to) { return false }
+      if link.folder_number != @bulletin.folder_number(link.to) { return false }
       edit folder = folder_in(edit @slots, link.from) else return false
       folder.acknowledge(link.to, revision)
     }
@@ -235,7 +235,7 @@ fn Desk.owed(self, diagram: Diagram) -> List<Envelope> {
 
     notice = folder.issued else panic("a step that isn't open has fired")
     for next in folder.unacknowledged {
-      link = Link { from: id, to: next, folder: @bulletin.folder_number(next) }
+      link = Link { from: id, to: next, folder_number: @bulletin.folder_number(next) }
       owed.push(Envelope { from: @name, to: @bulletin.desks[next], message: :notice(link, notice) })
     }
   }

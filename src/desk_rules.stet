@@ -188,7 +188,7 @@ pub spec fn is_fair_work(before: Desk, after: Desk, steps: [Step], entries: [Ent
 pub spec fn is_owed(envelope: Envelope, desk: Desk) -> Bool {
   envelope.from == desk.name and match envelope.message {
     :notice(link, notice) => slot_of(desk.slots, link.from).held()?.issued == notice
-      and link.folder == desk.bulletin.folder_number(link.to)
+      and link.folder_number == desk.bulletin.folder_number(link.to)
     :handover(step, handover, bulletin) => envelope.to == handover.to
       and not desk.bulletin.written_off.has(handover.to)
       and identical(bulletin, desk.bulletin)

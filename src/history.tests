@@ -77,7 +77,7 @@ pub fn History.add(edit self, entry: Entry) {
       expect @steps[step].desk == entry.node and not @steps[step].is_opened
       @steps[step].is_opened = true
     }
-    :acknowledged(:notice(link, _), _) => @steps[link.from].told[link.to] = link.folder
+    :acknowledged(:notice(link, _), _) => @steps[link.from].told[link.to] = link.folder_number
     :heard(bulletin, _, _) => @bulletins[entry.node] = bulletin
     :filed(link, notice) => @steps[link.to].filed[link.from] = notice.revision
     :fired(firing) => {
@@ -149,7 +149,7 @@ pub fn History.check_against(self, simulation: Simulation) {
       if not step.is_opened and step.desk == name { expect @bulletin_at(name) < step.move }
 
       // A written-off desk still has its lost folders.
-      is_rebuilt = @decided().folder(id) > 0
+      is_rebuilt = @decided().folder_number(id) > 0
       if is_rebuilt and @decided().written_off.has(name) and not @holds(name, id) { continue }
 
       expect (desk.folder(id) is not none) == @holds(name, id)

@@ -4,9 +4,9 @@ import ./folder { Notice }
 import ./revision { Revision }
 import ./slot { Handover, Move }
 
-// A branch of the diagram, along which notices travel. `folder` tells a rebuilt step's folders
-// apart, so that a late acknowledgment from a lost one doesn't count for the next.
-pub data Link { from: StepId, to: StepId, folder: Size = 0 }
+// A branch of the diagram, along which notices travel. It has the number of the folder that they're
+// for, so that a late acknowledgment from a lost folder doesn't count for the next.
+pub data Link { from: StepId, to: StepId, folder_number: Size = 0 }
 
 // All that the office has decided so far. A desk needs only the latest, and may miss the others.
 pub data Bulletin {
@@ -30,7 +30,7 @@ pub fn Bulletin.first_move(self, step: Step) -> Move {
   @new_folders.get(step.id) else Move { number: 0, to: step.desk }
 }
 
-// The number of that move, which is 0 unless the step has been rebuilt.
+// The number of that move, which tells a step's folders apart. It's 0 until the step is rebuilt.
 pub fn Bulletin.folder_number(self, step: StepId) -> Int { @new_folders.get(step)?.number else 0 }
 
 // For claims: the revision that a step is due for.

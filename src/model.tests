@@ -14,7 +14,7 @@ pub data Decision {
   rebuilt_in: Map<Int, Int> = Map(),
 }
 
-pub fn Decision.folder(self, step: Int) -> Int { @rebuilt_in.get(step) else 0 }
+pub fn Decision.folder_number(self, step: Int) -> Int { @rebuilt_in.get(step) else 0 }
 
 // These depend on the messages, so the model is told of them. src/history.tests checks them.
 pub data Rebuild { at: Int, lost: List<Int> }

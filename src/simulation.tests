@@ -381,12 +381,12 @@ test "a branch that stands sends its notice again in the tick that its desk hear
       for from in history.model.branches(to) {
         desk = history.steps[from].desk
         known = history.known_to(desk)
-        is_news = known.folder(to) > before.known_to(desk).folder(to)
+        is_news = known.folder_number(to) > before.known_to(desk).folder_number(to)
         is_standing = history.steps[from].fired_for == history.model.due(known.revision, from)
         if not (is_news and is_standing and history.holds(desk, from)) { continue }
 
         // A folder that has just been handed over may have done so at its last desk.
-        if before.steps[from].told.get(to) == known.folder(to) { continue }
+        if before.steps[from].told.get(to) == known.folder_number(to) { continue }
 
         expect simulation.just_sent(entries)
           .any(sent => sent.message is :notice(link, _) and link.from == from and link.to == to)

@@ -35,7 +35,7 @@ pub type Staff {
 
   // Without a write-off, nothing is rebuilt.
   claim if @news.latest.written_off.is_empty() {
-    every step: StepId { @custody().start(step) == 0 }
+    every step: StepId { @custody().folder_number(step) == 0 }
   }
 
   // Every message that a desk has sent is still true. So a folder keeps each input that was

@@ -36,13 +36,13 @@ fn locate(simulation: Simulation, step: StepId) -> Whereabouts {
     invariant 0 <= latest_move and (latest is none) == (latest_move == 0)
     invariant if latest is some(place) {
       (custody.has_arrived(step, latest_move)
-          and custody.start(step) < custody.kept(step).last_move)
+          and custody.folder_number(step) < custody.kept(step).last_move)
         or (latest_move == custody.kept(step).last_move
           and identical(custody.folder(step), place.folder))
     }
 
     invariant if custody.keepers.get(step) is some(keeper) and not _rest.has(keeper) {
-      custody.slot(keeper, step).last_move < custody.start(step)
+      custody.slot(keeper, step).last_move < custody.folder_number(step)
         or (custody.kept(step).held() is none and latest_move >= custody.kept(step).last_move)
     }
 

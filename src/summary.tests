@@ -175,7 +175,7 @@ fn wait_reasons(history: History, id: Int) -> List<Text> {
 
     sender = history.steps[from].desk
     is_sent_astray = history.known_to(sender).desks[id] != history.model.latest().desks[id]
-    is_thought_told = history.steps[from].told.get(id) == history.known_to(sender).folder(id)
+    is_thought_told = history.steps[from].told.get(id) == history.known_to(sender).folder_number(id)
     is_unsent = history.down.has(sender) or not history.holds(sender, from) or is_thought_told
     obstacle = obstacle_words(history, if is_sent_astray or is_unsent { from } else { id })
       else panic("something stops it")

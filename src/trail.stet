@@ -51,19 +51,19 @@ pub spec fn is_candid(custody: Custody, step: StepId, anchor: Anchor, envelope: 
   seen = answer.get(step)
   (if seen is some(move) { is_outdone(custody, step, anchor, move.number, move.to) })
     and if anchor.desk == envelope.from and not custody.is_lost(step) {
-      anchor.move <= max(custody.start(step), seen?.number else 0)
+      anchor.move <= max(custody.folder_number(step), seen?.number else 0)
     }
 }
 
 pub spec fn is_anchored(custody: Custody, step: StepId, anchor: Anchor, sent: [Envelope]) -> Bool {
-  start = custody.start(step)
+  folder_number = custody.folder_number(step)
   custody.news.first_desk(step) is some(first)
-    and is_on_trail(custody, step, start, first)
-    and is_outdone(custody, step, anchor, start, first)
+    and is_on_trail(custody, step, folder_number, first)
+    and is_outdone(custody, step, anchor, folder_number, first)
     and (custody.is_lost(step)
       or anchor.desk is some(desk)
         and not custody.news.is_written_off(desk)
-        and anchor.move <= max(start, custody.slot(desk, step).last_move))
+        and anchor.move <= max(folder_number, custody.slot(desk, step).last_move))
     and every desk: Text {
       slot = custody.slot(desk, step)
       if slot.sent_to is some(to) {
@@ -164,7 +164,7 @@ pub proof fn news_keeps_anchor(
   claim has_anchor(before.after(next), step, sent)
 
   spec after = before.after(next)
-  spec is_reset = after.news.roll_call == next.number or after.start(step) == next.number
+  spec is_reset = after.news.roll_call == next.number or after.folder_number(step) == next.number
   prove every anchor: Anchor {
     if is_anchored(before, step, anchor, sent) {
       is_anchored(after, step, if is_reset { latest_anchor(after, step) } else { anchor }, sent)
