@@ -185,7 +185,7 @@ pub fn Desk.tick(edit self, diagram: Diagram, edit out: Output) {
     invariant is_fair_work(old self, self, diagram.steps, out.entries_since(old out))
 
     if @bulletin.desks[id] == @name {
-      @renew(diagram.steps[id])
+      @resend_to_new_folders(diagram.steps[id])
       @attend(diagram.steps[id], edit out)
     } else {
       @hand_over(id, edit out)
@@ -202,10 +202,12 @@ fn Desk.held_steps(self) -> List<StepId> {
 // The folder of one of `held_steps`.
 fn Desk.held(self, step: StepId) -> read Folder { @folder(step) else panic("the desk holds it") }
 
-fn Desk.renew(edit self, step: Step) {
+fn Desk.resend_to_new_folders(edit self, step: Step) {
+  // This only saves time. It runs for each step in each tick, and most runs have no rebuild.
   if @bulletin.new_folders.is_empty() { return }
+
   edit folder = folder_in(edit @slots, step.id) else panic("the desk holds it")
-  folder.renew(step, @bulletin)
+  folder.resend_to_new_folders(step, @bulletin)
 }
 
 fn Desk.hand_over(edit self, step: StepId, edit out: Output) {

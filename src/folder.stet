@@ -12,7 +12,7 @@ pub type Folder {
   pub readonly inputs: Map<StepId, Notice> = Map(),  // The latest notice from each branch.
   pub readonly issued: Notice? = none,
   pub readonly unacknowledged: Set<StepId> = Set(),  // The steps that may not have `issued` yet.
-  renewed_by: Int = 0,  // The latest bulletin whose new folders are counted among those.
+  resent_through: Int = 0,  // The latest bulletin whose new folders are counted among those.
 }
 
 // What a folder shows of one of its branches.
@@ -133,11 +133,13 @@ pub fn Folder.acknowledge(edit self, by: StepId, revision: Int) -> Bool {
   true
 }
 
-// Owes its notice again to each step after it that has been given a new folder.
-pub fn Folder.renew(edit self, step: Step, bulletin: Bulletin) {
+// Owes its notice again to each step after it that has been given a new folder. The desk sends it
+// with all else that's unacknowledged.
+pub fn Folder.resend_to_new_folders(edit self, step: Step, bulletin: Bulletin) {
   claim identical(@inputs, old @inputs) and @issued == old @issued
 
-  if bulletin.number <= @renewed_by { return }
-  @unacknowledged.extend(step.next.filter(next => bulletin.folder_number(next) > @renewed_by))
-  @renewed_by = bulletin.number
+  if bulletin.number <= @resent_through { return }
+  rebuilt = step.next.filter(next => bulletin.folder_number(next) > @resent_through)
+  @unacknowledged.extend(rebuilt)
+  @resent_through = bulletin.number
 }
