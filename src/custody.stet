@@ -23,14 +23,15 @@ pub spec fn Custody.folder_number(self, step: StepId) -> Int { @news.latest.fold
 pub spec fn Custody.kept(self, step: StepId) -> Slot {
   keeper = @keepers.get(step) else return Slot.empty()
   slot = @slot(keeper, step)
-  if slot.last_move < @folder_number(step) { Slot.opened(@folder_number(step)) } else { slot }
+  first = @news.latest.new_folders.get(step) else return slot
+  if slot.move_number() < first.number { Slot.opened(first) } else { slot }
 }
 
 // The folder is at a written-off desk, or is on its way from or to one.
 pub spec fn Custody.is_lost(self, step: StepId) -> Bool {
   @keepers.get(step) is some(keeper)
     and (@news.is_written_off(keeper)
-      or @kept(step).outgoing is some(handover) and @news.is_written_off(handover.to))
+      or @kept(step).outgoing is some(handover) and @news.is_written_off(handover.move.to))
 }
 
 // The step's one true folder.
@@ -41,7 +42,7 @@ pub spec fn Custody.has_one_holder(self, step: StepId) -> Bool {
   every desk: Text {
     slot = @slot(desk, step)
     slot.held() is none
-      or if slot.last_move < @folder_number(step) {
+      or if slot.move_number() < @folder_number(step) {
         @news.is_written_off(desk)
       } else {
         @keepers.get(step) == desk
@@ -54,17 +55,17 @@ pub spec fn Custody.is_kept(self, step: StepId) -> Bool {
   kept = @kept(step)
   if kept.outgoing is some(handover) {
     kept.held() is none
-      and handover.move == kept.last_move
-      and @slot(handover.to, step).last_move < handover.move
+      and kept.last_move == handover.move
+      and @slot(handover.move.to, step).move_number() < handover.move.number
   } else {
     kept.held() is not none
   }
 }
 
 // Whether the folder has been taken at the end of this move.
-pub spec fn Custody.has_arrived(self, step: StepId, move: Int) -> Bool {
+pub spec fn Custody.has_arrived(self, step: StepId, move_number: Int) -> Bool {
   kept = @kept(step)
-  move < kept.last_move or (move == kept.last_move and kept.outgoing is none)
+  move_number < kept.move_number() or (move_number == kept.move_number() and kept.outgoing is none)
 }
 
 // One desk will take nothing more from the other.
@@ -75,8 +76,9 @@ pub spec fn Custody.is_cut_off(self, from: Text, to: Text) -> Bool {
 
 // A handover is the keeper's latest, or else will be refused.
 pub spec fn Custody.is_harmless(self, step: StepId, handover: Handover, from: Text) -> Bool {
-  is_refused = handover.move <= @slot(handover.to, step).last_move or @is_cut_off(from, handover.to)
-  (is_refused and @has_arrived(step, handover.move))
+  is_refused = handover.move.number <= @slot(handover.move.to, step).move_number()
+    or @is_cut_off(from, handover.move.to)
+  (is_refused and @has_arrived(step, handover.move.number))
     or @kept(step).outgoing is some(latest)
       and identical(latest, handover)
       and @keepers.get(step) == from
@@ -86,7 +88,7 @@ pub spec fn Custody.is_harmless(self, step: StepId, handover: Handover, from: Te
 pub spec fn Custody.opens_safely(self, step: StepId) -> Bool {
   every bulletin in @news.bulletins {
     if bulletin.new_folders.get(step) is some(first) {
-      first.number <= @slot(first.to, step).last_move
+      first.number <= @slot(first.to, step).move_number()
         or @news.is_written_off(first.to)
         or (@news.latest.new_folders.get(step) == first and @keepers.get(step) == first.to)
     }
@@ -96,11 +98,10 @@ pub spec fn Custody.opens_safely(self, step: StepId) -> Bool {
 // What a desk's slot says of its last move hangs together, and its bulletin is as late as that
 // move.
 pub spec fn is_tidy(slot: Slot, desk: Desk, step: StepId) -> Bool {
-  is_in_reach(slot.last_move, slot.sent_to else desk.name, step, desk.bulletin)
-    and slot.last_move >= 0
-    and (slot.held() is none or slot.sent_to is none)
+  (if slot.last_move is some(move) { move.number >= 0 and is_in_reach(move, step, desk.bulletin) })
+    and (slot.held() is none or slot.last_move?.to == desk.name)
     and if slot.outgoing is some(handover) {
-      handover.move == slot.last_move and slot.sent_to == handover.to
+      slot.last_move == handover.move and handover.move.to != desk.name
     }
 }
 
@@ -111,9 +112,9 @@ pub spec fn Custody.is_sound(self, step: StepId) -> Bool {
     and @opens_safely(step)
     and every desk: Text {
       slot = @slot(desk, step)
-      (@keepers.get(step) == desk or @has_arrived(step, slot.last_move))
+      (@keepers.get(step) == desk or @has_arrived(step, slot.move_number()))
         and (if slot.outgoing is some(handover) {
-          @is_harmless(step, handover, desk) and handover.move != @folder_number(step)
+          @is_harmless(step, handover, desk) and handover.move.number != @folder_number(step)
         })
         and if @desks.get(desk) is some(found) { is_tidy(slot, found, step) }
     }
@@ -141,10 +142,10 @@ pub spec fn Custody.is_true(self, envelope: Envelope, log: [Entry]) -> Bool {
     :notice(link, notice) =>
       has_firing(log, link.from, notice) and link.folder_number <= @news.latest.number
     :bulletin(bulletin) => @news.has(bulletin)
-    :handover(step, handover, bulletin) => envelope.to == handover.to
+    :handover(step, handover, bulletin) => envelope.to == handover.move.to
       and @is_harmless(step, handover, envelope.from)
       and @news.has(bulletin)
-      and is_in_reach(handover.move, handover.to, step, bulletin)
+      and is_in_reach(handover.move, step, bulletin)
 
     // This says nothing of a folder that was opened after the notice was addressed.
     :ack(:notice(link, revision), _) => link.folder_number <= @news.latest.number
@@ -152,7 +153,7 @@ pub spec fn Custody.is_true(self, envelope: Envelope, log: [Entry]) -> Bool {
         or @folder(link.to) is some(folder)
           and folder.inputs.get(link.from) is some(kept)
           and kept.revision >= revision)
-    :ack(:handover(step, move), _) => @has_arrived(step, move)
+    :ack(:handover(step, move_number), _) => @has_arrived(step, move_number)
     :ack(:bulletin(number), _) =>
       @desks.get(envelope.from) is some(desk) and number <= desk.bulletin.number
   }
@@ -170,10 +171,10 @@ pub spec fn Custody.has_fired(self, step: StepId, revision: Int) -> Bool {
 // All that was true of the step still is.
 pub spec fn Custody.follows(self, before: Custody, step: StepId) -> Bool {
   every desk: Text {
-    before.slot(desk, step).last_move <= @slot(desk, step).last_move
+    before.slot(desk, step).move_number() <= @slot(desk, step).move_number()
   }
-    and every move: Int {
-      if before.has_arrived(step, move) { @has_arrived(step, move) }
+    and every move_number: Int {
+      if before.has_arrived(step, move_number) { @has_arrived(step, move_number) }
     }
     and (if before.kept(step).outgoing is some(handover)
         and before.keepers.get(step) is some(keeper) {
@@ -192,7 +193,7 @@ pub spec fn Custody.follows(self, before: Custody, step: StepId) -> Bool {
 pub spec fn Custody.keepers_after(self, envelope: Envelope) -> [Text] {
   :handover(step, handover, _) = envelope.message else return @keepers
   is_taken = step < @keepers.size
-    and handover.move > @slot(envelope.to, step).last_move
+    and handover.move.number > @slot(envelope.to, step).move_number()
     and not @is_cut_off(envelope.from, envelope.to)
   if is_taken { @keepers.with_item_at(step, envelope.to) } else { @keepers }
 }

@@ -29,7 +29,7 @@ pub fn Desk.new(name: Str, diagram: Diagram, bulletin: Frozen<Bulletin>) -> Desk
   claim is_new(result, name, diagram.steps) and identical(result.bulletin, bulletin)
 
   own = diagram.steps.filter(step => step.desk == name)
-  Desk { name, bulletin, slots: Map.of(own, step => (step.id, Slot.first())) }
+  Desk { name, bulletin, slots: Map.of(own, step => (step.id, Slot.opened(Move.first(step)))) }
 }
 
 // Returns the step's folder, if this desk holds it.
@@ -109,17 +109,13 @@ pub fn Desk.receive(edit self, envelope: Envelope, edit out: Output) {
 fn Desk.answer(self, message: Message) -> Answer {
   claim every step: StepId {
     is_asked = message is :bulletin(bulletin) and not bulletin.written_off.is_empty()
-    if is_asked and @slots.get(step) is some(slot) {
-      result.get(step) == Move { number: slot.last_move, to: slot.sent_to else @name }
-    } else {
-      not result.has(step)
-    }
+    result.get(step) == if is_asked { slot_of(@slots, step).last_move } else { none }
   }
 
   var moves: Answer = Map()
   if message is :bulletin(bulletin) and not bulletin.written_off.is_empty() {
     for step, slot in @slots {
-      moves[step] = Move { number: slot.last_move, to: slot.sent_to else @name }
+      if slot.last_move is some(move) { moves[step] = move }
     }
   }
 
@@ -169,7 +165,7 @@ fn Desk.settle(edit self, subject: Subject) -> Bool {
       edit folder = folder_in(edit @slots, link.from) else return false
       folder.acknowledge(link.to, revision)
     }
-    :handover(step, move) => @slots[step].acknowledge(move)
+    :handover(step, move_number) => @slots[step].acknowledge(move_number)
     :bulletin(_) => panic("only the office sends bulletins")
   }
 }
@@ -223,10 +219,10 @@ fn Desk.owed(self, diagram: Diagram) -> List<Envelope> {
 
   var owed = List<Envelope>()
   for id, slot in @slots {
-    if slot.outgoing is some(handover) and not @bulletin.written_off.has(handover.to) {
+    if slot.outgoing is some(handover) and not @bulletin.written_off.has(handover.move.to) {
       owed.push(Envelope {
         from: @name,
-        to: handover.to,
+        to: handover.move.to,
         message: :handover(id, handover, @bulletin),
       })
     }

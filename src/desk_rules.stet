@@ -5,7 +5,7 @@ import ./event { Entry, Firing }
 import ./folder { Folder, Notice }
 import ./message { Bulletin, Envelope, Message }
 import ./revision { Revision }
-import ./slot { Slot }
+import ./slot { Move, Slot }
 
 pub type Slots = Map<StepId, Slot>
 
@@ -14,20 +14,23 @@ pub spec fn slot_of(slots: Slots, step: StepId) -> Slot { slots.get(step) else S
 // The desk holds an empty folder for each step that the diagram gives it, and for no other.
 pub spec fn is_new(desk: Desk, name: Text, steps: [Step]) -> Bool {
   desk.name == name and every id: StepId {
-    is_own = id < steps.size and steps[id].desk == name
-    identical(slot_of(desk.slots, id), if is_own { Slot.first() } else { Slot.empty() })
+    if steps.get(id) is some(step) and step.desk == name {
+      is_at_rest(slot_of(desk.slots, id), Folder.new(), Move { number: 0, to: step.desk })
+    } else {
+      identical(slot_of(desk.slots, id), Slot.empty())
+    }
   }
 }
 
 // The first move of the step's new folder, if this bulletin has one that the desk has yet to open.
-pub spec fn opening_by(bulletin: Bulletin, desk: Desk, step: StepId) -> Int? {
+pub spec fn opening_by(bulletin: Bulletin, desk: Desk, step: StepId) -> Move? {
   first = try bulletin.new_folders.get(step)
-  is_new = first.to == desk.name and first.number > slot_of(desk.slots, step).last_move
-  if is_new { first.number } else { none }
+  is_new = first.to == desk.name and first.number > slot_of(desk.slots, step).move_number()
+  if is_new { first } else { none }
 }
 
 // The same, of a message that brings a later bulletin than the desk's own.
-pub spec fn opening_in(message: Message, desk: Desk, step: StepId) -> Int? {
+pub spec fn opening_in(message: Message, desk: Desk, step: StepId) -> Move? {
   match message {
     :bulletin(bulletin) | :handover(_, _, bulletin) if bulletin.number > desk.bulletin.number =>
       opening_by(bulletin, desk, step)
@@ -38,7 +41,7 @@ pub spec fn opening_in(message: Message, desk: Desk, step: StepId) -> Int? {
 // The desk has opened the step's new folder if it had one to open, and has otherwise left it alone.
 pub spec fn is_opened(before: Desk, after: Desk, step: StepId) -> Bool {
   if opening_by(before.bulletin, before, step) is some(move) {
-    is_taken(slot_of(after.slots, step), Folder.new(), move)
+    is_at_rest(slot_of(after.slots, step), Folder.new(), move)
   } else {
     identical(slot_of(after.slots, step), slot_of(before.slots, step))
   }
@@ -50,7 +53,7 @@ pub spec fn is_received(
   after: Slot,
   step: StepId,
   message: Message,
-  opening: Int?,
+  opening: Move?,
 ) -> Bool {
   match message {
     :notice(link, notice) if link.to == step and before.held() is not none =>
@@ -59,14 +62,15 @@ pub spec fn is_received(
       keeps_notices(before, after)
 
     // A handover is taken only if it's later than any move that the desk has had a part in.
-    :handover(id, handover, _) if id == step and handover.move > (opening else before.last_move) =>
-      is_taken(after, handover.folder, handover.move)
+    :handover(id, handover, _)
+      if id == step and handover.move.number > (opening?.number else before.move_number()) =>
+        is_at_rest(after, handover.folder, handover.move)
 
     // A desk keeps a folder that it has sent until that very move is acknowledged.
-    :ack(:handover(id, move), _) if id == step and before.outgoing?.move == move =>
-      is_at_rest(after, before.held(), before.last_move) and after.sent_to == before.sent_to
+    :ack(:handover(id, number), _) if id == step and before.outgoing?.move.number == number =>
+      is_at_rest(after, before.held(), before.last_move)
     else => if opening is some(move) {
-      is_taken(after, Folder.new(), move)
+      is_at_rest(after, Folder.new(), move)
     } else {
       identical(after, before)
     }
@@ -91,18 +95,14 @@ pub spec fn keeps_notices(before: Slot, after: Slot) -> Bool {
     and identical(now.inputs, folder.inputs)
 }
 
-pub spec fn is_at_rest(slot: Slot, folder: Folder?, last_move: Int) -> Bool {
+// The slot has just this folder and this last move, and is handing nothing over.
+pub spec fn is_at_rest(slot: Slot, folder: Folder?, last_move: Move?) -> Bool {
   identical(slot.held(), folder) and slot.last_move == last_move and slot.outgoing is none
-}
-
-pub spec fn is_taken(slot: Slot, folder: Folder, move: Int) -> Bool {
-  is_at_rest(slot, folder, move) and slot.sent_to is none
 }
 
 pub spec fn is_still_held(before: Slot, after: Slot) -> Bool {
   after.held() is not none
     and after.last_move == before.last_move
-    and after.sent_to == before.sent_to
     and identical(after.outgoing, before.outgoing)
 }
 
@@ -136,10 +136,9 @@ pub spec fn is_worked(
         and has_firing(entries, step, notice))
     and (is_still_held(before, after)
       or after.outgoing is some(handover)
-        and handover.to != desk.name
-        and desk.bulletin.desks.get(step) == handover.to
-        and after.sent_to == handover.to
-        and handover.move == before.last_move + 1
+        and handover.move.to != desk.name
+        and desk.bulletin.desks.get(step) == handover.move.to
+        and handover.move.number == before.move_number() + 1
         and after.last_move == handover.move
         and after.held() is none)
 }
@@ -189,8 +188,8 @@ pub spec fn is_owed(envelope: Envelope, desk: Desk) -> Bool {
   envelope.from == desk.name and match envelope.message {
     :notice(link, notice) => slot_of(desk.slots, link.from).held()?.issued == notice
       and link.folder_number == desk.bulletin.folder_number(link.to)
-    :handover(step, handover, bulletin) => envelope.to == handover.to
-      and not desk.bulletin.written_off.has(handover.to)
+    :handover(step, handover, bulletin) => envelope.to == handover.move.to
+      and not desk.bulletin.written_off.has(handover.move.to)
       and identical(bulletin, desk.bulletin)
       and slot_of(desk.slots, step).outgoing is some(kept)
       and identical(kept, handover)

@@ -11,7 +11,7 @@ pub data StepHistory {
   desk: Text,
   bound_for: Text? = none,
   is_opened: Bool = true,  // After a rebuild, this is false until `desk` hears.
-  move: Int = 0,
+  move_number: Int = 0,
   holders: Map<Int, Text>,       // The desk that each move brought it to, for its lost folders too.
   filed: Map<Int, Int> = Map(),  // The latest revision that each branch's notice has come for.
   fired_for: Int = 0,
@@ -89,8 +89,8 @@ pub fn History.add(edit self, entry: Entry) {
     :took_over(step, _, _) => {
       @steps[step].desk = entry.node
       @steps[step].bound_for = none
-      @steps[step].move += 1
-      @steps[step].holders[@steps[step].move] = entry.node
+      @steps[step].move_number += 1
+      @steps[step].holders[@steps[step].move_number] = entry.node
     }
     :crashed => @down.add(entry.node)
     :restarted => { expect @down.swap_remove(entry.node) }
@@ -110,7 +110,7 @@ fn History.end_roll_call(edit self, rebuilt: [Int]) {
     @steps[step] = StepHistory {
       desk,
       is_opened: false,
-      move: @decisions,
+      move_number: @decisions,
       holders: @steps[step].holders,
     }
 
@@ -146,7 +146,7 @@ pub fn History.check_against(self, simulation: Simulation) {
   for name, desk in simulation.staff.desks {
     expect desk.bulletin.number == @bulletin_at(name)
     for id, step in @steps {
-      if not step.is_opened and step.desk == name { expect @bulletin_at(name) < step.move }
+      if not step.is_opened and step.desk == name { expect @bulletin_at(name) < step.move_number }
 
       // A written-off desk still has its lost folders.
       is_rebuilt = @decided().folder_number(id) > 0

@@ -27,7 +27,7 @@ pub fn Bulletin.first(diagram: Diagram, shipment: Values) -> Bulletin {
 
 // Where the step's latest folder began.
 pub fn Bulletin.first_move(self, step: Step) -> Move {
-  @new_folders.get(step.id) else Move { number: 0, to: step.desk }
+  @new_folders.get(step.id) else Move.first(step)
 }
 
 // The number of that move, which tells a step's folders apart. It's 0 until the step is rebuilt.
@@ -64,7 +64,10 @@ pub type Message =
   | ack(Subject, Answer)  // The answer is empty, except to a bulletin that has a write-off.
 
 // Names a message, so that it can be acknowledged.
-pub type Subject = notice(Link, revision: Int) | bulletin(number: Int) | handover(StepId, move: Int)
+pub type Subject =
+  | notice(Link, revision: Int)
+  | bulletin(number: Int)
+  | handover(StepId, move_number: Int)
 
 pub data Envelope { from: Text, to: Text, message: Message, is_repeat: Bool = false }
 
@@ -72,7 +75,7 @@ pub fn Message.subject(self) -> Subject {
   match self {
     :notice(link, notice) => :notice(link, notice.revision)
     :bulletin(bulletin) => :bulletin(bulletin.number)
-    :handover(step, handover, _) => :handover(step, handover.move)
+    :handover(step, handover, _) => :handover(step, handover.move.number)
     :ack(subject, _) => subject
   }
 }
@@ -83,7 +86,8 @@ pub fn Envelope.ack(self, take answer: Answer) -> Envelope {
   claim match @message {
     :notice(link, notice) => result.message == :ack(:notice(link, notice.revision), answer)
     :bulletin(bulletin) => result.message == :ack(:bulletin(bulletin.number), answer)
-    :handover(step, handover, _) => result.message == :ack(:handover(step, handover.move), answer)
+    :handover(step, handover, _) =>
+      result.message == :ack(:handover(step, handover.move.number), answer)
     :ack(_, _) => true
   }
 

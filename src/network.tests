@@ -4,15 +4,17 @@ import ./folder { Folder, Notice }
 import ./message { Bulletin, Link }
 import ./random_cases { random_fault, random_node }
 import ./samples { export_diagram, shipment }
-import ./slot { Handover }
+import ./slot { Handover, Move }
 
 // A message of this kind, which its number tells apart from the others.
 fn numbered(kind: Kind, number: Int, first: Bulletin) -> Message {
   match kind {
     :notice => :notice(Link { from: 0, to: 1 }, Notice { revision: number, outcome: :finished })
     :bulletin => :bulletin(Frozen.of(Bulletin { ..first, number }))
-    :handover =>
-      :handover(0, Handover { to: "d0", move: number, folder: Folder.new() }, Frozen.of(first))
+    :handover => {
+      handover = Handover { move: Move { number, to: "d0" }, folder: Folder.new() }
+      :handover(0, handover, Frozen.of(first))
+    }
     :ack => :ack(:bulletin(number), Map())
     :message => panic("that's only for faults")
   }

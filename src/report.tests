@@ -136,7 +136,7 @@ fn Reader.check_words(edit self, entry: Entry, words: Str) {
     :opened(step) => {
       expect words == "opens a new folder for s{step}"
       expect @history.steps[..step].all(earlier => earlier.is_opened or earlier.desk != entry.node)
-      expect @history.bulletin_at(entry.node) >= @history.steps[step].move
+      expect @history.bulletin_at(entry.node) >= @history.steps[step].move_number
     }
     :ignored(envelope) => {
       expect @history.known_to(entry.node).written_off.has(envelope.from)
@@ -243,10 +243,10 @@ fn Reader.check_acknowledgment(edit self, node: Str, subject: Subject, by: Str, 
       expect words == "{by} has acknowledged bulletin {number}"
       expect node == "office" and @history.bulletin_at(by) >= number
     }
-    :handover(step, move) => {
+    :handover(step, move_number) => {
       expect words == "{by} has acknowledged the handover of s{step}"
-      expect @history.steps[step].holders[move - 1] == node
-        and @history.steps[step].holders[move] == by
+      expect @history.steps[step].holders[move_number - 1] == node
+        and @history.steps[step].holders[move_number] == by
     }
   }
 }

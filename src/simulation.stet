@@ -9,6 +9,7 @@ import ./network { Network }
 import ./office { Office, Order }
 import ./resender { resend_ticks }
 import ./script { Action, Cue, Script }
+import ./slot { Move }
 import ./staff { Staff }
 import ./trail { is_honest, rebuild_is_allowed }
 
@@ -44,7 +45,7 @@ pub type Simulation {
     is_honest(roll_call, @staff.custody(), @staff.sent)
   }
   claim every name: Text { @staff.desks.has(name) == @diagram.desks.has(name) }
-  claim every id, step in @diagram.steps { @staff.news.first_desks.get(id) == step.desk }
+  claim every id, step in @diagram.steps { @staff.news.first_moves.get(id) == Move.first(step) }
 
 pub fn Simulation.new(take diagram: Diagram, script: Script) -> Simulation {
   claim identical(result.office.own_values, script.shipment)

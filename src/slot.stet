@@ -2,44 +2,47 @@
 //
 // A desk gives a folder up before it sends it, and can't take it back, so two desks never hold it
 // at once. Moves are numbered, so a repeated or late handover can't bring back an old copy.
+import ./diagram { Step }
 import ./folder { Folder }
 
-// One of a folder's moves, and the desk that it was to. Move 0 is to the step's first desk.
+// One of a folder's moves, and the desk that it was to.
 pub data Move { number: Int, to: Text }
 
-pub data Handover { to: Text, move: Int, folder: Folder }
+// Move 0, by which a step's folder begins at the desk that the diagram gives it to.
+pub fn Move.first(step: Step) -> Move { Move { number: 0, to: step.desk } }
+
+pub data Handover { move: Move, folder: Folder }
 
 pub type Slot {
   folder: Folder? = none,
   pub readonly outgoing: Handover? = none,  // This is kept until it's acknowledged.
-  pub readonly last_move: Int = 0,          // The latest move that this desk had a part in.
-  pub readonly sent_to: Text? = none,       // Where that move was to, if this desk made it.
+  pub readonly last_move: Move? = none,     // The latest move that this desk had a part in.
 }
 
+// The slot of a desk that has never had the folder.
 pub fn Slot.empty() -> Slot { Slot {} }
 
-// The slot of the desk that the diagram gives the step to.
-pub fn Slot.first() -> Slot { Slot { folder: Folder.new() } }
-
-// For claims: the slot of a desk that has just opened a new folder.
-pub spec fn Slot.opened(move: Int) -> Slot { Slot { folder: Folder.new(), last_move: move } }
+// The slot of the desk at which a folder begins.
+pub fn Slot.opened(first: Move) -> Slot { Slot { folder: Folder.new(), last_move: first } }
 
 // Returns the folder, if this desk holds it.
 pub fn Slot.held(self) -> edit Folder? { @folder }
 
+// The number of its last move, or 0. It takes a folder only by a later move than this.
+pub fn Slot.move_number(self) -> Int { @last_move?.number else 0 }
+
 // Gives up the folder, if this desk holds it.
 pub fn Slot.hand_over(edit self, to: Str) {
   folder = @folder.take() else return
-  @last_move += 1
-  @sent_to = to
-  @outgoing = Handover { to, move: @last_move, folder }
+  move = Move { number: @move_number() + 1, to }
+  @last_move = move
+  @outgoing = Handover { move, folder }
 }
 
 // Takes in a folder, and returns false if the handover is a repeat or has been overtaken.
 pub fn Slot.accept(edit self, handover: Handover) -> Bool {
-  if handover.move <= @last_move { return false }
+  if handover.move.number <= @move_number() { return false }
   @last_move = handover.move
-  @sent_to = none
   @folder = handover.folder
   @outgoing = none  // The folder has come back, so the handover that took it away did arrive.
   true
@@ -47,18 +50,20 @@ pub fn Slot.accept(edit self, handover: Handover) -> Bool {
 
 // Opens an empty folder in place of a lost one, and returns false if it has done so already.
 pub fn Slot.open(edit self, first: Move) -> Bool {
-  @accept(Handover { to: first.to, move: first.number, folder: Folder.new() })
+  if first.number <= @move_number() { return false }
+  self = Slot.opened(first)
+  true
 }
 
 // Records that a handover has arrived, and returns false if that's nothing new.
-pub fn Slot.acknowledge(edit self, move: Int) -> Bool {
-  if @outgoing?.move != move { return false }
+pub fn Slot.acknowledge(edit self, move_number: Int) -> Bool {
+  if @outgoing?.move.number != move_number { return false }
   @outgoing = none
   true
 }
 
 test "a late handover doesn't bring back an old copy of the folder" {
-  var day = Slot.first(), night = Slot.empty()
+  var day = Slot.opened(Move { number: 0, to: "day" }), night = Slot.empty()
   day.hand_over("night")
   there = day.outgoing else panic("day held it")
   expect day.held() is none and night.accept(there) and not night.accept(there)
@@ -67,5 +72,5 @@ test "a late handover doesn't bring back an old copy of the folder" {
   back = night.outgoing else panic("night held it")
   expect day.accept(back) and day.outgoing is none and day.held() is not none
   expect not night.accept(there) and night.held() is none
-  expect not night.acknowledge(there.move) and night.acknowledge(back.move)
+  expect not night.acknowledge(there.move.number) and night.acknowledge(back.move.number)
 }

@@ -12,6 +12,7 @@ import ./diagram { Diagram, StepId }
 import ./event { Entry, Output }
 import ./message { Bulletin, Envelope }
 import ./news { News }
+import ./slot { Move }
 import ./trail {
   answering_keeps_anchor, has_anchor, is_anchored, latest_anchor, news_keeps_anchor,
   receiving_keeps_anchor, working_keeps_anchor,
@@ -60,7 +61,7 @@ pub type Staff {
   }
   claim @custody().is_informed()
   claim every method { @keepers.size == old @keepers.size }
-  claim every method { identical(@news.first_desks, old @news.first_desks) }
+  claim every method { identical(@news.first_moves, old @news.first_moves) }
   claim every method {
     every name: Text { @desks.has(name) == (old @desks).has(name) }
   }
@@ -73,7 +74,7 @@ pub fn Staff.new(diagram: Diagram, bulletin: Frozen<Bulletin>) -> Staff {
   proved require bulletin.number == 1 and bulletin.is_for(diagram.steps.size)
   proved require bulletin.written_off.is_empty() and bulletin.new_folders.is_empty()
   claim result.keepers.size == diagram.steps.size and identical(result.news.latest, bulletin)
-  claim result.news.first_desks == diagram.steps.map(step => step.desk)
+  claim result.news.first_moves == diagram.steps.map(step => Move { number: 0, to: step.desk })
   claim every name: Text { result.desks.has(name) == diagram.desks.has(name) }
 
   var desks = Map<Text, Desk>()
@@ -87,7 +88,8 @@ pub fn Staff.new(diagram: Diagram, bulletin: Frozen<Bulletin>) -> Staff {
   }
 
   spec keepers = diagram.steps.map(step => step.desk)
-  spec news = News { bulletins: [bulletin], latest: bulletin, first_desks: keepers, roll_call: 1 }
+  spec first_moves = diagram.steps.map(step => Move.first(step))
+  spec news = News { bulletins: [bulletin], latest: bulletin, first_moves, roll_call: 1 }
   spec custody = Custody { desks, keepers, news }
   prove every step: StepId {
     if step < keepers.size { is_anchored(custody, step, latest_anchor(custody, step), []) }

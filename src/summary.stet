@@ -29,29 +29,31 @@ fn locate(simulation: Simulation, step: StepId) -> Whereabouts {
   claim identical(simulation.staff.custody().folder(step), result.folder)
 
   // Older handovers may still be unacknowledged, but they did arrive.
-  var latest: Whereabouts? = none, latest_move = 0
+  var latest: Whereabouts? = none, latest_number = 0
   first = simulation.office.bulletin.new_folders.get(step)
   spec custody = simulation.staff.custody()
   for name, desk in simulation.staff.desks {
-    invariant 0 <= latest_move and (latest is none) == (latest_move == 0)
+    invariant 0 <= latest_number and (latest is none) == (latest_number == 0)
     invariant if latest is some(place) {
-      (custody.has_arrived(step, latest_move)
-          and custody.folder_number(step) < custody.kept(step).last_move)
-        or (latest_move == custody.kept(step).last_move
+      (custody.has_arrived(step, latest_number)
+          and custody.folder_number(step) < custody.kept(step).move_number())
+        or (latest_number == custody.kept(step).move_number()
           and identical(custody.folder(step), place.folder))
     }
 
     invariant if custody.keepers.get(step) is some(keeper) and not _rest.has(keeper) {
-      custody.slot(keeper, step).last_move < custody.folder_number(step)
-        or (custody.kept(step).held() is none and latest_move >= custody.kept(step).last_move)
+      custody.slot(keeper, step).move_number() < custody.folder_number(step)
+        or (custody.kept(step).held() is none and latest_number >= custody.kept(step).move_number())
     }
 
     slot = desk.slots.get(step) else continue
-    if first is some(move) and slot.last_move < move.number { continue }  // That folder was lost.
+
+    // That folder was lost.
+    if first is some(move) and slot.move_number() < move.number { continue }
     if slot.held() is some(folder) { return Whereabouts { desk: name, bound_for: none, folder } }
-    if slot.outgoing is some(handover) and handover.move > latest_move {
-      latest = Whereabouts { desk: name, bound_for: handover.to, folder: handover.folder }
-      latest_move = handover.move
+    if slot.outgoing is some(handover) and handover.move.number > latest_number {
+      latest = Whereabouts { desk: name, bound_for: handover.move.to, folder: handover.folder }
+      latest_number = handover.move.number
     }
   }
 

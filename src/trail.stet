@@ -10,31 +10,26 @@ import ./message { Answer, Bulletin, Envelope }
 import ./office { is_rebuild }
 import ./paper_rules { is_redone }
 import ./roll_call { RollCall }
+import ./slot { Move }
 
-pub spec data Anchor { move: Int, desk: Text? }
+pub spec data Anchor { move_number: Int, desk: Text? }
 
 // The move has been made, and if it's the folder's latest, then that's where it was to.
-pub spec fn is_on_trail(custody: Custody, step: StepId, move: Int, to: Text) -> Bool {
+pub spec fn is_on_trail(custody: Custody, step: StepId, move: Move) -> Bool {
   kept = custody.kept(step)
   destination = if kept.outgoing is some(handover) {
-    handover.to
+    handover.move.to
   } else {
     custody.keepers.get(step)
   }
 
-  move < kept.last_move or (move == kept.last_move and destination == to)
+  move.number < kept.move_number() or (move.number == kept.move_number() and destination == move.to)
 }
 
 // If the move was to a written-off desk, then the folder is lost, or the anchor is later.
-pub spec fn is_outdone(
-  custody: Custody,
-  step: StepId,
-  anchor: Anchor,
-  move: Int,
-  to: Text,
-) -> Bool {
-  if custody.news.is_written_off(to) {
-    is_on_trail(custody, step, move, to) and (custody.is_lost(step) or move < anchor.move)
+pub spec fn is_outdone(custody: Custody, step: StepId, anchor: Anchor, move: Move) -> Bool {
+  if custody.news.is_written_off(move.to) {
+    is_on_trail(custody, step, move) and (custody.is_lost(step) or move.number < anchor.move_number)
   }
 }
 
@@ -49,26 +44,24 @@ pub spec fn answer_in(envelope: Envelope, custody: Custody) -> Answer? {
 pub spec fn is_candid(custody: Custody, step: StepId, anchor: Anchor, envelope: Envelope) -> Bool {
   answer = answer_in(envelope, custody) else return true
   seen = answer.get(step)
-  (if seen is some(move) { is_outdone(custody, step, anchor, move.number, move.to) })
+  (if seen is some(move) { is_outdone(custody, step, anchor, move) })
     and if anchor.desk == envelope.from and not custody.is_lost(step) {
-      anchor.move <= max(custody.folder_number(step), seen?.number else 0)
+      anchor.move_number <= max(custody.folder_number(step), seen?.number else 0)
     }
 }
 
 pub spec fn is_anchored(custody: Custody, step: StepId, anchor: Anchor, sent: [Envelope]) -> Bool {
-  folder_number = custody.folder_number(step)
-  custody.news.first_desk(step) is some(first)
-    and is_on_trail(custody, step, folder_number, first)
-    and is_outdone(custody, step, anchor, folder_number, first)
+  custody.news.first_move(step) is some(first)
+    and is_on_trail(custody, step, first)
+    and is_outdone(custody, step, anchor, first)
     and (custody.is_lost(step)
       or anchor.desk is some(desk)
         and not custody.news.is_written_off(desk)
-        and anchor.move <= max(folder_number, custody.slot(desk, step).last_move))
+        and anchor.move_number
+          <= max(custody.folder_number(step), custody.slot(desk, step).move_number()))
     and every desk: Text {
-      slot = custody.slot(desk, step)
-      if slot.sent_to is some(to) {
-        is_on_trail(custody, step, slot.last_move, to)
-          and is_outdone(custody, step, anchor, slot.last_move, to)
+      if custody.slot(desk, step).last_move is some(move) and move.to != desk {
+        is_on_trail(custody, step, move) and is_outdone(custody, step, anchor, move)
       }
     }
     and every envelope in sent { is_candid(custody, step, anchor, envelope) }
@@ -80,20 +73,14 @@ pub spec fn has_anchor(custody: Custody, step: StepId, sent: [Envelope]) -> Bool
 
 // The anchor is reset to this by a write-off or a rebuild, or if the folder gets away in time.
 pub spec fn latest_anchor(custody: Custody, step: StepId) -> Anchor {
-  Anchor { move: custody.kept(step).last_move, desk: custody.keepers.get(step) }
+  Anchor { move_number: custody.kept(step).move_number(), desk: custody.keepers.get(step) }
 }
 
 // Any answer that the desk has just sent is true of its slot.
 pub spec fn is_answered(custody: Custody, desk: Text, step: StepId, replies: [Envelope]) -> Bool {
-  slot = custody.slot(desk, step)
   every reply in replies {
     if answer_in(reply, custody) is some(answer) {
-      reply.from == desk
-        and if answer.get(step) is some(move) {
-          move.number == slot.last_move and move.to == (slot.sent_to else desk)
-        } else {
-          slot.last_move == 0
-        }
+      reply.from == desk and answer.get(step) == custody.slot(desk, step).last_move
     }
   }
 }
@@ -198,7 +185,7 @@ pub spec fn is_over(
     and is_honest(roll_call, custody, sent)
     and roll_call.is_complete(diagram, custody.news.latest)
     and every name: Text { custody.desks.has(name) == diagram.desks.has(name) }
-    and every id, step in diagram.steps { custody.news.first_desks.get(id) == step.desk }
+    and every id, step in diagram.steps { custody.news.first_moves.get(id) == Move.first(step) }
 }
 
 proof fn found_lost_is_lost(
