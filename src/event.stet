@@ -66,3 +66,8 @@ pub spec fn Output.entries_since(self, earlier: Output) -> [Entry] {
 pub spec fn firings_in(entries: [Entry]) -> [Entry] {
   entries.filter(entry => entry.event is :fired(_))
 }
+
+// This has the same firings as the earlier Output, whatever else has been recorded since.
+pub spec fn Output.has_no_new_firing(self, earlier: Output) -> Bool {
+  identical(firings_in(@entries), firings_in(earlier.entries))
+}

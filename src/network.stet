@@ -1,5 +1,5 @@
 // The simulated network. A message takes one tick, unless the script loses or delays it.
-import ./event { Output, firings_in }
+import ./event { Output }
 import ./message { Envelope, Message }
 
 pub type Kind = message | notice | bulletin | handover | ack
@@ -48,7 +48,7 @@ pub fn Network.unused_fault_lines(self) -> List<Int> { @unused_lines.keys().sort
 pub fn Network.carry(edit self, edit out: Output) {
   claim (old out.entries).is_prefix_of(out.entries)
   claim every entry in out.entries_since(old out) { entry.event is :lost(_) | :delayed(_, _) }
-  claim identical(firings_in(out.entries), firings_in(old out.entries))
+  claim out.has_no_new_firing(old out)
   claim every envelope in @carried() {
     envelope.is_among((old self).carried()) or envelope.is_among(old out.sent)
   }
@@ -72,7 +72,7 @@ pub fn Network.deliver(edit self, edit out: Output) -> List<Envelope> {
   claim every envelope in result { envelope.is_among((old self).carried()) }
   claim every envelope in @carried() { envelope.is_among((old self).carried()) }
   claim identical(out.sent, old out.sent)
-  claim identical(firings_in(out.entries), firings_in(old out.entries))
+  claim out.has_no_new_firing(old out)
 
   var arriving = replace(edit @in_flight, [])
   while @next_late_arrival() == out.now and @delayed.pop(is_sooner) is some(late) {

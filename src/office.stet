@@ -1,7 +1,7 @@
 // The rules that the office follows. It enters amendments, reassignments and write-offs in one
 // order, and tells every remaining desk of them.
 import ./diagram { Diagram, Step, StepId, Values, office_name }
-import ./event { Output, firings_in }
+import ./event { Output }
 import ./message { Bulletin, Envelope }
 import ./paper_rules { follows_defaults, is_redone, keeps_own_values }
 import ./resender { Resender }
@@ -101,7 +101,7 @@ pub fn Office.enter(edit self, diagram: Diagram, order: Order, edit out: Output)
     identical(@bulletin, old @bulletin) or @bulletin.is_next(old @bulletin)
   }
 
-  claim identical(firings_in(out.entries), firings_in(old out.entries))
+  claim out.has_no_new_firing(old out)
 
   match order {
     :amend(changes) => @amend(diagram, changes, edit out)
@@ -210,7 +210,7 @@ pub fn Office.end_roll_call(edit self, diagram: Diagram, edit out: Output) {
 
   claim @roll_call is none or identical(self, old self)
   claim identical(out.sent, old out.sent) and identical(@own_values, old @own_values)
-  claim identical(firings_in(out.entries), firings_in(old out.entries))
+  claim out.has_no_new_firing(old out)
 
   roll_call = @roll_call else return
   if not roll_call.unanswered(diagram, @bulletin).is_empty() { return }

@@ -22,7 +22,7 @@ fn Simulation.note_releases(edit self, edit out: Output) {
     }
   }
 
-  claim identical(firings_in(out.entries), firings_in(old out.entries))
+  claim out.has_no_new_firing(old out)
 
   final = @diagram.final_step()
   due = @office.bulletin.revision.due[final]

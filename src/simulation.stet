@@ -112,7 +112,7 @@ fn Simulation.tick(edit self) -> List<Entry> {
 
 fn Simulation.play(edit self, action: Action, edit out: Output) {
   claim identical(@staff.log, old @staff.log) and identical(out.sent, old out.sent)
-  claim identical(firings_in(out.entries), firings_in(old out.entries))
+  claim out.has_no_new_firing(old out)
 
   match action {
     :order(order) if @down.has(office_name) => {
@@ -142,7 +142,7 @@ fn Simulation.play(edit self, action: Action, edit out: Output) {
 
 fn Simulation.enter(edit self, order: Order, edit out: Output) {
   claim identical(@staff.log, old @staff.log) and identical(out.sent, old out.sent)
-  claim identical(firings_in(out.entries), firings_in(old out.entries))
+  claim out.has_no_new_firing(old out)
 
   if order is :write_off(desk, _) and not @down.has(desk) {
     panic("a script can only write off a desk that's down")
@@ -156,7 +156,7 @@ fn Simulation.run_office(edit self, edit out: Output) {
   proved require every sent in out.sent { @staff.is_genuine(sent) }
   claim every sent in out.sent { @staff.is_genuine(sent) }
   claim identical(@staff.log, old @staff.log)
-  claim identical(firings_in(out.entries), firings_in(old out.entries))
+  claim out.has_no_new_firing(old out)
 
   spec was = @office
   @office.end_roll_call(@diagram, edit out)
