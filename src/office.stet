@@ -126,22 +126,31 @@ fn Office.amend(edit self, diagram: Diagram, changes: Values, edit out: Output) 
 }
 
 fn Office.reassign(edit self, steps: [StepId], to: Str, leaver: Text?, edit out: Output) {
-  moved = steps.filter(step => @bulletin.desks[step] != to)
-  out.record(office_name, :reassigned(moved, to, leaver))
-  if not moved.is_empty() {
-    @publish(Bulletin { ..@bulletin, desks: @desks_with(moved, to) })
-  }
+  if @draft_reassignment(steps, to, leaver, edit out) is some(draft) { @publish(draft) }
 }
 
+// A write-off is published even if it moves no step.
 fn Office.write_off(edit self, diagram: Diagram, desk: Str, successor: Str, edit out: Output) {
-  moved = @steps_at(desk, diagram)
   out.record(office_name, :wrote_off(desk))
-  out.record(office_name, :reassigned(moved, successor, desk))
-
-  var written_off = @bulletin.written_off
-  written_off.add(desk)
-  @publish(Bulletin { ..@bulletin, desks: @desks_with(moved, successor), written_off })
+  steps = @steps_at(desk, diagram)
+  var draft: Bulletin = @draft_reassignment(steps, successor, desk, edit out) else @bulletin
+  draft.written_off.add(desk)
+  @publish(draft)
   @roll_call = RollCall { bulletin: @bulletin.number }
+}
+
+// Records a reassignment, and returns the bulletin with those steps moved, or none if they're all
+// there already.
+fn Office.draft_reassignment(
+  self,
+  steps: [StepId],
+  to: Str,
+  leaver: Text?,
+  edit out: Output,
+) -> Bulletin? {
+  moved = steps.filter(step => @bulletin.desks[step] != to)
+  out.record(office_name, :reassigned(moved, to, leaver))
+  if moved.is_empty() { none } else { Bulletin { ..@bulletin, desks: @desks_with(moved, to) } }
 }
 
 // The desk that each step is assigned to, once these have moved.
