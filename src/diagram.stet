@@ -1,6 +1,6 @@
 // The process diagram: which steps there are, what each waits for, and when each is needed.
 
-// The node that takes amendments and reassignments. No desk may have its name.
+// The node that takes amendments, reassignments and write-offs. No desk may have its name.
 pub const office_name: Str = "office"
 
 // A step's position in the diagram.

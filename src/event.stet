@@ -25,7 +25,7 @@ pub type Event =
   | waiting(Wait)
   | started(step: StepId, revision: Int, until: Int)
   | fired(Firing)
-  | overtaken(released: Int, due: Int)  // The final desk fired before word of an amendment came.
+  | overtaken(released: Int, due: Int)  // The final desk hadn't heard of an amendment or a rebuild.
   | maybe_overtaken(released: Int)      // It fired while an amendment was waiting for the office.
   | filed(Link, Notice)
   | turned_away(Link, Notice)  // The desk doesn't hold the folder that it's for.

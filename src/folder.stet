@@ -20,7 +20,7 @@ pub type Standing =
   | finished
   | skipped
   | coming    // There's no notice yet.
-  | outdated  // An amendment has reopened the branch since its notice.
+  | outdated  // An amendment or a rebuild has reopened the branch since its notice.
   | ahead     // Its notice is for a revision that this desk hasn't heard of.
 
 pub fn Folder.new() -> Folder { Folder {} }

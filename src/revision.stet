@@ -13,7 +13,7 @@ pub type Outcome =
 // Why a step is reopened.
 pub type Cause = used(field: Text) | lost | depends_on(StepId)
 
-// The shipment as it stands after some amendments.
+// The shipment as it stands after some amendments and rebuilds, each of which makes the next one.
 pub data Revision {
   number: Int,
   values: Values,

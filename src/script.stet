@@ -30,12 +30,12 @@ pub fn parse(text: Str, diagram: Diagram) -> Script {
 
   shipment = booked else fail Mistake { line: none, message: "there's no shipment" }
   cues.sort_by(((_, cue)) => cue.at)
-  check_crashes(cues)
+  check_crashes_and_write_offs(cues)
   Script { shipment, cues: cues.map(((_, cue)) => cue) }
 }
 
 // Each node has to crash and restart by turns. A desk is written off while it's down, and for good.
-fn check_crashes(cues: [(Line, Cue)]) {
+fn check_crashes_and_write_offs(cues: [(Line, Cue)]) {
   var down = Set<Text>(), written_off = Set<Text>()
   for (line, cue) in cues {
     if node_to_work(cue.action) is some(node) and written_off.has(node) {
