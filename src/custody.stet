@@ -95,9 +95,9 @@ pub spec fn Custody.opens_safely(self, step: StepId) -> Bool {
   }
 }
 
-// What a desk's slot says of its last move hangs together, and its bulletin is as late as that
-// move.
-pub spec fn is_tidy(slot: Slot, desk: Desk, step: StepId) -> Bool {
+// The slot holds the folder only if its last move was to this desk, and hands it over only by that
+// move. The desk's bulletin is as late as that move too.
+pub spec fn fits_last_move(slot: Slot, desk: Desk, step: StepId) -> Bool {
   (if slot.last_move is some(move) { move.number >= 0 and is_in_reach(move, step, desk.bulletin) })
     and (slot.held() is none or slot.last_move?.to == desk.name)
     and if slot.outgoing is some(handover) {
@@ -116,7 +116,7 @@ pub spec fn Custody.is_sound(self, step: StepId) -> Bool {
         and (if slot.outgoing is some(handover) {
           @is_harmless(step, handover, desk) and handover.move.number != @folder_number(step)
         })
-        and if @desks.get(desk) is some(found) { is_tidy(slot, found, step) }
+        and if @desks.get(desk) is some(found) { fits_last_move(slot, found, step) }
     }
 }
 
@@ -302,7 +302,7 @@ pub proof fn stays_true(
 }
 
 // Whether the office's next bulletin has a new folder for the step.
-pub spec fn is_rebuilt_by(next: Bulletin, step: StepId) -> Bool {
+pub spec fn gives_new_folder(next: Bulletin, step: StepId) -> Bool {
   next.folder_number(step) == next.number
 }
 
@@ -311,13 +311,13 @@ pub spec fn is_rebuilt_by(next: Bulletin, step: StepId) -> Bool {
 pub spec fn Custody.allows(self, next: Bulletin) -> Bool {
   last = @news.latest
   next.is_next(last) and every step: StepId {
-    if is_rebuilt_by(next, step) {
+    if gives_new_folder(next, step) {
       @is_lost(step)
         and next.desks.get(step) == next.new_folders.get(step)?.to
         and next.due(step) > last.due(step)
         and every name: Text {
           if @desks.get(name) is some(desk) {
-            @news.is_written_off(name) or desk.bulletin.number >= @news.roll_call
+            @news.is_written_off(name) or desk.bulletin.number >= @news.write_off_bulletin
           }
         }
     } else {

@@ -7,7 +7,7 @@ pub spec data News {
   bulletins: List<Frozen<Bulletin>>,
   latest: Frozen<Bulletin>,
   first_moves: List<Move>,  // Each step's move 0, to the desk that the diagram gives it to.
-  roll_call: Int,           // The bulletin that last added to the written-off desks, or else 1.
+  write_off_bulletin: Int,  // The number of the last one that wrote a desk off, or else 1.
 }
 
 pub spec fn News.has(self, bulletin: Frozen<Bulletin>) -> Bool {
@@ -27,16 +27,18 @@ pub spec fn is_in_reach(move: Move, step: StepId, bulletin: Bulletin) -> Bool {
     or (move.number == bulletin.number and bulletin.desks.get(step) == move.to)
 }
 
+// The bulletins are numbered in order, and none takes back what an earlier one said.
 pub spec fn News.is_consistent(self, step_count: Int) -> Bool {
   @latest.number == @bulletins.size
     and @has(@latest)
     and @latest.is_for(step_count)
     and every first in @first_moves { first.number == 0 }
-    and 1 <= @roll_call <= @latest.number
+    and 1 <= @write_off_bulletin <= @latest.number
     and every at, bulletin in @bulletins {
       bulletin.number == at + 1
         and @latest.follows(bulletin)
-        and (bulletin.number < @roll_call or identical(bulletin.written_off, @latest.written_off))
+        and (bulletin.number < @write_off_bulletin
+          or identical(bulletin.written_off, @latest.written_off))
         and every earlier in 0..at { bulletin.follows(@bulletins[earlier]) }
         and every step: StepId {
           if bulletin.new_folders.get(step) is some(first) {
@@ -47,11 +49,11 @@ pub spec fn News.is_consistent(self, step_count: Int) -> Bool {
 }
 
 pub spec fn News.followed_by(self, next: Frozen<Bulletin>) -> News {
-  is_same_call = identical(next.written_off, @latest.written_off)
+  has_same_write_offs = identical(next.written_off, @latest.written_off)
   News {
     bulletins: @bulletins + [next],
     latest: next,
     first_moves: @first_moves,
-    roll_call: if is_same_call { @roll_call } else { next.number },
+    write_off_bulletin: if has_same_write_offs { @write_off_bulletin } else { next.number },
   }
 }

@@ -209,7 +209,7 @@ pub fn Office.end_roll_call(edit self, diagram: Diagram, edit out: Output) {
   claim if (old @bulletin).is_for(diagram.steps.size) and not identical(@bulletin, old @bulletin) {
     old @roll_call is some(roll_call)
       and roll_call.is_complete(diagram, old @bulletin)
-      and is_rebuild(
+      and rebuilds_exactly(
         @bulletin,
         old @bulletin,
         roll_call.lost(diagram, old @bulletin),
@@ -260,7 +260,12 @@ fn Office.new_folders_with(self, lost: Set<StepId>) -> Map<StepId, Move> {
 
 // For claims: `next` has a new folder for each lost step, at the desk that it's assigned to. Those
 // steps are due again, as are those that depend on them, and nothing else changes.
-pub spec fn is_rebuild(next: Bulletin, last: Bulletin, lost: Set<StepId>, steps: [Step]) -> Bool {
+pub spec fn rebuilds_exactly(
+  next: Bulletin,
+  last: Bulletin,
+  lost: Set<StepId>,
+  steps: [Step],
+) -> Bool {
   next.is_next(last)
     and identical(next.written_off, last.written_off)
     and identical(next.desks, last.desks)

@@ -89,7 +89,7 @@ pub fn Staff.new(diagram: Diagram, bulletin: Frozen<Bulletin>) -> Staff {
 
   spec keepers = diagram.steps.map(step => step.desk)
   spec first_moves = diagram.steps.map(step => Move.first(step))
-  spec news = News { bulletins: [bulletin], latest: bulletin, first_moves, roll_call: 1 }
+  spec news = News { bulletins: [bulletin], latest: bulletin, first_moves, write_off_bulletin: 1 }
   spec custody = Custody { desks, keepers, news }
   prove every step: StepId {
     if step < keepers.size { is_anchored(custody, step, latest_anchor(custody, step), []) }
@@ -109,7 +109,7 @@ pub fn Staff.note(edit self, bulletin: Frozen<Bulletin>) {
   claim identical(@news.latest, bulletin) and (old @news).bulletins.is_prefix_of(@news.bulletins)
   claim identical(@sent, old @sent) and identical(@log, old @log)
   claim if identical(bulletin.written_off, (old @news).latest.written_off) {
-    @news.roll_call == old @news.roll_call
+    @news.write_off_bulletin == old @news.write_off_bulletin
   }
 
   spec before = @custody()

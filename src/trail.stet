@@ -3,15 +3,16 @@
 // A folder that isn't lost has an anchor: a move that brought it to a remaining desk, before that
 // desk answered. That desk's answer can't be of an earlier move, and no later move has gone to a
 // written-off desk. So the latest move that the office hears of is to a remaining desk.
-import ./custody { Custody, is_rebuilt_by }
+import ./custody { Custody, gives_new_folder }
 import ./diagram { Diagram, StepId }
 import ./event { Entry }
 import ./message { Answer, Bulletin, Envelope }
-import ./office { is_rebuild }
+import ./office { rebuilds_exactly }
 import ./paper_rules { is_redone }
 import ./roll_call { RollCall }
 import ./slot { Move }
 
+// The number of that move, and the desk that it brought the folder to.
 pub spec data Anchor { move_number: Int, desk: Text? }
 
 // The move has been made, and if it's the folder's latest, then that's where it was to.
@@ -27,7 +28,12 @@ pub spec fn is_on_trail(custody: Custody, step: StepId, move: Move) -> Bool {
 }
 
 // If the move was to a written-off desk, then the folder is lost, or the anchor is later.
-pub spec fn is_outdone(custody: Custody, step: StepId, anchor: Anchor, move: Move) -> Bool {
+pub spec fn move_shows_no_false_loss(
+  custody: Custody,
+  step: StepId,
+  anchor: Anchor,
+  move: Move,
+) -> Bool {
   if custody.news.is_written_off(move.to) {
     is_on_trail(custody, step, move) and (custody.is_lost(step) or move.number < anchor.move_number)
   }
@@ -36,24 +42,32 @@ pub spec fn is_outdone(custody: Custody, step: StepId, anchor: Anchor, move: Mov
 // The answer to the latest roll call that this message has, if it has one.
 pub spec fn answer_in(envelope: Envelope, custody: Custody) -> Answer? {
   :ack(:bulletin(number), answer) = envelope.message else return none
-  is_asked = number >= custody.news.roll_call and not custody.news.latest.written_off.is_empty()
+  is_asked =
+    number >= custody.news.write_off_bulletin and not custody.news.latest.written_off.is_empty()
   if is_asked { answer } else { none }
 }
 
 // The answer has no move that would make the folder seem lost, and leaves out no anchor.
-pub spec fn is_candid(custody: Custody, step: StepId, anchor: Anchor, envelope: Envelope) -> Bool {
+pub spec fn answer_shows_no_false_loss(
+  custody: Custody,
+  step: StepId,
+  anchor: Anchor,
+  envelope: Envelope,
+) -> Bool {
   answer = answer_in(envelope, custody) else return true
   seen = answer.get(step)
-  (if seen is some(move) { is_outdone(custody, step, anchor, move) })
+  (if seen is some(move) { move_shows_no_false_loss(custody, step, anchor, move) })
     and if anchor.desk == envelope.from and not custody.is_lost(step) {
       anchor.move_number <= max(custody.folder_number(step), seen?.number else 0)
     }
 }
 
+// Unless the folder is lost, the anchor's desk remains and knows of its move. No move that the
+// office could hear of, from the start, a slot or an answer, shows a false loss.
 pub spec fn is_anchored(custody: Custody, step: StepId, anchor: Anchor, sent: [Envelope]) -> Bool {
   custody.news.first_move(step) is some(first)
     and is_on_trail(custody, step, first)
-    and is_outdone(custody, step, anchor, first)
+    and move_shows_no_false_loss(custody, step, anchor, first)
     and (custody.is_lost(step)
       or anchor.desk is some(desk)
         and not custody.news.is_written_off(desk)
@@ -61,10 +75,10 @@ pub spec fn is_anchored(custody: Custody, step: StepId, anchor: Anchor, sent: [E
           <= max(custody.folder_number(step), custody.slot(desk, step).move_number()))
     and every desk: Text {
       if custody.slot(desk, step).last_move is some(move) and move.to != desk {
-        is_on_trail(custody, step, move) and is_outdone(custody, step, anchor, move)
+        is_on_trail(custody, step, move) and move_shows_no_false_loss(custody, step, anchor, move)
       }
     }
-    and every envelope in sent { is_candid(custody, step, anchor, envelope) }
+    and every envelope in sent { answer_shows_no_false_loss(custody, step, anchor, envelope) }
 }
 
 pub spec fn has_anchor(custody: Custody, step: StepId, sent: [Envelope]) -> Bool {
@@ -151,7 +165,8 @@ pub proof fn news_keeps_anchor(
   claim has_anchor(before.after(next), step, sent)
 
   spec after = before.after(next)
-  spec is_reset = after.news.roll_call == next.number or after.folder_number(step) == next.number
+  spec is_reset =
+    after.news.write_off_bulletin == next.number or after.folder_number(step) == next.number
   prove every anchor: Anchor {
     if is_anchored(before, step, anchor, sent) {
       is_anchored(after, step, if is_reset { latest_anchor(after, step) } else { anchor }, sent)
@@ -161,7 +176,7 @@ pub proof fn news_keeps_anchor(
 
 // Each answer that the office has is one that its desk sent for the latest roll call.
 pub spec fn is_honest(roll_call: RollCall, custody: Custody, sent: [Envelope]) -> Bool {
-  roll_call.bulletin >= custody.news.roll_call
+  roll_call.bulletin >= custody.news.write_off_bulletin
     and not custody.news.latest.written_off.is_empty()
     and every desk, answer in roll_call.answers {
       any envelope in sent {
@@ -174,7 +189,7 @@ pub spec fn is_honest(roll_call: RollCall, custody: Custody, sent: [Envelope]) -
 }
 
 // The roll call has an honest answer from every remaining desk.
-pub spec fn is_over(
+pub spec fn has_every_answer(
   roll_call: RollCall,
   diagram: Diagram,
   custody: Custody,
@@ -195,7 +210,7 @@ proof fn found_lost_is_lost(
   sent: [Envelope],
   step: StepId,
 ) {
-  require is_over(roll_call, diagram, custody, sent), has_anchor(custody, step, sent)
+  require has_every_answer(roll_call, diagram, custody, sent), has_anchor(custody, step, sent)
   require step < diagram.steps.size, roll_call.shows_lost(diagram.steps[step], custody.news.latest)
   claim custody.is_lost(step)
 }
@@ -210,7 +225,7 @@ pub proof fn rebuild_is_allowed(
   sent: [Envelope],
   log: [Entry],
 ) {
-  require is_over(roll_call, diagram, custody, sent)
+  require has_every_answer(roll_call, diagram, custody, sent)
   require every each in sent { custody.is_true(each, log) }
   require every step in lost {
     step < diagram.steps.size
@@ -218,7 +233,7 @@ pub proof fn rebuild_is_allowed(
       and roll_call.shows_lost(diagram.steps[step], custody.news.latest)
   }
 
-  require is_rebuild(next, custody.news.latest, lost, diagram.steps)
+  require rebuilds_exactly(next, custody.news.latest, lost, diagram.steps)
   claim custody.allows(next)
 
   prove every step in lost { custody.is_lost(step) } by {
@@ -227,7 +242,7 @@ pub proof fn rebuild_is_allowed(
 
   prove every name: Text {
     if custody.desks.get(name) is some(desk) {
-      custody.news.is_written_off(name) or desk.bulletin.number >= custody.news.roll_call
+      custody.news.is_written_off(name) or desk.bulletin.number >= custody.news.write_off_bulletin
     }
   }
 }
