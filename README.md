@@ -155,6 +155,22 @@ again. Its branches that stand just send their notices again.
   last saw each folder go. A rebuild's bulletin says which desk is to open each new folder.
 - Notices, bulletins and handovers are repeated until they're acknowledged or out of date.
 
+### Reading the proofs
+A claim stands on the function or the type that it's about. Five files hold no code that runs, but
+only the terms that the claims use, and the reasons that they hold. Read them in this order, each
+after the claims that use it:
+
+| File | What its terms are about | Used by the claims in |
+|-|-|-|
+| src/paper_rules.stet | Which papers are needed, and what an amendment or a rebuild reopens. It needs none of the other four. | src/revision.stet, src/folder.stet, src/office.stet |
+| src/desk_rules.stet | All that one desk may do with a message, or in a tick. | src/desk.stet |
+| src/news.stet | All that the office has announced, which a desk may know only part of. | src/staff.stet |
+| src/custody.stet | Where each step's one true folder is. It shows that whatever desk_rules allows, and any bulletin that's added to the news, keeps that folder safe. | src/staff.stet |
+| src/trail.stet | Why a roll call finds only folders that custody calls lost. That's what allows a rebuild's bulletin. | src/staff.stet, src/simulation.stet |
+
+The claims below `Staff` are the main result, so begin there if you only want to know what holds.
+Those below `Simulation` tie them to the real office and network.
+
 ## What's proved, and what's tested
 The rules in the lists below are proved of the code that the program runs, for every diagram and
 script that it has read. They cover any run that doesn't panic.

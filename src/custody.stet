@@ -1,4 +1,8 @@
 // The terms that the claims about all of the desks together use, and why those claims keep holding.
+//
+// Read desk_rules.stet and news.stet first. The main terms here are `is_sound`, of a step's folder,
+// and `is_true`, of a message. Three things can happen: a desk receives a message, a desk works, or
+// the office has news. The lemmas show that none of them breaks either term.
 import ./desk { Desk }
 import ./desk_rules { contents, has_firing, is_received, is_worked, opening_in, slot_of }
 import ./diagram { StepId }

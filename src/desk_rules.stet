@@ -1,4 +1,5 @@
 // The terms that the claims about a desk use. They're written from the rules, apart from the code.
+// The main ones are `is_received` and `is_fair_work`. custody.stet builds on those two.
 import ./desk { Desk }
 import ./diagram { Step, StepId }
 import ./event { Entry, Firing }

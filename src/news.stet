@@ -1,4 +1,5 @@
-// The terms that the claims use for all that the office has announced.
+// The terms that the claims use for all that the office has announced. Read this before
+// custody.stet, which holds each desk's bulletin against it.
 import ./diagram { StepId }
 import ./message { Bulletin }
 import ./slot { Move }

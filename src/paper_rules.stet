@@ -1,5 +1,6 @@
 // The terms that the claims about defaults, amendments and rebuilds use. They're written from the
-// rules, apart from the code.
+// rules, apart from the code. "Reading the proofs" in README.md says how the files of terms fit
+// together. This is the first to read.
 import ./diagram { Condition, Step, StepId, Values, is_in_order }
 import ./revision { Cause, Outcome }
 

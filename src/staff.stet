@@ -2,6 +2,7 @@
 //
 // The rules hold whatever order these methods are called in, and any message that was ever sent may
 // arrive at any time, any number of times, or never. But a written-off desk has to stay down.
+// "Reading the proofs" in README.md says where the claims' terms are, and which to read first.
 import ./custody {
   Custody, news_keeps_custody, news_keeps_desks_informed, news_keeps_truth, receiving_keeps_custody,
   stays_true, working_keeps_custody,

@@ -3,6 +3,9 @@
 // A folder that isn't lost has an anchor: a move that brought it to a remaining desk, before that
 // desk answered. That desk's answer can't be of an earlier move, and no later move has gone to a
 // written-off desk. So the latest move that the office hears of is to a remaining desk.
+//
+// Read custody.stet first. This leads up to `rebuild_is_allowed`, which gives it what it requires
+// of a rebuild's bulletin.
 import ./custody { Custody, gives_new_folder }
 import ./diagram { Diagram, StepId }
 import ./event { Entry }
@@ -63,7 +66,7 @@ pub spec fn answer_shows_no_false_loss(
 }
 
 // Unless the folder is lost, the anchor's desk remains and knows of its move. No move that the
-// office could hear of, from the start, a slot or an answer, shows a false loss.
+// office could hear of, be it the first, a slot's or an answer's, shows a false loss.
 pub spec fn is_anchored(custody: Custody, step: StepId, anchor: Anchor, sent: [Envelope]) -> Bool {
   custody.news.first_move(step) is some(first)
     and is_on_trail(custody, step, first)
