@@ -1,28 +1,103 @@
 # Shipment papers that reconverge
 
-Simulated documentation desks split one shipment's paperwork into conditional branches, and decide
-when it can rejoin. You supply a process diagram, and a script of amendments, reassignments,
-crashes, write-offs and lost messages. The report explains every release and every wait.
+A freight forwarder needs different papers for different shipments, and several desks prepare them
+at once. The last desk has to know whether a missing paper is still coming or was never needed. This
+program simulates those desks for one shipment, so that you can see how your process copes with
+amendments, changes of staff, crashes and lost messages. Its report explains every release and every
+wait.
 
-    stet build
-    tmp/main examples/export.diagram examples/eventful.script
+## A first run
+You write two files. The **diagram** lists the desks, the shipment's fields and the steps of the
+process. In this one, examples/first.diagram, only hazardous cargo needs a declaration:
 
-It prints a timeline, then where each step stands, and then a verdict. Here are some of the lines,
-where `r1` means revision 1 of the shipment:
+```
+desks sales hazmat final
+field cargo general hazardous
+field weight
 
-     3  carrier  dg_approval r1 is skipped, since dg_declaration was skipped
-     3  carrier  LOST on the way to final: the notice of dg_approval r1 for release
-     9  final    release r1 waits [still coming: export_permit; in hand: origin_cert; not needed: dg_approval]
-    11  final    hands release over to night [notices kept: dg_approval r1, origin_cert r1]
-    45  office   AMENDS the shipment to r3: mode=air [reopens: dg_approval (used mode), release (after dg_approval)]
-    50  night    release r3 RELEASES the shipment [in hand: dg_approval r3, origin_cert r1, export_permit r2]
+step invoice at sales
+  uses weight
+  takes 3
 
-`--verbose` also shows each message that's taken in. The exit code is 0 if the shipment is released
-with all of its amendments, 1 if it isn't (try examples/stuck.script), and 2 for a mistake in the
-input. The same files always give the same report.
+step declaration at hazmat
+  when cargo is hazardous
 
-A release is flagged in the timeline if the office has already reopened it, or else if an amendment
-is waiting for the office, which is down:
+step release at final
+  after invoice declaration
+```
+
+The **script** gives the shipment, and says what happens to it. Time is counted in **ticks**. In
+examples/first.script, the cargo turns out to be hazardous at tick 10:
+
+```
+shipment cargo=general weight=900
+at 10 amend cargo=hazardous
+```
+
+Build the program, and run it on the two files:
+
+```
+stet build
+tmp/main examples/first.diagram examples/first.script
+```
+
+It prints this report:
+
+```
+   0  sales   invoice r1 is under way, until tick 3
+   0  hazmat  declaration r1 is skipped, since cargo is general
+   0  final   release r1 waits [still coming: invoice, declaration]
+   1  final   release r1 waits [still coming: invoice; not needed: declaration]
+   3  sales   invoice r1 is finished [used: weight=900]
+   4  final   release r1 is under way, until tick 5
+   5  final   release r1 RELEASES the shipment [in hand: invoice r1; not needed: declaration r1 (cargo is general)]
+  10  office  AMENDS the shipment to r2: cargo=hazardous [reopens: declaration (used cargo), release (after declaration)]
+  11  hazmat  hears of r2, in bulletin 2 [reopens: declaration]
+  11  final   hears of r2, in bulletin 2 [reopens: release]
+  11  hazmat  declaration r2 is under way, until tick 12
+  11  final   release r2 waits [being redone: declaration; in hand: invoice]
+  12  hazmat  declaration r2 is finished
+  13  final   release r2 is under way, until tick 14
+  14  final   release r2 RELEASES the shipment [in hand: invoice r1, declaration r2]
+
+Where each step stands:
+  invoice r1      sales   is finished
+  declaration r2  hazmat  is finished
+  release r2      final   RELEASES the shipment
+
+RELEASED: r2.
+```
+
+The report has a timeline, a closing table and a verdict. Each line of the timeline gives the tick,
+who acted, and what happened. `r1` is the shipment's first **revision**, and the amendment makes
+`r2`. The final desk is told that r1 needs no declaration, so it waits only for the invoice. For r2,
+the declaration is written and the shipment is released again, but the invoice stands, since it
+doesn't use the cargo.
+
+For a larger process, run examples/export.diagram with examples/eventful.script.
+
+## How the desks work
+- Each step has a **folder**, which one desk holds. The folder collects a **notice** from each
+  **branch**, which is a step that this one waits for. A notice says that the branch is finished or
+  skipped, and for which revision.
+- Once all of its notices are in, the step **fires**: it finishes its paper or is skipped, and sends
+  its own notice on. When the last step fires, it **releases** the shipment.
+- The **office** takes the script's **orders**, which amend the shipment, reassign steps, or write
+  off a desk that's never coming back. It sends every remaining desk a **bulletin**, which says
+  which revision each step is due for, which desk should have it, and who is written off. A step is
+  **reopened** when it becomes due for a new revision.
+- When a step is reassigned, its desk gives the folder up and sends it on in a **handover**.
+- Notices, bulletins and handovers are repeated until they're acknowledged or out of date. A desk
+  acknowledges a notice only once it's in the folder.
+
+## Reading the report
+The same files always give the same report, and `--verbose` adds a line for each message that's
+taken in. The exit code is 0 if the shipment is released with all of its amendments, 1 if it isn't,
+and 2 for a mistake in the input. To see a shipment that's held up, run examples/export.diagram with
+examples/stuck.script.
+
+The final desk may release a revision before it hears that the office has reopened it. The timeline
+flags such a release. It flags any other if an amendment is waiting for the office, which is down:
 
     13  final    that release of r1 is OUT OF DATE, as word of r2 hadn't reached this desk
     13  final    that release of r1 may be OUT OF DATE, as an amendment is waiting for the office
@@ -126,7 +201,8 @@ back, since the desk that it's for may have taken the folder.
 
 ## Writing off a desk
 A desk can be written off once, while it's down, and for another desk. No line that's played later
-may restart it or name it to receive steps. Try examples/written_off.script:
+may restart it or name it to receive steps. Run examples/export.diagram with
+examples/written_off.script, and its timeline has these lines:
 
     20  office   WRITES OFF carrier
     20  office   REASSIGNS dg_approval to night, as carrier is leaving
@@ -143,44 +219,35 @@ down. Another write-off starts the roll call afresh. If any folder is lost, the 
 those that depend on them. A lost step is redone even if it had fired, so a shipment may be released
 again. Its branches that stand just send their notices again.
 
-## How it works
-- Each step has a **folder** (src/folder.stet), which collects a **notice** from each incoming
-  branch: finished or skipped, and for which revision. Once they're all in, the step **fires**: it
-  finishes or skips, and sends its own notice on.
-- The **office** (src/office.stet) takes the orders, and sends every remaining desk a **bulletin**
-  of which revision each step is due for, which desk should have it, and who is written off.
-- A **desk** (src/desk.stet) acknowledges a notice only once it's in the folder. When a step is
-  reassigned, it gives the folder up and sends it in a numbered **handover** (src/slot.stet).
-- A desk answers a roll call (src/roll_call.stet) as it acknowledges the bulletin, with where it
-  last saw each folder go. A rebuild's bulletin says which desk is to open each new folder.
-- Notices, bulletins and handovers are repeated until they're acknowledged or out of date.
-
-### Reading the proofs
-A claim stands on the function or the type that it's about. Five files hold no code that runs, but
-only the terms that the claims use, and the reasons that they hold. Read them in this order, each
-after the claims that use it:
-
-| File | What its terms are about | Used by the claims in |
-|-|-|-|
-| src/paper_rules.stet | Which papers are needed, and what an amendment or a rebuild reopens. It needs none of the other four. | src/revision.stet, src/folder.stet, src/office.stet |
-| src/desk_rules.stet | All that one desk may do with a message, or in a tick. | src/desk.stet |
-| src/news.stet | All that the office has announced, which a desk may know only part of. | src/staff.stet |
-| src/custody.stet | Where each step's one true folder is. It shows that whatever desk_rules allows, and any bulletin that's added to the news, keeps that folder safe. | src/staff.stet |
-| src/trail.stet | Why a roll call finds only folders that custody calls lost. That's what allows a rebuild's bulletin. | src/staff.stet, src/simulation.stet |
-
-The claims below `Staff` are the main result, so begin there if you only want to know what holds.
-Those below `Simulation` tie them to the real office and network.
-
 ## What's proved, and what's tested
-The rules in the lists below are proved of the code that the program runs, for every diagram and
-script that it has read. They cover any run that doesn't panic.
+These things are proved for every diagram and script that the program has read, whatever is lost or
+delayed, and whoever crashes. They cover any run that doesn't panic, which is how the program stops
+if it finds a bug in itself.
 
-They say what can't go wrong, and not that the work gets done. It's only tested that a run ends
-without a panic, that each line of the script is played, and that an order that waits for the office
-is kept for it. So is that a desk fires a step that's ready, and hands over one that's reassigned.
+- **Silence is never taken for a skip.** No step goes ahead until each one that it waits for has
+  really finished or been skipped, for the revision that its desk was told is due. That desk may not
+  have heard of the latest amendment.
+- **No paper is issued twice for one revision,** and no revision is released twice.
+- **An amendment reopens just what it has to:** the steps that used a changed field, and those that
+  depend on them. Each other step would still be skipped, or have the same values on its paper.
+- **A reassigned step keeps what it has collected.** Its folder keeps every notice that it has
+  acknowledged, or a later one from the same branch, unless it's lost with a written-off desk.
+- **Two desks never hold the same step,** unless one is written off, and only a folder that's really
+  lost is rebuilt.
+- **A default never overrides a value** that the script gave and the office has entered.
+- **A release that's out of date doesn't count.** The shipment counts as released exactly if it has
+  been released since the office last reopened its last step, and no amendment is waiting.
 
-Across all of the desks (src/staff.stet), however messages are lost, repeated or overtaken, and
-whoever crashes:
+The proofs say what can't go wrong, and not that the work gets done. **It's only tested that the
+shipment is released in the end,** if every node is running or written off by then. Reading the two
+files, the values that a desk writes on a paper, the report's words and the exit code are only
+tested too.
+
+### Exactly what's proved
+These rules are proved of the code that the program runs, with the same scope as those above.
+
+These hold across all of the desks (src/staff.stet), however messages are lost, repeated or
+overtaken, and whoever crashes:
 - A step's folder is never held by two desks that aren't written off.
 - A folder is never dropped, though it can be lost with a written-off desk. Some desk holds it, is
   still handing it over, or has been named by a rebuild to open a new one.
@@ -194,7 +261,7 @@ whoever crashes:
   of every write-off. So without a write-off, nothing is rebuilt. That it rebuilds every lost
   folder, and in which tick, are only tested.
 
-Of the office (src/office.stet):
+These hold of the office (src/office.stet):
 - In its latest revision, a field that the script has given a value has the last one that the office
   entered. No default overrides it, even after a crash or a rebuild. Any other field that has a
   default has the value of the field that it defaults to.
@@ -206,7 +273,7 @@ Of the office (src/office.stet):
 - It reassigns exactly the steps that an order names, and gives each new bulletin the next number.
 - It sends a written-off desk no bulletin.
 
-Of each desk (src/desk.stet):
+These hold of each desk (src/desk.stet):
 - Once it has heard of a write-off, it ignores every message from that desk, and sends it no
   handover. That it sends it no notice is only tested.
 - It acknowledges any other desk's notice exactly if it holds the folder, which then has that notice
@@ -219,7 +286,7 @@ Of each desk (src/desk.stet):
   the desk gives the folder the right `when`s and values, and what it writes on the paper, are only
   tested.
 
-Of what the report is made from, but not of its words:
+These hold of what the report is made from, but not of its words:
 - A skip's reason is a value that fails one of the step's `when`s, or a skipped step that it
   `needs`. A reopening's is a changed field that the step used, its lost folder, or a branch that's
   reopened.
@@ -230,18 +297,24 @@ Of what the report is made from, but not of its words:
   opened it, and no amendment is waiting for the office. So a release that the office has reopened
   doesn't count.
 
+### What's checked as it runs
 Each value is checked for `=` and stray commas as it's read, and its type keeps it that way.
 
-Checked on every run, with a panic if it's false: a diagram's branches lead down the list and its
-steps are at declared desks, a default has a value to take, a step is due for a revision that
-exists, a written-off desk is down and stays down, and the closing table finds a reason for each
-wait.
+Every run also checks these things, and panics if one is false: a diagram's branches lead down the
+list and its steps are at declared desks, a default has a value to take, a step is due for a
+revision that exists, a written-off desk is down and stays down, and the closing table finds a
+reason for each wait.
 
-Also only tested: the two file formats, that the reasons for skips and reopenings reach the report
-unchanged, its words and the exit code, which release the verdict names, the reasons for waits, the
-timing of papers and repeats, sending notices again for a new folder, which messages the network
-loses or delays, and the warnings. So is the rule that the latest revision is released if every node
-is running or written off in the end. Besides worked examples:
+### What's only tested
+It's only tested that a run ends without a panic, that each line of the script is played, and that
+an order that waits for the office is kept for it. So is that a desk fires a step that's ready, and
+hands over one that's reassigned, and that the latest revision is released if every node is running
+or written off in the end.
+
+These are only tested too: the two file formats, that the reasons for skips and reopenings reach the
+report unchanged, its words and the exit code, which release the verdict names, the reasons for
+waits, the timing of papers and repeats, sending notices again for a new folder, which messages the
+network loses or delays, and the warnings. Besides worked examples, the tests do the following:
 - Thousands of random runs, with every kind of fault, are held against a separate model
   (src/model.tests). src/audit.tests checks the rules at each tick, src/report.tests the timeline's
   reasons, and src/summary.tests the whole closing table and the verdict. A verdict has to name
@@ -259,3 +332,36 @@ is running or written off in the end. Besides worked examples:
   both.
 - test/large.sh runs diagrams of 2,000 steps, and writes off 49 of their 50 desks. It also amends a
   chain of 20,000 defaults, and reads a `when` of 100,000 values.
+
+## Working on the program
+A change has to pass `stet prove --thorough`, and then `stet test --thorough --scripts`. NOTES.md
+has the rules that must always hold, and the finer ones that this page leaves out.
+
+- src/main.stet is the command. It reads the files with src/diagram_file.stet and src/script.stet,
+  and prints the report with src/report.stet and src/summary.stet.
+- src/simulation.stet runs the nodes on src/network.stet. Its part src/pacing.stet decides when to
+  skip time or stop, and src/releases.stet notes and flags each release.
+- src/office.stet has the office's rules, and src/revision.stet works out what's reopened. A desk
+  answers a roll call (src/roll_call.stet) as it acknowledges the bulletin, with where it last saw
+  each folder go. A rebuild's bulletin says which desk is to open each new folder.
+- src/desk.stet has a desk's rules. src/folder.stet says when a step may fire, and src/slot.stet how
+  a folder moves between desks.
+- src/command/ has the tests of the whole command, with a file for each subject. They take their
+  diagrams from src/command/diagrams.tests, and run by `run_files` in src/main.tests. Tests that
+  drive a simulation directly start it with src/runs.tests.
+
+### Reading the proofs
+A claim stands on the function or the type that it's about. Five files hold no code that runs, but
+only the terms that the claims use, and the reasons that they hold. Read them in this order, each
+after the claims that use it:
+
+| File | What its terms are about | Used by the claims in |
+|-|-|-|
+| src/paper_rules.stet | Which papers are needed, and what an amendment or a rebuild reopens. It needs none of the other four. | src/revision.stet, src/folder.stet, src/office.stet |
+| src/desk_rules.stet | All that one desk may do with a message, or in a tick. | src/desk.stet |
+| src/news.stet | All that the office has announced, which a desk may know only part of. | src/staff.stet |
+| src/custody.stet | Where each step's one true folder is. It shows that whatever desk_rules allows, and any bulletin that's added to the news, keeps that folder safe. | src/staff.stet |
+| src/trail.stet | Why a roll call finds only folders that custody calls lost. That's what allows a rebuild's bulletin. | src/staff.stet, src/simulation.stet |
+
+The claims below `Staff` are the main result, so begin there if you only want to know what holds.
+Those below `Simulation` tie them to the real office and network.

@@ -21,6 +21,17 @@ pub fn refusal(words: Str) -> CommandResult {
   CommandResult { exit_code: 2, stderr: "papers: {words}\n" }
 }
 
+const readme: [u8] = embed "../README.md"
+const first_diagram: [u8] = embed "../examples/first.diagram"
+const first_script: [u8] = embed "../examples/first.script"
+
+test "the first run in README.md goes as it's shown" with scenarios {
+  (diagram, script_text) = (first_diagram.utf8_lossy(), first_script.utf8_lossy())
+  result = run_files(diagram, script_text)
+  expect result.exit_code == 0 and result.stderr.is_empty()
+  for block in [diagram, script_text, result.stdout] { expect readme.contains("```\n{block}```\n") }
+}
+
 test "--verbose shows each notice that's filed" with scenarios {
   expect run_files(small_diagram, small_booking, "-v diagram script").stdout
     .contains("release files the notice of dg r1\n")

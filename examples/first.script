@@ -1,0 +1,2 @@
+shipment cargo=general weight=900
+at 10 amend cargo=hazardous
