@@ -5,7 +5,7 @@ import ./event { Firing, Output, Wait }
 import ./folder { Folder, Notice }
 import ./message { Answer, Bulletin, Envelope, Link, Message, Subject }
 import ./resender { Resender }
-import ./slot { Handover, Move, Slot }
+import ./slot { Handover, Slot }
 
 // What a desk is doing about a step that's open.
 type Activity = waiting(Wait) | working(revision: Int, until: Int)
@@ -29,7 +29,7 @@ pub fn Desk.new(name: Str, diagram: Diagram, bulletin: Frozen<Bulletin>) -> Desk
   claim is_new(result, name, diagram.steps) and identical(result.bulletin, bulletin)
 
   own = diagram.steps.filter(step => step.desk == name)
-  Desk { name, bulletin, slots: Map.of(own, step => (step.id, Slot.opened(Move.first(step)))) }
+  Desk { name, bulletin, slots: Map.of(own, step => (step.id, Slot.first(step))) }
 }
 
 // Returns the step's folder, if this desk holds it.

@@ -22,14 +22,21 @@ pub type Slot {
 // The slot of a desk that has never had the folder.
 pub fn Slot.empty() -> Slot { Slot {} }
 
-// The slot of the desk at which a folder begins.
-pub fn Slot.opened(first: Move) -> Slot { Slot { folder: Folder.new(), last_move: first } }
+// The slot of the desk that the diagram gives the step to.
+pub fn Slot.first(step: Step) -> Slot { Slot { folder: Folder.new(), last_move: Move.first(step) } }
+
+// For claims: the slot of a desk that has just opened a new folder.
+pub spec fn Slot.opened(first: Move) -> Slot { Slot { folder: Folder.new(), last_move: first } }
 
 // Returns the folder, if this desk holds it.
 pub fn Slot.held(self) -> edit Folder? { @folder }
 
 // The number of its last move, or 0. It takes a folder only by a later move than this.
-pub fn Slot.move_number(self) -> Int { @last_move?.number else 0 }
+pub fn Slot.move_number(self) -> Int {
+  claim if @last_move is some(move) { result == move.number } else { result == 0 }
+
+  @last_move?.number else 0
+}
 
 // Gives up the folder, if this desk holds it.
 pub fn Slot.hand_over(edit self, to: Str) {
@@ -41,17 +48,17 @@ pub fn Slot.hand_over(edit self, to: Str) {
 
 // Takes in a folder, and returns false if the handover is a repeat or has been overtaken.
 pub fn Slot.accept(edit self, handover: Handover) -> Bool {
-  if handover.move.number <= @move_number() { return false }
-  @last_move = handover.move
-  @folder = handover.folder
-  @outgoing = none  // The folder has come back, so the handover that took it away did arrive.
-  true
+  @take_in(handover.move, handover.folder)
 }
 
 // Opens an empty folder in place of a lost one, and returns false if it has done so already.
-pub fn Slot.open(edit self, first: Move) -> Bool {
-  if first.number <= @move_number() { return false }
-  self = Slot.opened(first)
+pub fn Slot.open(edit self, first: Move) -> Bool { @take_in(first, Folder.new()) }
+
+fn Slot.take_in(edit self, move: Move, folder: Folder) -> Bool {
+  if move.number <= @move_number() { return false }
+  @last_move = move
+  @folder = folder
+  @outgoing = none  // A handover that's older than this move has arrived, or was of a lost folder.
   true
 }
 
@@ -63,7 +70,7 @@ pub fn Slot.acknowledge(edit self, move_number: Int) -> Bool {
 }
 
 test "a late handover doesn't bring back an old copy of the folder" {
-  var day = Slot.opened(Move { number: 0, to: "day" }), night = Slot.empty()
+  var day = Slot.first(Step { id: 0, name: "invoice", desk: "day" }), night = Slot.empty()
   day.hand_over("night")
   there = day.outgoing else panic("day held it")
   expect day.held() is none and night.accept(there) and not night.accept(there)
