@@ -15,7 +15,7 @@ import ./message { Bulletin, Envelope }
 import ./news { News }
 import ./slot { Move }
 import ./trail {
-  answering_keeps_anchor, has_anchor, is_anchored, latest_anchor, news_keeps_anchor,
+  answering_keeps_anchor, has_anchor, is_anchored, is_answered, latest_anchor, news_keeps_anchor,
   receiving_keeps_anchor, working_keeps_anchor,
 }
 
@@ -119,6 +119,7 @@ pub fn Staff.note(edit self, bulletin: Frozen<Bulletin>) {
   @keepers = proof_only(after.keepers)
   @news = proof_only(after.news)
 
+  prove if after.news.latest.written_off.is_empty() { before.news.latest.written_off.is_empty() }
   prove after.is_informed() by {
     if is_news { news_keeps_desks_informed(before, bulletin) }
   }
@@ -181,6 +182,10 @@ pub fn Staff.receive(edit self, envelope: Envelope, edit out: Output) {
 
   prove every sent in old @sent { after.is_true(sent, @log) } by {
     stays_true(before, after, envelope.to, sent, old @log, out.entries_since(old out))
+  }
+
+  prove every step: StepId {
+    is_answered(after, envelope.to, step, out.sent_since(old out))
   }
 
   prove every step: StepId {
