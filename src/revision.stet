@@ -81,6 +81,7 @@ fn outcomes(diagram: Diagram, values: Values) -> List<Outcome> {
 
   var decided = List<Outcome>()
   for at, step in diagram.steps {
+    // Branches only lead down the list, so each step is decided from outcomes that are right.
     invariant decided.size == at
     invariant every id, outcome in decided { is_right(outcome, diagram.steps, values, id) }
 
